@@ -1,0 +1,80 @@
+// The state that all connections share: the game, and what each player has yet to be sent.
+import shared_state { SharedState, Table, Tx, Visitor }
+import tasks
+import ./command { Move }
+import ./news { Post }
+import ./prose
+import ./warren { Warren }
+
+const max_outbox_size = 64 << 10
+const mail_arrived = tasks.Notify.new()
+
+pub shared port Hub = SharedState<State>
+
+pub type State { warren: Warren = Warren.new(), outboxes: Table<Text, Outbox> = Table() }
+
+// A player whose outbox has overflowed is disconnected once its text has been sent.
+pub data Outbox { text: Text = "", has_overflowed: Bool = false }
+
+fn State.visit_tables(edit self, edit visitor: Visitor) { @outboxes.visit(edit visitor) }
+
+pub fn new() -> SharedState<State> { shared_state.new(State {}, State.visit_tables) }
+
+// A player's place in the game. It's given up however the connection ends.
+pub unique type Seat { pub readonly name: Text } cleanup leave(name)
+
+// Returns none if the name is taken.
+pub fn join(name: Str) -> Seat? {
+  has_joined = shared_state.change(Hub, (state, tx) => {
+    var post = Post {}
+    if not state.warren.join(edit post, name) { return false }
+    state.outboxes.put(name, Outbox {})
+    state.deliver(edit tx, post)
+    true
+  })
+
+  if has_joined { Seat { name } } else { none }
+}
+
+fn leave(name: Str) {
+  shared_state.change(Hub, (state, _) => {
+    state.warren.leave(name)
+    state.outboxes.remove(name)
+  })
+}
+
+pub fn Seat.play(self, move: Move) {
+  shared_state.change(Hub, (state, tx) => {
+    var post = Post {}
+    state.warren.play(edit post, @name, move)
+    state.deliver(edit tx, post)
+  })
+}
+
+pub fn Seat.mail_signal(self) -> tasks.Notify { mail_arrived.derive_from_text(@name) }
+
+pub fn Seat.has_mail(self) -> Bool {
+  shared_state.read(Hub, state => state.outboxes.at(@name) != Outbox {})
+}
+
+pub fn Seat.take_mail(self) -> Outbox {
+  shared_state.change(Hub, (state, _) => replace(edit state.outboxes.at_to_edit(@name), Outbox {}))
+}
+
+fn State.deliver(edit self, edit tx: Tx, post: Post) {
+  for letter in post.letters {
+    @outboxes.at_to_edit(letter.to).add(prose.of_news(letter.news))
+    tx.wake_all(mail_arrived.derive_from_text(letter.to))
+  }
+}
+
+fn Outbox.add(edit self, text: Str) {
+  if @text.size + text.size >= max_outbox_size { @has_overflowed = true }
+  if not @has_overflowed { @text.add("{text}\n") }
+}
+
+test "an outbox that overflows takes nothing more, so a player never reads past a gap" {
+  var outbox = Outbox {}
+  for text in ["first", "x".repeat(max_outbox_size), "last"] { outbox.add(text) }
+  expect outbox == Outbox { text: "first\n", has_overflowed: true }
+}

@@ -1,0 +1,29 @@
+// briars --listen HOST:PORT
+//
+// Serves Anywhere but the Briars, a bluffing game, to plain line-by-line clients.
+
+import cli
+import net
+import tasks
+import server/listener
+import ./hub { Hub }
+import ./talk
+
+data Options is cli.Cli {
+  listen: net.Address,  // where players connect
+}
+
+fn main() {
+  Options { listen: address } = cli.read<Options>("briars")
+  with Hub = hub.new() {
+    has_listened = listener.serve(
+      address.host,
+      address.port,
+      talk.options,
+      port => Console.line("listening on {address.line_with_port(port)}"),
+      connection => talk.handle_connection(edit connection),
+      talk.send_goodbye,
+    )
+    if not has_listened { tasks.quit(1) }
+  }
+}

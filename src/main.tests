@@ -1,0 +1,59 @@
+// These tests run the real main on a simulated network and clock.
+import tasks
+import server/scenarios { checkpoint, close, send_sigterm, wait, write_bytes }
+
+fn with_server(scenario: fn()) {
+  scenarios.run(main, settings: ["--listen", "127.0.0.1:8090"], scenario)
+}
+
+// Sends a line on the named connection, which stays open, and returns what has arrived.
+fn send(connection: Str, line: Str) -> Text {
+  write_bytes(connection, "{line}\n", 1s).bytes().utf8_lossy()
+}
+
+fn receive(connection: Str) -> Text { write_bytes(connection, "", 1s).bytes().utf8_lossy() }
+
+test "a player gives a name, and is told a secret" with scenarios {
+  with_server(() => {
+    expect receive("a").ends_with("What's your name, rabbit?\n")
+    expect send("a", "r2d2").starts_with("A name is 1 to 16 letters")
+    expect send("a", "help").ends_with("What's your name, rabbit?\n")
+    expect send("a", "hazel\r").starts_with("Welcome, Hazel. You're at home in the ")
+    expect send("a", "fly").starts_with("Rabbits can't do that.")
+    expect send("a", "who") == "Hazel            0 carrots\n"
+  })
+}
+
+test "a name is free again however its player leaves" with scenarios {
+  with_server(() => {
+    _ = send("a", "Hazel")
+    expect send("b", "HAZEL").ends_with("Somebody here has that name. Try another.\n")
+    match each("quit", "drop", "long line", "silence") {
+      "quit" => expect write_bytes("a", "quit\n", 1s).is_closed()
+      "drop" => close("a")
+      "long line" => expect send("a", "x".repeat(300)) == "That line was too long.\n"
+      else => wait(31m)
+    }
+
+    expect send("c", "Hazel").contains("Welcome, Hazel.")
+  })
+}
+
+test "of players who ask for one name at once, just one gets it" with scenarios {
+  with_server(() => {
+    replies = simulate(only: [], () => tasks.map_index(3, i => send("client-{i}", "Hazel")))
+    expect replies.count(reply => reply.contains("Welcome")) == 1
+    expect replies.count(reply => reply.contains("has that name")) == 2
+  })
+}
+
+test "a shutdown doesn't wait for players" with scenarios {
+  with_server(() => {
+    _ = send("a", "Hazel")
+    since = checkpoint()
+    send_sigterm()
+    expect since.exit_codes() == [0]
+    expect checkpoint().at - since.at < 1000
+    expect receive("a") == "The warren is closing for now.\n"
+  })
+}

@@ -1,0 +1,17 @@
+// What the game tells its players, before it's put into words.
+import ./rabbit { Rabbit }
+import ./secret { Secret }
+
+pub type News = welcomed(name: Text, Secret) | looked(View) | scores(List<Score>)
+
+// What a rabbit sees when it looks around.
+pub data View { rabbit: Rabbit }
+
+pub data Score { name: Text, carrots: Int }
+
+pub data Letter { to: Text, news: News }
+
+// The news that one change to the game has caused, in order.
+pub data Post { letters: List<Letter> = [] }
+
+pub fn Post.tell(edit self, to: Str, take news: News) { @letters.push(Letter { to, news }) }

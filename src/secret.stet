@@ -1,0 +1,23 @@
+// What only a rabbit and its player know.
+import ./ground { Ground }
+
+pub data Secret { home: Ground, dread: Ground } where home != dread
+
+// Picks a home that as few rabbits as possible have already, and any other ground to dread.
+pub fn deal(taken: [Ground]) -> Secret {
+  fewest = Ground.all.map(ground => crowd(taken, ground)).min() else panic("there are grounds")
+  home = pick(Ground.all.filter(ground => crowd(taken, ground) == fewest))
+  Secret { home, dread: pick(Ground.all.filter(ground => ground != home)) }
+}
+
+fn crowd(taken: [Ground], ground: Ground) -> Int { taken.count(home => home == ground) }
+
+fn pick(grounds: [Ground]) -> Ground { grounds[Random.below(grounds.size)] }
+
+test "homes are shared only once every ground has been taken as often" {
+  var taken = List<Ground>()
+  for round in 1..=4 {
+    for _ in Ground.all { taken.push(deal(taken).home) }
+    for ground in Ground.all { expect taken.count(home => home == ground) == round }
+  }
+}
