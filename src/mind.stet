@@ -1,0 +1,82 @@
+// What one fox knows, and how it decides. Nothing here may be given a rabbit or its secret.
+import ./ground { Ground }
+import ./plea { Manner, Plea }
+import ./story { Story }
+
+pub const memory_seconds = 300
+const instinct_weight = 3  // A fox's instinct counts for as much as this many stories.
+
+// Breaks ties. Any number of grounds divides it evenly.
+pub const roll_sides = 60
+pub type Roll = Int where 0 <= it < roll_sides
+
+pub type Mind { pub readonly hunch: Manner, pub readonly stories: Map<Int, Story> = Map() }
+  // A story is filed under its incident, so no incident has two entries.
+  claim every id, story in @stories { story.id == id }
+
+pub fn Mind.new(hunch: Manner) -> Mind { Mind { hunch } }
+
+pub fn Mind.hear(edit self, story: Story) {
+  // A retelling changes nothing at all.
+  claim if (old @stories).has(story.id) {
+    identical(self, old self)
+  } else {
+    @stories.get(story.id) == story
+  }
+
+  claim every other: Int {
+    other == story.id or @stories.get(other) == (old @stories).get(other)
+  }
+
+  if not @stories.has(story.id) { @stories[story.id] = story }
+}
+
+pub fn Mind.forget_stale(edit self, now: Int) {
+  @stories.retain((_, story) => now < story.at + memory_seconds)
+}
+
+// How miserable the fox expects any rabbit to be in a ground that it has spoken of in this manner.
+// That's the average of the fox's instinct and the stories that it knows.
+pub fn Mind.trust(self, manner: Manner) -> Int {
+  instinct = if manner == @hunch { 75 } else if manner == :silence { 50 } else { 45 }
+  @average(instinct, instinct_weight, story => story.manner == manner)
+}
+
+// How miserable the fox expects this rabbit to be in this ground. Each story of that very rabbit
+// in that very ground counts for as much as the plea does.
+pub fn Mind.guess(self, rabbit: Str, plea: Plea, ground: Ground) -> Int {
+  @average(
+    @trust(plea.manner(ground)),
+    1,
+    story => story.ground == ground and story.rabbit == rabbit,
+  )
+}
+
+fn Mind.average(self, start: Int, weight: Int, applies: fn(Story) -> Bool) -> Int {
+  var total = start * weight, count = weight
+  for _, story in @stories {
+    if applies(story) {
+      total += story.outcome.misery
+      count += 1
+    }
+  }
+
+  total / count
+}
+
+pub fn Mind.choose(self, rabbit: Str, plea: Plea, roll: Roll) -> Ground {
+  claim every ground: Ground { @guess(rabbit, plea, ground) <= @guess(rabbit, plea, result) }
+
+  var worst = List<Ground>(), highest = 0
+  for ground in Ground.all {
+    guess = @guess(rabbit, plea, ground)
+    if worst.is_empty() or guess > highest {
+      worst = [ground]
+      highest = guess
+    } else if guess == highest {
+      worst.push(ground)
+    }
+  }
+
+  worst[roll % worst.size]
+}

@@ -1,0 +1,73 @@
+import ./story { Outcome }
+
+fn tale(id: Int, rabbit: Str, manner: Manner, ground: Ground, outcome: Outcome) -> Story {
+  Story { id, at: 0, witness: :tod, rabbit, manner, ground, outcome }
+}
+
+// Every ground that the fox might choose.
+fn Mind.choices(self, rabbit: Str, plea: Plea) -> Set<Ground> {
+  Set.of(List.filled_by(roll_sides, roll => @choose(rabbit, plea, roll)))
+}
+
+fn only(ground: Ground) -> Set<Ground> { Set.of([ground]) }
+
+test "a fox with no stories follows its hunch" {
+  plea = Plea { beg: :briars, boast: :bog, shrug: :gorse }
+  expect Mind.new(:beg).choices("Hazel", plea) == only(:briars)
+  expect Mind.new(:boast).choices("Hazel", plea) == only(:bog)
+  expect Mind.new(:shrug).choices("Hazel", plea) == only(:gorse)
+  expect Mind.new(:beg).choices("Hazel", Plea {}) == Set.of(Ground.all)
+}
+
+test "two rabbits who begged and bolted spoil begging for a third, until one howls" {
+  var mind = Mind.new(:beg)
+  plea = Plea { beg: :briars }
+  mind.hear(tale(1, "Fiver", :beg, :bog, :bolted))
+  expect mind.choices("Hazel", plea) == only(:briars)
+  mind.hear(tale(2, "Bigwig", :beg, :gorse, :bolted))
+  expect mind.trust(:beg) == 45
+  expect not mind.choices("Hazel", plea).has(:briars)
+  mind.hear(tale(3, "Fiver", :beg, :scree, :howled))
+  expect mind.choices("Hazel", plea) == only(:briars)
+}
+
+test "a fox remembers where a rabbit bolted, and where it howled" {
+  var mind = Mind.new(:beg)
+  mind.hear(tale(1, "Hazel", :beg, :briars, :bolted))
+  expect not mind.choices("Hazel", Plea { beg: :briars }).has(:briars)
+  mind.hear(tale(2, "Hazel", :silence, :bog, :howled))
+  expect mind.choices("Hazel", Plea {}) == only(:bog)
+  expect mind.choices("Fiver", Plea {}) == Set.of(Ground.all)
+}
+
+test "a story is forgotten after five minutes" {
+  var mind = Mind.new(:beg)
+  mind.hear(tale(1, "Hazel", :beg, :briars, :bolted))
+  mind.forget_stale(299)
+  expect mind.trust(:beg) == 56
+  mind.forget_stale(300)
+  expect mind.trust(:beg) == 75
+}
+
+type Teller = hazel | fiver
+type Incident = (Teller, Manner, Ground, Outcome)
+
+test "beliefs don't depend on how often, or in what order, stories are told" (
+  incidents: List<Incident>,
+  retellings: List<u8>,
+  plea: Plea,
+) {
+  if incidents.is_empty() { return }
+  var stories = List<Story>()
+  for id, (teller, manner, ground, outcome) in incidents {
+    stories.push(tale(id, teller.name, manner, ground, outcome))
+  }
+
+  var told_once = Mind.new(:beg), told_often = Mind.new(:beg)
+  for story in stories { told_once.hear(story) }
+  for pick in retellings { told_often.hear(stories[Int(pick) % stories.size]) }
+  for story in stories.reversed() { told_often.hear(story) }
+  for ground in Ground.all {
+    expect told_often.guess("hazel", plea, ground) == told_once.guess("hazel", plea, ground)
+  }
+}

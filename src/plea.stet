@@ -1,0 +1,14 @@
+// What a captured rabbit says about the places where it could be thrown.
+import ./ground { Ground }
+
+// How a rabbit spoke of one ground. The first three are its tricks.
+pub type Manner = beg | boast | shrug | silence
+
+// Each trick can be used on one ground, so at least three grounds go unmentioned.
+pub data Plea { beg: Ground? = none, boast: Ground? = none, shrug: Ground? = none }
+
+pub fn Plea.manner(self, ground: Ground) -> Manner {
+  if @beg == ground { return :beg }
+  if @boast == ground { return :boast }
+  if @shrug == ground { :shrug } else { :silence }
+}

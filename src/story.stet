@@ -1,0 +1,23 @@
+// An incident, as a fox saw it. It holds nothing that a fox couldn't have seen or heard.
+import ./fox { Fox }
+import ./ground { Ground }
+import ./plea { Manner }
+
+// What the rabbit did after it landed, and how miserable that looked, out of 100.
+pub table Outcome | misery: Misery {
+  bolted          | 0
+  limped          | 50
+  howled          | 100
+}
+
+pub type Misery = Int where 0 <= it <= 100
+
+pub data Story {
+  id: Int,  // the same in every retelling
+  at: Int,  // in seconds since the game began
+  witness: Fox,
+  rabbit: Text,
+  manner: Manner,  // how the rabbit spoke of the ground that it was thrown into
+  ground: Ground,
+  outcome: Outcome,
+}
