@@ -1,12 +1,15 @@
 // Reads the lines that players type.
+import ./fox { Fox }
+import ./rabbit { Haul, Raid, max_haul }
 
 pub const max_name_size = 16
+const usual_haul = 5
 
 pub type Command = play(Move) | help | quit
 
-pub type Move = look | who
+pub type Move = look | who | raid(Raid)
 
-pub type Mistake = unknown_command
+pub type Mistake = unknown_command | unknown_garden | bad_haul
 
 pub fn parse(line: Str) -> Command fails Mistake {
   lowered = line.lower_ascii()
@@ -15,17 +18,35 @@ pub fn parse(line: Str) -> Command fails Mistake {
     ["quit"] => :quit
     [] | ["look"] => :play(:look)
     ["who"] => :play(:who)
+    ["raid"] => fail Mistake.unknown_garden
+    ["raid", garden] => :play(:raid(Raid { fox: parse_fox(garden), haul: usual_haul }))
+    ["raid", garden, haul] => :play(:raid(Raid { fox: parse_fox(garden), haul: parse_haul(haul) }))
     else => fail Mistake.unknown_command
   }
 }
 
+// A fox goes by its own name, or by its garden's.
+fn parse_fox(word: Str) -> Fox {
+  Fox.all.first_where(fox => word == fox.garden or word == fox.name)
+    else fail Mistake.unknown_garden
+}
+
+fn parse_haul(word: Str) -> Haul {
+  if word.to_int() is some(count) and 1 <= count <= max_haul {
+    count
+  } else {
+    fail Mistake.bad_haul
+  }
+}
+
 // Returns the name with one capital, so that two spellings can't pass for two rabbits. Other
-// players see it, so it has only letters.
+// players see it, so it has only letters, and it can't be a fox's.
 pub fn parse_name(line: Str) -> Text? {
   name = line.trim()
   if not (1 <= name.size <= max_name_size and name.bytes.all(byte => byte.is_letter())) {
     return none
   }
 
+  if Fox.from_name(name.lower_ascii()) is not none { return none }
   name[..1].upper_ascii() + name[1..].lower_ascii()
 }

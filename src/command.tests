@@ -4,10 +4,18 @@ test "case and spacing don't matter" {
   expect parse("who me") fails :unknown_command
 }
 
+test "a raid names a garden or its fox, and takes 1 to 10 carrots" {
+  expect parse("raid mill") == :play(:raid(Raid { fox: :rufus, haul: 5 }))
+  expect parse("raid Tod 10") == :play(:raid(Raid { fox: :tod, haul: 10 }))
+  expect parse(each("raid", "raid moon", "raid 5")) fails :unknown_garden
+  expect parse("raid mill {each("0", "11", "-1", "lots", "99999999999999999999")}") fails :bad_haul
+}
+
 test "a name is up to 16 letters, and gets one capital" {
   expect parse_name(" hAZEL ") == "Hazel"
   expect parse_name("a".repeat(16)) is not none
-  expect parse_name(each("", "two words", "r2d2", "zoë", "a\u{1b}", "aaaaaaaaaaaaaaaaa")) is none
+  expect parse_name(each("", "TOD", "two words", "r2d2", "zoë", "a\u{1b}", "aaaaaaaaaaaaaaaaa"))
+    is none
 }
 
 test "no line makes a parser panic" (line: Text) {

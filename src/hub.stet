@@ -51,6 +51,21 @@ pub fn Seat.play(self, move: Move) {
   })
 }
 
+// Keeps the game's clock in step with the real one, and catches up if it's ever held back. A panic
+// here ends the server, which is better than leaving captives in a game whose clock has stopped.
+pub fn keep_time(second: Duration) {
+  var due = Clock.monotonic() + second
+  while tasks.sleep(max(due - Clock.monotonic(), 0s)) is :woke {
+    shared_state.change(Hub, (state, tx) => {
+      var post = Post {}
+      state.warren.tick(edit post)
+      state.deliver(edit tx, post)
+    })
+
+    due += second
+  }
+}
+
 pub fn Seat.mail_signal(self) -> tasks.Notify { mail_arrived.derive_from_text(@name) }
 
 pub fn Seat.has_mail(self) -> Bool {

@@ -1,11 +1,17 @@
 // What the game tells its players, before it's put into words.
-import ./rabbit { Rabbit }
+import ./rabbit { Doing, Rabbit, Raid }
 import ./secret { Secret }
 
-pub type News = welcomed(name: Text, Secret) | looked(View) | scores(List<Score>)
+pub type News =
+  | welcomed(name: Text, Secret)
+  | looked(View)
+  | scores(List<Score>)
+  | busy(Doing, seconds_left: Int)
+  | set_out(Raid)
+  | got_away(Raid, total: Int)
 
 // What a rabbit sees when it looks around.
-pub data View { rabbit: Rabbit }
+pub data View { rabbit: Rabbit, now: Int }
 
 pub data Score { name: Text, carrots: Int }
 
