@@ -1,5 +1,7 @@
 // Reads the lines that players type.
 import ./fox { Fox }
+import ./ground { Ground }
+import ./plea { Plea }
 import ./rabbit { Haul, Raid, max_haul }
 
 pub const max_name_size = 16
@@ -7,13 +9,20 @@ const usual_haul = 5
 
 pub type Command = play(Move) | help | quit
 
-pub type Move = look | who | raid(Raid)
+pub type Move = look | who | raid(Raid) | plead(Plea)
 
-pub type Mistake = unknown_command | unknown_garden | bad_haul
+pub type Mistake =
+  | unknown_command
+  | unknown_garden
+  | bad_haul
+  | bad_plea
+  | unknown_ground
+  | repeated_plea
 
 pub fn parse(line: Str) -> Command fails Mistake {
   lowered = line.lower_ascii()
-  match lowered.words().list() {
+  words = lowered.words().list()
+  match words {
     ["help"] => :help
     ["quit"] => :quit
     [] | ["look"] => :play(:look)
@@ -21,8 +30,30 @@ pub fn parse(line: Str) -> Command fails Mistake {
     ["raid"] => fail Mistake.unknown_garden
     ["raid", garden] => :play(:raid(Raid { fox: parse_fox(garden), haul: usual_haul }))
     ["raid", garden, haul] => :play(:raid(Raid { fox: parse_fox(garden), haul: parse_haul(haul) }))
+    ["hush"] => :play(:plead(Plea {}))
+    ["beg" | "boast" | "shrug", ..] => :play(:plead(parse_plea(words)))
     else => fail Mistake.unknown_command
   }
+}
+
+// Reads pairs of words, as in "beg briars boast bog".
+fn parse_plea(words: [Str]) -> Plea {
+  var plea = Plea {}
+  for pair in words.chunks(2) {
+    [trick, place] = pair else fail Mistake.bad_plea
+    ground = Ground.from_name(place) else fail Mistake.unknown_ground
+    if plea.manner(ground) != :silence { fail Mistake.repeated_plea }
+    earlier = match trick {
+      "beg" => replace(edit plea.beg, ground)
+      "boast" => replace(edit plea.boast, ground)
+      "shrug" => replace(edit plea.shrug, ground)
+      else => fail Mistake.bad_plea
+    }
+
+    if earlier is not none { fail Mistake.repeated_plea }
+  }
+
+  plea
 }
 
 // A fox goes by its own name, or by its garden's.

@@ -11,6 +11,15 @@ test "a raid names a garden or its fox, and takes 1 to 10 carrots" {
   expect parse("raid mill {each("0", "11", "-1", "lots", "99999999999999999999")}") fails :bad_haul
 }
 
+test "a plea uses each trick once at most, and each on its own ground" {
+  expect parse("hush") == :play(:plead(Plea {}))
+  expect parse("shrug gorse beg briars boast bog")
+    == :play(:plead(Plea { beg: :briars, boast: :bog, shrug: :gorse }))
+  expect parse(each("beg", "beg bog boast", "beg bog sing gorse")) fails :bad_plea
+  expect parse("beg moon") fails :unknown_ground
+  expect parse(each("beg bog beg gorse", "beg bog boast bog")) fails :repeated_plea
+}
+
 test "a name is up to 16 letters, and gets one capital" {
   expect parse_name(" hAZEL ") == "Hazel"
   expect parse_name("a".repeat(16)) is not none

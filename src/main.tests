@@ -27,11 +27,11 @@ test "a player gives a name, and is told a secret" with scenarios {
 test "news comes without being asked for" with scenarios {
   with_server(() => {
     _ = send("a", "Hazel")
-    expect send("a", "raid mill 3").starts_with("You creep into the mill garden")
+    expect send("a", "raid mill 10").starts_with("You creep into the mill garden")
     wait(2s)
     expect receive("a") == ""
     wait(2s)
-    expect receive("a").starts_with("Rufus ")
+    expect receive("a").starts_with("SNAP! Rufus ")
   })
 }
 

@@ -1,14 +1,22 @@
 // What the game tells its players, before it's put into words.
-import ./rabbit { Doing, Rabbit, Raid }
+import ./fox { Fox }
+import ./rabbit { Doing, Haul, Rabbit, Raid }
 import ./secret { Secret }
+import ./skulk { Throw }
 
 pub type News =
   | welcomed(name: Text, Secret)
   | looked(View)
   | scores(List<Score>)
-  | busy(Doing, seconds_left: Int)
+  | not_now(Doing, seconds_left: Int)
   | set_out(Raid)
   | got_away(Raid, total: Int)
+  | caught(Raid)
+  | thrown(Throw)
+  | bolted(Fox, kept: Haul, total: Int)
+  | limped(lost: Haul, seconds: Int)
+  | howled(lost: Haul, seconds: Int)
+  | recovered
 
 // What a rabbit sees when it looks around.
 pub data View { rabbit: Rabbit, now: Int }

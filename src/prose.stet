@@ -1,9 +1,12 @@
 // The words that players read. Each text here leaves off its last newline.
 import ./command { Mistake, max_name_size }
 import ./fox { Fox }
+import ./ground { Ground }
 import ./news { News, View }
-import ./rabbit { Doing, max_haul }
+import ./plea { Manner }
+import ./rabbit { Doing, max_haul, plea_seconds }
 import ./secret { Secret }
+import ./skulk { Throw }
 
 pub const greeting = """
   ANYWHERE BUT THE BRIARS
@@ -12,7 +15,11 @@ pub const greeting = """
   """
 
 pub const help = """
-  raid GARDEN [1-10]  steal that many carrots, or 5
+  raid GARDEN [1-10]  steal that many carrots, or 5. Each adds a tenth to the risk
+  beg GROUND          once you're caught: "Anywhere but there!"
+  boast GROUND        "I'd love it there!"
+  shrug GROUND        "It's all the same to me." Mix them: beg bog boast gorse
+  hush                say nothing
   look                see how things stand
   who                 see who has the most carrots
   quit                leave, and give up your carrots
@@ -30,6 +37,9 @@ pub fn of_mistake(mistake: Mistake) -> Text {
     :unknown_command => "Rabbits can't do that. Type help to see what they can."
     :unknown_garden => "Which garden? There's {Fox.all.map(fox => fox.garden).join(", ")}."
     :bad_haul => "You can carry 1 to {max_haul} carrots."
+    :bad_plea => "Follow beg, boast or shrug with one ground, as in: beg bog boast gorse"
+    :unknown_ground => "Which ground? There's {grounds()}."
+    :repeated_plea => "A plea can use each trick once, and mention each ground once."
   }
 }
 
@@ -40,11 +50,40 @@ pub fn of_news(news: News) -> Text {
     :scores(scores) => {
       scores.map(score => "{score.name.pad_end(max_name_size)} {carrots(score.carrots)}").join("\n")
     }
-    :busy(doing, seconds) => "Not now. {of_doing(doing, seconds)}"
+    :not_now(doing, seconds) => "Not now. {of_doing(doing, seconds)}"
     :set_out(raid) => "You creep into the {raid.fox.garden} garden for {carrots(raid.haul)}..."
     :got_away(raid, total) => "{raid.fox.title} never sees you. {of_gain(raid.haul, total)}"
+    :caught(raid) => """
+      SNAP! {raid.fox.title} has you by the ears. "Now, where would you hate to be thrown?"
+      He eyes the {grounds()}.
+      You have {plea_seconds}s to beg, boast or shrug, as in: beg bog boast gorse
+      """
+    :thrown(throw) => of_throw(throw)
+    :bolted(fox, kept, total) => {
+      "Home! You bolt, and {fox.title} sees that he's been had. {of_gain(kept, total)}"
+    }
+    :limped(lost, seconds) => "Ouch. You limp off{dropping(lost)}, and lose a turn ({seconds}s)."
+    :howled(lost, seconds) => "Not here! You howl{dropping(lost)}, and lose two turns ({seconds}s)."
+    :recovered => "You shake yourself off. You're back in play."
   }
 }
+
+fn of_throw(throw: Throw) -> Text {
+  "\"{jeer(throw.manner)}\" says {throw.fox.title}, and flings you into the {throw.ground.name}."
+}
+
+table jeer(manner: Manner) -> Str {
+  :beg     => "Anywhere but there? Then there it is,"
+  :boast   => "Brave words. I can see your whiskers trembling,"
+  :shrug   => "Nobody cares as little as that,"
+  :silence => "There's one place you took care not to mention,"
+}
+
+fn dropping(haul: Int) -> Text {
+  if haul == 0 { "" } else { ", dropping {carrots(haul)}" }
+}
+
+fn grounds() -> Text { Ground.all.map(ground => ground.name).join(", ") }
 
 fn of_view(view: View) -> Text {
   rabbit = view.rabbit
@@ -60,6 +99,8 @@ fn of_doing(doing: Doing, seconds: Int) -> Text {
   match doing {
     :nothing => "You're free to roam."
     :raiding(raid) => "You're raiding the {raid.fox.garden} garden ({seconds}s)."
+    :held(raid, _) => "{raid.fox.title} is waiting for you to beg, boast or shrug ({seconds}s)."
+    :recovering(_) => "You're lying low ({seconds}s)."
   }
 }
 

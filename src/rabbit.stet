@@ -3,12 +3,14 @@ import ./fox { Fox }
 import ./secret { Secret }
 
 pub const raid_seconds = 5
+pub const plea_seconds = 30
+pub const turn_seconds = 10
 pub const max_haul = 10
 
 pub type Haul = Int where 0 <= it <= max_haul
 pub data Raid { fox: Fox, haul: Haul }
 
-pub type Doing = nothing | raiding(Raid)
+pub type Doing = nothing | raiding(Raid) | held(Raid, caught_at: Int) | recovering(caught_at: Int)
 
 pub type Rabbit {
   pub readonly name: Text,
@@ -18,10 +20,24 @@ pub type Rabbit {
   pub readonly until: Int = 0,  // when what it's doing ends by itself
 }
   claim every method { @carrots >= old @carrots }
+  // Each stage of a capture ends soon enough to leave time for the rest.
+  claim match @doing {
+    :held(_, caught_at) => @until <= caught_at + plea_seconds
+    :recovering(caught_at) => @until <= caught_at + plea_seconds + 2 * turn_seconds
+    :nothing | :raiding(_) => true
+  }
 
 pub fn Rabbit.new(name: Str, secret: Secret) -> Rabbit { Rabbit { name, secret } }
 
 pub fn Rabbit.is_free(self) -> Bool { @doing is :nothing }
+
+// When the rabbit was caught, if it's not back in play yet.
+pub fn Rabbit.caught_at(self) -> Int? {
+  match @doing {
+    :held(_, at) | :recovering(at) => at
+    :nothing | :raiding(_) => none
+  }
+}
 
 pub fn Rabbit.is_due(self, now: Int) -> Bool { not @is_free() and now >= @until }
 
@@ -30,6 +46,19 @@ pub fn Rabbit.start_raid(edit self, raid: Raid, now: Int) {
 
   @doing = :raiding(raid)
   @until = now + raid_seconds
+}
+
+pub fn Rabbit.get_caught(edit self, raid: Raid, now: Int) {
+  @doing = :held(raid, now)
+  @until = now + plea_seconds
+}
+
+// Drops the haul, and sits out some turns.
+pub fn Rabbit.lose_turns(edit self, turns: Int, now: Int) {
+  proved require 1 <= turns <= 2 and now <= @until and @doing is :held(_, _)
+
+  @doing = :recovering(@caught_at() else panic("the rabbit is a captive"))
+  @until = now + turns * turn_seconds
 }
 
 pub fn Rabbit.come_home(edit self, haul: Haul) {

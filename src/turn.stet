@@ -1,23 +1,84 @@
 // What happens to one rabbit when its player moves, or when its time is up.
+import ./fox { Fox }
+import ./mind { Roll, roll_sides }
 import ./news { Post }
-import ./rabbit { Rabbit, Raid }
+import ./plea { Plea }
+import ./rabbit { Haul, Rabbit, Raid, max_haul }
+import ./skulk { Skulk, Throw }
 
 pub fn raid(edit rabbit: Rabbit, edit post: Post, plan: Raid, now: Int) {
-  if not rabbit.is_free() {
-    return post.tell(rabbit.name, :busy(rabbit.doing, rabbit.until - now))
-  }
-
+  if not rabbit.is_free() { return refuse(rabbit, edit post, now) }
   rabbit.start_raid(plan, now)
   post.tell(rabbit.name, :set_out(plan))
 }
 
-pub fn pass_time(edit rabbit: Rabbit, edit post: Post, now: Int) {
+pub fn plead(edit rabbit: Rabbit, edit skulk: Skulk, edit post: Post, plea: Plea, now: Int) {
+  proved require rabbit.is_free() or now <= rabbit.until
+
+  :held(raid, _) = rabbit.doing else return refuse(rabbit, edit post, now)
+  throw = decide(skulk, raid.fox, rabbit.name, plea, Random.below(roll_sides))
+  post.tell(rabbit.name, :thrown(throw))
+  land(edit rabbit, edit skulk, edit post, throw, raid.haul, now)
+}
+
+fn decide(skulk: Skulk, fox: Fox, name: Str, plea: Plea, roll: Roll) -> Throw {
+  ground = skulk.mind(fox).choose(name, plea, roll)
+  Throw { fox, rabbit: name, manner: plea.manner(ground), ground }
+}
+
+// The secret first matters here, once the fox has let go.
+fn land(
+  edit rabbit: Rabbit,
+  edit skulk: Skulk,
+  edit post: Post,
+  throw: Throw,
+  haul: Haul,
+  now: Int,
+) {
+  proved require now <= rabbit.until and rabbit.doing is :held(_, _)
+
+  if throw.ground == rabbit.secret.home {
+    rabbit.come_home(haul)
+    skulk.watch(throw, :bolted, now)
+    post.tell(rabbit.name, :bolted(throw.fox, haul, rabbit.carrots))
+  } else if throw.ground == rabbit.secret.dread {
+    rabbit.lose_turns(2, now)
+    skulk.watch(throw, :howled, now)
+    post.tell(rabbit.name, :howled(haul, rabbit.until - now))
+  } else {
+    rabbit.lose_turns(1, now)
+    skulk.watch(throw, :limped, now)
+    post.tell(rabbit.name, :limped(haul, rabbit.until - now))
+  }
+}
+
+pub fn pass_time(edit rabbit: Rabbit, edit skulk: Skulk, edit post: Post, now: Int) {
+  proved require rabbit.is_free() or now <= rabbit.until
+  claim rabbit.is_free() or now < rabbit.until
+
   if not rabbit.is_due(now) { return }
   match rabbit.doing {
     :nothing => {}
-    :raiding(plan) => {
-      rabbit.come_home(plan.haul)
-      post.tell(rabbit.name, :got_away(plan, rabbit.carrots))
+    :raiding(plan) => end_raid(edit rabbit, edit post, plan, now)
+    :held(_, _) => plead(edit rabbit, edit skulk, edit post, Plea {}, now)
+    :recovering(_) => {
+      rabbit.come_home(0)
+      post.tell(rabbit.name, :recovered)
     }
   }
+}
+
+// Each carrot adds a tenth to the chance of being caught.
+fn end_raid(edit rabbit: Rabbit, edit post: Post, plan: Raid, now: Int) {
+  if Random.below(max_haul) < plan.haul {
+    rabbit.get_caught(plan, now)
+    post.tell(rabbit.name, :caught(plan))
+  } else {
+    rabbit.come_home(plan.haul)
+    post.tell(rabbit.name, :got_away(plan, rabbit.carrots))
+  }
+}
+
+fn refuse(rabbit: Rabbit, edit post: Post, now: Int) {
+  post.tell(rabbit.name, :not_now(rabbit.doing, rabbit.until - now))
 }

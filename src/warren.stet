@@ -4,12 +4,20 @@ import ./ground { Ground }
 import ./news { Post, Score, View }
 import ./rabbit { Rabbit }
 import ./secret
+import ./skulk { Skulk }
 import ./turn
 
 pub type Warren {
   pub readonly now: Int = 0,  // in seconds since the game began
   rabbits: Map<Text, Rabbit> = Map(),
+  skulk: Skulk = Skulk.new(),
 }
+  // Nothing that a rabbit is doing is ever overdue.
+  claim every _, rabbit in @rabbits { rabbit.is_free() or @now < rabbit.until }
+  // No rabbit has been a captive for as long as a minute.
+  claim every _, rabbit in @rabbits {
+    if rabbit.caught_at() is some(at) { @now - at < 60 }
+  }
 
 pub fn Warren.new() -> Warren { Warren {} }
 
@@ -31,6 +39,7 @@ pub fn Warren.play(edit self, edit post: Post, name: Str, move: Move) {
     :look => post.tell(name, :looked(View { rabbit: @rabbits[name], now: @now }))
     :who => post.tell(name, :scores(@scores()))
     :raid(plan) => turn.raid(edit @rabbits[name], edit post, plan, @now)
+    :plead(plea) => turn.plead(edit @rabbits[name], edit @skulk, edit post, plea, @now)
   }
 }
 
@@ -39,7 +48,8 @@ pub fn Warren.tick(edit self, edit post: Post) {
   claim @now == old @now + 1
 
   @now += 1
-  for _, edit rabbit in @rabbits { turn.pass_time(edit rabbit, edit post, @now) }
+  @skulk.forget_stale(@now)
+  for _, edit rabbit in @rabbits { turn.pass_time(edit rabbit, edit @skulk, edit post, @now) }
 }
 
 fn Warren.homes(self) -> List<Ground> { @rabbits.map((_, rabbit) => rabbit.secret.home) }

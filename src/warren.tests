@@ -1,9 +1,15 @@
 import ./command
+import ./fox { Fox }
 import ./prose
+import ./secret { Secret }
 
+// Every rabbit here is at home in the briars, and dreads the bog.
 fn warren_of(names: [Str]) -> Warren {
-  var warren = Warren.new(), post = Post {}
-  for name in names { expect warren.join(edit post, name) }
+  var warren = Warren.new()
+  for name in names {
+    warren.rabbits[name] = Rabbit.new(name, Secret { home: :briars, dread: :bog })
+  }
+
   warren
 }
 
@@ -29,11 +35,63 @@ fn Warren.wait(edit self, name: Str, seconds: Int) -> Text {
   text_for(post, name)
 }
 
+// A raid for ten carrots always ends in a capture.
+fn Warren.get_caught(edit self, name: Str, fox: Fox) {
+  _ = @send(name, "raid {fox.name} 10")
+  expect @wait(name, 5).starts_with("SNAP! {fox.title} has you")
+}
+
 test "a raid takes five seconds, in which the rabbit can't start another" {
   var warren = warren_of(["Hazel", "Fiver"])
   expect warren.send("Hazel", "raid mill 3") == "You creep into the mill garden for 3 carrots..."
   expect warren.wait("Hazel", 4) == ""
   expect warren.send("Hazel", "raid abbey") == "Not now. You're raiding the mill garden (1s)."
-  expect warren.wait("Hazel", 1) == "Rufus never sees you. You bring home 3 carrots, and have 3."
-  expect warren.send("Fiver", "who") == "Hazel            3 carrots\nFiver            0 carrots"
+  expect warren.wait("Hazel", 1).contains("Rufus")
+}
+
+test "about three in ten raids for three carrots are caught, and the rest bring them home" {
+  var escapes = 0
+  for _ in 0..1000 {
+    var warren = warren_of(["Hazel", "Fiver"])
+    _ = warren.send("Hazel", "raid mill 3")
+    told = warren.wait("Hazel", 5)
+    if told.starts_with("SNAP!") { continue }
+    escapes += 1
+    expect told == "Rufus never sees you. You bring home 3 carrots, and have 3."
+    expect warren.send("Fiver", "who") == "Hazel            3 carrots\nFiver            0 carrots"
+  }
+
+  expect 620 < escapes < 780
+}
+
+test "a rabbit that's thrown home keeps its haul, but not twice from one fox" {
+  var warren = warren_of(["Hazel"])
+  warren.get_caught("Hazel", :reynard)
+  expect warren.send("Hazel", "beg briars").contains("flings you into the briars.")
+  expect warren.rabbits["Hazel"].carrots == 10
+
+  warren.get_caught("Hazel", :reynard)
+  expect not warren.send("Hazel", "beg briars").contains("briars")
+  expect warren.rabbits["Hazel"].carrots == 10
+}
+
+test "rough ground costs the haul and a turn, and dreaded ground two turns" {
+  (plea, landing, seconds) = each(
+    ("beg gorse", "You limp off, dropping 10 carrots, and lose a turn (10s).", 10),
+    ("beg bog", "You howl, dropping 10 carrots, and lose two turns (20s).", 20),
+  )
+  var warren = warren_of(["Hazel"])
+  warren.get_caught("Hazel", :tod)
+  expect warren.send("Hazel", plea).ends_with(landing)
+  expect warren.wait("Hazel", seconds - 1) == ""
+  expect warren.send("Hazel", each("raid mill", "beg briars")) == "Not now. You're lying low (1s)."
+  expect warren.wait("Hazel", 1).ends_with("You're back in play.")
+  expect warren.rabbits["Hazel"].carrots == 0
+}
+
+test "a rabbit that never pleads is thrown as if it had kept silent" {
+  var warren = warren_of(["Hazel"])
+  warren.get_caught("Hazel", :tod)
+  expect warren.wait("Hazel", 29) == ""
+  expect warren.wait("Hazel", 1).contains("took care not to mention")
 }

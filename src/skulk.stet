@@ -1,0 +1,31 @@
+// All of the foxes, and how stories reach them.
+import arrays
+import ./fox { Fox }
+import ./ground { Ground }
+import ./mind { Mind }
+import ./plea { Manner }
+import ./story { Outcome, Story }
+
+// The minds are frozen because every change to the game copies the skulk, and few of them edit it.
+pub type Skulk { minds: [Frozen<Mind>; 4], incidents: Int = 0 }
+
+pub fn Skulk.new() -> Skulk {
+  Skulk { minds: arrays.map(Fox.all, fox => Frozen.of(Mind.new(fox.hunch))) }
+}
+
+pub fn Skulk.mind(self, fox: Fox) -> read Mind { @minds[Int(fox)].value }
+
+// All that a fox knows of a rabbit that it has thrown, until it sees what the rabbit does next.
+pub data Throw { fox: Fox, rabbit: Text, manner: Manner, ground: Ground }
+
+pub fn Skulk.watch(edit self, throw: Throw, outcome: Outcome, now: Int) {
+  Throw { fox, rabbit, manner, ground } = throw
+  story = Story { id: @incidents, at: now, witness: fox, rabbit, manner, ground, outcome }
+  @incidents += 1
+  @minds[Int(fox)].edit_value(mind => mind.hear(story))
+}
+
+// The foxes all forget a story at once, so none can hear it again as news.
+pub fn Skulk.forget_stale(edit self, now: Int) {
+  for edit frozen in @minds { frozen.edit_value(mind => mind.forget_stale(now)) }
+}
