@@ -9,7 +9,7 @@ const usual_haul = 5
 
 pub type Command = play(Move) | help | quit
 
-pub type Move = look | who | raid(Raid) | plead(Plea)
+pub type Move = look | who | raid(Raid) | plead(Plea) | spy
 
 pub type Mistake =
   | unknown_command
@@ -30,6 +30,7 @@ pub fn parse(line: Str) -> Command fails Mistake {
     ["raid"] => fail Mistake.unknown_garden
     ["raid", garden] => :play(:raid(Raid { fox: parse_fox(garden), haul: usual_haul }))
     ["raid", garden, haul] => :play(:raid(Raid { fox: parse_fox(garden), haul: parse_haul(haul) }))
+    ["spy"] => :play(:spy)
     ["hush"] => :play(:plead(Plea {}))
     ["beg" | "boast" | "shrug", ..] => :play(:plead(parse_plea(words)))
     else => fail Mistake.unknown_command

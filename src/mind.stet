@@ -31,6 +31,21 @@ pub fn Mind.hear(edit self, story: Story) {
   if not @stories.has(story.id) { @stories[story.id] = story }
 }
 
+// Hears every story that another fox knows, and returns the ones that were new.
+pub fn Mind.listen_to(edit self, teller: Mind) -> List<Story> {
+  claim every id: Int {
+    @stories.get(id) == ((old @stories).get(id) else teller.stories.get(id))
+  }
+
+  var fresh = List<Story>()
+  for id, story in teller.stories {
+    if not @stories.has(id) { fresh.push(story) }
+    @hear(story)
+  }
+
+  fresh
+}
+
 pub fn Mind.forget_stale(edit self, now: Int) {
   @stories.retain((_, story) => now < story.at + memory_seconds)
 }

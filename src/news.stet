@@ -1,5 +1,6 @@
 // What the game tells its players, before it's put into words.
 import ./fox { Fox }
+import ./gossip { Gossip, Meeting, Reputation }
 import ./rabbit { Doing, Haul, Rabbit, Raid }
 import ./secret { Secret }
 import ./skulk { Throw }
@@ -17,6 +18,8 @@ pub type News =
   | limped(lost: Haul, seconds: Int)
   | howled(lost: Haul, seconds: Int)
   | recovered
+  | hid(Meeting, seconds: Int)
+  | overheard(Gossip, Reputation)
 
 // What a rabbit sees when it looks around.
 pub data View { rabbit: Rabbit, now: Int }

@@ -1,12 +1,14 @@
 // The words that players read. Each text here leaves off its last newline.
 import ./command { Mistake, max_name_size }
 import ./fox { Fox }
+import ./gossip { Gossip, Meeting, Opinion, Reputation }
 import ./ground { Ground }
 import ./news { News, View }
 import ./plea { Manner }
 import ./rabbit { Doing, max_haul, plea_seconds }
 import ./secret { Secret }
 import ./skulk { Throw }
+import ./story { Story }
 
 pub const greeting = """
   ANYWHERE BUT THE BRIARS
@@ -20,6 +22,7 @@ pub const help = """
   boast GROUND        "I'd love it there!"
   shrug GROUND        "It's all the same to me." Mix them: beg bog boast gorse
   hush                say nothing
+  spy                 hide at the old oak, and overhear the next foxes to meet there
   look                see how things stand
   who                 see who has the most carrots
   quit                leave, and give up your carrots
@@ -65,7 +68,47 @@ pub fn of_news(news: News) -> Text {
     :limped(lost, seconds) => "Ouch. You limp off{dropping(lost)}, and lose a turn ({seconds}s)."
     :howled(lost, seconds) => "Not here! You howl{dropping(lost)}, and lose two turns ({seconds}s)."
     :recovered => "You shake yourself off. You're back in play."
+    :hid(meeting, seconds) =>
+      "You hide among the old oak's roots, to wait for {of_pair(meeting)} ({seconds}s)."
+    :overheard(talk, reputation) => of_gossip(talk, reputation)
   }
+}
+
+fn of_pair(meeting: Meeting) -> Text { "{meeting.first.title} and {meeting.second.title}" }
+
+fn of_gossip(talk: Gossip, reputation: Reputation) -> Text {
+  var lines: List<Text> = [
+    "{of_pair(talk.meeting)} meet, and swap {talk.swapped.with_noun("new story", "new stories")}.",
+  ]
+  for story in talk.latest { lines.push("  {of_story(story)}") }
+  lines.push("How much real fear they hear in each plea, out of 100:")
+  for opinion in talk.opinions { lines.push("  {of_opinion(opinion)}") }
+  known = reputation.map(((outcome, ground)) => "{outcome.name} in the {ground.name}")
+  lines.push(
+    if known.is_empty() {
+      "They know nothing of you."
+    } else {
+      "They know that you {known.join(", and ")}."
+    }
+  )
+  lines.push("You creep away.")
+  lines.join("\n")
+}
+
+fn of_story(story: Story) -> Text {
+  "\"{story.rabbit} {spoke(story.manner)} the {story.ground.name}. {story.witness.title} threw it there, and it {story.outcome.name}.\""
+}
+
+table spoke(manner: Manner) -> Str {
+  :beg     => "begged to be spared"
+  :boast   => "boasted about"
+  :shrug   => "shrugged at"
+  :silence => "never mentioned"
+}
+
+fn of_opinion(opinion: Opinion) -> Text {
+  trusts = opinion.trusts.map(((manner, trust)) => "{manner.name} {trust}")
+  "{opinion.fox.title}: {trusts.join(", ")}"
 }
 
 fn of_throw(throw: Throw) -> Text {
@@ -87,11 +130,13 @@ fn grounds() -> Text { Ground.all.map(ground => ground.name).join(", ") }
 
 fn of_view(view: View) -> Text {
   rabbit = view.rabbit
+  meeting = gossip.next_meeting(view.now)
   gardens = Fox.all.map(fox => "{fox.garden} ({fox.title})").join(", ")
   """
     {of_doing(rabbit.doing, rabbit.until - view.now)} You have {carrots(rabbit.carrots)}.
     {of_secret(rabbit.secret)}
     Gardens: {gardens}.
+    {of_pair(meeting)} meet at the old oak in {meeting.at - view.now}s.
     """
 }
 
@@ -99,6 +144,7 @@ fn of_doing(doing: Doing, seconds: Int) -> Text {
   match doing {
     :nothing => "You're free to roam."
     :raiding(raid) => "You're raiding the {raid.fox.garden} garden ({seconds}s)."
+    :spying => "You're hiding at the old oak ({seconds}s)."
     :held(raid, _) => "{raid.fox.title} is waiting for you to beg, boast or shrug ({seconds}s)."
     :recovering(_) => "You're lying low ({seconds}s)."
   }

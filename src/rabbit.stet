@@ -10,7 +10,12 @@ pub const max_haul = 10
 pub type Haul = Int where 0 <= it <= max_haul
 pub data Raid { fox: Fox, haul: Haul }
 
-pub type Doing = nothing | raiding(Raid) | held(Raid, caught_at: Int) | recovering(caught_at: Int)
+pub type Doing =
+  | nothing
+  | raiding(Raid)
+  | spying
+  | held(Raid, caught_at: Int)
+  | recovering(caught_at: Int)
 
 pub type Rabbit {
   pub readonly name: Text,
@@ -24,7 +29,7 @@ pub type Rabbit {
   claim match @doing {
     :held(_, caught_at) => @until <= caught_at + plea_seconds
     :recovering(caught_at) => @until <= caught_at + plea_seconds + 2 * turn_seconds
-    :nothing | :raiding(_) => true
+    :nothing | :raiding(_) | :spying => true
   }
 
 pub fn Rabbit.new(name: Str, secret: Secret) -> Rabbit { Rabbit { name, secret } }
@@ -35,7 +40,7 @@ pub fn Rabbit.is_free(self) -> Bool { @doing is :nothing }
 pub fn Rabbit.caught_at(self) -> Int? {
   match @doing {
     :held(_, at) | :recovering(at) => at
-    :nothing | :raiding(_) => none
+    :nothing | :raiding(_) | :spying => none
   }
 }
 
@@ -46,6 +51,13 @@ pub fn Rabbit.start_raid(edit self, raid: Raid, now: Int) {
 
   @doing = :raiding(raid)
   @until = now + raid_seconds
+}
+
+pub fn Rabbit.start_spying(edit self, until: Int) {
+  require @is_free()
+
+  @doing = :spying
+  @until = until
 }
 
 pub fn Rabbit.get_caught(edit self, raid: Raid, now: Int) {

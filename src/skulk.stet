@@ -25,6 +25,16 @@ pub fn Skulk.watch(edit self, throw: Throw, outcome: Outcome, now: Int) {
   @minds[Int(fox)].edit_value(mind => mind.hear(story))
 }
 
+// Returns the stories that were new to one of the two.
+pub fn Skulk.swap_stories(edit self, first: Fox, second: Fox) -> List<Story> {
+  @tell(first, second) + @tell(second, first)
+}
+
+fn Skulk.tell(edit self, teller: Fox, listener: Fox) -> List<Story> {
+  told = @minds[Int(teller)]
+  @minds[Int(listener)].edit_value(mind => mind.listen_to(told.value))
+}
+
 // The foxes all forget a story at once, so none can hear it again as news.
 pub fn Skulk.forget_stale(edit self, now: Int) {
   for edit frozen in @minds { frozen.edit_value(mind => mind.forget_stale(now)) }

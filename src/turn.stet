@@ -1,5 +1,6 @@
 // What happens to one rabbit when its player moves, or when its time is up.
 import ./fox { Fox }
+import ./gossip { Gossip }
 import ./mind { Roll, roll_sides }
 import ./news { Post }
 import ./plea { Plea }
@@ -10,6 +11,13 @@ pub fn raid(edit rabbit: Rabbit, edit post: Post, plan: Raid, now: Int) {
   if not rabbit.is_free() { return refuse(rabbit, edit post, now) }
   rabbit.start_raid(plan, now)
   post.tell(rabbit.name, :set_out(plan))
+}
+
+pub fn spy(edit rabbit: Rabbit, edit post: Post, now: Int) {
+  if not rabbit.is_free() { return refuse(rabbit, edit post, now) }
+  meeting = gossip.next_meeting(now)
+  rabbit.start_spying(meeting.at)
+  post.tell(rabbit.name, :hid(meeting, meeting.at - now))
 }
 
 pub fn plead(edit rabbit: Rabbit, edit skulk: Skulk, edit post: Post, plea: Plea, now: Int) {
@@ -52,7 +60,8 @@ fn land(
   }
 }
 
-pub fn pass_time(edit rabbit: Rabbit, edit skulk: Skulk, edit post: Post, now: Int) {
+// `talk` is what was said at this second's meeting, if there was one.
+pub fn pass_time(edit rabbit: Rabbit, edit skulk: Skulk, edit post: Post, talk: Gossip?, now: Int) {
   proved require rabbit.is_free() or now <= rabbit.until
   claim rabbit.is_free() or now < rabbit.until
 
@@ -60,6 +69,14 @@ pub fn pass_time(edit rabbit: Rabbit, edit skulk: Skulk, edit post: Post, now: I
   match rabbit.doing {
     :nothing => {}
     :raiding(plan) => end_raid(edit rabbit, edit post, plan, now)
+    :spying => {
+      heard = talk else panic("a spy's wait ends at a meeting")
+      rabbit.come_home(0)
+      post.tell(
+        rabbit.name,
+        :overheard(heard, gossip.reputation(skulk, heard.meeting.first, rabbit.name)),
+      )
+    }
     :held(_, _) => plead(edit rabbit, edit skulk, edit post, Plea {}, now)
     :recovering(_) => {
       rabbit.come_home(0)

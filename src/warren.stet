@@ -1,5 +1,6 @@
 // The whole game. Its rules never wait, and they post news for the players in place of sending it.
 import ./command { Move }
+import ./gossip
 import ./ground { Ground }
 import ./news { Post, Score, View }
 import ./rabbit { Rabbit }
@@ -39,6 +40,7 @@ pub fn Warren.play(edit self, edit post: Post, name: Str, move: Move) {
     :look => post.tell(name, :looked(View { rabbit: @rabbits[name], now: @now }))
     :who => post.tell(name, :scores(@scores()))
     :raid(plan) => turn.raid(edit @rabbits[name], edit post, plan, @now)
+    :spy => turn.spy(edit @rabbits[name], edit post, @now)
     :plead(plea) => turn.plead(edit @rabbits[name], edit @skulk, edit post, plea, @now)
   }
 }
@@ -47,9 +49,13 @@ pub fn Warren.play(edit self, edit post: Post, name: Str, move: Move) {
 pub fn Warren.tick(edit self, edit post: Post) {
   claim @now == old @now + 1
 
+  meeting = gossip.next_meeting(@now)
   @now += 1
   @skulk.forget_stale(@now)
-  for _, edit rabbit in @rabbits { turn.pass_time(edit rabbit, edit @skulk, edit post, @now) }
+  talk = if meeting.at == @now { some(gossip.hold(meeting, edit @skulk)) } else { none }
+  for _, edit rabbit in @rabbits {
+    turn.pass_time(edit rabbit, edit @skulk, edit post, talk, @now)
+  }
 }
 
 fn Warren.homes(self) -> List<Ground> { @rabbits.map((_, rabbit) => rabbit.secret.home) }

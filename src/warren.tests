@@ -95,3 +95,67 @@ test "a rabbit that never pleads is thrown as if it had kept silent" {
   expect warren.wait("Hazel", 29) == ""
   expect warren.wait("Hazel", 1).contains("took care not to mention")
 }
+
+// Who knows of the game's first incident.
+fn Warren.in_the_know(self) -> List<Fox> { Fox.all.filter(fox => @skulk.mind(fox).stories.has(0)) }
+
+test "a story spreads only at meetings, counts once, and is forgotten by all at once" {
+  var warren = warren_of(["Hazel"])
+  warren.get_caught("Hazel", :reynard)
+  _ = warren.send("Hazel", "beg briars")
+  _ = warren.wait("Hazel", 14)
+  expect warren.in_the_know() == [:reynard]
+  _ = warren.wait("Hazel", 1)
+  expect warren.in_the_know() == [:reynard, :tod]
+  _ = warren.wait("Hazel", 60)
+  expect warren.in_the_know() == [:reynard, :tod, :vesper, :rufus]
+
+  // It has now gone around the rota twice. Once, it takes 75 to 225 / 4, and 45 to 135 / 4.
+  _ = warren.wait("Hazel", 224)
+  expect Fox.all.map(fox => warren.skulk.mind(fox).trust(:beg)) == [56, 56, 33, 33]
+  _ = warren.wait("Hazel", 1)
+  expect warren.in_the_know() == []
+}
+
+test "a fox that hasn't heard falls for the trick, and one that has doesn't" {
+  var warren = warren_of(["Hazel"])
+  warren.get_caught("Hazel", :reynard)
+  _ = warren.send("Hazel", "beg briars")
+  has_heard = each(false, true)
+  if has_heard { _ = warren.wait("Hazel", 15) }
+  warren.get_caught("Hazel", :tod)
+  expect warren.send("Hazel", "beg briars").contains("into the briars") == not has_heard
+}
+
+test "two incidents that look alike both count" {
+  var warren = warren_of(["Hazel"])
+  for _ in 0..2 {
+    warren.get_caught("Hazel", :reynard)
+    _ = warren.send("Hazel", "beg bog")
+    _ = warren.wait("Hazel", 20)
+  }
+
+  expect warren.skulk.mind(:reynard).trust(:beg) == (3 * 75 + 2 * 100) / 5
+}
+
+test "a spy hears the stories, the foxes' opinions and its own reputation, and others don't" {
+  var warren = warren_of(["Hazel", "Fiver"])
+  warren.get_caught("Hazel", :reynard)
+  _ = warren.send("Hazel", "beg briars")
+  expect warren.send("Hazel", "spy").ends_with("to wait for Reynard and Tod (15s).")
+  expect warren.send("Hazel", "raid mill").starts_with("Not now.")
+  var same_game = copy warren
+  expect same_game.wait("Fiver", 15) == ""
+  expect warren.wait("Hazel", 15) == """
+    Reynard and Tod meet, and swap 1 new story.
+      "Hazel begged to be spared the briars. Reynard threw it there, and it bolted."
+    How much real fear they hear in each plea, out of 100:
+      Reynard: beg 56, silence 50, boast 45, shrug 45
+      Tod: beg 56, silence 50, boast 45, shrug 45
+    They know that you bolted in the briars.
+    You creep away.
+    """
+
+  _ = warren.send("Fiver", "spy")
+  expect warren.wait("Fiver", 20).contains("They know nothing of you.")
+}

@@ -1,0 +1,70 @@
+// When the foxes meet, and what a spy can overhear.
+import ./fox { Fox }
+import ./ground { Ground }
+import ./plea { Manner }
+import ./skulk { Skulk }
+import ./story { Outcome, Story }
+
+const meeting_seconds = 20
+const max_stories_overheard = 5
+
+// Every pair meets in turn.
+const rota: [(Fox, Fox); 6] = [
+  (:reynard, :tod),
+  (:vesper, :rufus),
+  (:reynard, :vesper),
+  (:tod, :rufus),
+  (:reynard, :rufus),
+  (:tod, :vesper),
+]
+
+pub data Meeting { first: Fox, second: Fox, at: Int }
+
+// Returns the first meeting that comes after `now`.
+pub fn next_meeting(now: Int) -> Meeting {
+  claim result.at > now
+
+  held = now.floor_div(meeting_seconds)
+  (first, second) = rota[held.floor_mod(rota.size)]
+  Meeting { first, second, at: (held + 1) * meeting_seconds }
+}
+
+// What every spy at a meeting hears.
+pub data Gossip {
+  meeting: Meeting,
+  swapped: Int,         // how many stories were new to one of the two
+  latest: List<Story>,  // the last few of those
+  opinions: List<Opinion>,
+}
+
+// How far one fox trusts each manner, with the most trusted first.
+pub data Opinion { fox: Fox, trusts: List<(Manner, Int)> }
+
+pub fn hold(meeting: Meeting, edit skulk: Skulk) -> Gossip {
+  var swapped = skulk.swap_stories(meeting.first, meeting.second)
+  swapped.sort_by_int(story => story.id)
+  Gossip {
+    meeting,
+    swapped: swapped.size,
+    latest: copy swapped.last_items(max_stories_overheard),
+    opinions: [opinion(skulk, meeting.first), opinion(skulk, meeting.second)],
+  }
+}
+
+fn opinion(skulk: Skulk, fox: Fox) -> Opinion {
+  var trusts = Manner.all.map(manner => (manner, skulk.mind(fox).trust(manner)))
+  trusts.sort_by_int(((_, trust)) => -trust)
+  Opinion { fox, trusts }
+}
+
+// Each different thing that a fox knows this rabbit to have done.
+pub type Reputation = Set<(Outcome, Ground)>
+
+pub fn reputation(skulk: Skulk, fox: Fox, rabbit: Str) -> Reputation {
+  var known = Set<(Outcome, Ground)>()
+  for _, story in skulk.mind(fox).stories {
+    if story.rabbit == rabbit { known.add((story.outcome, story.ground)) }
+  }
+
+  known
+}
