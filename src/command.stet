@@ -9,7 +9,9 @@ const usual_haul = 5
 
 pub type Command = play(Move) | help | quit
 
-pub type Move = look | who | raid(Raid) | plead(Plea) | spy
+pub type Move = look | who | raid(Raid) | plead(Plea) | react(Reaction) | spy
+
+pub type Reaction = bolt | howl
 
 pub type Mistake =
   | unknown_command
@@ -27,9 +29,12 @@ pub fn parse(line: Str) -> Command fails Mistake {
     ["quit"] => :quit
     [] | ["look"] => :play(:look)
     ["who"] => :play(:who)
-    ["raid"] => fail Mistake.unknown_garden
+    ["raid" | "surrender"] => fail Mistake.unknown_garden
     ["raid", garden] => :play(:raid(Raid { fox: parse_fox(garden), haul: usual_haul }))
     ["raid", garden, haul] => :play(:raid(Raid { fox: parse_fox(garden), haul: parse_haul(haul) }))
+    ["surrender", fox] => :play(:raid(Raid { fox: parse_fox(fox), haul: 0 }))
+    ["bolt"] => :play(:react(:bolt))
+    ["howl"] => :play(:react(:howl))
     ["spy"] => :play(:spy)
     ["hush"] => :play(:plead(Plea {}))
     ["beg" | "boast" | "shrug", ..] => :play(:plead(parse_plea(words)))

@@ -14,6 +14,8 @@ pub type News =
   | got_away(Raid, total: Int)
   | caught(Raid)
   | thrown(Throw)
+  | landed_home(Throw, Haul)
+  | pretended(Throw, lost: Haul, seconds: Int)
   | bolted(Fox, kept: Haul, total: Int)
   | limped(lost: Haul, seconds: Int)
   | howled(lost: Haul, seconds: Int)

@@ -5,7 +5,7 @@ import ./gossip { Gossip, Meeting, Opinion, Reputation }
 import ./ground { Ground }
 import ./news { News, View }
 import ./plea { Manner }
-import ./rabbit { Doing, max_haul, plea_seconds }
+import ./rabbit { Doing, max_haul, plea_seconds, reaction_seconds }
 import ./secret { Secret }
 import ./skulk { Throw }
 import ./story { Story }
@@ -22,6 +22,9 @@ pub const help = """
   boast GROUND        "I'd love it there!"
   shrug GROUND        "It's all the same to me." Mix them: beg bog boast gorse
   hush                say nothing
+  bolt                once you're thrown home: run off with your haul
+  howl                fake agony. It costs your haul and a turn, but he believes you
+  surrender FOX       get caught with empty paws, to plant a story
   spy                 hide at the old oak, and overhear the next foxes to meet there
   look                see how things stand
   who                 see who has the most carrots
@@ -54,6 +57,7 @@ pub fn of_news(news: News) -> Text {
       scores.map(score => "{score.name.pad_end(max_name_size)} {carrots(score.carrots)}").join("\n")
     }
     :not_now(doing, seconds) => "Not now. {of_doing(doing, seconds)}"
+    :set_out(raid) if raid.haul == 0 => "You stroll up to {raid.fox.title} with empty paws..."
     :set_out(raid) => "You creep into the {raid.fox.garden} garden for {carrots(raid.haul)}..."
     :got_away(raid, total) => "{raid.fox.title} never sees you. {of_gain(raid.haul, total)}"
     :caught(raid) => """
@@ -62,8 +66,16 @@ pub fn of_news(news: News) -> Text {
       You have {plea_seconds}s to beg, boast or shrug, as in: beg bog boast gorse
       """
     :thrown(throw) => of_throw(throw)
+    :landed_home(throw, haul) => """
+      Home sweet home! But {throw.fox.title} is watching. You have {reaction_seconds}s to choose:
+        bolt   keep {carrots(haul)}, and let him see that he's been had
+        howl   give up your haul and a turn, and he'll think that you hate it here
+      """
+    :pretended(throw, lost, seconds) => {
+      "You howl and thrash{dropping(lost)}, and lose a turn ({seconds}s). {throw.fox.title} believes every bit of it."
+    }
     :bolted(fox, kept, total) => {
-      "Home! You bolt, and {fox.title} sees that he's been had. {of_gain(kept, total)}"
+      "You bolt, and {fox.title} sees that he's been had. {of_gain(kept, total)}"
     }
     :limped(lost, seconds) => "Ouch. You limp off{dropping(lost)}, and lose a turn ({seconds}s)."
     :howled(lost, seconds) => "Not here! You howl{dropping(lost)}, and lose two turns ({seconds}s)."
@@ -143,9 +155,11 @@ fn of_view(view: View) -> Text {
 fn of_doing(doing: Doing, seconds: Int) -> Text {
   match doing {
     :nothing => "You're free to roam."
+    :raiding(raid) if raid.haul == 0 => "You're strolling up to {raid.fox.title} ({seconds}s)."
     :raiding(raid) => "You're raiding the {raid.fox.garden} garden ({seconds}s)."
     :spying => "You're hiding at the old oak ({seconds}s)."
     :held(raid, _) => "{raid.fox.title} is waiting for you to beg, boast or shrug ({seconds}s)."
+    :landed_home(throw, _, _) => "{throw.fox.title} is watching to see what you do ({seconds}s)."
     :recovering(_) => "You're lying low ({seconds}s)."
   }
 }

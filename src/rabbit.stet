@@ -1,13 +1,17 @@
 // One player's rabbit, and what it's doing. Times are in seconds since the game began.
 import ./fox { Fox }
 import ./secret { Secret }
+import ./skulk { Throw }
 
 pub const raid_seconds = 5
 pub const plea_seconds = 30
+pub const reaction_seconds = 15
 pub const turn_seconds = 10
 pub const max_haul = 10
 
 pub type Haul = Int where 0 <= it <= max_haul
+
+// A rabbit that goes for no carrots is giving itself up.
 pub data Raid { fox: Fox, haul: Haul }
 
 pub type Doing =
@@ -15,6 +19,7 @@ pub type Doing =
   | raiding(Raid)
   | spying
   | held(Raid, caught_at: Int)
+  | landed_home(Throw, Haul, caught_at: Int)
   | recovering(caught_at: Int)
 
 pub type Rabbit {
@@ -28,7 +33,8 @@ pub type Rabbit {
   // Each stage of a capture ends soon enough to leave time for the rest.
   claim match @doing {
     :held(_, caught_at) => @until <= caught_at + plea_seconds
-    :recovering(caught_at) => @until <= caught_at + plea_seconds + 2 * turn_seconds
+    :landed_home(_, _, caught_at) => @until <= caught_at + plea_seconds + reaction_seconds
+    :recovering(caught_at) => @until <= caught_at + plea_seconds + reaction_seconds + turn_seconds
     :nothing | :raiding(_) | :spying => true
   }
 
@@ -39,7 +45,7 @@ pub fn Rabbit.is_free(self) -> Bool { @doing is :nothing }
 // When the rabbit was caught, if it's not back in play yet.
 pub fn Rabbit.caught_at(self) -> Int? {
   match @doing {
-    :held(_, at) | :recovering(at) => at
+    :held(_, at) | :landed_home(_, _, at) | :recovering(at) => at
     :nothing | :raiding(_) | :spying => none
   }
 }
@@ -65,9 +71,19 @@ pub fn Rabbit.get_caught(edit self, raid: Raid, now: Int) {
   @until = now + plea_seconds
 }
 
+pub fn Rabbit.land_home(edit self, throw: Throw, now: Int) {
+  proved require now <= @until
+
+  :held(raid, caught_at) = @doing else panic("only a rabbit that's held is thrown")
+  @doing = :landed_home(throw, raid.haul, caught_at)
+  @until = now + reaction_seconds
+}
+
 // Drops the haul, and sits out some turns.
 pub fn Rabbit.lose_turns(edit self, turns: Int, now: Int) {
-  proved require 1 <= turns <= 2 and now <= @until and @doing is :held(_, _)
+  proved require now <= @until
+  proved require (@doing is :held(_, _) and turns <= 2)
+    or (@doing is :landed_home(_, _, _) and turns == 1)
 
   @doing = :recovering(@caught_at() else panic("the rabbit is a captive"))
   @until = now + turns * turn_seconds

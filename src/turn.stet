@@ -1,4 +1,5 @@
 // What happens to one rabbit when its player moves, or when its time is up.
+import ./command { Reaction }
 import ./fox { Fox }
 import ./gossip { Gossip }
 import ./mind { Roll, roll_sides }
@@ -46,9 +47,8 @@ fn land(
   proved require now <= rabbit.until and rabbit.doing is :held(_, _)
 
   if throw.ground == rabbit.secret.home {
-    rabbit.come_home(haul)
-    skulk.watch(throw, :bolted, now)
-    post.tell(rabbit.name, :bolted(throw.fox, haul, rabbit.carrots))
+    rabbit.land_home(throw, now)
+    post.tell(rabbit.name, :landed_home(throw, haul))
   } else if throw.ground == rabbit.secret.dread {
     rabbit.lose_turns(2, now)
     skulk.watch(throw, :howled, now)
@@ -57,6 +57,31 @@ fn land(
     rabbit.lose_turns(1, now)
     skulk.watch(throw, :limped, now)
     post.tell(rabbit.name, :limped(haul, rabbit.until - now))
+  }
+}
+
+// A rabbit that has been thrown home chooses what the fox sees next.
+pub fn react(
+  edit rabbit: Rabbit,
+  edit skulk: Skulk,
+  edit post: Post,
+  reaction: Reaction,
+  now: Int,
+) {
+  proved require rabbit.is_free() or now <= rabbit.until
+
+  :landed_home(throw, haul, _) = copy rabbit.doing else return refuse(rabbit, edit post, now)
+  match reaction {
+    :bolt => {
+      rabbit.come_home(haul)
+      skulk.watch(throw, :bolted, now)
+      post.tell(rabbit.name, :bolted(throw.fox, haul, rabbit.carrots))
+    }
+    :howl => {
+      rabbit.lose_turns(1, now)
+      skulk.watch(throw, :howled, now)
+      post.tell(rabbit.name, :pretended(throw, haul, rabbit.until - now))
+    }
   }
 }
 
@@ -78,6 +103,7 @@ pub fn pass_time(edit rabbit: Rabbit, edit skulk: Skulk, edit post: Post, talk: 
       )
     }
     :held(_, _) => plead(edit rabbit, edit skulk, edit post, Plea {}, now)
+    :landed_home(_, _, _) => react(edit rabbit, edit skulk, edit post, :bolt, now)
     :recovering(_) => {
       rabbit.come_home(0)
       post.tell(rabbit.name, :recovered)
@@ -87,7 +113,7 @@ pub fn pass_time(edit rabbit: Rabbit, edit skulk: Skulk, edit post: Post, talk: 
 
 // Each carrot adds a tenth to the chance of being caught.
 fn end_raid(edit rabbit: Rabbit, edit post: Post, plan: Raid, now: Int) {
-  if Random.below(max_haul) < plan.haul {
+  if plan.haul == 0 or Random.below(max_haul) < plan.haul {
     rabbit.get_caught(plan, now)
     post.tell(rabbit.name, :caught(plan))
   } else {

@@ -41,6 +41,13 @@ fn Warren.get_caught(edit self, name: Str, fox: Fox) {
   expect @wait(name, 5).starts_with("SNAP! {fox.title} has you")
 }
 
+// Begs its way home with ten carrots, and then reacts.
+fn Warren.fool(edit self, name: Str, fox: Fox, reaction: Str) {
+  @get_caught(name, fox)
+  expect @send(name, "beg briars").contains("Home sweet home!")
+  _ = @send(name, reaction)
+}
+
 test "a raid takes five seconds, in which the rabbit can't start another" {
   var warren = warren_of(["Hazel", "Fiver"])
   expect warren.send("Hazel", "raid mill 3") == "You creep into the mill garden for 3 carrots..."
@@ -68,6 +75,7 @@ test "a rabbit that's thrown home keeps its haul, but not twice from one fox" {
   var warren = warren_of(["Hazel"])
   warren.get_caught("Hazel", :reynard)
   expect warren.send("Hazel", "beg briars").contains("flings you into the briars.")
+  expect warren.send("Hazel", "bolt").ends_with("You bring home 10 carrots, and have 10.")
   expect warren.rabbits["Hazel"].carrots == 10
 
   warren.get_caught("Hazel", :reynard)
@@ -101,8 +109,7 @@ fn Warren.in_the_know(self) -> List<Fox> { Fox.all.filter(fox => @skulk.mind(fox
 
 test "a story spreads only at meetings, counts once, and is forgotten by all at once" {
   var warren = warren_of(["Hazel"])
-  warren.get_caught("Hazel", :reynard)
-  _ = warren.send("Hazel", "beg briars")
+  warren.fool("Hazel", :reynard, "bolt")
   _ = warren.wait("Hazel", 14)
   expect warren.in_the_know() == [:reynard]
   _ = warren.wait("Hazel", 1)
@@ -119,8 +126,7 @@ test "a story spreads only at meetings, counts once, and is forgotten by all at 
 
 test "a fox that hasn't heard falls for the trick, and one that has doesn't" {
   var warren = warren_of(["Hazel"])
-  warren.get_caught("Hazel", :reynard)
-  _ = warren.send("Hazel", "beg briars")
+  warren.fool("Hazel", :reynard, "bolt")
   has_heard = each(false, true)
   if has_heard { _ = warren.wait("Hazel", 15) }
   warren.get_caught("Hazel", :tod)
@@ -140,8 +146,7 @@ test "two incidents that look alike both count" {
 
 test "a spy hears the stories, the foxes' opinions and its own reputation, and others don't" {
   var warren = warren_of(["Hazel", "Fiver"])
-  warren.get_caught("Hazel", :reynard)
-  _ = warren.send("Hazel", "beg briars")
+  warren.fool("Hazel", :reynard, "bolt")
   expect warren.send("Hazel", "spy").ends_with("to wait for Reynard and Tod (15s).")
   expect warren.send("Hazel", "raid mill").starts_with("Not now.")
   var same_game = copy warren
@@ -158,4 +163,43 @@ test "a spy hears the stories, the foxes' opinions and its own reputation, and o
 
   _ = warren.send("Fiver", "spy")
   expect warren.wait("Fiver", 20).contains("They know nothing of you.")
+}
+
+test "a rabbit that lands at home and does nothing bolts" {
+  var warren = warren_of(["Hazel"])
+  warren.get_caught("Hazel", :tod)
+  expect warren.send("Hazel", each("bolt", "howl")).starts_with("Not now.")
+  _ = warren.send("Hazel", "beg briars")
+  expect warren.wait("Hazel", 14) == ""
+  expect warren.wait("Hazel", 1).ends_with("You bring home 10 carrots, and have 10.")
+}
+
+test "a fake howl costs the haul and a turn, and fools the same fox twice more" {
+  var warren = warren_of(["Hazel"])
+  warren.fool("Hazel", :reynard, "howl")
+  expect warren.wait("Hazel", 9) == ""
+  expect warren.wait("Hazel", 1).ends_with("You're back in play.")
+  expect warren.rabbits["Hazel"].carrots == 0
+
+  for _ in 0..2 { warren.fool("Hazel", :reynard, "bolt") }
+  warren.get_caught("Hazel", :reynard)
+  expect not warren.send("Hazel", "beg briars").contains("briars")
+  expect warren.rabbits["Hazel"].carrots == 20
+}
+
+test "a fox can't tell a fake howl from a real one" {
+  var faker = warren_of(["Hazel"]), sufferer = Warren.new()
+  sufferer.rabbits["Hazel"] = Rabbit.new("Hazel", Secret { home: :bog, dread: :briars })
+  faker.fool("Hazel", :tod, "howl")
+  sufferer.get_caught("Hazel", :tod)
+  _ = sufferer.send("Hazel", "beg briars")
+  expect faker.skulk.mind(:tod).stories == sufferer.skulk.mind(:tod).stories
+}
+
+test "a rabbit that surrenders is always caught, and its honest plea earns trust for all" {
+  var warren = warren_of(["Hazel"])
+  expect warren.send("Hazel", "surrender tod") == "You stroll up to Tod with empty paws..."
+  expect warren.wait("Hazel", 5).starts_with("SNAP! Tod")
+  expect warren.send("Hazel", "beg bog").ends_with("You howl, and lose two turns (20s).")
+  expect warren.skulk.mind(:tod).trust(:beg) == 81
 }
