@@ -11,7 +11,7 @@ pub type Command = play(Move) | help | quit
 
 pub type Move = look | who | raid(Raid) | plead(Plea) | react(Reaction) | spy
 
-pub type Reaction = bolt | howl
+pub type Reaction = bolt | howl | taunt
 
 pub type Mistake =
   | unknown_command
@@ -35,6 +35,7 @@ pub fn parse(line: Str) -> Command fails Mistake {
     ["surrender", fox] => :play(:raid(Raid { fox: parse_fox(fox), haul: 0 }))
     ["bolt"] => :play(:react(:bolt))
     ["howl"] => :play(:react(:howl))
+    ["taunt"] => :play(:react(:taunt))
     ["spy"] => :play(:spy)
     ["hush"] => :play(:plead(Plea {}))
     ["beg" | "boast" | "shrug", ..] => :play(:plead(parse_plea(words)))

@@ -52,7 +52,9 @@ pub fn hold(meeting: Meeting, edit skulk: Skulk) -> Gossip {
 }
 
 fn opinion(skulk: Skulk, fox: Fox) -> Opinion {
-  var trusts = Manner.all.map(manner => (manner, skulk.mind(fox).trust(manner)))
+  mind = skulk.mind(fox)
+  var trusts =
+    Manner.all.map(manner => (manner, if mind.is_spoiled(manner) { 0 } else { mind.trust(manner) }))
   trusts.sort_by_int(((_, trust)) => -trust)
   Opinion { fox, trusts }
 }

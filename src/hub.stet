@@ -78,9 +78,17 @@ pub fn Seat.take_mail(self) -> Outbox {
 
 fn State.deliver(edit self, edit tx: Tx, post: Post) {
   for letter in post.letters {
-    @outboxes.at_to_edit(letter.to).add(prose.of_news(letter.news))
-    tx.wake_all(mail_arrived.derive_from_text(letter.to))
+    text = prose.of_news(letter.news)
+    match letter.to {
+      :player(name) => @deliver_to(edit tx, name, text)
+      :everyone => for name in @outboxes.keys() { @deliver_to(edit tx, name, text) }
+    }
   }
+}
+
+fn State.deliver_to(edit self, edit tx: Tx, name: Str, text: Str) {
+  @outboxes.at_to_edit(name).add(text)
+  tx.wake_all(mail_arrived.derive_from_text(name))
 }
 
 fn Outbox.add(edit self, text: Str) {

@@ -13,6 +13,12 @@ fn send(connection: Str, line: Str) -> Text {
 
 fn receive(connection: Str) -> Text { write_bytes(connection, "", 1s).bytes().utf8_lossy() }
 
+// Joins, and returns the rabbit's home.
+fn join(connection: Str, name: Str) -> Text {
+  rest = send(connection, name).cut_text("at home in the ").1 else panic("no welcome")
+  rest.cut(',').0
+}
+
 test "a player gives a name, and is told a secret" with scenarios {
   with_server(() => {
     expect receive("a").ends_with("What's your name, rabbit?\n")
@@ -32,6 +38,41 @@ test "news comes without being asked for" with scenarios {
     expect receive("a") == ""
     wait(2s)
     expect receive("a").starts_with("SNAP! Rufus ")
+  })
+}
+
+test "the whole warren hears of a taunt, and nobody hears another's secret" with scenarios {
+  with_server(() => {
+    home = join("a", "Hazel")
+    expect join("b", "Fiver") != home
+    _ = send("a", "raid manor 10")
+    wait(5s)
+    expect send("a", "beg {home}").contains("Home sweet home!")
+    expect send("a", "taunt").contains("You bring home 20 carrots")
+    expect receive("b") == """
+      ** Hazel has taunted Reynard, who is telling every fox in the county.
+      ** For 5 minutes, none of them will fall for begging.
+
+      """
+  })
+}
+
+test "of rabbits who bolt from one fox at once, each is remembered once" with scenarios {
+  with_server(() => {
+    names = ["Hazel", "Fiver", "Clover"]
+    homes = names.map(name => join(name, name))
+    simulate(only: [], () => {
+      _ = tasks.map_index(3, i => send(names[i], "raid manor 10"))
+      wait(5s)
+      _ = tasks.map_index(3, i => send(names[i], "beg {homes[i]}"))
+      _ = tasks.map_index(3, i => send(names[i], "bolt\nbolt"))
+    })
+
+    _ = send("Hazel", "spy")
+    wait(15s)
+    heard = receive("Hazel")
+    expect heard.contains("swap 3 new stories") and heard.contains("shrug 45, beg 37")
+    expect send("Fiver", "who").count(" 10 carrots") == 3
   })
 }
 

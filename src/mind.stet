@@ -50,6 +50,12 @@ pub fn Mind.forget_stale(edit self, now: Int) {
   @stories.retain((_, story) => now < story.at + memory_seconds)
 }
 
+// A trick is spoiled for as long as the fox remembers a rabbit jeering about it.
+pub fn Mind.is_spoiled(self, manner: Manner) -> Bool {
+  manner != :silence
+    and @stories.any((_, story) => story.outcome == :taunted and story.manner == manner)
+}
+
 // How miserable the fox expects any rabbit to be in a ground that it has spoken of in this manner.
 // That's the average of the fox's instinct and the stories that it knows.
 pub fn Mind.trust(self, manner: Manner) -> Int {
@@ -80,10 +86,14 @@ fn Mind.average(self, start: Int, weight: Int, applies: fn(Story) -> Bool) -> In
 }
 
 pub fn Mind.choose(self, rabbit: Str, plea: Plea, roll: Roll) -> Ground {
-  claim every ground: Ground { @guess(rabbit, plea, ground) <= @guess(rabbit, plea, result) }
+  claim not @is_spoiled(plea.manner(result))
+  claim every ground: Ground {
+    @is_spoiled(plea.manner(ground)) or @guess(rabbit, plea, ground) <= @guess(rabbit, plea, result)
+  }
 
   var worst = List<Ground>(), highest = 0
   for ground in Ground.all {
+    if @is_spoiled(plea.manner(ground)) { continue }
     guess = @guess(rabbit, plea, ground)
     if worst.is_empty() or guess > highest {
       worst = [ground]

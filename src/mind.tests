@@ -71,3 +71,15 @@ test "beliefs don't depend on how often, or in what order, stories are told" (
     expect told_often.guess("hazel", plea, ground) == told_once.guess("hazel", plea, ground)
   }
 }
+
+test "with every trick spoiled, a fox chooses among the grounds that went unmentioned" {
+  var mind = Mind.new(:beg)
+  for manner in Manner.all {
+    mind.hear(tale(Int(manner), "Fiver", manner, :bog, :taunted))
+  }
+
+  mind.hear(tale(9, "Hazel", :beg, :briars, :howled))
+  unmentioned: List<Ground> = [:nettles, :scree, :thistles]
+  expect mind.choices("Hazel", Plea { beg: :briars, boast: :bog, shrug: :gorse })
+    == Set.of(unmentioned)
+}

@@ -1,6 +1,7 @@
 // What the game tells its players, before it's put into words.
 import ./fox { Fox }
 import ./gossip { Gossip, Meeting, Reputation }
+import ./plea { Manner }
 import ./rabbit { Doing, Haul, Rabbit, Raid }
 import ./secret { Secret }
 import ./skulk { Throw }
@@ -17,6 +18,9 @@ pub type News =
   | landed_home(Throw, Haul)
   | pretended(Throw, lost: Haul, seconds: Int)
   | bolted(Fox, kept: Haul, total: Int)
+  | taunted(Throw, gained: Int, total: Int)
+  | nothing_to_reveal
+  | spoiled(Throw)
   | limped(lost: Haul, seconds: Int)
   | howled(lost: Haul, seconds: Int)
   | recovered
@@ -24,13 +28,19 @@ pub type News =
   | overheard(Gossip, Reputation)
 
 // What a rabbit sees when it looks around.
-pub data View { rabbit: Rabbit, now: Int }
+pub data View { rabbit: Rabbit, now: Int, spoiled: List<Manner> }
 
 pub data Score { name: Text, carrots: Int }
 
-pub data Letter { to: Text, news: News }
+pub type Audience = player(Text) | everyone
+
+pub data Letter { to: Audience, news: News }
 
 // The news that one change to the game has caused, in order.
 pub data Post { letters: List<Letter> = [] }
 
-pub fn Post.tell(edit self, to: Str, take news: News) { @letters.push(Letter { to, news }) }
+pub fn Post.tell(edit self, to: Str, take news: News) {
+  @letters.push(Letter { to: :player(to), news })
+}
+
+pub fn Post.announce(edit self, take news: News) { @letters.push(Letter { to: :everyone, news }) }

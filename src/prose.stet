@@ -3,6 +3,7 @@ import ./command { Mistake, max_name_size }
 import ./fox { Fox }
 import ./gossip { Gossip, Meeting, Opinion, Reputation }
 import ./ground { Ground }
+import ./mind { memory_seconds }
 import ./news { News, View }
 import ./plea { Manner }
 import ./rabbit { Doing, max_haul, plea_seconds, reaction_seconds }
@@ -24,6 +25,7 @@ pub const help = """
   hush                say nothing
   bolt                once you're thrown home: run off with your haul
   howl                fake agony. It costs your haul and a turn, but he believes you
+  taunt               double your haul, and spoil that trick for every rabbit
   surrender FOX       get caught with empty paws, to plant a story
   spy                 hide at the old oak, and overhear the next foxes to meet there
   look                see how things stand
@@ -66,17 +68,22 @@ pub fn of_news(news: News) -> Text {
       You have {plea_seconds}s to beg, boast or shrug, as in: beg bog boast gorse
       """
     :thrown(throw) => of_throw(throw)
-    :landed_home(throw, haul) => """
-      Home sweet home! But {throw.fox.title} is watching. You have {reaction_seconds}s to choose:
-        bolt   keep {carrots(haul)}, and let him see that he's been had
-        howl   give up your haul and a turn, and he'll think that you hate it here
-      """
+    :landed_home(throw, haul) => of_homecoming(throw, haul)
     :pretended(throw, lost, seconds) => {
       "You howl and thrash{dropping(lost)}, and lose a turn ({seconds}s). {throw.fox.title} believes every bit of it."
     }
     :bolted(fox, kept, total) => {
       "You bolt, and {fox.title} sees that he's been had. {of_gain(kept, total)}"
     }
+    :taunted(throw, gained, total) => {
+      cry = "\"Born and bred in the {throw.ground.name}!\""
+      "{cry} Off storms {throw.fox.title}, leaving his garden open. {of_gain(gained, total)}"
+    }
+    :nothing_to_reveal => "You used no trick to get here, so there's none to crow about."
+    :spoiled(throw) => """
+      ** {throw.rabbit} has taunted {throw.fox.title}, who is telling every fox in the county.
+      ** For {memory_seconds / 60} minutes, none of them will fall for {trick(throw.manner)}.
+      """
     :limped(lost, seconds) => "Ouch. You limp off{dropping(lost)}, and lose a turn ({seconds}s)."
     :howled(lost, seconds) => "Not here! You howl{dropping(lost)}, and lose two turns ({seconds}s)."
     :recovered => "You shake yourself off. You're back in play."
@@ -84,6 +91,23 @@ pub fn of_news(news: News) -> Text {
       "You hide among the old oak's roots, to wait for {of_pair(meeting)} ({seconds}s)."
     :overheard(talk, reputation) => of_gossip(talk, reputation)
   }
+}
+
+fn of_homecoming(throw: Throw, haul: Int) -> Text {
+  choices = """
+    Home sweet home! But {throw.fox.title} is watching. You have {reaction_seconds}s to choose:
+      bolt   keep {carrots(haul)}, and let him see that he's been had
+      howl   give up your haul and a turn, and he'll think that you hate it here
+    """
+  if throw.manner == :silence { return choices }
+  "{choices}\n  taunt  make it {carrots(2 * haul)}, and spoil {trick(throw.manner)} for the whole warren"
+}
+
+table trick(manner: Manner) -> Str {
+  :beg     => "begging"
+  :boast   => "boasting"
+  :shrug   => "shrugging"
+  :silence => "silence"
 }
 
 fn of_pair(meeting: Meeting) -> Text { "{meeting.first.title} and {meeting.second.title}" }
@@ -144,12 +168,14 @@ fn of_view(view: View) -> Text {
   rabbit = view.rabbit
   meeting = gossip.next_meeting(view.now)
   gardens = Fox.all.map(fox => "{fox.garden} ({fox.title})").join(", ")
-  """
+  scene = """
     {of_doing(rabbit.doing, rabbit.until - view.now)} You have {carrots(rabbit.carrots)}.
     {of_secret(rabbit.secret)}
     Gardens: {gardens}.
     {of_pair(meeting)} meet at the old oak in {meeting.at - view.now}s.
     """
+  if view.spoiled.is_empty() { return scene }
+  "{scene}\nNo fox will fall for {view.spoiled.map(manner => trick(manner)).join(" or ")}."
 }
 
 fn of_doing(doing: Doing, seconds: Int) -> Text {

@@ -89,7 +89,7 @@ pub fn Rabbit.lose_turns(edit self, turns: Int, now: Int) {
   @until = now + turns * turn_seconds
 }
 
-pub fn Rabbit.come_home(edit self, haul: Haul) {
-  @carrots += haul
+pub fn Rabbit.come_home(edit self, carrots: Size) {
+  @carrots += carrots
   @doing = :nothing
 }

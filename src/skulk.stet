@@ -15,14 +15,23 @@ pub fn Skulk.new() -> Skulk {
 
 pub fn Skulk.mind(self, fox: Fox) -> read Mind { @minds[Int(fox)].value }
 
+pub fn Skulk.spoiled_tricks(self) -> List<Manner> {
+  Manner.all.filter(manner => Fox.all.all(fox => @mind(fox).is_spoiled(manner)))
+}
+
 // All that a fox knows of a rabbit that it has thrown, until it sees what the rabbit does next.
 pub data Throw { fox: Fox, rabbit: Text, manner: Manner, ground: Ground }
 
+// A fox that has been taunted runs to tell all the others. Any other story waits for a meeting.
 pub fn Skulk.watch(edit self, throw: Throw, outcome: Outcome, now: Int) {
   Throw { fox, rabbit, manner, ground } = throw
   story = Story { id: @incidents, at: now, witness: fox, rabbit, manner, ground, outcome }
   @incidents += 1
-  @minds[Int(fox)].edit_value(mind => mind.hear(story))
+  for hearer in Fox.all {
+    if hearer == fox or outcome == :taunted {
+      @minds[Int(hearer)].edit_value(mind => mind.hear(story))
+    }
+  }
 }
 
 // Returns the stories that were new to one of the two.

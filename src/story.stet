@@ -5,6 +5,7 @@ import ./plea { Manner }
 
 // What the rabbit did after it landed, and how miserable that looked, out of 100.
 pub table Outcome | misery: Misery {
+  taunted         | 0
   bolted          | 0
   limped          | 50
   howled          | 100

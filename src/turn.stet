@@ -77,6 +77,13 @@ pub fn react(
       skulk.watch(throw, :bolted, now)
       post.tell(rabbit.name, :bolted(throw.fox, haul, rabbit.carrots))
     }
+    :taunt if throw.manner == :silence => post.tell(rabbit.name, :nothing_to_reveal)
+    :taunt => {
+      rabbit.come_home(2 * haul)
+      skulk.watch(throw, :taunted, now)
+      post.tell(rabbit.name, :taunted(throw, 2 * haul, rabbit.carrots))
+      post.announce(:spoiled(throw))
+    }
     :howl => {
       rabbit.lose_turns(1, now)
       skulk.watch(throw, :howled, now)

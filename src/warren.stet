@@ -37,7 +37,11 @@ pub fn Warren.play(edit self, edit post: Post, name: Str, move: Move) {
   require @rabbits.has(name)
 
   match move {
-    :look => post.tell(name, :looked(View { rabbit: @rabbits[name], now: @now }))
+    :look => post.tell(name, :looked(View {
+      rabbit: @rabbits[name],
+      now: @now,
+      spoiled: @skulk.spoiled_tricks(),
+    }))
     :who => post.tell(name, :scores(@scores()))
     :raid(plan) => turn.raid(edit @rabbits[name], edit post, plan, @now)
     :spy => turn.spy(edit @rabbits[name], edit post, @now)

@@ -15,7 +15,7 @@ fn warren_of(names: [Str]) -> Warren {
 
 fn text_for(post: Post, name: Str) -> Text {
   post.letters
-    .filter(letter => letter.to == name)
+    .filter(letter => letter.to == :player(name) or letter.to == :everyone)
     .map(letter => prose.of_news(letter.news))
     .join("\n")
 }
@@ -202,4 +202,34 @@ test "a rabbit that surrenders is always caught, and its honest plea earns trust
   expect warren.wait("Hazel", 5).starts_with("SNAP! Tod")
   expect warren.send("Hazel", "beg bog").ends_with("You howl, and lose two turns (20s).")
   expect warren.skulk.mind(:tod).trust(:beg) == 81
+}
+
+test "a taunt doubles the haul, and spoils the trick for everyone for five minutes" {
+  var warren = warren_of(["Hazel", "Fiver"])
+  warren.fool("Hazel", :reynard, "taunt")
+  expect warren.rabbits["Hazel"].carrots == 20
+  expect warren.in_the_know() == [:reynard, :tod, :vesper, :rufus]
+  expect warren.send("Fiver", "look").ends_with("No fox will fall for begging.")
+
+  is_forgotten = each(false, true)
+  _ = warren.wait("Fiver", if is_forgotten { 295 } else { 294 })
+  warren.get_caught("Fiver", :tod)
+  expect warren.send("Fiver", "beg briars").contains("into the briars") == is_forgotten
+}
+
+test "a taunt leaves the other tricks alone" {
+  var warren = warren_of(["Hazel", "Fiver"])
+  warren.fool("Hazel", :reynard, "taunt")
+  warren.get_caught("Fiver", :vesper)
+  expect warren.send("Fiver", "beg bog boast briars").contains("into the briars")
+}
+
+test "a rabbit that used no trick can't taunt" {
+  var warren = warren_of(["Hazel"])
+  warren.fool("Hazel", :tod, "howl")
+  _ = warren.wait("Hazel", 10)
+  warren.get_caught("Hazel", :tod)
+  expect not warren.send("Hazel", "hush").contains("taunt")
+  expect warren.send("Hazel", "taunt").starts_with("You used no trick")
+  expect warren.send("Hazel", "bolt").ends_with("and have 10.")
 }
