@@ -9,7 +9,7 @@ const usual_haul = 5
 
 pub type Command = play(Move) | help | quit
 
-pub type Move = look | who | raid(Raid) | plead(Plea) | react(Reaction) | spy
+pub type Move = look | who | raid(Raid) | plead(Plea) | react(Reaction) | spy | dig
 
 pub type Reaction = bolt | howl | taunt
 
@@ -36,6 +36,7 @@ pub fn parse(line: Str) -> Command fails Mistake {
     ["bolt"] => :play(:react(:bolt))
     ["howl"] => :play(:react(:howl))
     ["taunt"] => :play(:react(:taunt))
+    ["dig"] => :play(:dig)
     ["spy"] => :play(:spy)
     ["hush"] => :play(:plead(Plea {}))
     ["beg" | "boast" | "shrug", ..] => :play(:plead(parse_plea(words)))

@@ -24,6 +24,8 @@ pub type News =
   | limped(lost: Haul, seconds: Int)
   | howled(lost: Haul, seconds: Int)
   | recovered
+  | began_digging(seconds: Int)
+  | moved_in(Secret)
   | hid(Meeting, seconds: Int)
   | overheard(Gossip, Reputation)
 

@@ -28,6 +28,7 @@ pub const help = """
   taunt               double your haul, and spoil that trick for every rabbit
   surrender FOX       get caught with empty paws, to plant a story
   spy                 hide at the old oak, and overhear the next foxes to meet there
+  dig                 spend two turns moving to a new secret home
   look                see how things stand
   who                 see who has the most carrots
   quit                leave, and give up your carrots
@@ -87,6 +88,8 @@ pub fn of_news(news: News) -> Text {
     :limped(lost, seconds) => "Ouch. You limp off{dropping(lost)}, and lose a turn ({seconds}s)."
     :howled(lost, seconds) => "Not here! You howl{dropping(lost)}, and lose two turns ({seconds}s)."
     :recovered => "You shake yourself off. You're back in play."
+    :began_digging(seconds) => "You set off to dig a burrow where no fox will look ({seconds}s)."
+    :moved_in(secret) => "The new burrow is ready. {of_secret(secret)}"
     :hid(meeting, seconds) =>
       "You hide among the old oak's roots, to wait for {of_pair(meeting)} ({seconds}s)."
     :overheard(talk, reputation) => of_gossip(talk, reputation)
@@ -183,6 +186,7 @@ fn of_doing(doing: Doing, seconds: Int) -> Text {
     :nothing => "You're free to roam."
     :raiding(raid) if raid.haul == 0 => "You're strolling up to {raid.fox.title} ({seconds}s)."
     :raiding(raid) => "You're raiding the {raid.fox.garden} garden ({seconds}s)."
+    :digging => "You're digging a new burrow ({seconds}s)."
     :spying => "You're hiding at the old oak ({seconds}s)."
     :held(raid, _) => "{raid.fox.title} is waiting for you to beg, boast or shrug ({seconds}s)."
     :landed_home(throw, _, _) => "{throw.fox.title} is watching to see what you do ({seconds}s)."

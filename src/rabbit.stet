@@ -18,6 +18,7 @@ pub type Doing =
   | nothing
   | raiding(Raid)
   | spying
+  | digging
   | held(Raid, caught_at: Int)
   | landed_home(Throw, Haul, caught_at: Int)
   | recovering(caught_at: Int)
@@ -35,7 +36,7 @@ pub type Rabbit {
     :held(_, caught_at) => @until <= caught_at + plea_seconds
     :landed_home(_, _, caught_at) => @until <= caught_at + plea_seconds + reaction_seconds
     :recovering(caught_at) => @until <= caught_at + plea_seconds + reaction_seconds + turn_seconds
-    :nothing | :raiding(_) | :spying => true
+    :nothing | :raiding(_) | :spying | :digging => true
   }
 
 pub fn Rabbit.new(name: Str, secret: Secret) -> Rabbit { Rabbit { name, secret } }
@@ -46,7 +47,7 @@ pub fn Rabbit.is_free(self) -> Bool { @doing is :nothing }
 pub fn Rabbit.caught_at(self) -> Int? {
   match @doing {
     :held(_, at) | :landed_home(_, _, at) | :recovering(at) => at
-    :nothing | :raiding(_) | :spying => none
+    :nothing | :raiding(_) | :spying | :digging => none
   }
 }
 
@@ -64,6 +65,14 @@ pub fn Rabbit.start_spying(edit self, until: Int) {
 
   @doing = :spying
   @until = until
+}
+
+pub fn Rabbit.start_digging(edit self, secret: Secret, now: Int) {
+  require @is_free()
+
+  @secret = secret
+  @doing = :digging
+  @until = now + 2 * turn_seconds
 }
 
 pub fn Rabbit.get_caught(edit self, raid: Raid, now: Int) {

@@ -4,9 +4,10 @@ import ./ground { Ground }
 pub data Secret { home: Ground, dread: Ground } where home != dread
 
 // Picks a home that as few rabbits as possible have already, and any other ground to dread.
-pub fn deal(taken: [Ground]) -> Secret {
-  fewest = Ground.all.map(ground => crowd(taken, ground)).min() else panic("there are grounds")
-  home = pick(Ground.all.filter(ground => crowd(taken, ground) == fewest))
+pub fn deal(taken: [Ground], leaving: Ground? = none) -> Secret {
+  choices = Ground.all.filter(ground => ground != leaving)
+  fewest = choices.map(ground => crowd(taken, ground)).min() else panic("there are grounds")
+  home = pick(choices.filter(ground => crowd(taken, ground) == fewest))
   Secret { home, dread: pick(Ground.all.filter(ground => ground != home)) }
 }
 
@@ -20,4 +21,8 @@ test "homes are shared only once every ground has been taken as often" {
     for _ in Ground.all { taken.push(deal(taken).home) }
     for ground in Ground.all { expect taken.count(home => home == ground) == round }
   }
+}
+
+test "a rabbit that moves never stays where it was" (taken: List<Ground>, leaving: Ground) {
+  expect deal(taken, leaving).home != leaving
 }

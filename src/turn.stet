@@ -2,10 +2,12 @@
 import ./command { Reaction }
 import ./fox { Fox }
 import ./gossip { Gossip }
+import ./ground { Ground }
 import ./mind { Roll, roll_sides }
 import ./news { Post }
 import ./plea { Plea }
 import ./rabbit { Haul, Rabbit, Raid, max_haul }
+import ./secret
 import ./skulk { Skulk, Throw }
 
 pub fn raid(edit rabbit: Rabbit, edit post: Post, plan: Raid, now: Int) {
@@ -19,6 +21,13 @@ pub fn spy(edit rabbit: Rabbit, edit post: Post, now: Int) {
   meeting = gossip.next_meeting(now)
   rabbit.start_spying(meeting.at)
   post.tell(rabbit.name, :hid(meeting, meeting.at - now))
+}
+
+// The foxes aren't told, so what they know of this rabbit goes out of date.
+pub fn dig(edit rabbit: Rabbit, edit post: Post, homes: [Ground], now: Int) {
+  if not rabbit.is_free() { return refuse(rabbit, edit post, now) }
+  rabbit.start_digging(secret.deal(homes, leaving: rabbit.secret.home), now)
+  post.tell(rabbit.name, :began_digging(rabbit.until - now))
 }
 
 pub fn plead(edit rabbit: Rabbit, edit skulk: Skulk, edit post: Post, plea: Plea, now: Int) {
@@ -101,6 +110,10 @@ pub fn pass_time(edit rabbit: Rabbit, edit skulk: Skulk, edit post: Post, talk: 
   match rabbit.doing {
     :nothing => {}
     :raiding(plan) => end_raid(edit rabbit, edit post, plan, now)
+    :digging => {
+      rabbit.come_home(0)
+      post.tell(rabbit.name, :moved_in(rabbit.secret))
+    }
     :spying => {
       heard = talk else panic("a spy's wait ends at a meeting")
       rabbit.come_home(0)

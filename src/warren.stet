@@ -44,6 +44,10 @@ pub fn Warren.play(edit self, edit post: Post, name: Str, move: Move) {
     }))
     :who => post.tell(name, :scores(@scores()))
     :raid(plan) => turn.raid(edit @rabbits[name], edit post, plan, @now)
+    :dig => {
+      homes = @homes()
+      turn.dig(edit @rabbits[name], edit post, homes, @now)
+    }
     :spy => turn.spy(edit @rabbits[name], edit post, @now)
     :react(reaction) => turn.react(edit @rabbits[name], edit @skulk, edit post, reaction, @now)
     :plead(plea) => turn.plead(edit @rabbits[name], edit @skulk, edit post, plea, @now)

@@ -233,3 +233,17 @@ test "a rabbit that used no trick can't taunt" {
   expect warren.send("Hazel", "taunt").starts_with("You used no trick")
   expect warren.send("Hazel", "bolt").ends_with("and have 10.")
 }
+
+test "digging takes two turns, and moves the rabbit without the foxes' knowing" {
+  var warren = warren_of(["Hazel"])
+  warren.fool("Hazel", :reynard, "bolt")
+  _ = warren.send("Hazel", "dig")
+  expect warren.wait("Hazel", 19) == ""
+  expect warren.send("Hazel", "dig") == "Not now. You're digging a new burrow (1s)."
+  expect warren.wait("Hazel", 1).starts_with("The new burrow is ready.")
+
+  home = warren.rabbits["Hazel"].secret.home
+  expect home != :briars
+  warren.get_caught("Hazel", :reynard)
+  expect warren.send("Hazel", "beg {home.name}").contains("Home sweet home!")
+}
