@@ -18,7 +18,7 @@ pub const greeting = """
   """
 
 pub const help = """
-  raid GARDEN [1-10]  steal that many carrots, or 5. Each adds a tenth to the risk
+  raid GARDEN [1-10]  steal that many carrots, or 5. Take 10, and you're sure to be caught
   beg GROUND          once you're caught: "Anywhere but there!"
   boast GROUND        "I'd love it there!"
   shrug GROUND        "It's all the same to me." Mix them: beg bog boast gorse

@@ -131,9 +131,10 @@ pub fn pass_time(edit rabbit: Rabbit, edit skulk: Skulk, edit post: Post, talk: 
   }
 }
 
-// Each carrot adds a tenth to the chance of being caught.
+// Half of all raids are caught, and more of the greedy ones. With less risk than this, sneaking
+// pays better than any bluff does.
 fn end_raid(edit rabbit: Rabbit, edit post: Post, plan: Raid, now: Int) {
-  if plan.haul == 0 or Random.below(max_haul) < plan.haul {
+  if plan.haul == 0 or Random.below(2 * max_haul) < max_haul + plan.haul {
     rabbit.get_caught(plan, now)
     post.tell(rabbit.name, :caught(plan))
   } else {

@@ -56,7 +56,7 @@ test "a raid takes five seconds, in which the rabbit can't start another" {
   expect warren.wait("Hazel", 1).contains("Rufus")
 }
 
-test "about three in ten raids for three carrots are caught, and the rest bring them home" {
+test "about 65 in 100 raids for three carrots are caught, and the rest bring them home" {
   var escapes = 0
   for _ in 0..1000 {
     var warren = warren_of(["Hazel", "Fiver"])
@@ -68,7 +68,7 @@ test "about three in ten raids for three carrots are caught, and the rest bring 
     expect warren.send("Fiver", "who") == "Hazel            3 carrots\nFiver            0 carrots"
   }
 
-  expect 620 < escapes < 780
+  expect 270 < escapes < 430
 }
 
 test "a rabbit that's thrown home keeps its haul, but not twice from one fox" {
