@@ -66,11 +66,31 @@ pub fn Mind.trust(self, manner: Manner) -> Int {
 // How miserable the fox expects this rabbit to be in this ground. Each story of that very rabbit
 // in that very ground counts for as much as the plea does.
 pub fn Mind.guess(self, rabbit: Str, plea: Plea, ground: Ground) -> Int {
+  since = @last_limp(rabbit, ground)
   @average(
     @trust(plea.manner(ground)),
     1,
-    story => story.ground == ground and story.rabbit == rabbit,
+    story => story.is_about(rabbit, ground) and story.id >= since,
   )
+}
+
+// Whether the fox has reason to think that this rabbit dreads this ground.
+pub fn Mind.recalls_howl(self, rabbit: Str, ground: Ground) -> Bool {
+  since = @last_limp(rabbit, ground)
+  @stories.any(
+    (_, story) => story.is_about(rabbit, ground) and story.id >= since and story.outcome == :howled
+  )
+}
+
+// Returns the id of the latest incident in which the rabbit only limped out of this ground, or 0.
+// A limp can't be faked, so whatever it did there earlier belongs to a home that it has left.
+fn Mind.last_limp(self, rabbit: Str, ground: Ground) -> Int {
+  var latest = 0
+  for id, story in @stories {
+    if story.is_about(rabbit, ground) and story.outcome == :limped { latest = max(latest, id) }
+  }
+
+  latest
 }
 
 fn Mind.average(self, start: Int, weight: Int, applies: fn(Story) -> Bool) -> Int {

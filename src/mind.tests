@@ -40,6 +40,17 @@ test "a fox remembers where a rabbit bolted, and where it howled" {
   expect mind.choices("Fiver", Plea {}) == Set.of(Ground.all)
 }
 
+test "a limp shows that the rabbit has moved, even if the howl is heard of afterward" {
+  var mind = Mind.new(:beg)
+  mind.hear(tale(2, "Hazel", :shrug, :bog, :limped))
+  mind.hear(tale(1, "Hazel", :shrug, :bog, :howled))
+  expect mind.guess("Hazel", Plea {}, :bog) == 50
+  expect not mind.recalls_howl("Hazel", :bog)
+  mind.hear(tale(3, "Hazel", :shrug, :bog, :howled))
+  expect mind.guess("Hazel", Plea {}, :bog) == 66
+  expect mind.recalls_howl("Hazel", :bog)
+}
+
 test "a story is forgotten after five minutes" {
   var mind = Mind.new(:beg)
   mind.hear(tale(1, "Hazel", :beg, :briars, :bolted))

@@ -14,7 +14,7 @@ pub type News =
   | set_out(Raid)
   | got_away(Raid, total: Int)
   | caught(Raid)
-  | thrown(Throw)
+  | thrown(Throw, recalls_howl: Bool)
   | landed_home(Throw, Haul)
   | pretended(Throw, lost: Haul, seconds: Int)
   | bolted(Fox, kept: Haul, total: Int)

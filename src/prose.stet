@@ -28,7 +28,7 @@ pub const help = """
   taunt               double your haul, and spoil that trick for every rabbit
   surrender FOX       get caught with empty paws, to plant a story
   spy                 hide at the old oak, and overhear the next foxes to meet there
-  dig                 spend two turns moving to a new secret home
+  dig                 spend a turn moving to a new secret home
   look                see how things stand
   who                 see who has the most carrots
   quit                leave, and give up your carrots
@@ -68,7 +68,7 @@ pub fn of_news(news: News) -> Text {
       He eyes the {grounds()}.
       You have {plea_seconds}s to beg, boast or shrug, as in: beg bog boast gorse
       """
-    :thrown(throw) => of_throw(throw)
+    :thrown(throw, recalls_howl) => of_throw(throw, recalls_howl)
     :landed_home(throw, haul) => of_homecoming(throw, haul)
     :pretended(throw, lost, seconds) => {
       "You howl and thrash{dropping(lost)}, and lose a turn ({seconds}s). {throw.fox.title} believes every bit of it."
@@ -86,7 +86,10 @@ pub fn of_news(news: News) -> Text {
       ** For {memory_seconds / 60} minutes, none of them will fall for {trick(throw.manner)}.
       """
     :limped(lost, seconds) => "Ouch. You limp off{dropping(lost)}, and lose a turn ({seconds}s)."
-    :howled(lost, seconds) => "Not here! You howl{dropping(lost)}, and lose two turns ({seconds}s)."
+    :howled(lost, seconds) => """
+      Not here! You howl{dropping(lost)}, and lose two turns ({seconds}s).
+      He knows what you dread, and he'll tell the others. It may be time to dig.
+      """
     :recovered => "You shake yourself off. You're back in play."
     :began_digging(seconds) => "You set off to dig a burrow where no fox will look ({seconds}s)."
     :moved_in(secret) => "The new burrow is ready. {of_secret(secret)}"
@@ -150,8 +153,9 @@ fn of_opinion(opinion: Opinion) -> Text {
   "{opinion.fox.title}: {trusts.join(", ")}"
 }
 
-fn of_throw(throw: Throw) -> Text {
-  "\"{jeer(throw.manner)}\" says {throw.fox.title}, and flings you into the {throw.ground.name}."
+fn of_throw(throw: Throw, recalls_howl: Bool) -> Text {
+  remark = if recalls_howl { "I know what makes you howl," } else { jeer(throw.manner) }
+  "\"{remark}\" says {throw.fox.title}, and flings you into the {throw.ground.name}."
 }
 
 table jeer(manner: Manner) -> Str {

@@ -72,7 +72,7 @@ pub fn Rabbit.start_digging(edit self, secret: Secret, now: Int) {
 
   @secret = secret
   @doing = :digging
-  @until = now + 2 * turn_seconds
+  @until = now + turn_seconds
 }
 
 pub fn Rabbit.get_caught(edit self, raid: Raid, now: Int) {

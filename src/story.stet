@@ -14,11 +14,15 @@ pub table Outcome | misery: Misery {
 pub type Misery = Int where 0 <= it <= 100
 
 pub data Story {
-  id: Int,  // the same in every retelling
+  id: Int,  // the same in every retelling, and higher for a later incident
   at: Int,  // in seconds since the game began
   witness: Fox,
   rabbit: Text,
   manner: Manner,  // how the rabbit spoke of the ground that it was thrown into
   ground: Ground,
   outcome: Outcome,
+}
+
+pub fn Story.is_about(self, rabbit: Str, ground: Ground) -> Bool {
+  @ground == ground and @rabbit == rabbit
 }

@@ -90,7 +90,7 @@ test "rough ground costs the haul and a turn, and dreaded ground two turns" {
   )
   var warren = warren_of(["Hazel"])
   warren.get_caught("Hazel", :tod)
-  expect warren.send("Hazel", plea).ends_with(landing)
+  expect warren.send("Hazel", plea).contains(landing)
   expect warren.wait("Hazel", seconds - 1) == ""
   expect warren.send("Hazel", each("raid mill", "beg briars")) == "Not now. You're lying low (1s)."
   expect warren.wait("Hazel", 1).ends_with("You're back in play.")
@@ -200,7 +200,7 @@ test "a rabbit that surrenders is always caught, and its honest plea earns trust
   var warren = warren_of(["Hazel"])
   expect warren.send("Hazel", "surrender tod") == "You stroll up to Tod with empty paws..."
   expect warren.wait("Hazel", 5).starts_with("SNAP! Tod")
-  expect warren.send("Hazel", "beg bog").ends_with("You howl, and lose two turns (20s).")
+  expect warren.send("Hazel", "beg bog").contains("You howl, and lose two turns (20s).")
   expect warren.skulk.mind(:tod).trust(:beg) == 81
 }
 
@@ -229,16 +229,17 @@ test "a rabbit that used no trick can't taunt" {
   warren.fool("Hazel", :tod, "howl")
   _ = warren.wait("Hazel", 10)
   warren.get_caught("Hazel", :tod)
-  expect not warren.send("Hazel", "hush").contains("taunt")
+  told = warren.send("Hazel", "hush")
+  expect told.starts_with("\"I know what makes you howl,\" says Tod") and not told.contains("taunt")
   expect warren.send("Hazel", "taunt").starts_with("You used no trick")
   expect warren.send("Hazel", "bolt").ends_with("and have 10.")
 }
 
-test "digging takes two turns, and moves the rabbit without the foxes' knowing" {
+test "digging takes a turn, and moves the rabbit without the foxes' knowing" {
   var warren = warren_of(["Hazel"])
   warren.fool("Hazel", :reynard, "bolt")
   _ = warren.send("Hazel", "dig")
-  expect warren.wait("Hazel", 19) == ""
+  expect warren.wait("Hazel", 9) == ""
   expect warren.send("Hazel", "dig") == "Not now. You're digging a new burrow (1s)."
   expect warren.wait("Hazel", 1).starts_with("The new burrow is ready.")
 
