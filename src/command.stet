@@ -23,7 +23,7 @@ pub type Mistake =
 
 pub fn parse(line: Str) -> Command fails Mistake {
   lowered = line.lower_ascii()
-  words = lowered.words().list()
+  words = lowered.words().filter(word => not is_filler(word))
   match words {
     ["help"] => :help
     ["quit"] => :quit
@@ -39,10 +39,13 @@ pub fn parse(line: Str) -> Command fails Mistake {
     ["dig"] => :play(:dig)
     ["spy"] => :play(:spy)
     ["hush"] => :play(:plead(Plea {}))
+    ["anywhere", "but", ground] => :play(:plead(parse_plea(["beg", ground])))
     ["beg" | "boast" | "shrug", ..] => :play(:plead(parse_plea(words)))
     else => fail Mistake.unknown_command
   }
 }
+
+fn is_filler(word: Str) -> Bool { word is "the" | "about" | "at" | "and" | "to" }
 
 // Reads pairs of words, as in "beg briars boast bog".
 fn parse_plea(words: [Str]) -> Plea {

@@ -20,6 +20,12 @@ test "a plea uses each trick once at most, and each on its own ground" {
   expect parse(each("beg bog beg gorse", "beg bog boast bog")) fails :repeated_plea
 }
 
+test "small words can be put in or left out" {
+  expect parse("Anywhere but the Briars") == parse("beg briars")
+  expect parse("boast about the bog and shrug at the gorse") == parse("boast bog shrug gorse")
+  expect parse("surrender to Tod") == :play(:raid(Raid { fox: :tod, haul: 0 }))
+}
+
 test "a name is up to 16 letters, and gets one capital" {
   expect parse_name(" hAZEL ") == "Hazel"
   expect parse_name("a".repeat(16)) is not none

@@ -18,20 +18,23 @@ pub const greeting = """
   """
 
 pub const help = """
-  raid GARDEN [1-10]  steal that many carrots, or 5. Take 10, and you're sure to be caught
-  beg GROUND          once you're caught: "Anywhere but there!"
-  boast GROUND        "I'd love it there!"
-  shrug GROUND        "It's all the same to me." Mix them: beg bog boast gorse
-  hush                say nothing
-  bolt                once you're thrown home: run off with your haul
-  howl                fake agony. It costs your haul and a turn, but he believes you
-  taunt               double your haul, and spoil that trick for every rabbit
-  surrender FOX       get caught with empty paws, to plant a story
-  spy                 hide at the old oak, and overhear the next foxes to meet there
-  dig                 spend a turn moving to a new secret home
-  look                see how things stand
-  who                 see who has the most carrots
-  quit                leave, and give up your carrots
+  A fox that catches you throws you wherever he thinks you'll hate most. Trick him into
+  throwing you home, and you keep your haul. But foxes learn, and they swap stories.
+  When you're free:
+    raid GARDEN [1-10]  go for that many carrots, or 5. Take 10, and you're sure to be caught
+    spy                 overhear the next two foxes to meet, and learn what they'll believe
+    surrender FOX       get caught with empty paws, to plant a story
+    dig                 spend a turn moving to a new secret home
+  When you're caught (mix the first three on one line, as in: beg bog boast gorse):
+    beg GROUND          "Anywhere but there!"
+    boast GROUND        "I'd love it there!"
+    shrug GROUND        "It's all the same to me."
+    hush                say nothing
+  When you're thrown home:
+    bolt                run off with your haul
+    howl                give up your haul and a turn, so that he trusts your plea
+    taunt               double your haul, and spoil that trick for every rabbit
+  At any time: look, who, help, and quit, which gives up your carrots.
   """
 
 pub const name_taken = "Somebody here has that name. Try another."
@@ -54,7 +57,8 @@ pub fn of_mistake(mistake: Mistake) -> Text {
 
 pub fn of_news(news: News) -> Text {
   match news {
-    :welcomed(name, secret) => "Welcome, {name}. {of_secret(secret)}\nType help for the rules."
+    :welcomed(name, secret) =>
+      "Welcome, {name}. {of_secret(secret)}\nTry: raid manor 10. Or type help."
     :looked(view) => of_view(view)
     :scores(scores) => {
       scores.map(score => "{score.name.pad_end(max_name_size)} {carrots(score.carrots)}").join("\n")
@@ -64,8 +68,8 @@ pub fn of_news(news: News) -> Text {
     :set_out(raid) => "You creep into the {raid.fox.garden} garden for {carrots(raid.haul)}..."
     :got_away(raid, total) => "{raid.fox.title} never sees you. {of_gain(raid.haul, total)}"
     :caught(raid) => """
-      SNAP! {raid.fox.title} has you by the ears. "Now, where would you hate to be thrown?"
-      He eyes the {grounds()}.
+      SNAP! {raid.fox.title} has you by the ears. {temperament(raid.fox.hunch)}
+      "Now, where would you hate to be thrown?" He eyes the {grounds()}.
       You have {plea_seconds}s to beg, boast or shrug, as in: beg bog boast gorse
       """
     :thrown(throw, recalls_howl) => of_throw(throw, recalls_howl)
@@ -130,7 +134,7 @@ fn of_gossip(talk: Gossip, reputation: Reputation) -> Text {
     if known.is_empty() {
       "They know nothing of you."
     } else {
-      "They know that you {known.join(", and ")}."
+      "They know that you {known.join(", ")}."
     }
   )
   lines.push("You creep away.")
@@ -156,6 +160,13 @@ fn of_opinion(opinion: Opinion) -> Text {
 fn of_throw(throw: Throw, recalls_howl: Bool) -> Text {
   remark = if recalls_howl { "I know what makes you howl," } else { jeer(throw.manner) }
   "\"{remark}\" says {throw.fox.title}, and flings you into the {throw.ground.name}."
+}
+
+table temperament(hunch: Manner) -> Str {
+  :beg     => "He always liked to hear a rabbit beg."
+  :boast   => "He was raised to think that boasters are cowards."
+  :shrug   => "He never did trust a calm rabbit."
+  :silence => "He listens for what isn't said."
 }
 
 table jeer(manner: Manner) -> Str {
