@@ -47,6 +47,14 @@ pub fn Mind.listen_to(edit self, teller: Mind) -> List<Story> {
 }
 
 pub fn Mind.forget_stale(edit self, now: Int) {
+  claim every id: Int {
+    if (old @stories).get(id) is some(story) and now < story.at + memory_seconds {
+      @stories.get(id) == story
+    } else {
+      not @stories.has(id)
+    }
+  }
+
   @stories.retain((_, story) => now < story.at + memory_seconds)
 }
 
@@ -94,6 +102,12 @@ fn Mind.last_limp(self, rabbit: Str, ground: Ground) -> Int {
 }
 
 fn Mind.average(self, start: Int, weight: Int, applies: fn(Story) -> Bool) -> Int {
+  // Each story that applies counts exactly once.
+  spec known = @stories.values()
+  claim result
+    == (start * weight + known.sum(story => if applies(story) { story.outcome.misery } else { 0 }))
+      / (weight + known.count(story => applies(story)))
+
   var total = start * weight, count = weight
   for _, story in @stories {
     if applies(story) {
@@ -112,7 +126,15 @@ pub fn Mind.choose(self, rabbit: Str, plea: Plea, roll: Roll) -> Ground {
   }
 
   var worst = List<Ground>(), highest = 0
-  for ground in Ground.all {
+  for at, ground in Ground.all {
+    invariant every tied in worst {
+      not @is_spoiled(plea.manner(tied)) and @guess(rabbit, plea, tied) == highest
+    }
+
+    invariant every seen in Ground.all[..at] {
+      @is_spoiled(plea.manner(seen)) or (worst.size > 0 and @guess(rabbit, plea, seen) <= highest)
+    }
+
     if @is_spoiled(plea.manner(ground)) { continue }
     guess = @guess(rabbit, plea, ground)
     if worst.is_empty() or guess > highest {

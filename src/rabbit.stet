@@ -39,6 +39,12 @@ pub type Rabbit {
     :nothing | :raiding(_) | :spying | :digging => true
   }
 
+// A rabbit keeps the carrots that it has brought home, and a captive's minute never starts again.
+pub spec fn is_fair(before: Rabbit, after: Rabbit) -> Bool {
+  after.carrots >= before.carrots
+    and (before.caught_at() is none or after.is_free() or after.caught_at() == before.caught_at())
+}
+
 pub fn Rabbit.new(name: Str, secret: Secret) -> Rabbit { Rabbit { name, secret } }
 
 pub fn Rabbit.is_free(self) -> Bool { @doing is :nothing }

@@ -8,6 +8,10 @@ import ./story { Outcome, Story }
 
 // The minds are frozen because every change to the game copies the skulk, and few of them edit it.
 pub type Skulk { minds: [Frozen<Mind>; 4], incidents: Int = 0 }
+  // A new incident is never mistaken for one that a fox already knows.
+  claim every fox: Fox {
+    every id, _ in @minds[Int(fox)].stories { id < @incidents }
+  }
 
 pub fn Skulk.new() -> Skulk {
   Skulk { minds: arrays.map(Fox.all, fox => Frozen.of(Mind.new(fox.hunch))) }
@@ -24,6 +28,26 @@ pub data Throw { fox: Fox, rabbit: Text, manner: Manner, ground: Ground }
 
 // A fox that has been taunted runs to tell all the others. Any other story waits for a meeting.
 pub fn Skulk.watch(edit self, throw: Throw, outcome: Outcome, now: Int) {
+  claim every hearer: Fox {
+    if hearer == throw.fox or outcome == :taunted {
+      @mind(hearer).stories.get(old @incidents) == Story {
+        id: old @incidents,
+        at: now,
+        witness: throw.fox,
+        rabbit: throw.rabbit,
+        manner: throw.manner,
+        ground: throw.ground,
+        outcome,
+      }
+    } else {
+      identical(@mind(hearer), (old self).mind(hearer))
+    }
+  }
+
+  claim if outcome == :taunted and throw.manner != :silence {
+    every hearer: Fox { @mind(hearer).is_spoiled(throw.manner) }
+  }
+
   Throw { fox, rabbit, manner, ground } = throw
   story = Story { id: @incidents, at: now, witness: fox, rabbit, manner, ground, outcome }
   @incidents += 1
@@ -36,6 +60,17 @@ pub fn Skulk.watch(edit self, throw: Throw, outcome: Outcome, now: Int) {
 
 // Returns the stories that were new to one of the two.
 pub fn Skulk.swap_stories(edit self, first: Fox, second: Fox) -> List<Story> {
+  claim every id: Int {
+    spec ours = (old self).mind(first).stories.get(id)
+    spec theirs = (old self).mind(second).stories.get(id)
+    @mind(first).stories.get(id) == (ours else theirs)
+      and @mind(second).stories.get(id) == (theirs else ours)
+  }
+
+  claim every fox: Fox {
+    fox == first or fox == second or identical(@mind(fox), (old self).mind(fox))
+  }
+
   @tell(first, second) + @tell(second, first)
 }
 

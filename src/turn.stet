@@ -6,7 +6,7 @@ import ./ground { Ground }
 import ./mind { Roll, roll_sides }
 import ./news { Post }
 import ./plea { Plea }
-import ./rabbit { Haul, Rabbit, Raid, max_haul }
+import ./rabbit { Haul, Rabbit, Raid, is_fair, max_haul }
 import ./secret
 import ./skulk { Skulk, Throw }
 
@@ -32,6 +32,15 @@ pub fn dig(edit rabbit: Rabbit, edit post: Post, homes: [Ground], now: Int) {
 
 pub fn plead(edit rabbit: Rabbit, edit skulk: Skulk, edit post: Post, plea: Plea, now: Int) {
   proved require rabbit.is_free() or now <= rabbit.until
+
+  // Where the rabbit lands follows from the fox's mind, the name, the plea and the dice alone.
+  claim before land(throw: chosen) {
+    last Random.below returned dice
+      and (old rabbit.doing) is :held(caught_in, _)
+      and chosen.ground == (old skulk).mind(caught_in.fox).choose(old rabbit.name, plea, dice)
+      and chosen.fox == caught_in.fox
+      and chosen.manner == plea.manner(chosen.ground)
+  }
 
   :held(raid, _) = rabbit.doing else return refuse(rabbit, edit post, now)
   throw = decide(skulk, raid.fox, rabbit.name, plea, Random.below(roll_sides))
@@ -108,6 +117,7 @@ pub fn react(
 pub fn pass_time(edit rabbit: Rabbit, edit skulk: Skulk, edit post: Post, talk: Gossip?, now: Int) {
   proved require rabbit.is_free() or now <= rabbit.until
   claim rabbit.is_free() or now < rabbit.until
+  claim is_fair(old rabbit, rabbit)
 
   if not rabbit.is_due(now) { return }
   match rabbit.doing {

@@ -3,7 +3,7 @@ import ./command { Move }
 import ./gossip
 import ./ground { Ground }
 import ./news { Post, Score, View }
-import ./rabbit { Rabbit }
+import ./rabbit { Rabbit, is_fair }
 import ./secret
 import ./skulk { Skulk }
 import ./turn
@@ -18,6 +18,11 @@ pub type Warren {
   // No rabbit has been a captive for as long as a minute.
   claim every _, rabbit in @rabbits {
     if rabbit.caught_at() is some(at) { @now - at < 60 }
+  }
+  claim every method except [leave] {
+    every name, before in old @rabbits {
+      @rabbits.get(name) is some(after) and is_fair(before, after)
+    }
   }
 
 pub fn Warren.new() -> Warren { Warren {} }
