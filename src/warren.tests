@@ -1,6 +1,8 @@
 import ./command
 import ./fox { Fox }
+import ./plea
 import ./prose
+import ./rabbit
 import ./secret { Secret }
 
 // Every rabbit here is at home in the briars, and dreads the bog.
@@ -247,4 +249,106 @@ test "digging takes a turn, and moves the rabbit without the foxes' knowing" {
   expect home != :briars
   warren.get_caught("Hazel", :reynard)
   expect warren.send("Hazel", "beg {home.name}").contains("Home sweet home!")
+}
+
+test "a rabbit that stalls at every stage is still back within a minute" {
+  var warren = warren_of(["Hazel"])
+  warren.get_caught("Hazel", :tod)
+  _ = warren.wait("Hazel", 29)
+  _ = warren.send("Hazel", "beg briars")
+  _ = warren.wait("Hazel", 14)
+  _ = warren.send("Hazel", "howl")
+  expect warren.wait("Hazel", 10).ends_with("You're back in play.")
+}
+
+test "a fox throws a rabbit to the same place, whatever its secret" (
+  secret: Secret,
+  trick: Ground,
+) {
+  var warren = warren_of(["Fiver"])
+  warren.fool("Fiver", :tod, "bolt")
+  warren.rabbits["Hazel"] = Rabbit.new("Hazel", secret)
+  warren.get_caught("Hazel", :tod)
+  expect warren.send("Hazel", "beg {trick.name}").contains("flings you into the {trick.name}.")
+}
+
+type Player = hazel | fiver | clover
+
+type Step =
+  | play(Player, Move)
+  | get_caught(Player, Fox)
+  | beg_for_home(Player, then: command.Reaction)
+  | rejoin(Player)
+  | pass(seconds: u8)
+
+// Follows a game by its news alone, as the players do.
+data Onlooker { captives: Map<Text, Int> = Map(), incidents: List<(Text, Fox, Ground)> = [] }
+
+fn Onlooker.read(edit self, post: Post, now: Int) {
+  for letter in post.letters {
+    expect prose.of_news(letter.news) != ""
+    :player(name) = letter.to else continue
+    match letter.news {
+      :caught(_) => expect @captives.put(name, now) is none
+      :thrown(throw, _) => @incidents.push((name, throw.fox, throw.ground))
+      :recovered | :bolted(_, _, _) | :taunted(_, _, _) =>
+        expect @captives.swap_remove(name) is not none
+      :welcomed(_, _) => @captives.swap_remove(name)
+      else => {}
+    }
+  }
+
+  expect @captives.all((_, caught_at) => now - caught_at < 60)
+}
+
+fn Warren.pass(edit self, edit onlooker: Onlooker, seconds: Int) {
+  for _ in 0..seconds {
+    var post = Post {}
+    @tick(edit post)
+    onlooker.read(post, @now)
+  }
+}
+
+fn Warren.take_step(edit self, edit onlooker: Onlooker, step: Step) {
+  var post = Post {}, seconds = 0
+  match step {
+    :play(player, move) => @play(edit post, player.name, move)
+    :get_caught(player, fox) => {
+      @play(edit post, player.name, :raid(rabbit.Raid { fox, haul: 10 }))
+      seconds = 5
+    }
+    :beg_for_home(player, reaction) => {
+      home = @rabbits[player.name].secret.home
+      @play(edit post, player.name, :plead(plea.Plea { beg: home }))
+      @play(edit post, player.name, :react(reaction))
+    }
+    :rejoin(player) => {
+      @leave(player.name)
+      expect @join(edit post, player.name)
+    }
+    :pass(count) => seconds = count
+  }
+
+  onlooker.read(post, @now)
+  @pass(edit onlooker, seconds)
+}
+
+test "in any game, captives hear of their release, and no fox knows more than happened" (
+  steps: List<Step>,
+) {
+  var warren = warren_of(Player.all.map(player => player.name)), onlooker = Onlooker {}
+  for step in steps {
+    warren.take_step(edit onlooker, step)
+    for fox in Fox.all {
+      known = warren.skulk.mind(fox).stories
+        .map((_, story) => (story.rabbit, story.witness, story.ground))
+      for incident in known {
+        expect known.count(other => other == incident)
+          <= onlooker.incidents.count(other => other == incident)
+      }
+    }
+  }
+
+  warren.pass(edit onlooker, 65)
+  expect warren.rabbits.all((_, each_rabbit) => each_rabbit.is_free())
 }
