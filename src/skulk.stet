@@ -1,5 +1,4 @@
 // All of the foxes, and how stories reach them.
-import arrays
 import ./fox { Fox }
 import ./ground { Ground }
 import ./mind { Mind }
@@ -14,8 +13,10 @@ pub type Skulk { minds: [Frozen<Mind>; 4], incidents: Int = 0 }
   }
 
 pub fn Skulk.new() -> Skulk {
-  Skulk { minds: arrays.map(Fox.all, fox => Frozen.of(Mind.new(fox.hunch))) }
+  Skulk { minds: [new_mind(:reynard), new_mind(:tod), new_mind(:vesper), new_mind(:rufus)] }
 }
+
+fn new_mind(fox: Fox) -> Frozen<Mind> { Frozen.of(Mind.new(fox.hunch)) }
 
 pub fn Skulk.mind(self, fox: Fox) -> read Mind { @minds[Int(fox)].value }
 
@@ -83,3 +84,5 @@ fn Skulk.tell(edit self, teller: Fox, listener: Fox) -> List<Story> {
 pub fn Skulk.forget_stale(edit self, now: Int) {
   for edit frozen in @minds { frozen.edit_value(mind => mind.forget_stale(now)) }
 }
+
+expect Fox.all.all(fox => Skulk.new().mind(fox).hunch == fox.hunch)
