@@ -11,7 +11,11 @@ const mail_arrived = tasks.Notify.new()
 
 pub shared port Hub = SharedState<State>
 
-pub type State { warren: Warren = Warren.new(), outboxes: Table<Text, Outbox> = Table() }
+// The warren is frozen so that collecting mail, the commonest change, doesn't copy every rabbit.
+pub type State {
+  warren: Frozen<Warren> = Frozen.of(Warren.new()),
+  outboxes: Table<Text, Outbox> = Table(),
+}
 
 // A player whose outbox has overflowed is disconnected once its text has been sent.
 pub data Outbox { text: Text = "", has_overflowed: Bool = false }
@@ -27,7 +31,7 @@ pub unique type Seat { pub readonly name: Text } cleanup leave(name)
 pub fn join(name: Str) -> Seat? {
   has_joined = shared_state.change(Hub, (state, tx) => {
     var post = Post {}
-    if not state.warren.join(edit post, name) { return false }
+    if not state.warren.edit_value(warren => warren.join(edit post, name)) { return false }
     state.outboxes.put(name, Outbox {})
     state.deliver(edit tx, post)
     true
@@ -38,7 +42,7 @@ pub fn join(name: Str) -> Seat? {
 
 fn leave(name: Str) {
   shared_state.change(Hub, (state, _) => {
-    state.warren.leave(name)
+    state.warren.edit_value(warren => warren.leave(name))
     state.outboxes.remove(name)
   })
 }
@@ -46,7 +50,7 @@ fn leave(name: Str) {
 pub fn Seat.play(self, move: Move) {
   shared_state.change(Hub, (state, tx) => {
     var post = Post {}
-    state.warren.play(edit post, @name, move)
+    state.warren.edit_value(warren => warren.play(edit post, @name, move))
     state.deliver(edit tx, post)
   })
 }
@@ -58,7 +62,7 @@ pub fn keep_time(second: Duration) {
   while tasks.sleep(max(due - Clock.monotonic(), 0s)) is :woke {
     shared_state.change(Hub, (state, tx) => {
       var post = Post {}
-      state.warren.tick(edit post)
+      state.warren.edit_value(warren => warren.tick(edit post))
       state.deliver(edit tx, post)
     })
 
