@@ -17,3 +17,27 @@
 4. If I'm caught, I'm back in play within 60 seconds, whatever I or anyone else does.
 5. A capture can cost me the haul in my paws, but never the carrots that I've already brought home.
 6. Once a trick is spoiled, no fox falls for it from any rabbit until the story is forgotten.
+
+## Other rules that a player would notice
+- A turn is 10 seconds, and a raid or a surrender takes 5. A wait can be up to a second short, since
+  the clock moves in whole seconds.
+- A raid is for 5 carrots unless you say otherwise. Its chance of capture is 50%, plus 5% a carrot.
+- A captive that hasn't pleaded in 30 seconds keeps silent. One that's thrown home bolts after 15.
+- A plea is one line, and is final. A line that isn't understood costs nothing.
+- A fox rates misery out of 100: a howl is 100, a limp 50, and a bolt or a taunt 0.
+- His trust in a trick, or in silence, is the average of his stories about it and his instinct,
+  which counts as three stories: 75 for his hunch, 50 for silence and 45 otherwise. Reynard's and
+  Tod's hunch is begging, Vesper's is boasting and Rufus's is shrugging.
+- He rates a ground by averaging that trust with his stories of that rabbit in that ground, from its
+  latest limp there onward. Ties are broken at random.
+- Two foxes meet every 20 seconds, by a rota that `look` shows the next of, and swap all that they
+  know. A spy hears the latest five stories that were new to either.
+- Every fox forgets a story five minutes after it happened.
+- A taunt reaches every fox and every player at once. A rabbit that was thrown into a ground that it
+  never mentioned has no trick to spoil, so it can't taunt.
+- Digging always changes your home, even if the new one then has to be shared, and deals a new dread.
+- Foxes know a rabbit by its name, so whoever takes a name also takes its reputation. A rabbit that
+  leaves before the fox sees what it does leaves no story.
+- A name is 1 to 16 letters in any case, and can't be a fox's, `help` or `quit`.
+- A connection is closed after a line of over 256 bytes, a minute's silence at the name prompt, 30
+  minutes' silence in play, or falling far behind in reading.
