@@ -38,9 +38,9 @@ remembers where you bolted and where you howled, so outrun the gossip, or dig.
 Proved, of the game's rules:
 - Where a rabbit lands depends only on what its captor remembers, its name, its plea and a random
   tie-break. Its secret has no part in the choice.
-- The fox picks a ground that he rates as the most miserable, and never one that was pleaded for
-  with a trick that he knows is spoiled. A taunt spoils its trick with all four foxes, and a story is
-  forgotten only once it's five minutes old. The formula for his ratings is only tested.
+- The fox never picks a ground that was pleaded for with a trick that he knows is spoiled, and of
+  the rest he picks one that he rates as the most miserable. Recording a taunt spoils its trick with
+  all four foxes. The formula for his ratings, and when he forgets, are only tested.
 - A fox keeps one entry for each incident, a retelling changes nothing, and his averages count each
   entry once. Two foxes who swap stories end up with each other's, and nothing else.
 - No rabbit is a captive for 60 seconds of the game's clock, and its count never starts again
