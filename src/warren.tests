@@ -1,5 +1,6 @@
 import ./command
 import ./fox { Fox }
+import ./mind { Roll, roll_sides }
 import ./plea
 import ./prose
 import ./rabbit
@@ -219,11 +220,76 @@ test "a taunt doubles the haul, and spoils the trick for everyone for five minut
   expect warren.send("Fiver", "beg briars").contains("into the briars") == is_forgotten
 }
 
-test "a taunt leaves the other tricks alone" {
+// Hazel has just spoiled begging.
+fn warren_after_taunt() -> Warren {
   var warren = warren_of(["Hazel", "Fiver"])
   warren.fool("Hazel", :reynard, "taunt")
+  warren
+}
+
+// Sends a plea, and has the fox break any tie with this roll.
+fn Warren.send_plea(edit self, name: Str, line: Str, roll: Roll) -> Text {
+  Random.below.answer_next(roll)
+  @send(name, line)
+}
+
+// How many of the fox's rolls would land this captive in each ground, from the briars on.
+fn Warren.odds(self, name: Str, line: Str) -> List<Int> {
+  replies = List.filled_by(roll_sides, roll => {
+    var game = copy self
+    game.send_plea(name, line, roll)
+  })
+
+  Ground.all.map(ground => replies.count(told => told.contains("you into the {ground.name}.")))
+}
+
+test "a spoiled trick doesn't spare a rabbit the ground where the fox saw it howl" {
+  var warren = warren_after_taunt()
   warren.get_caught("Fiver", :vesper)
+  expect warren.send("Fiver", "boast bog").contains("You howl")
+  _ = warren.wait("Fiver", 20)
+  warren.get_caught("Fiver", :vesper)
+  expect warren.odds("Fiver", "beg bog") == [0, 60, 0, 0, 0, 0]
+
+  // The second howl counts toward Vesper's trust in silence.
+  _ = warren.send("Fiver", "beg bog")
+  _ = warren.wait("Fiver", 20)
+  expect warren.send("Fiver", "spy").ends_with("to wait for Reynard and Vesper (5s).")
+  expect warren.wait("Fiver", 5).contains("Vesper: boast 81, silence 62, shrug 45, beg 0\n")
+}
+
+test "a spoiled trick leaves all six grounds tied, and gives nothing to taunt about" {
+  var warren = warren_after_taunt()
+  warren.get_caught("Fiver", :tod)
+  expect warren.odds("Fiver", "beg briars") == [10, 10, 10, 10, 10, 10]
+
+  told = warren.send_plea("Fiver", "beg briars", 0)
+  expect told.contains("\n  bolt ") and told.contains("\n  howl ") and not told.contains("taunt")
+  before = copy warren
+  expect warren.send("Fiver", "taunt").starts_with("You used no trick")
+  expect warren == before
+  expect warren.send("Fiver", "bolt").ends_with("You bring home 10 carrots, and have 10.")
+}
+
+test "a trick counts if it's no longer spoiled when the fox chooses" {
+  var warren = warren_after_taunt()
+  _ = warren.wait("Fiver", 290)
+  warren.get_caught("Fiver", :tod)
+  _ = warren.wait("Fiver", 4)
+  expect warren.odds("Fiver", "beg briars") == [10, 10, 10, 10, 10, 10]
+  _ = warren.wait("Fiver", 1)
+  expect warren.odds("Fiver", "beg briars") == [60, 0, 0, 0, 0, 0]
+  _ = warren.send("Fiver", "beg briars")
+  expect warren.send("Fiver", "taunt").contains("You bring home 20 carrots")
+}
+
+test "a taunt leaves the other tricks alone" {
+  var warren = warren_after_taunt()
+  warren.get_caught("Fiver", :vesper)
+  expect warren.odds("Fiver", "beg bog boast briars") == [60, 0, 0, 0, 0, 0]
   expect warren.send("Fiver", "beg bog boast briars").contains("into the briars")
+  expect warren.send("Fiver", "taunt").contains("You bring home 20 carrots")
+  expect warren.send("Hazel", "look").ends_with("No fox will fall for begging or boasting.")
 }
 
 test "a rabbit that used no trick can't taunt" {
