@@ -64,6 +64,13 @@ pub fn Mind.is_spoiled(self, manner: Manner) -> Bool {
     and @stories.any((_, story) => story.outcome == :taunted and story.manner == manner)
 }
 
+// The two pleas are the same, but for tricks that the fox knows are spoiled.
+pub spec fn Mind.differ_only_in_spoiled(self, one: Plea, other: Plea) -> Bool {
+  (one.beg == other.beg or @is_spoiled(:beg))
+    and (one.boast == other.boast or @is_spoiled(:boast))
+    and (one.shrug == other.shrug or @is_spoiled(:shrug))
+}
+
 // How miserable the fox expects any rabbit to be in a ground that it has spoken of in this manner.
 // That's the average of the fox's instinct and the stories that it knows.
 pub fn Mind.trust(self, manner: Manner) -> Int {
@@ -121,9 +128,7 @@ fn Mind.average(self, start: Int, weight: Int, applies: fn(Story) -> Bool) -> In
 
 pub fn Mind.choose(self, rabbit: Str, plea: Plea, roll: Roll) -> Ground {
   claim not @is_spoiled(plea.manner(result))
-  claim every ground: Ground {
-    @is_spoiled(plea.manner(ground)) or @guess(rabbit, plea, ground) <= @guess(rabbit, plea, result)
-  }
+  claim every ground: Ground { @guess(rabbit, plea, ground) <= @guess(rabbit, plea, result) }
 
   var worst = List<Ground>(), highest = 0
   for at, ground in Ground.all {

@@ -37,6 +37,7 @@ pub fn plead(edit rabbit: Rabbit, edit skulk: Skulk, edit post: Post, plea: Plea
   claim before land(throw: chosen) {
     last Random.below returned dice
       and (old rabbit.doing) is :held(caught_in, _)
+      and chosen == decide(old skulk, caught_in.fox, old rabbit.name, plea, dice)
       and chosen.ground == (old skulk).mind(caught_in.fox).choose(old rabbit.name, plea, dice)
       and chosen.fox == caught_in.fox
       and chosen.manner == plea.manner(chosen.ground)
@@ -54,6 +55,20 @@ pub fn plead(edit rabbit: Rabbit, edit skulk: Skulk, edit post: Post, plea: Plea
 fn decide(skulk: Skulk, fox: Fox, name: Str, plea: Plea, roll: Roll) -> Throw {
   ground = skulk.mind(fox).choose(name, plea, roll)
   Throw { fox, rabbit: name, manner: plea.manner(ground), ground }
+}
+
+// Using a spoiled trick changes neither where a rabbit lands, nor the story that the fox will tell.
+pub proof fn spoiled_tricks_make_no_difference(
+  skulk: Skulk,
+  fox: Fox,
+  name: Str,
+  one: Plea,
+  other: Plea,
+  roll: Roll,
+) {
+  require skulk.mind(fox).differ_only_in_spoiled(one, other)
+
+  claim decide(skulk, fox, name, one, roll) == decide(skulk, fox, name, other, roll)
 }
 
 // The secret first matters here, once the fox has let go.
