@@ -12,11 +12,12 @@
 
 ## Rules that must always hold
 1. A fox never peeks at my secret. It chooses from my plea, and from what it has seen or been told.
-2. A fox throws me where it believes I'll be most miserable.
+2. A fox throws me where it believes I'll be most miserable, with no exception.
 3. An incident counts once with a fox, however many foxes retell it.
 4. If I'm caught, I'm back in play within 60 seconds, whatever I or anyone else does.
 5. A capture can cost me the haul in my paws, but never the carrots that I've already brought home.
-6. Once a trick is spoiled, no fox falls for it from any rabbit until the story is forgotten.
+6. Once a trick is spoiled, no fox falls for it from any rabbit until the story is forgotten. It
+   makes no difference to where I land, for better or worse.
 
 ## Other rules that a player would notice
 - A turn is 10 seconds, and a raid or a surrender takes 5. A wait can be up to a second short, since
@@ -35,6 +36,10 @@
 - Every fox forgets a story five minutes after it happened.
 - A taunt reaches every fox and every player at once. A rabbit that was thrown into a ground that it
   never mentioned has no trick to spoil, so it can't taunt.
+- A trick that's spoiled at the moment when the fox chooses counts as unsaid. The plea is still
+  accepted, and its other tricks count as usual. If he picks that ground anyway, the rabbit never
+  mentioned it: the story says so, it bears on his trust in silence, and the rabbit can't taunt.
+- A spy hears a spoiled trick rated 0.
 - Digging always changes your home, even if the new one then has to be shared, and deals a new dread.
 - Foxes know a rabbit by its name, so whoever takes a name also takes its reputation. A rabbit that
   leaves before the fox sees what it does leaves no story.

@@ -33,14 +33,19 @@ thistles. Whoever has brought home the most carrots leads.
 Any other ground costs you the haul and a turn, and the one that you dread costs two turns. A fox
 remembers where you bolted and where you howled, so outrun the gossip, or dig.
 
+A spoiled trick counts as unsaid. The fox may still pick that ground, from what he remembers or in a
+tie, and then you have nothing to taunt him about.
+
 ## How far it's checked
 
 Proved, of the game's rules:
 - Where a rabbit lands depends only on what its captor remembers, its name, its plea and a random
   tie-break. Its secret has no part in the choice.
-- The fox never picks a ground that was pleaded for with a trick that he knows is spoiled, and of
-  the rest he picks one that he rates as the most miserable. Recording a taunt spoils its trick with
-  all four foxes. The formula for his ratings, and when he forgets, are only tested.
+- Of all six grounds, the fox picks one that he rates as the most miserable. The formula for his
+  ratings, and that tied grounds are equally likely, are only tested.
+- A trick that he knows is spoiled makes no difference to where the rabbit lands, even in a tie, and
+  the throw is never put down to it. He goes by the plea's other tricks as they were said. Recording
+  a taunt spoils its trick with all four foxes. When they forget it is only tested.
 - A fox keeps one entry for each incident, a retelling changes nothing, and his averages count each
   entry once. Two foxes who swap stories end up with each other's, and nothing else.
 - No rabbit is a captive for 60 seconds of the game's clock, and its count never starts again

@@ -71,6 +71,17 @@ pub spec fn Mind.differ_only_in_spoiled(self, one: Plea, other: Plea) -> Bool {
     and (one.shrug == other.shrug or @is_spoiled(:shrug))
 }
 
+// The part of a plea that the fox goes by. A spoiled trick counts as unsaid.
+pub fn Mind.heeded(self, plea: Plea) -> Plea {
+  claim @differ_only_in_spoiled(plea, result)
+
+  Plea {
+    beg: if @is_spoiled(:beg) { none } else { plea.beg },
+    boast: if @is_spoiled(:boast) { none } else { plea.boast },
+    shrug: if @is_spoiled(:shrug) { none } else { plea.shrug },
+  }
+}
+
 // How miserable the fox expects any rabbit to be in a ground that it has spoken of in this manner.
 // That's the average of the fox's instinct and the stories that it knows.
 pub fn Mind.trust(self, manner: Manner) -> Int {
@@ -126,21 +137,17 @@ fn Mind.average(self, start: Int, weight: Int, applies: fn(Story) -> Bool) -> In
   total / count
 }
 
+// `plea` is just the part that the fox has heeded.
 pub fn Mind.choose(self, rabbit: Str, plea: Plea, roll: Roll) -> Ground {
-  claim not @is_spoiled(plea.manner(result))
   claim every ground: Ground { @guess(rabbit, plea, ground) <= @guess(rabbit, plea, result) }
 
   var worst = List<Ground>(), highest = 0
   for at, ground in Ground.all {
-    invariant every tied in worst {
-      not @is_spoiled(plea.manner(tied)) and @guess(rabbit, plea, tied) == highest
-    }
-
+    invariant every tied in worst { @guess(rabbit, plea, tied) == highest }
     invariant every seen in Ground.all[..at] {
-      @is_spoiled(plea.manner(seen)) or (worst.size > 0 and @guess(rabbit, plea, seen) <= highest)
+      worst.size > 0 and @guess(rabbit, plea, seen) <= highest
     }
 
-    if @is_spoiled(plea.manner(ground)) { continue }
     guess = @guess(rabbit, plea, ground)
     if worst.is_empty() or guess > highest {
       worst = [ground]

@@ -6,7 +6,7 @@ fn tale(id: Int, rabbit: Str, manner: Manner, ground: Ground, outcome: Outcome) 
 
 // Every ground that the fox might choose.
 fn Mind.choices(self, rabbit: Str, plea: Plea) -> Set<Ground> {
-  Set.of(List.filled_by(roll_sides, roll => @choose(rabbit, plea, roll)))
+  Set.of(List.filled_by(roll_sides, roll => @choose(rabbit, @heeded(plea), roll)))
 }
 
 fn only(ground: Ground) -> Set<Ground> { Set.of([ground]) }
@@ -83,14 +83,14 @@ test "beliefs don't depend on how often, or in what order, stories are told" (
   }
 }
 
-test "with every trick spoiled, a fox chooses among the grounds that went unmentioned" {
+test "with every trick spoiled, a fox chooses as if the rabbit had kept silent" {
   var mind = Mind.new(:beg)
   for manner in Manner.all {
     mind.hear(tale(Int(manner), "Fiver", manner, :bog, :taunted))
   }
 
+  plea = Plea { beg: :briars, boast: :bog, shrug: :gorse }
+  expect mind.choices("Hazel", plea) == Set.of(Ground.all)
   mind.hear(tale(9, "Hazel", :beg, :briars, :howled))
-  unmentioned: List<Ground> = [:nettles, :scree, :thistles]
-  expect mind.choices("Hazel", Plea { beg: :briars, boast: :bog, shrug: :gorse })
-    == Set.of(unmentioned)
+  expect mind.choices("Hazel", plea) == only(:briars)
 }

@@ -18,7 +18,7 @@ pub data Story {
   at: Int,  // in seconds since the game began
   witness: Fox,
   rabbit: Text,
-  manner: Manner,  // how the rabbit spoke of the ground that it was thrown into
+  manner: Manner,  // how the rabbit spoke of the ground, or silence if that trick was spoiled
   ground: Ground,
   outcome: Outcome,
 }

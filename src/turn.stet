@@ -38,9 +38,7 @@ pub fn plead(edit rabbit: Rabbit, edit skulk: Skulk, edit post: Post, plea: Plea
     last Random.below returned dice
       and (old rabbit.doing) is :held(caught_in, _)
       and chosen == decide(old skulk, caught_in.fox, old rabbit.name, plea, dice)
-      and chosen.ground == (old skulk).mind(caught_in.fox).choose(old rabbit.name, plea, dice)
       and chosen.fox == caught_in.fox
-      and chosen.manner == plea.manner(chosen.ground)
   }
 
   :held(raid, _) = rabbit.doing else return refuse(rabbit, edit post, now)
@@ -53,8 +51,14 @@ pub fn plead(edit rabbit: Rabbit, edit skulk: Skulk, edit post: Post, plea: Plea
 }
 
 fn decide(skulk: Skulk, fox: Fox, name: Str, plea: Plea, roll: Roll) -> Throw {
-  ground = skulk.mind(fox).choose(name, plea, roll)
-  Throw { fox, rabbit: name, manner: plea.manner(ground), ground }
+  spec captor = skulk.mind(fox)
+  claim result.ground == captor.choose(name, captor.heeded(plea), roll)
+  claim result.manner == captor.heeded(plea).manner(result.ground)
+  claim not captor.is_spoiled(result.manner)
+
+  heeded = skulk.mind(fox).heeded(plea)
+  ground = skulk.mind(fox).choose(name, heeded, roll)
+  Throw { fox, rabbit: name, manner: heeded.manner(ground), ground }
 }
 
 // Using a spoiled trick changes neither where a rabbit lands, nor the story that the fox will tell.

@@ -217,7 +217,7 @@ test "a taunt doubles the haul, and spoils the trick for everyone for five minut
   is_forgotten = each(false, true)
   _ = warren.wait("Fiver", if is_forgotten { 295 } else { 294 })
   warren.get_caught("Fiver", :tod)
-  expect warren.send("Fiver", "beg briars").contains("into the briars") == is_forgotten
+  expect warren.odds("Fiver", "beg briars")[0] == if is_forgotten { 60 } else { 10 }
 }
 
 // Hazel has just spoiled begging.
