@@ -39,6 +39,8 @@
 - A trick that's spoiled at the moment when the fox chooses counts as unsaid. The plea is still
   accepted, and its other tricks count as usual. If he picks that ground anyway, the rabbit never
   mentioned it: the story says so, it bears on his trust in silence, and the rabbit can't taunt.
+- A player who uses a spoiled trick is told, with the throw, that the fox paid it no heed. Wherever
+  that rabbit lands, the fox doesn't remark that the ground went unmentioned.
 - A spy hears a spoiled trick rated 0.
 - Digging always changes your home, even if the new one then has to be shared, and deals a new dread.
 - Foxes know a rabbit by its name, so whoever takes a name also takes its reputation. A rabbit that

@@ -33,8 +33,8 @@ thistles. Whoever has brought home the most carrots leads.
 Any other ground costs you the haul and a turn, and the one that you dread costs two turns. A fox
 remembers where you bolted and where you howled, so outrun the gossip, or dig.
 
-A spoiled trick counts as unsaid. The fox may still pick that ground, from what he remembers or in a
-tie, and then you have nothing to taunt him about.
+A spoiled trick counts as unsaid, and you're told that the fox paid it no heed. He may still pick
+that ground, from what he remembers or in a tie, and then you have nothing to taunt him about.
 
 ## How far it's checked
 

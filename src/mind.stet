@@ -82,6 +82,10 @@ pub fn Mind.heeded(self, plea: Plea) -> Plea {
   }
 }
 
+pub fn Mind.unheeded_tricks(self, plea: Plea) -> List<Manner> {
+  Manner.all.filter(manner => plea.uses(manner) and @is_spoiled(manner))
+}
+
 // How miserable the fox expects any rabbit to be in a ground that it has spoken of in this manner.
 // That's the average of the fox's instinct and the stories that it knows.
 pub fn Mind.trust(self, manner: Manner) -> Int {

@@ -12,3 +12,7 @@ pub fn Plea.manner(self, ground: Ground) -> Manner {
   if @boast == ground { return :boast }
   if @shrug == ground { :shrug } else { :silence }
 }
+
+pub fn Plea.uses(self, manner: Manner) -> Bool {
+  Ground.all.any(ground => @manner(ground) == manner)
+}

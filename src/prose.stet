@@ -72,7 +72,7 @@ pub fn of_news(news: News) -> Text {
       "Now, where would you hate to be thrown?" He eyes the {grounds()}.
       You have {plea_seconds}s to beg, boast or shrug, as in: beg bog boast gorse
       """
-    :thrown(throw, recalls_howl) => of_throw(throw, recalls_howl)
+    :thrown(throw, recalls_howl, unheeded) => of_throw(throw, recalls_howl, unheeded)
     :landed_home(throw, haul) => of_homecoming(throw, haul)
     :pretended(throw, lost, seconds) => {
       "You howl and thrash{dropping(lost)}, and lose a turn ({seconds}s). {throw.fox.title} believes every bit of it."
@@ -120,6 +120,8 @@ table trick(manner: Manner) -> Str {
   :silence => "silence"
 }
 
+fn of_tricks(manners: [Manner]) -> Text { manners.map(manner => trick(manner)).join(" or ") }
+
 fn of_pair(meeting: Meeting) -> Text { "{meeting.first.title} and {meeting.second.title}" }
 
 fn of_gossip(talk: Gossip, reputation: Reputation) -> Text {
@@ -157,9 +159,18 @@ fn of_opinion(opinion: Opinion) -> Text {
   "{opinion.fox.title}: {trusts.join(", ")}"
 }
 
-fn of_throw(throw: Throw, recalls_howl: Bool) -> Text {
-  remark = if recalls_howl { "I know what makes you howl," } else { jeer(throw.manner) }
-  "\"{remark}\" says {throw.fox.title}, and flings you into the {throw.ground.name}."
+fn of_throw(throw: Throw, recalls_howl: Bool, unheeded: [Manner]) -> Text {
+  remark = if recalls_howl {
+    "I know what makes you howl,"
+  } else if throw.manner == :silence and not unheeded.is_empty() {
+    "I'll make up my own mind,"  // The rabbit may well have mentioned this ground.
+  } else {
+    jeer(throw.manner)
+  }
+
+  fling = "\"{remark}\" says {throw.fox.title}, and flings you into the {throw.ground.name}."
+  if unheeded.is_empty() { return fling }
+  "{throw.fox.title} has heard it all before, and pays no heed to your {of_tricks(unheeded)}.\n{fling}"
 }
 
 table temperament(hunch: Manner) -> Str {
@@ -193,7 +204,7 @@ fn of_view(view: View) -> Text {
     {of_pair(meeting)} meet at the old oak in {meeting.at - view.now}s.
     """
   if view.spoiled.is_empty() { return scene }
-  "{scene}\nNo fox will fall for {view.spoiled.map(manner => trick(manner)).join(" or ")}."
+  "{scene}\nNo fox will fall for {of_tricks(view.spoiled)}."
 }
 
 fn of_doing(doing: Doing, seconds: Int) -> Text {

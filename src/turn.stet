@@ -43,9 +43,10 @@ pub fn plead(edit rabbit: Rabbit, edit skulk: Skulk, edit post: Post, plea: Plea
 
   :held(raid, _) = rabbit.doing else return refuse(rabbit, edit post, now)
   throw = decide(skulk, raid.fox, rabbit.name, plea, Random.below(roll_sides))
+  captor = skulk.mind(raid.fox)
   post.tell(
     rabbit.name,
-    :thrown(throw, skulk.mind(raid.fox).recalls_howl(rabbit.name, throw.ground)),
+    :thrown(throw, captor.recalls_howl(rabbit.name, throw.ground), captor.unheeded_tricks(plea)),
   )
   land(edit rabbit, edit skulk, edit post, throw, raid.haul, now)
 }

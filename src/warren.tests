@@ -250,9 +250,12 @@ test "a spoiled trick doesn't spare a rabbit the ground where the fox saw it how
   _ = warren.wait("Fiver", 20)
   warren.get_caught("Fiver", :vesper)
   expect warren.odds("Fiver", "beg bog") == [0, 60, 0, 0, 0, 0]
+  expect warren.send("Fiver", "beg bog").lines()[..2] == [
+    "Vesper has heard it all before, and pays no heed to your begging.",
+    "\"I know what makes you howl,\" says Vesper, and flings you into the bog.",
+  ]
 
-  // The second howl counts toward Vesper's trust in silence.
-  _ = warren.send("Fiver", "beg bog")
+  // That howl counts toward Vesper's trust in silence.
   _ = warren.wait("Fiver", 20)
   expect warren.send("Fiver", "spy").ends_with("to wait for Reynard and Vesper (5s).")
   expect warren.wait("Fiver", 5).contains("Vesper: boast 81, silence 62, shrug 45, beg 0\n")
@@ -264,6 +267,7 @@ test "a spoiled trick leaves all six grounds tied, and gives nothing to taunt ab
   expect warren.odds("Fiver", "beg briars") == [10, 10, 10, 10, 10, 10]
 
   told = warren.send_plea("Fiver", "beg briars", 0)
+  expect told.contains("\"I'll make up my own mind,\" says Tod, and flings you into the briars.")
   expect told.contains("\n  bolt ") and told.contains("\n  howl ") and not told.contains("taunt")
   before = copy warren
   expect warren.send("Fiver", "taunt").starts_with("You used no trick")
@@ -290,6 +294,30 @@ test "a taunt leaves the other tricks alone" {
   expect warren.send("Fiver", "beg bog boast briars").contains("into the briars")
   expect warren.send("Fiver", "taunt").contains("You bring home 20 carrots")
   expect warren.send("Hazel", "look").ends_with("No fox will fall for begging or boasting.")
+}
+
+test "a player hears which tricks went unheeded, and the game goes on as if they were unsaid" {
+  var warren = warren_after_taunt()
+  warren.get_caught("Fiver", :rufus)
+  _ = warren.send("Fiver", "shrug briars")
+  expect warren.send("Fiver", "taunt").ends_with("none of them will fall for shrugging.")
+  fox = each(Fox.all)
+  warren.get_caught("Fiver", fox)
+  (line, without, unheeded) = each(
+    ("beg briars", "hush", "begging"),
+    ("shrug bog", "hush", "shrugging"),
+    ("beg gorse boast briars", "boast briars", "begging"),
+    ("shrug briars boast scree beg bog", "boast scree", "begging or shrugging"),
+  )
+  for roll in 0..roll_sides {
+    var game = copy warren, plain_game = copy warren
+    told = game.send_plea("Fiver", line, roll)
+    expect told.lines()[0]
+      == "{fox.title} has heard it all before, and pays no heed to your {unheeded}."
+    expect not told.contains("mention")
+    expect not plain_game.send_plea("Fiver", without, roll).contains("heed")
+    expect game == plain_game
+  }
 }
 
 test "a rabbit that used no trick can't taunt" {
@@ -356,7 +384,7 @@ fn Onlooker.read(edit self, post: Post, now: Int) {
     :player(name) = letter.to else continue
     match letter.news {
       :caught(_) => expect @captives.put(name, now) is none
-      :thrown(throw, _) => @incidents.push((name, throw.fox, throw.ground))
+      :thrown(throw, _, _) => @incidents.push((name, throw.fox, throw.ground))
       :recovered | :bolted(_, _, _) | :taunted(_, _, _) =>
         expect @captives.swap_remove(name) is not none
       :welcomed(_, _) => @captives.swap_remove(name)
