@@ -1,31 +1,30 @@
 # Notes
 
 ## Open questions about the spec
-- **Can two rabbits share a home?** The spec gives each "a different kind of rough ground", but
-  there are six kinds and there may be more players. A rabbit gets a ground that nobody lives in
-  whenever there is one, and otherwise one of the least crowded.
-- **How long is "a fixed time"?** The spec doesn't say. It's 60 seconds from the capture.
-- **What does a fox believe before it has seen anything?** Each has a hunch about one kind of plea,
-  which is the same for every rabbit, and which stories soon outweigh.
-- **Does a running game outlive its server, or a rabbit its connection?** No. The game goes on as
-  players come and go, but nothing is saved, and a rabbit leaves with its carrots when its player does.
+None.
 
 ## Rules that must always hold
 1. A fox never peeks at my secret. It chooses from my plea, and from what it has seen or been told.
 2. A fox throws me where it believes I'll be most miserable, with no exception.
 3. An incident counts once with a fox, however many foxes retell it.
-4. If I'm caught, I'm back in play within 60 seconds, whatever I or anyone else does.
+4. If I'm caught, I'm back in play within 60 seconds of the capture, whatever I or anyone else does.
 5. A capture can cost me the haul in my paws, but never the carrots that I've already brought home.
 6. Once a trick is spoiled, no fox falls for it from any rabbit until the story is forgotten. It
    makes no difference to where I land, for better or worse.
 
 ## Other rules that a player would notice
+- A rabbit gets a ground that nobody lives in whenever there is one. Once all six are taken, homes
+  are shared, and it gets one of the least crowded.
+- Nothing is saved. The game goes on as players come and go, but ends with its server, and a rabbit
+  leaves with its carrots when its player does.
 - A turn is 10 seconds, and a raid or a surrender takes 5. A wait can be up to a second short, since
   the clock moves in whole seconds.
 - A raid is for 5 carrots unless you say otherwise. Its chance of capture is 50%, plus 5% a carrot.
 - A captive that hasn't pleaded in 30 seconds keeps silent. One that's thrown home bolts after 15.
 - A plea is one line, and is final. A line that isn't understood costs nothing.
 - A fox rates misery out of 100: a howl is 100, a limp 50, and a bolt or a taunt 0.
+- Each fox has a hunch about one kind of plea, which is the same for every rabbit, and which stories
+  soon outweigh.
 - His trust in a trick, or in silence, is the average of his stories about it and his instinct,
   which counts as three stories: 75 for his hunch, 50 for silence and 45 otherwise. Reynard's and
   Tod's hunch is begging, Vesper's is boasting and Rufus's is shrugging.
