@@ -45,7 +45,8 @@ Proved, of the game's rules:
   ratings, and that tied grounds are equally likely, are only tested.
 - A trick that he knows is spoiled makes no difference to where the rabbit lands, even in a tie, and
   the throw is never put down to it. He goes by the plea's other tricks as they were said. Recording
-  a taunt spoils its trick with all four foxes. When they forget it is only tested.
+  a taunt spoils its trick with all four foxes. That nothing else spoils a trick, and when they
+  forget it, are only tested.
 - A fox keeps one entry for each incident, a retelling changes nothing, and his averages count each
   entry once. Two foxes who swap stories end up with each other's, and nothing else.
 - No rabbit is a captive for 60 seconds of the game's clock, and its count never starts again
