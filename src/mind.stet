@@ -74,6 +74,7 @@ pub spec fn Mind.differ_only_in_spoiled(self, one: Plea, other: Plea) -> Bool {
 // The part of a plea that the fox goes by. A spoiled trick counts as unsaid.
 pub fn Mind.heeded(self, plea: Plea) -> Plea {
   claim @differ_only_in_spoiled(plea, result)
+  claim every ground: Ground { not @is_spoiled(result.manner(ground)) }
 
   Plea {
     beg: if @is_spoiled(:beg) { none } else { plea.beg },
