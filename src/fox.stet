@@ -7,3 +7,5 @@ pub table Fox | title: Str | garden: Str | hunch: Manner {
   vesper      | "Vesper"   | "abbey"     | :boast
   rufus       | "Rufus"    | "mill"      | :shrug
 }
+
+expect Fox.all.map(fox => fox.hunch) == [:beg, :beg, :boast, :shrug]

@@ -90,6 +90,13 @@ pub fn Mind.unheeded_tricks(self, plea: Plea) -> List<Manner> {
 // How miserable the fox expects any rabbit to be in a ground that it has spoken of in this manner.
 // That's the average of the fox's instinct and the stories that it knows.
 pub fn Mind.trust(self, manner: Manner) -> Int {
+  spec known = @stories.values()
+  spec inborn = if manner == @hunch { 75 } else if manner == :silence { 50 } else { 45 }
+  claim result
+    == (3 * inborn + known.sum(story => if story.manner == manner { rated(story) } else { 0 }))
+      / (3 + known.count(story => story.manner == manner))
+  claim 0 <= result <= 100
+
   instinct = if manner == @hunch { 75 } else if manner == :silence { 50 } else { 45 }
   @average(instinct, instinct_weight, story => story.manner == manner)
 }
@@ -97,12 +104,39 @@ pub fn Mind.trust(self, manner: Manner) -> Int {
 // How miserable the fox expects this rabbit to be in this ground. Each story of that very rabbit
 // in that very ground counts for as much as the plea does.
 pub fn Mind.guess(self, rabbit: Str, plea: Plea, ground: Ground) -> Int {
+  spec known = @stories.values()
+  spec trust = @trust(plea.manner(ground))
+  claim result
+    == (trust + known.sum(story => if @bears_on(story, rabbit, ground) { rated(story) } else { 0 }))
+      / (1 + known.count(story => @bears_on(story, rabbit, ground)))
+  claim 0 <= result <= 100
+
   since = @last_limp(rabbit, ground)
   @average(
     @trust(plea.manner(ground)),
     1,
     story => story.is_about(rabbit, ground) and story.id >= since,
   )
+}
+
+// A story bears on a guess if it's of that rabbit in that ground, and no limp there came after it.
+spec fn Mind.bears_on(self, story: Story, rabbit: Str, ground: Ground) -> Bool {
+  story.rabbit == rabbit and story.ground == ground and every _, limp in @stories {
+    if is_limp(limp, rabbit, ground) { limp.id <= story.id }
+  }
+}
+
+spec fn is_limp(story: Story, rabbit: Str, ground: Ground) -> Bool {
+  story.outcome == :limped and story.rabbit == rabbit and story.ground == ground
+}
+
+// The rules' own numbers, kept apart from the table that the code reads.
+spec fn rated(story: Story) -> Int {
+  match story.outcome {
+    :howled => 100
+    :limped => 50
+    :bolted | :taunted => 0
+  }
 }
 
 // Whether the fox has reason to think that this rabbit dreads this ground.
@@ -116,6 +150,12 @@ pub fn Mind.recalls_howl(self, rabbit: Str, ground: Ground) -> Bool {
 // Returns the id of the latest incident in which the rabbit only limped out of this ground, or 0.
 // A limp can't be faked, so whatever it did there earlier belongs to a home that it has left.
 fn Mind.last_limp(self, rabbit: Str, ground: Ground) -> Int {
+  claim every id, story in @stories {
+    if is_limp(story, rabbit, ground) { id <= result }
+  }
+
+  claim result == 0 or (@stories.get(result) is some(story) and is_limp(story, rabbit, ground))
+
   var latest = 0
   for id, story in @stories {
     if story.is_about(rabbit, ground) and story.outcome == :limped { latest = max(latest, id) }

@@ -94,3 +94,14 @@ test "with every trick spoiled, a fox chooses as if the rabbit had kept silent" 
   mind.hear(tale(9, "Hazel", :beg, :briars, :howled))
   expect mind.choices("Hazel", plea) == only(:briars)
 }
+
+test "any grounds that tie are equally likely" {
+  chosen = each(1..64)  // with a bit for each ground
+  tied = Ground.all.filter(ground => ((chosen >> Int(ground)) & 1) == 1)
+  var mind = Mind.new(:beg)
+  for id, ground in tied { mind.hear(tale(id, "Hazel", :shrug, ground, :howled)) }
+  throws = List.filled_by(roll_sides, roll => mind.choose("Hazel", Plea {}, roll))
+  for ground in tied {
+    expect throws.count(thrown => thrown == ground) * tied.size == roll_sides
+  }
+}

@@ -8,6 +8,14 @@ pub type Manner = beg | boast | shrug | silence
 pub data Plea { beg: Ground? = none, boast: Ground? = none, shrug: Ground? = none }
 
 pub fn Plea.manner(self, ground: Ground) -> Manner {
+  // A ground is put down to a trick only if that trick named it, and to silence only if none did.
+  claim match result {
+    :beg => @beg == ground
+    :boast => @boast == ground
+    :shrug => @shrug == ground
+    :silence => @beg != ground and @boast != ground and @shrug != ground
+  }
+
   if @beg == ground { return :beg }
   if @boast == ground { return :boast }
   if @shrug == ground { :shrug } else { :silence }

@@ -14,8 +14,8 @@ pub table Outcome | misery: Misery {
 pub type Misery = Int where 0 <= it <= 100
 
 pub data Story {
-  id: Int,  // the same in every retelling, and higher for a later incident
-  at: Int,  // in seconds since the game began
+  id: Size,  // the same in every retelling, and higher for a later incident
+  at: Int,   // in seconds since the game began
   witness: Fox,
   rabbit: Text,
   manner: Manner,  // how the rabbit spoke of the ground, or silence if that trick was spoiled
