@@ -6,11 +6,25 @@ import ./plea { Manner }
 import ./story { Outcome, Story }
 
 // The minds are frozen because every change to the game copies the skulk, and few of them edit it.
-pub type Skulk { minds: [Frozen<Mind>; 4], incidents: Int = 0 }
+pub type Skulk { minds: [Frozen<Mind>; 4], pub readonly incidents: Int = 0 }
   // A new incident is never mistaken for one that a fox already knows.
   claim every fox: Fox {
     every id, _ in @minds[Int(fox)].stories { id < @incidents }
   }
+  // A story never changes in the telling. Its witness knows it for as long as any fox does, and
+  // all four know of a taunt.
+  claim every teller: Fox {
+    every hearer: Fox {
+      every id, story in @minds[Int(teller)].stories {
+        if @minds[Int(hearer)].stories.get(id) is some(heard) {
+          heard == story
+        } else {
+          hearer != story.witness and story.outcome != :taunted
+        }
+      }
+    }
+  }
+  claim every fox: Fox { @minds[Int(fox)].hunch == fox.hunch }
 
 pub fn Skulk.new() -> Skulk {
   Skulk { minds: [new_mind(:reynard), new_mind(:tod), new_mind(:vesper), new_mind(:rufus)] }
@@ -19,6 +33,27 @@ pub fn Skulk.new() -> Skulk {
 fn new_mind(fox: Fox) -> Frozen<Mind> { Frozen.of(Mind.new(fox.hunch)) }
 
 pub fn Skulk.mind(self, fox: Fox) -> read Mind { @minds[Int(fox)].value }
+
+// A trick is spoiled with all four foxes or with none, and only by a taunt about that trick.
+pub proof fn foxes_agree_on_what_is_spoiled(skulk: Skulk, one: Fox, other: Fox, manner: Manner) {
+  claim skulk.mind(one).is_spoiled(manner)
+    == (manner != :silence and any _, story in skulk.mind(other).stories {
+      story.outcome == :taunted and story.manner == manner
+    })
+}
+
+// Any story that the foxes have gained is of a new incident, at `now`, and they've lost none.
+pub spec fn Skulk.has_only_watched(self, before: Skulk, now: Int) -> Bool {
+  @incidents >= before.incidents and every fox: Fox {
+    every id: Int {
+      if id < before.incidents {
+        @mind(fox).stories.get(id) == before.mind(fox).stories.get(id)
+      } else if @mind(fox).stories.get(id) is some(story) {
+        story.at == now
+      }
+    }
+  }
+}
 
 pub fn Skulk.spoiled_tricks(self) -> List<Manner> {
   Manner.all.filter(manner => Fox.all.all(fox => @mind(fox).is_spoiled(manner)))
@@ -48,6 +83,8 @@ pub fn Skulk.watch(edit self, throw: Throw, outcome: Outcome, now: Int) {
   claim if outcome == :taunted and throw.manner != :silence {
     every hearer: Fox { @mind(hearer).is_spoiled(throw.manner) }
   }
+
+  claim @has_only_watched(old self, now)
 
   Throw { fox, rabbit, manner, ground } = throw
   story = Story { id: @incidents, at: now, witness: fox, rabbit, manner, ground, outcome }
@@ -82,6 +119,17 @@ fn Skulk.tell(edit self, teller: Fox, listener: Fox) -> List<Story> {
 
 // The foxes all forget a story at once, so none can hear it again as news.
 pub fn Skulk.forget_stale(edit self, now: Int) {
+  claim @incidents == old @incidents
+  claim every fox: Fox {
+    every id: Int {
+      if (old self).mind(fox).stories.get(id) is some(story) and now < story.at + 300 {
+        @mind(fox).stories.get(id) == story
+      } else {
+        not @mind(fox).stories.has(id)
+      }
+    }
+  }
+
   for edit frozen in @minds { frozen.edit_value(mind => mind.forget_stale(now)) }
 }
 

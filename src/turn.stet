@@ -138,6 +138,7 @@ pub fn pass_time(edit rabbit: Rabbit, edit skulk: Skulk, edit post: Post, talk: 
   proved require rabbit.is_free() or now <= rabbit.until
   claim rabbit.is_free() or now < rabbit.until
   claim is_fair(old rabbit, rabbit)
+  claim skulk.has_only_watched(old skulk, now)
 
   if not rabbit.is_due(now) { return }
   match rabbit.doing {

@@ -1,5 +1,6 @@
 // The whole game. Its rules never wait, and they post news for the players in place of sending it.
 import ./command { Move }
+import ./fox { Fox }
 import ./gossip
 import ./ground { Ground }
 import ./news { Post, Score, View }
@@ -18,6 +19,17 @@ pub type Warren {
   // No rabbit has been a captive for as long as a minute.
   claim every _, rabbit in @rabbits {
     if rabbit.caught_at() is some(at) { @now - at < 60 }
+  }
+  // No fox remembers a story for five minutes, and none forgets one sooner.
+  claim every fox: Fox {
+    every _, story in @skulk.mind(fox).stories { story.at <= @now < story.at + 300 }
+  }
+  claim every method {
+    every fox: Fox {
+      every id, story in (old @skulk).mind(fox).stories {
+        if @now < story.at + 300 { @skulk.mind(fox).stories.get(id) == story }
+      }
+    }
   }
   claim every method except [leave] {
     every name, before in old @rabbits {
@@ -67,7 +79,10 @@ pub fn Warren.tick(edit self, edit post: Post) {
   @now += 1
   @skulk.forget_stale(@now)
   talk = if meeting.at == @now { some(gossip.hold(meeting, edit @skulk)) } else { none }
+  spec informed = @skulk
   for _, edit rabbit in @rabbits {
+    invariant @skulk.has_only_watched(informed, @now)
+
     turn.pass_time(edit rabbit, edit @skulk, edit post, talk, @now)
   }
 }
