@@ -62,6 +62,29 @@ pub fn Skulk.spoiled_tricks(self) -> List<Manner> {
 // All that a fox knows of a rabbit that it has thrown, until it sees what the rabbit does next.
 pub data Throw { fox: Fox, rabbit: Text, manner: Manner, ground: Ground }
 
+// There's exactly one new story, which is of this throw. Its witness knows it, or all four foxes do
+// if it's of a taunt, and nothing else has changed.
+pub spec fn Skulk.has_recorded(
+  self,
+  before: Skulk,
+  throw: Throw,
+  outcome: Outcome,
+  now: Int,
+) -> Bool {
+  @incidents == before.incidents + 1 and @has_only_watched(before, now) and every fox: Fox {
+    if @mind(fox).stories.get(before.incidents) is some(story) {
+      (fox == throw.fox or outcome == :taunted)
+        and story.witness == throw.fox
+        and story.rabbit == throw.rabbit
+        and story.manner == throw.manner
+        and story.ground == throw.ground
+        and story.outcome == outcome
+    } else {
+      fox != throw.fox and outcome != :taunted
+    }
+  }
+}
+
 // A fox that has been taunted runs to tell all the others. Any other story waits for a meeting.
 pub fn Skulk.watch(edit self, throw: Throw, outcome: Outcome, now: Int) {
   claim every hearer: Fox {
@@ -84,7 +107,7 @@ pub fn Skulk.watch(edit self, throw: Throw, outcome: Outcome, now: Int) {
     every hearer: Fox { @mind(hearer).is_spoiled(throw.manner) }
   }
 
-  claim @has_only_watched(old self, now)
+  claim @has_recorded(old self, throw, outcome, now)
 
   Throw { fox, rabbit, manner, ground } = throw
   story = Story { id: @incidents, at: now, witness: fox, rabbit, manner, ground, outcome }

@@ -30,6 +30,72 @@ pub fn dig(edit rabbit: Rabbit, edit post: Post, homes: [Ground], now: Int) {
   post.tell(rabbit.name, :began_digging(rabbit.until - now))
 }
 
+// A rabbit that was held has been thrown where its captor decided, on this plea and the latest roll
+// of the dice. Any other is left alone.
+pub spec fn has_pleaded(
+  before: Rabbit,
+  after: Rabbit,
+  knew: Skulk,
+  knows: Skulk,
+  plea: Plea,
+  now: Int,
+) -> Bool {
+  if before.doing is :held(raid, _) {
+    last Random.below returned dice
+      and has_landed(
+        before,
+        after,
+        knew,
+        knows,
+        decide(knew, raid.fox, before.name, plea, dice),
+        now,
+      )
+  } else {
+    identical(after, before) and identical(knows, knew)
+  }
+}
+
+// A throw makes its story at once, unless it's to the rabbit's home, where the fox waits to see
+// more.
+spec fn has_landed(
+  before: Rabbit,
+  after: Rabbit,
+  knew: Skulk,
+  knows: Skulk,
+  throw: Throw,
+  now: Int,
+) -> Bool {
+  if throw.ground == before.secret.home {
+    after.doing is :landed_home(watched, _, _) and watched == throw and identical(knows, knew)
+  } else if throw.ground == before.secret.dread {
+    after.doing is :recovering(_) and knows.has_recorded(knew, throw, :howled, now)
+  } else {
+    after.doing is :recovering(_) and knows.has_recorded(knew, throw, :limped, now)
+  }
+}
+
+// The story of a throw home ends as the rabbit chose. With no such throw, or no trick to taunt
+// about, nothing changes.
+pub spec fn has_reacted(
+  before: Rabbit,
+  after: Rabbit,
+  knew: Skulk,
+  knows: Skulk,
+  reaction: Reaction,
+  now: Int,
+) -> Bool {
+  if before.doing is :landed_home(throw, _, _)
+      and (reaction != :taunt or throw.manner != :silence) {
+    match reaction {
+      :bolt => after.is_free() and knows.has_recorded(knew, throw, :bolted, now)
+      :taunt => after.is_free() and knows.has_recorded(knew, throw, :taunted, now)
+      :howl => after.doing is :recovering(_) and knows.has_recorded(knew, throw, :howled, now)
+    }
+  } else {
+    identical(after, before) and identical(knows, knew)
+  }
+}
+
 pub fn plead(edit rabbit: Rabbit, edit skulk: Skulk, edit post: Post, plea: Plea, now: Int) {
   proved require rabbit.is_free() or now <= rabbit.until
 
@@ -40,6 +106,10 @@ pub fn plead(edit rabbit: Rabbit, edit skulk: Skulk, edit post: Post, plea: Plea
       and chosen == decide(old skulk, caught_in.fox, old rabbit.name, plea, dice)
       and chosen.fox == caught_in.fox
   }
+
+  // He can't roll again until he likes the answer, or pick dice that suit him.
+  claim before Random.below(sides) { sides == roll_sides and Random.below never called }
+  claim has_pleaded(old rabbit, rabbit, old skulk, skulk, plea, now)
 
   :held(raid, _) = rabbit.doing else return refuse(rabbit, edit post, now)
   throw = decide(skulk, raid.fox, rabbit.name, plea, Random.below(roll_sides))
@@ -56,6 +126,7 @@ fn decide(skulk: Skulk, fox: Fox, name: Str, plea: Plea, roll: Roll) -> Throw {
   claim result.ground == captor.choose(name, captor.heeded(plea), roll)
   claim result.manner == captor.heeded(plea).manner(result.ground)
   claim not captor.is_spoiled(result.manner)
+  claim result.fox == fox and result.rabbit == name
 
   heeded = skulk.mind(fox).heeded(plea)
   ground = skulk.mind(fox).choose(name, heeded, roll)
@@ -86,6 +157,7 @@ fn land(
   now: Int,
 ) {
   proved require now <= rabbit.until and rabbit.doing is :held(_, _)
+  claim has_landed(old rabbit, rabbit, old skulk, skulk, throw, now)
 
   if throw.ground == rabbit.secret.home {
     rabbit.land_home(throw, now)
@@ -110,6 +182,7 @@ pub fn react(
   now: Int,
 ) {
   proved require rabbit.is_free() or now <= rabbit.until
+  claim has_reacted(old rabbit, rabbit, old skulk, skulk, reaction, now)
 
   :landed_home(throw, haul, _) = copy rabbit.doing else return refuse(rabbit, edit post, now)
   match reaction {
@@ -139,6 +212,17 @@ pub fn pass_time(edit rabbit: Rabbit, edit skulk: Skulk, edit post: Post, talk: 
   claim rabbit.is_free() or now < rabbit.until
   claim is_fair(old rabbit, rabbit)
   claim skulk.has_only_watched(old skulk, now)
+
+  // A captive whose time is up keeps silent or bolts. Nothing else makes a story.
+  claim if (old rabbit).is_free() or now < old rabbit.until {
+    identical(rabbit, old rabbit) and identical(skulk, old skulk)
+  } else if (old rabbit.doing) is :held(_, _) {
+    has_pleaded(old rabbit, rabbit, old skulk, skulk, Plea {}, now)
+  } else if (old rabbit.doing) is :landed_home(_, _, _) {
+    has_reacted(old rabbit, rabbit, old skulk, skulk, :bolt, now)
+  } else {
+    identical(skulk, old skulk)
+  }
 
   if not rabbit.is_due(now) { return }
   match rabbit.doing {

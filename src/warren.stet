@@ -53,6 +53,14 @@ pub fn Warren.leave(edit self, name: Str) { @rabbits.swap_remove(name) }
 pub fn Warren.play(edit self, edit post: Post, name: Str, move: Move) {
   require @rabbits.has(name)
 
+  // The foxes go by the move that was made, and learn nothing from any but a plea or a reaction.
+  spec before = (old @rabbits)[name]
+  claim match move {
+    :plead(plea) => turn.has_pleaded(before, @rabbits[name], old @skulk, @skulk, plea, @now)
+    :react(reaction) => turn.has_reacted(before, @rabbits[name], old @skulk, @skulk, reaction, @now)
+    :look | :who | :raid(_) | :dig | :spy => identical(@skulk, old @skulk)
+  }
+
   match move {
     :look => post.tell(name, :looked(View {
       rabbit: @rabbits[name],
