@@ -20,6 +20,19 @@ const rota: [(Fox, Fox); 6] = [
 
 pub data Meeting { first: Fox, second: Fox, at: Int }
 
+// The fox that this one is meeting at `now`, or else itself.
+pub spec fn Meeting.partner(self, fox: Fox, now: Int) -> Fox {
+  if now != @at {
+    fox
+  } else if fox == @first {
+    @second
+  } else if fox == @second {
+    @first
+  } else {
+    fox
+  }
+}
+
 // Returns the first meeting that comes after `now`.
 pub fn next_meeting(now: Int) -> Meeting {
   claim result.at > now
@@ -41,6 +54,14 @@ pub data Gossip {
 pub data Opinion { fox: Fox, trusts: List<(Manner, Int)> }
 
 pub fn hold(meeting: Meeting, edit skulk: Skulk) -> Gossip {
+  claim skulk.incidents == old skulk.incidents
+  claim every fox: Fox {
+    every id: Int {
+      spec theirs = (old skulk).mind(meeting.partner(fox, meeting.at)).stories.get(id)
+      skulk.mind(fox).stories.get(id) == ((old skulk).mind(fox).stories.get(id) else theirs)
+    }
+  }
+
   var swapped = skulk.swap_stories(meeting.first, meeting.second)
   swapped.sort_by_int(story => story.id)
   Gossip {

@@ -57,6 +57,11 @@ pub fn Rabbit.caught_at(self) -> Int? {
   }
 }
 
+// It's 1 if the rabbit was caught before `now`, and has yet to show what it makes of its throw.
+pub spec fn Rabbit.stories_owed(self, now: Int) -> Int {
+  if @doing is :held(_, at) | :landed_home(_, _, at) and at < now { 1 } else { 0 }
+}
+
 pub fn Rabbit.is_due(self, now: Int) -> Bool { not @is_free() and now >= @until }
 
 pub fn Rabbit.start_raid(edit self, raid: Raid, now: Int) {

@@ -42,6 +42,13 @@ pub proof fn foxes_agree_on_what_is_spoiled(skulk: Skulk, one: Fox, other: Fox, 
     })
 }
 
+// Every story that a fox knows is of the last five minutes.
+pub spec fn Skulk.is_up_to_date(self, now: Int) -> Bool {
+  every fox: Fox {
+    every _, story in @mind(fox).stories { story.at <= now < story.at + 300 }
+  }
+}
+
 // Any story that the foxes have gained is of a new incident, at `now`, and they've lost none.
 pub spec fn Skulk.has_only_watched(self, before: Skulk, now: Int) -> Bool {
   @incidents >= before.incidents and every fox: Fox {
@@ -131,6 +138,8 @@ pub fn Skulk.swap_stories(edit self, first: Fox, second: Fox) -> List<Story> {
   claim every fox: Fox {
     fox == first or fox == second or identical(@mind(fox), (old self).mind(fox))
   }
+
+  claim @incidents == old @incidents
 
   @tell(first, second) + @tell(second, first)
 }

@@ -212,6 +212,14 @@ pub fn pass_time(edit rabbit: Rabbit, edit skulk: Skulk, edit post: Post, talk: 
   claim rabbit.is_free() or now < rabbit.until
   claim is_fair(old rabbit, rabbit)
   claim skulk.has_only_watched(old skulk, now)
+  claim if (old rabbit).caught_at() is none and rabbit.caught_at() is some(at) {
+    at == now and rabbit.doing is :held(_, _)
+  }
+
+  claim if (old rabbit).caught_at() is none or ((old rabbit).caught_at() is some(at) and at < now) {
+    skulk.incidents + rabbit.stories_owed(now)
+      == old skulk.incidents + (old rabbit).stories_owed(now)
+  }
 
   // A captive whose time is up keeps silent or bolts. Nothing else makes a story.
   claim if (old rabbit).is_free() or now < old rabbit.until {

@@ -18,12 +18,10 @@ pub type Warren {
   claim every _, rabbit in @rabbits { rabbit.is_free() or @now < rabbit.until }
   // No rabbit has been a captive for as long as a minute.
   claim every _, rabbit in @rabbits {
-    if rabbit.caught_at() is some(at) { @now - at < 60 }
+    if rabbit.caught_at() is some(at) { at <= @now < at + 60 }
   }
   // No fox remembers a story for five minutes, and none forgets one sooner.
-  claim every fox: Fox {
-    every _, story in @skulk.mind(fox).stories { story.at <= @now < story.at + 300 }
-  }
+  claim @skulk.is_up_to_date(@now)
   claim every method {
     every fox: Fox {
       every id, story in (old @skulk).mind(fox).stories {
@@ -41,6 +39,8 @@ pub fn Warren.new() -> Warren { Warren {} }
 
 // Returns false if the name is taken.
 pub fn Warren.join(edit self, edit post: Post, name: Str) -> Bool {
+  claim identical(@skulk, old @skulk)
+
   if @rabbits.has(name) { return false }
   dealt = secret.deal(@homes())
   @rabbits[name] = Rabbit.new(name, dealt)
@@ -48,7 +48,11 @@ pub fn Warren.join(edit self, edit post: Post, name: Str) -> Bool {
   true
 }
 
-pub fn Warren.leave(edit self, name: Str) { @rabbits.swap_remove(name) }
+pub fn Warren.leave(edit self, name: Str) {
+  claim identical(@skulk, old @skulk)
+
+  @rabbits.swap_remove(name)
+}
 
 pub fn Warren.play(edit self, edit post: Post, name: Str, move: Move) {
   require @rabbits.has(name)
@@ -83,16 +87,47 @@ pub fn Warren.play(edit self, edit post: Post, name: Str, move: Move) {
 pub fn Warren.tick(edit self, edit post: Post) {
   claim @now == old @now + 1
 
+  // Of earlier incidents, a fox learns just what the fox that he's meeting knows.
+  spec due = gossip.next_meeting(old @now)
+  claim every fox: Fox {
+    every id in 0..old @skulk.incidents {
+      spec partner = due.partner(fox, @now)
+      spec told =
+        (old @skulk).mind(fox).stories.get(id) else (old @skulk).mind(partner).stories.get(id)
+      if told is some(story) and @now < story.at + 300 {
+        @skulk.mind(fox).stories.get(id) == story
+      } else {
+        not @skulk.mind(fox).stories.has(id)
+      }
+    }
+  }
+
+  // Each capture that was open is still open, or has made one story.
+  spec owed = old @skulk.incidents + stories_owed(old @rabbits, old @now + 1)
+  claim @skulk.incidents + stories_owed(@rabbits, @now) == owed
+
+  // Nothing happens to a rabbit before its time is up.
+  claim every name, before in old @rabbits {
+    if before.is_free() or @now < before.until { identical(@rabbits.get(name), some(before)) }
+  }
+
   meeting = gossip.next_meeting(@now)
   @now += 1
   @skulk.forget_stale(@now)
   talk = if meeting.at == @now { some(gossip.hold(meeting, edit @skulk)) } else { none }
   spec informed = @skulk
+  prove informed.is_up_to_date(@now)
   for _, edit rabbit in @rabbits {
     invariant @skulk.has_only_watched(informed, @now)
+    invariant @skulk.is_up_to_date(@now)
+    invariant @skulk.incidents + stories_owed(@rabbits, @now) == owed
 
     turn.pass_time(edit rabbit, edit @skulk, edit post, talk, @now)
   }
+}
+
+spec fn stories_owed(rabbits: Map<Text, Rabbit>, now: Int) -> Int {
+  rabbits.values().sum(rabbit => rabbit.stories_owed(now))
 }
 
 fn Warren.homes(self) -> List<Ground> { @rabbits.map((_, rabbit) => rabbit.secret.home) }
