@@ -31,9 +31,10 @@ pub type Rabbit {
   pub readonly until: Int = 0,  // when what it's doing ends by itself
 }
   claim every method { @carrots >= old @carrots }
-  // Each stage of a capture ends soon enough to leave time for the rest.
+  claim every method { @name == old @name }
+  // A captive has 30 seconds to plead, and each stage ends soon enough to leave time for the rest.
   claim match @doing {
-    :held(_, caught_at) => @until <= caught_at + plea_seconds
+    :held(_, caught_at) => @until == caught_at + 30
     :landed_home(_, _, caught_at) => @until <= caught_at + plea_seconds + reaction_seconds
     :recovering(caught_at) => @until <= caught_at + plea_seconds + reaction_seconds + turn_seconds
     :nothing | :raiding(_) | :spying | :digging => true
@@ -51,6 +52,8 @@ pub fn Rabbit.is_free(self) -> Bool { @doing is :nothing }
 
 // When the rabbit was caught, if it's not back in play yet.
 pub fn Rabbit.caught_at(self) -> Int? {
+  claim (result is none) == (@doing is :nothing | :raiding(_) | :spying | :digging)
+
   match @doing {
     :held(_, at) | :landed_home(_, _, at) | :recovering(at) => at
     :nothing | :raiding(_) | :spying | :digging => none

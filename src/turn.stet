@@ -110,6 +110,8 @@ pub fn plead(edit rabbit: Rabbit, edit skulk: Skulk, edit post: Post, plea: Plea
   // He can't roll again until he likes the answer, or pick dice that suit him.
   claim before Random.below(sides) { sides == roll_sides and Random.below never called }
   claim has_pleaded(old rabbit, rabbit, old skulk, skulk, plea, now)
+  claim is_fair(old rabbit, rabbit) and rabbit.name == old rabbit.name
+  claim identical(rabbit, old rabbit) or rabbit.is_free() or now < rabbit.until
 
   :held(raid, _) = rabbit.doing else return refuse(rabbit, edit post, now)
   throw = decide(skulk, raid.fox, rabbit.name, plea, Random.below(roll_sides))
@@ -183,6 +185,8 @@ pub fn react(
 ) {
   proved require rabbit.is_free() or now <= rabbit.until
   claim has_reacted(old rabbit, rabbit, old skulk, skulk, reaction, now)
+  claim is_fair(old rabbit, rabbit) and rabbit.name == old rabbit.name
+  claim identical(rabbit, old rabbit) or rabbit.is_free() or now < rabbit.until
 
   :landed_home(throw, haul, _) = copy rabbit.doing else return refuse(rabbit, edit post, now)
   match reaction {
@@ -210,7 +214,7 @@ pub fn react(
 pub fn pass_time(edit rabbit: Rabbit, edit skulk: Skulk, edit post: Post, talk: Gossip?, now: Int) {
   proved require rabbit.is_free() or now <= rabbit.until
   claim rabbit.is_free() or now < rabbit.until
-  claim is_fair(old rabbit, rabbit)
+  claim is_fair(old rabbit, rabbit) and rabbit.name == old rabbit.name
   claim skulk.has_only_watched(old skulk, now)
   claim if (old rabbit).caught_at() is none and rabbit.caught_at() is some(at) {
     at == now and rabbit.doing is :held(_, _)

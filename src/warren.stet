@@ -14,6 +14,7 @@ pub type Warren {
   rabbits: Map<Text, Rabbit> = Map(),
   skulk: Skulk = Skulk.new(),
 }
+  claim every name, rabbit in @rabbits { rabbit.name == name }
   // Nothing that a rabbit is doing is ever overdue.
   claim every _, rabbit in @rabbits { rabbit.is_free() or @now < rabbit.until }
   // No rabbit has been a captive for as long as a minute.
@@ -29,17 +30,27 @@ pub type Warren {
       }
     }
   }
+  // Only a tick moves the clock, so no player can hold it back or hurry it.
+  claim every method except [tick] { @now == old @now }
   claim every method except [leave] {
     every name, before in old @rabbits {
       @rabbits.get(name) is some(after) and is_fair(before, after)
     }
   }
 
+// Every rabbit but this one is just as it was, and none has come or gone.
+spec fn Warren.has_left_alone(self, before: Warren, name: Str) -> Bool {
+  every other: Text {
+    other == name or identical(@rabbits.get(other), before.rabbits.get(other))
+  }
+}
+
 pub fn Warren.new() -> Warren { Warren {} }
 
 // Returns false if the name is taken.
 pub fn Warren.join(edit self, edit post: Post, name: Str) -> Bool {
-  claim identical(@skulk, old @skulk)
+  claim result == not (old @rabbits).has(name) and @rabbits.has(name)
+  claim @has_left_alone(old self, name) and identical(@skulk, old @skulk)
 
   if @rabbits.has(name) { return false }
   dealt = secret.deal(@homes())
@@ -49,13 +60,15 @@ pub fn Warren.join(edit self, edit post: Post, name: Str) -> Bool {
 }
 
 pub fn Warren.leave(edit self, name: Str) {
-  claim identical(@skulk, old @skulk)
+  claim not @rabbits.has(name)
+  claim @has_left_alone(old self, name) and identical(@skulk, old @skulk)
 
   @rabbits.swap_remove(name)
 }
 
 pub fn Warren.play(edit self, edit post: Post, name: Str, move: Move) {
   require @rabbits.has(name)
+  claim @has_left_alone(old self, name)
 
   // The foxes go by the move that was made, and learn nothing from any but a plea or a reaction.
   spec before = (old @rabbits)[name]
@@ -63,6 +76,16 @@ pub fn Warren.play(edit self, edit post: Post, name: Str, move: Move) {
     :plead(plea) => turn.has_pleaded(before, @rabbits[name], old @skulk, @skulk, plea, @now)
     :react(reaction) => turn.has_reacted(before, @rabbits[name], old @skulk, @skulk, reaction, @now)
     :look | :who | :raid(_) | :dig | :spy => identical(@skulk, old @skulk)
+  }
+
+  // A rabbit that's free really is back in play.
+  claim if before.is_free() {
+    match move {
+      :raid(plan) => @rabbits[name].doing == :raiding(plan)
+      :dig => @rabbits[name].doing is :digging
+      :spy => @rabbits[name].doing is :spying
+      :look | :who | :plead(_) | :react(_) => @rabbits[name].is_free()
+    }
   }
 
   match move {

@@ -355,6 +355,19 @@ test "a rabbit that stalls at every stage is still back within a minute" {
   expect warren.wait("Hazel", 10).ends_with("You're back in play.")
 }
 
+test "a captive that leaves makes no story, and costs another neither carrots nor time" {
+  var warren = warren_of(["Hazel", "Fiver"])
+  warren.fool("Fiver", :tod, "bolt")
+  warren.get_caught("Fiver", :rufus)
+  warren.get_caught("Hazel", :reynard)
+  expect warren.send("Hazel", "beg briars").contains("Home sweet home!")
+  warren.leave("Hazel")
+  expect warren.send("Fiver", "who") == "Fiver            10 carrots"
+  expect warren.wait("Fiver", 24) == ""
+  expect warren.skulk.incidents == 1
+  expect warren.wait("Fiver", 1).contains("says Rufus, and flings you")
+}
+
 test "a fox throws a rabbit to the same place, whatever its secret" (
   secret: Secret,
   trick: Ground,
