@@ -48,6 +48,8 @@ fn leave(name: Str) {
 }
 
 pub fn Seat.play(self, move: Move) {
+  claim before Warren.play(name: mover, move: made) { mover == @name and made == move }
+
   shared_state.change(Hub, (state, tx) => {
     var post = Post {}
     state.warren.edit_value(warren => warren.play(edit post, @name, move))

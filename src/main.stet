@@ -7,7 +7,11 @@ import net
 import tasks
 import server/listener
 import ./hub { Hub }
+import ./mind
+import ./skulk
 import ./talk
+import ./turn
+import ./warren
 
 data Options is cli.Cli {
   listen: net.Address,  // where players connect
@@ -15,6 +19,20 @@ data Options is cli.Cli {
 }
 
 type Speed = Int where 1 <= it <= 100
+
+// A story reaches a fox only by a throw or a meeting, and those come only from a player's own move
+// or from the clock. Each function that's let off here has its own claims, or calls one that does.
+claim never uses mind.Mind.hear except [skulk.Skulk.watch, skulk.Skulk.swap_stories]
+claim never uses skulk.Skulk.watch except [turn.plead, turn.react]
+claim never uses skulk.Skulk.swap_stories except [warren.Warren.tick]
+claim never uses turn.pass_time except [warren.Warren.tick]
+claim never uses turn.land except [turn.plead]
+claim never uses turn.plead except [warren.Warren.play, turn.pass_time]
+claim never uses turn.react except [warren.Warren.play, turn.pass_time]
+claim never uses warren.Warren.play except [hub.Seat.play]
+claim never uses warren.Warren.tick except [hub.keep_time]
+claim never uses warren.Warren.leave except [hub.leave]
+claim never uses hub.Seat.play except [talk.play]
 
 fn main() {
   Options { listen: address, speed } = cli.read<Options>("briars")

@@ -47,6 +47,15 @@ fn ask_name(edit connection: listener.Connection) -> Seat? {
 }
 
 fn play(edit connection: listener.Connection, seat: Seat) {
+  // A rabbit's move is the one on the latest line that its own player sent.
+  claim before Seat.play(mover, move) {
+    mover.name == seat.name and last command.parse returned :play(typed) and typed == move
+  }
+
+  claim before command.parse(text) {
+    last listener.Connection.read_line_or returned some(line) and text == line.utf8_lossy()
+  }
+
   loop {
     mail = seat.take_mail()
     connection.send(mail.text)
