@@ -33,9 +33,11 @@ pub spec fn Meeting.partner(self, fox: Fox, now: Int) -> Fox {
   }
 }
 
+pub spec fn is_meeting_time(time: Int) -> Bool { time.floor_mod(20) == 0 }
+
 // Returns the first meeting that comes after `now`.
 pub fn next_meeting(now: Int) -> Meeting {
-  claim result.at > now
+  claim now < result.at <= now + 20 and is_meeting_time(result.at)
 
   held = now.floor_div(meeting_seconds)
   (first, second) = rota[held.floor_mod(rota.size)]

@@ -1,5 +1,6 @@
 // One player's rabbit, and what it's doing. Times are in seconds since the game began.
 import ./fox { Fox }
+import ./gossip
 import ./secret { Secret }
 import ./skulk { Throw }
 
@@ -37,7 +38,8 @@ pub type Rabbit {
     :held(_, caught_at) => @until == caught_at + 30
     :landed_home(_, _, caught_at) => @until <= caught_at + plea_seconds + reaction_seconds
     :recovering(caught_at) => @until <= caught_at + plea_seconds + reaction_seconds + turn_seconds
-    :nothing | :raiding(_) | :spying | :digging => true
+    :spying => gossip.is_meeting_time(@until)
+    :nothing | :raiding(_) | :digging => true
   }
 
 // A rabbit keeps the carrots that it has brought home, and a captive's minute never starts again.
@@ -76,6 +78,7 @@ pub fn Rabbit.start_raid(edit self, raid: Raid, now: Int) {
 
 pub fn Rabbit.start_spying(edit self, until: Int) {
   require @is_free()
+  proved require gossip.is_meeting_time(until)
 
   @doing = :spying
   @until = until
@@ -95,7 +98,7 @@ pub fn Rabbit.get_caught(edit self, raid: Raid, now: Int) {
 }
 
 pub fn Rabbit.land_home(edit self, throw: Throw, now: Int) {
-  proved require now <= @until
+  proved require now <= @until and @doing is :held(_, _)
 
   :held(raid, caught_at) = @doing else panic("only a rabbit that's held is thrown")
   @doing = :landed_home(throw, raid.haul, caught_at)

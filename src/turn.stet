@@ -213,6 +213,7 @@ pub fn react(
 // `talk` is what was said at this second's meeting, if there was one.
 pub fn pass_time(edit rabbit: Rabbit, edit skulk: Skulk, edit post: Post, talk: Gossip?, now: Int) {
   proved require rabbit.is_free() or now <= rabbit.until
+  proved require talk is not none or not gossip.is_meeting_time(now)
   claim rabbit.is_free() or now < rabbit.until
   claim is_fair(old rabbit, rabbit) and rabbit.name == old rabbit.name
   claim skulk.has_only_watched(old skulk, now)

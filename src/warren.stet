@@ -3,6 +3,7 @@ import ./command { Move }
 import ./fox { Fox }
 import ./gossip
 import ./ground { Ground }
+import ./mind
 import ./news { Post, Score, View }
 import ./rabbit { Rabbit, is_fair }
 import ./secret
@@ -109,6 +110,18 @@ pub fn Warren.play(edit self, edit post: Post, name: Str, move: Move) {
 // Lets one second pass.
 pub fn Warren.tick(edit self, edit post: Post) {
   claim @now == old @now + 1
+
+  // A panic here would end the server. Those that are let off could overflow a time or a count.
+  claim never panics except [
+    gossip.next_meeting,
+    mind.Mind.forget_stale,
+    Skulk.watch,
+    Rabbit.come_home,
+    Rabbit.get_caught,
+    Rabbit.land_home,
+    Rabbit.lose_turns,
+    turn.refuse,
+  ]
 
   // Of earlier incidents, a fox learns just what the fox that he's meeting knows.
   spec due = gossip.next_meeting(old @now)
