@@ -8,6 +8,7 @@ import tasks
 import server/listener
 import ./hub { Hub }
 import ./mind
+import ./news
 import ./skulk
 import ./talk
 import ./turn
@@ -33,6 +34,9 @@ claim never uses warren.Warren.play except [hub.Seat.play]
 claim never uses warren.Warren.tick except [hub.keep_time]
 claim never uses warren.Warren.leave except [hub.leave]
 claim never uses hub.Seat.play except [talk.play]
+
+// Only a taunt is told to everyone.
+claim never uses news.Post.announce except [turn.react]
 
 fn main() {
   Options { listen: address, speed } = cli.read<Options>("briars")

@@ -185,6 +185,7 @@ pub fn react(
 ) {
   proved require rabbit.is_free() or now <= rabbit.until
   claim has_reacted(old rabbit, rabbit, old skulk, skulk, reaction, now)
+  claim before Post.announce(_, told) { reaction == :taunt and told is :spoiled(_) }
   claim is_fair(old rabbit, rabbit) and rabbit.name == old rabbit.name
   claim identical(rabbit, old rabbit) or rabbit.is_free() or now < rabbit.until
 
@@ -217,6 +218,7 @@ pub fn pass_time(edit rabbit: Rabbit, edit skulk: Skulk, edit post: Post, talk: 
   claim rabbit.is_free() or now < rabbit.until
   claim is_fair(old rabbit, rabbit) and rabbit.name == old rabbit.name
   claim skulk.has_only_watched(old skulk, now)
+  claim before Post.tell(_, to, _) { to == old rabbit.name }
   claim if (old rabbit).caught_at() is none and rabbit.caught_at() is some(at) {
     at == now and rabbit.doing is :held(_, _)
   }

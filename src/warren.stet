@@ -1,4 +1,6 @@
 // The whole game. Its rules never wait, and they post news for the players in place of sending it.
+part privacy
+
 import ./command { Move }
 import ./fox { Fox }
 import ./gossip
@@ -52,6 +54,7 @@ pub fn Warren.new() -> Warren { Warren {} }
 pub fn Warren.join(edit self, edit post: Post, name: Str) -> Bool {
   claim result == not (old @rabbits).has(name) and @rabbits.has(name)
   claim @has_left_alone(old self, name) and identical(@skulk, old @skulk)
+  claim before Post.tell(_, to, _) { to == name }
 
   if @rabbits.has(name) { return false }
   dealt = secret.deal(@homes())
@@ -70,6 +73,7 @@ pub fn Warren.leave(edit self, name: Str) {
 pub fn Warren.play(edit self, edit post: Post, name: Str, move: Move) {
   require @rabbits.has(name)
   claim @has_left_alone(old self, name)
+  claim before Post.tell(_, to, _) { to == name }
 
   // The foxes go by the move that was made, and learn nothing from any but a plea or a reaction.
   spec before = (old @rabbits)[name]
