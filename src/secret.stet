@@ -5,6 +5,12 @@ pub data Secret { home: Ground, dread: Ground } where home != dread
 
 // Picks a home that as few rabbits as possible have already, and any other ground to dread.
 pub fn deal(taken: [Ground], leaving: Ground? = none) -> Secret {
+  claim result.home != leaving
+  claim every ground: Ground {
+    ground == leaving
+      or taken.count(home => home == result.home) <= taken.count(home => home == ground)
+  }
+
   choices = Ground.all.filter(ground => ground != leaving)
   fewest = choices.map(ground => crowd(taken, ground)).min() else panic("there are grounds")
   home = pick(choices.filter(ground => crowd(taken, ground) == fewest))
@@ -25,4 +31,9 @@ test "homes are shared only once every ground has been taken as often" {
 
 test "a rabbit that moves never stays where it was" (taken: List<Ground>, leaving: Ground) {
   expect deal(taken, leaving).home != leaving
+}
+
+test "a newcomer may be dealt any home, with any other ground to dread" {
+  expect Set.of(List.filled_by(1000, _ => deal([])).map(dealt => (dealt.home, dealt.dread))).size
+    == 30
 }

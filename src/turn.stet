@@ -267,6 +267,20 @@ pub fn pass_time(edit rabbit: Rabbit, edit skulk: Skulk, edit post: Post, talk: 
 // Half of all raids are caught, and more of the greedy ones. With less risk than this, sneaking
 // pays better than any bluff does.
 fn end_raid(edit rabbit: Rabbit, edit post: Post, plan: Raid, now: Int) {
+  // The dice have 20 sides, so each is 5%.
+  claim before Random.below(sides) { sides == 20 and Random.below never called }
+  claim if rabbit.doing is :held(raid, _) {
+    raid == plan
+      and rabbit.carrots == old rabbit.carrots
+      and (plan.haul == 0 or (last Random.below returned dice and 5 * dice < 50 + 5 * plan.haul))
+  } else {
+    rabbit.is_free()
+      and rabbit.carrots == old rabbit.carrots + plan.haul
+      and plan.haul > 0
+      and last Random.below returned dice
+      and 5 * dice >= 50 + 5 * plan.haul
+  }
+
   if plan.haul == 0 or Random.below(2 * max_haul) < max_haul + plan.haul {
     rabbit.get_caught(plan, now)
     post.tell(rabbit.name, :caught(plan))

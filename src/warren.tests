@@ -74,6 +74,41 @@ test "about 65 in 100 raids for three carrots are caught, and the rest bring the
   expect 270 < escapes < 430
 }
 
+test "a raid is caught 50 times in 100, and 5 more for each carrot" {
+  haul = each(1..=10)
+  var captures = 0
+  for dice in 0..20 {
+    var warren = warren_of(["Hazel"])
+    _ = warren.send("Hazel", "raid mill {haul}")
+    Random.below.answer_next(dice)
+    is_caught = warren.wait("Hazel", 5).starts_with("SNAP!")
+    expect warren.rabbits["Hazel"].carrots == if is_caught { 0 } else { haul }
+    if is_caught { captures += 1 }
+  }
+
+  expect Random.below.calls.all(call => call.args.n == 20)
+  expect captures * 5 == 50 + 5 * haul
+}
+
+test "as rabbits join and dig, each has a ground to itself while there are enough" {
+  var warren = Warren.new(), post = Post {}
+  for name in ["Hazel", "Fiver", "Clover", "Bigwig", "Pipkin"] {
+    expect warren.join(edit post, name)
+  }
+
+  for _ in 0..10 {
+    for name in warren.rabbits.keys() {
+      _ = warren.send(name, "dig")
+      expect Set.of(warren.rabbits.map((_, each_rabbit) => each_rabbit.secret.home)).size == 5
+    }
+
+    _ = warren.wait("Hazel", 10)
+  }
+
+  expect warren.join(edit post, "Holly")
+  expect Set.of(warren.rabbits.map((_, each_rabbit) => each_rabbit.secret.home)).size == 6
+}
+
 test "a rabbit that's thrown home keeps its haul, but not twice from one fox" {
   var warren = warren_of(["Hazel"])
   warren.get_caught("Hazel", :reynard)
