@@ -1,10 +1,13 @@
+import random
 import ./command
 import ./fox { Fox }
 import ./mind { Roll, roll_sides }
+import ./onlooker { Onlooked, Onlooker }
 import ./plea
 import ./prose
 import ./rabbit
 import ./secret { Secret }
+import ./story { Outcome }
 
 // Every rabbit here is at home in the briars, and dreads the bog.
 fn warren_of(names: [Str]) -> Warren {
@@ -423,74 +426,111 @@ type Step =
   | rejoin(Player)
   | pass(seconds: u8)
 
-// Follows a game by its news alone, as the players do.
-data Onlooker { captives: Map<Text, Int> = Map(), incidents: List<(Text, Fox, Ground)> = [] }
+// A game, and an onlooker who has followed all of its news.
+data Watched { warren: Warren, onlooker: Onlooker }
 
-fn Onlooker.read(edit self, post: Post, now: Int) {
+fn Watched.new() -> Watched {
+  var game = Watched {
+    warren: warren_of(Player.all.map(player => player.name)),
+    onlooker: Onlooker {},
+  }
+
+  for name, joined in game.warren.rabbits {
+    game.onlooker.players[name] = Onlooked { secret: joined.secret }
+  }
+
+  game
+}
+
+// Each fox knows just what the onlooker expects, and a secret is told only to its own rabbit.
+fn Watched.compare(self, post: Post) {
+  for fox in Fox.all {
+    expect @warren.skulk.mind(fox).stories.values().sorted_by(story => story.id)
+      == @onlooker.known_to(fox)
+  }
+
+  for name, player in @onlooker.players {
+    expect @warren.rabbits[name].carrots == player.carrots
+    expect @warren.rabbits[name].caught_at() == player.capture?.at
+  }
+
   for letter in post.letters {
     expect prose.of_news(letter.news) != ""
-    :player(name) = letter.to else continue
-    match letter.news {
-      :caught(_) => expect @captives.put(name, now) is none
-      :thrown(throw, _, _) => @incidents.push((name, throw.fox, throw.ground))
-      :recovered | :bolted(_, _, _) | :taunted(_, _, _) =>
-        expect @captives.swap_remove(name) is not none
-      :welcomed(_, _) => @captives.swap_remove(name)
-      else => {}
+    if letter.news is :welcomed(_, told) | :moved_in(told) {
+      expect letter.to is :player(name) and @warren.rabbits[name].secret == told
     }
   }
-
-  expect @captives.all((_, caught_at) => now - caught_at < 60)
 }
 
-fn Warren.pass(edit self, edit onlooker: Onlooker, seconds: Int) {
+fn Watched.play(edit self, player: Player, move: Move) {
+  var post = Post {}
+  @warren.play(edit post, player.name, move)
+  @onlooker.read(post, if move is :plead(said) { said } else { plea.Plea {} })
+  @compare(post)
+}
+
+fn Watched.pass(edit self, seconds: Int) {
   for _ in 0..seconds {
     var post = Post {}
-    @tick(edit post)
-    onlooker.read(post, @now)
+    @warren.tick(edit post)
+    @onlooker.read_tick(post)
+    @compare(post)
   }
 }
 
-fn Warren.take_step(edit self, edit onlooker: Onlooker, step: Step) {
-  var post = Post {}, seconds = 0
+fn Watched.take_step(edit self, step: Step) {
   match step {
-    :play(player, move) => @play(edit post, player.name, move)
+    :play(player, move) => @play(player, move)
     :get_caught(player, fox) => {
-      @play(edit post, player.name, :raid(rabbit.Raid { fox, haul: 10 }))
-      seconds = 5
+      @play(player, :raid(rabbit.Raid { fox, haul: 10 }))
+      @pass(5)
     }
     :beg_for_home(player, reaction) => {
-      home = @rabbits[player.name].secret.home
-      @play(edit post, player.name, :plead(plea.Plea { beg: home }))
-      @play(edit post, player.name, :react(reaction))
+      @play(player, :plead(plea.Plea { beg: @warren.rabbits[player.name].secret.home }))
+      @play(player, :react(reaction))
     }
     :rejoin(player) => {
-      @leave(player.name)
-      expect @join(edit post, player.name)
+      var post = Post {}
+      @warren.leave(player.name)
+      expect @warren.join(edit post, player.name)
+      @onlooker.read(post, plea.Plea {})
+      @compare(post)
     }
-    :pass(count) => seconds = count
+    :pass(seconds) => @pass(seconds)
   }
-
-  onlooker.read(post, @now)
-  @pass(edit onlooker, seconds)
 }
 
-test "in any game, captives hear of their release, and no fox knows more than happened" (
+test "in any game, captives hear of their release, and the foxes know just what they should" (
   steps: List<Step>,
 ) {
-  var warren = warren_of(Player.all.map(player => player.name)), onlooker = Onlooker {}
-  for step in steps {
-    warren.take_step(edit onlooker, step)
-    for fox in Fox.all {
-      known = warren.skulk.mind(fox).stories
-        .map((_, story) => (story.rabbit, story.witness, story.ground))
-      for incident in known {
-        expect known.count(other => other == incident)
-          <= onlooker.incidents.count(other => other == incident)
-      }
-    }
+  var game = Watched.new()
+  for step in steps { game.take_step(step) }
+  game.pass(65)
+  expect game.warren.rabbits.all((_, each_rabbit) => each_rabbit.is_free())
+}
+
+// Generated games are short, and seldom build up a reputation or outlast a fox's memory.
+test "the onlooker agrees with an hour of busy play" {
+  var game = Watched.new(), rng = random.new(each(1, 2, 3))
+  while game.warren.now < 3600 {
+    player = Player.all[rng.below(3)]
+    home = game.warren.rabbits[player.name].secret.home
+    other = Ground.all[(Int(home) + 1 + rng.below(5)) % 6]
+    game.take_step(match rng.below(60) {
+      0 => :rejoin(player)
+      1 => :play(player, :dig)
+      2 => :play(player, :spy)
+      3 => :pass(35)
+      4..=19 => :get_caught(player, Fox.all[rng.below(4)])
+      20..=24 => :play(player, :raid(rabbit.Raid { fox: :tod, haul: rng.below(11) }))
+      25..=34 => :beg_for_home(player, command.Reaction.all[rng.below(3)])
+      35..=42 => :play(player, :plead(plea.Plea { boast: home, shrug: other }))
+      43..=50 => :play(player, :plead(plea.Plea { beg: other, shrug: home }))
+      else => :play(player, :react(command.Reaction.all[rng.below(3)]))
+    })
   }
 
-  warren.pass(edit onlooker, 65)
-  expect warren.rabbits.all((_, each_rabbit) => each_rabbit.is_free())
+  for outcome in Outcome.all {
+    expect game.onlooker.outcomes.count(seen => seen == outcome) >= 3
+  }
 }

@@ -1,0 +1,182 @@
+// A plain model that follows a game by its news alone, as the players do, and works out what each
+// fox must know and choose. It's written from NOTES.md, and calls none of the game's rules.
+import ./fox { Fox }
+import ./ground { Ground }
+import ./news { News, Post }
+import ./plea { Manner, Plea }
+import ./rabbit { Raid }
+import ./secret { Secret }
+import ./skulk { Throw }
+import ./story { Outcome, Story }
+
+pub data Onlooker {
+  now: Int = 0,
+  players: Map<Text, Onlooked> = Map(),
+  outcomes: List<Outcome> = [],  // of every incident so far
+  rumors: List<Rumor> = [],      // the incidents of the last five minutes, in order
+}
+
+pub data Onlooked { secret: Secret, carrots: Int = 0, capture: Capture? = none }
+pub data Capture { raid: Raid, at: Int, throw: Throw? = none, stage_ends: Int }
+pub data Rumor { story: Story, known_to: Set<Fox> }
+
+const pairs: List<List<Fox>> = [
+  [:reynard, :tod],
+  [:vesper, :rufus],
+  [:reynard, :vesper],
+  [:tod, :rufus],
+  [:reynard, :rufus],
+  [:tod, :vesper],
+]
+
+pub fn Onlooker.known_to(self, fox: Fox) -> List<Story> {
+  @rumors.filter(rumor => rumor.known_to.has(fox)).map(rumor => rumor.story)
+}
+
+// Follows one second of the clock, in which any captive that's thrown has kept silent.
+pub fn Onlooker.read_tick(edit self, post: Post) {
+  @now += 1
+  oldest = @now - 299
+  @rumors.retain(rumor => rumor.story.at >= oldest)
+  if @now % 20 == 0 {
+    pair = pairs[(@now / 20 - 1) % 6]
+    for edit rumor in @rumors {
+      if pair.any(fox => rumor.known_to.has(fox)) { rumor.known_to.extend(pair) }
+    }
+  }
+
+  for letter in post.letters {
+    if letter.to is :player(name)
+        and letter.news is :thrown(_, _, _) | :bolted(_, _, _) | :recovered {
+      expect @players[name].capture?.stage_ends == @now
+    }
+  }
+
+  @read(post, Plea {})
+}
+
+// Follows one change to the game, in which any captive that's thrown has made this plea.
+pub fn Onlooker.read(edit self, post: Post, plea: Plea) {
+  for letter in post.letters {
+    if letter.to is :player(name) { @hear(name, letter.news, plea) }
+  }
+
+  for _, player in @players {
+    if player.capture is some(capture) { expect @now < capture.stage_ends < capture.at + 60 }
+  }
+}
+
+fn Onlooker.hear(edit self, name: Str, news: News, plea: Plea) {
+  if news is :welcomed(_, secret) { @players[name] = Onlooked { secret } }
+  var player = copy @players[name]
+  match news {
+    :moved_in(secret) => player.secret = secret
+    :looked(view) => expect view.rabbit.name == name and view.rabbit.carrots == player.carrots
+    :got_away(raid, total) => player.gain(raid.haul, total)
+    :caught(raid) => {
+      expect player.capture is none
+      player.capture = Capture { raid, at: @now, stage_ends: @now + 30 }
+    }
+    else => if player.capture is not none { @follow_capture(name, edit player, news, plea) }
+  }
+
+  @players[name] = player
+}
+
+fn Onlooker.follow_capture(edit self, name: Str, edit player: Onlooked, news: News, plea: Plea) {
+  var capture = copy (player.capture else panic("it's a captive"))
+  Secret { home, dread } = copy player.secret
+  match news {
+    :thrown(throw, _, _) => {
+      expect capture.throw is none and throw.fox == capture.raid.fox and throw.rabbit == name
+      @check_choice(throw, plea)
+      capture.throw = throw
+    }
+    :landed_home(_, _) => {
+      expect capture.throw?.ground == home
+      capture.stage_ends = @now + 15
+    }
+    :limped(_, _) => {
+      expect capture.throw?.ground != home and capture.throw?.ground != dread
+      @record(capture, :limped)
+      capture.stage_ends = @now + 10
+    }
+    :howled(_, _) => {
+      expect capture.throw?.ground == dread
+      @record(capture, :howled)
+      capture.stage_ends = @now + 20
+    }
+    :pretended(_, _, _) => {
+      @record(capture, :howled)
+      capture.stage_ends = @now + 10
+    }
+    :bolted(_, _, total) => {
+      @record(capture, :bolted)
+      player.gain(capture.raid.haul, total)
+    }
+    :taunted(_, _, total) => {
+      @record(capture, :taunted)
+      player.gain(2 * capture.raid.haul, total)
+    }
+    else => {}
+  }
+
+  is_over = news is :recovered | :bolted(_, _, _) | :taunted(_, _, _)
+  player.capture = if is_over { none } else { capture }
+}
+
+fn Onlooked.gain(edit self, carrots: Int, total: Int) {
+  @carrots += carrots
+  expect @carrots == total
+}
+
+fn Onlooker.record(edit self, capture: Capture, outcome: Outcome) {
+  Throw { fox, rabbit, manner, ground } = capture.throw else panic("there was no throw")
+  @rumors.push(Rumor {
+    story: Story { id: @outcomes.size, at: @now, witness: fox, rabbit, manner, ground, outcome },
+    known_to: if outcome == :taunted { Set.of(Fox.all) } else { Set.of([fox]) },
+  })
+
+  @outcomes.push(outcome)
+}
+
+fn Onlooker.check_choice(self, throw: Throw, plea: Plea) {
+  known = @known_to(throw.fox)
+  ratings = Ground.all.map(ground => {
+    rating(known, throw.fox, throw.rabbit, heard_as(known, plea, ground), ground)
+  })
+
+  expect ratings[Int(throw.ground)] == ratings.max()
+  expect throw.manner == heard_as(known, plea, throw.ground)
+}
+
+fn heard_as(known: [Story], plea: Plea, ground: Ground) -> Manner {
+  for (trick, place) in [
+    (Manner.beg, plea.beg),
+    (Manner.boast, plea.boast),
+    (Manner.shrug, plea.shrug),
+  ] {
+    is_spoiled = known.any(story => story.outcome == :taunted and story.manner == trick)
+    if place == ground and not is_spoiled { return trick }
+  }
+
+  :silence
+}
+
+fn rating(known: [Story], fox: Fox, rabbit: Str, manner: Manner, ground: Ground) -> Int {
+  instinct = match (fox, manner) {
+    (:reynard | :tod, :beg) | (:vesper, :boast) | (:rufus, :shrug) => 75
+    (_, :silence) => 50
+    else => 45
+  }
+
+  trust = average(List.filled(3, instinct), known.filter(story => story.manner == manner))
+  there = known.filter(story => story.rabbit == rabbit and story.ground == ground)
+  average([trust], there[(there.find_last_where(story => story.outcome == :limped) else 0)..])
+}
+
+fn average(others: [Int], stories: [Story]) -> Int {
+  howls = stories.count(story => story.outcome == :howled)
+  limps = stories.count(story => story.outcome == :limped)
+  (others.sum() + 100 * howls + 50 * limps) / (others.size + stories.size)
+}
