@@ -13,6 +13,11 @@ fn send(connection: Str, line: Str) -> Text {
 
 fn receive(connection: Str) -> Text { write_bytes(connection, "", 1s).bytes().utf8_lossy() }
 
+// Sends a line, and then asks for far more than the connection can hold, without reading any of it.
+fn stall(connection: Str, line: Str) {
+  _ = write_bytes(connection, "{line}\n" + "help\n".repeat(300), 0s)
+}
+
 // Joins, and returns the rabbit's home.
 fn join(connection: Str, name: Str) -> Text {
   rest = send(connection, name).cut_text("at home in the ").1 else panic("no welcome")
@@ -73,6 +78,41 @@ test "of rabbits who bolt from one fox at once, each is remembered once" with sc
     heard = receive("Hazel")
     expect heard.contains("swap 3 new stories") and heard.contains("shrug 45, beg 37")
     expect send("Fiver", "who").count(" 10 carrots") == 3
+  })
+}
+
+test "a captive that dawdles is back within a minute, though another has stopped reading"
+    with scenarios {
+  with_server(() => {
+    home = join("a", "Hazel")
+    _ = join("b", "Fiver")
+    stall("b", "surrender rufus")
+    _ = send("a", "raid manor 10")
+    expect write_bytes("a", "", 5s).contains("SNAP!")
+    caught = checkpoint()
+    wait(29s)
+    expect send("a", "beg {home}").contains("Home sweet home!")
+    wait(14s)
+    expect send("a", "howl").contains("You howl and thrash")
+    expect write_bytes("a", "", 15s).contains("You're back in play.")
+    expect 52_000 < checkpoint().at - caught.at < 55_000
+    expect send("a", "raid mill").starts_with("You creep")
+
+    // Fiver's own capture has run its course meanwhile.
+    backlog = write_bytes("b", "look\n", 1s).bytes().utf8_lossy()
+    expect backlog.contains("says Rufus, and flings you")
+      and backlog.contains("You're free to roam.")
+  })
+}
+
+test "a client that reads nothing for a minute loses its place" with scenarios {
+  with_server(() => {
+    _ = join("a", "Hazel")
+    stall("a", "look")
+    wait(50s)
+    expect send("b", "Hazel").contains("has that name")
+    wait(20s)
+    expect send("b", "Hazel").contains("Welcome, Hazel.")
   })
 }
 
