@@ -41,6 +41,8 @@ pub fn join(name: Str) -> Seat? {
 }
 
 fn leave(name: Str) {
+  claim before Warren.leave(_, gone) { gone == name }
+
   shared_state.change(Hub, (state, _) => {
     state.warren.edit_value(warren => warren.leave(name))
     state.outboxes.remove(name)

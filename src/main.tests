@@ -116,6 +116,23 @@ test "a client that reads nothing for a minute loses its place" with scenarios {
   })
 }
 
+test "a player who drops out takes nobody else's carrots or capture with it" with scenarios {
+  with_server(() => {
+    _ = join("b", "Fiver")
+    home = join("a", "Hazel")
+    _ = send("a", "raid manor 10")
+    wait(5s)
+    expect send("a", "beg {home}\nbolt\nraid mill 10").contains("You bring home 10 carrots")
+    _ = send("b", "raid mill 10")
+    wait(15s)
+    close("b")
+    wait(1s)
+    expect send("a", "who").ends_with("\nHazel            10 carrots\n")
+    wait(20s)
+    expect receive("a").contains("says Rufus, and flings you")
+  })
+}
+
 test "a name is free again however its player leaves" with scenarios {
   with_server(() => {
     _ = send("a", "Hazel")
