@@ -83,7 +83,8 @@ pub fn Warren.play(edit self, edit post: Post, name: Str, move: Move) {
     :look | :who | :raid(_) | :dig | :spy => identical(@skulk, old @skulk)
   }
 
-  // A rabbit that's free really is back in play.
+  // A rabbit that's free really is back in play, and a captive has no way out but through its
+  // throw.
   claim if before.is_free() {
     match move {
       :raid(plan) => @rabbits[name].doing == :raiding(plan)
@@ -91,6 +92,8 @@ pub fn Warren.play(edit self, edit post: Post, name: Str, move: Move) {
       :spy => @rabbits[name].doing is :spying
       :look | :who | :plead(_) | :react(_) => @rabbits[name].is_free()
     }
+  } else if move is not :plead(_) | :react(_) {
+    identical(@rabbits[name], before)
   }
 
   match move {
@@ -166,6 +169,7 @@ pub fn Warren.tick(edit self, edit post: Post) {
   }
 }
 
+// How many captures from before `now` have yet to make their stories.
 spec fn stories_owed(rabbits: Map<Text, Rabbit>, now: Int) -> Int {
   rabbits.values().sum(rabbit => rabbit.stories_owed(now))
 }
