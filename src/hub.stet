@@ -30,7 +30,7 @@ pub unique type Seat { pub readonly name: Text } cleanup leave(name)
 // Returns none if the name is taken.
 pub fn join(name: Str) -> Seat? {
   has_joined = shared_state.change(Hub, (state, tx) => {
-    var post = Post {}
+    var post = Post.new()
     if not state.warren.edit_value(warren => warren.join(edit post, name)) { return false }
     state.outboxes.put(name, Outbox {})
     state.deliver(edit tx, post)
@@ -53,7 +53,7 @@ pub fn Seat.play(self, move: Move) {
   claim before Warren.play(name: mover, move: made) { mover == @name and made == move }
 
   shared_state.change(Hub, (state, tx) => {
-    var post = Post {}
+    var post = Post.new()
     state.warren.edit_value(warren => warren.play(edit post, @name, move))
     state.deliver(edit tx, post)
   })
@@ -65,7 +65,7 @@ pub fn keep_time(second: Duration) {
   var due = Clock.monotonic() + second
   while tasks.sleep(max(due - Clock.monotonic(), 0s)) is :woke {
     shared_state.change(Hub, (state, tx) => {
-      var post = Post {}
+      var post = Post.new()
       state.warren.edit_value(warren => warren.tick(edit post))
       state.deliver(edit tx, post)
     })

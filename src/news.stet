@@ -39,9 +39,13 @@ pub type Audience = player(Text) | everyone
 pub data Letter { to: Audience, news: News }
 
 // The news that one change to the game has caused, in order.
-pub data Post { letters: List<Letter> = [] }
+pub type Post { pub readonly letters: List<Letter> = [] }
+
+pub fn Post.new() -> Post { Post {} }
 
 pub fn Post.tell(edit self, to: Str, take news: News) {
+  claim @letters.size == old @letters.size + 1 and @letters.last()?.to == Audience.player(to)
+
   @letters.push(Letter { to: :player(to), news })
 }
 

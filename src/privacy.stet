@@ -26,7 +26,7 @@ pub fn others_secrets_change_no_reply(
 
   // The scores are the one reply that looks at every rabbit.
   prove if move is :who { one.scores() == other.scores() }
-  var told = Post {}, told_otherwise = Post {}
+  var told = Post.new(), told_otherwise = Post.new()
   with Random = LoadedDice { dice } {
     one.play(edit told, name, move)
     other.play(edit told_otherwise, name, move)

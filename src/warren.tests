@@ -28,7 +28,7 @@ fn text_for(post: Post, name: Str) -> Text {
 
 // Plays a line as this rabbit's player, and returns what that player is told.
 fn Warren.send(edit self, name: Str, line: Str) -> Text {
-  var post = Post {}
+  var post = Post.new()
   :play(move) = command.parse(line) else panic("that isn't a move")
   @play(edit post, name, move)
   text_for(post, name)
@@ -36,7 +36,7 @@ fn Warren.send(edit self, name: Str, line: Str) -> Text {
 
 // Lets time pass, and returns what this rabbit's player is told meanwhile.
 fn Warren.wait(edit self, name: Str, seconds: Int) -> Text {
-  var post = Post {}
+  var post = Post.new()
   for _ in 0..seconds { @tick(edit post) }
   text_for(post, name)
 }
@@ -94,7 +94,7 @@ test "a raid is caught 50 times in 100, and 5 more for each carrot" {
 }
 
 test "as rabbits join and dig, each has a ground to itself while there are enough" {
-  var warren = Warren.new(), post = Post {}
+  var warren = Warren.new(), post = Post.new()
   for name in ["Hazel", "Fiver", "Clover", "Bigwig", "Pipkin"] {
     expect warren.join(edit post, name)
   }
@@ -463,7 +463,7 @@ fn Watched.compare(self, post: Post) {
 }
 
 fn Watched.play(edit self, player: Player, move: Move) {
-  var post = Post {}
+  var post = Post.new()
   @warren.play(edit post, player.name, move)
   @onlooker.read(post, if move is :plead(said) { said } else { plea.Plea {} })
   @compare(post)
@@ -471,7 +471,7 @@ fn Watched.play(edit self, player: Player, move: Move) {
 
 fn Watched.pass(edit self, seconds: Int) {
   for _ in 0..seconds {
-    var post = Post {}
+    var post = Post.new()
     @warren.tick(edit post)
     @onlooker.read_tick(post)
     @compare(post)
@@ -490,7 +490,7 @@ fn Watched.take_step(edit self, step: Step) {
       @play(player, :react(reaction))
     }
     :rejoin(player) => {
-      var post = Post {}
+      var post = Post.new()
       @warren.leave(player.name)
       expect @warren.join(edit post, player.name)
       @onlooker.read(post, plea.Plea {})
