@@ -11,6 +11,8 @@ None.
 5. A capture can cost me the haul in my paws, but never the carrots that I've already brought home.
 6. Once a trick is spoiled, no fox falls for it from any rabbit until the story is forgotten. It
    makes no difference to where I land, for better or worse.
+7. No other player is told my secret. They can only work it out, from gossip, from a taunt, or from
+   the homes that they're dealt.
 
 ## Other rules that a player would notice
 - A rabbit gets a ground that nobody lives in whenever there is one. Once all six are taken, homes

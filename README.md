@@ -38,24 +38,55 @@ that ground, from what he remembers or in a tie, and then you have nothing to ta
 
 ## How far it's checked
 
-Proved, of the game's rules:
-- Where a rabbit lands depends only on what its captor remembers, its name, its plea and a random
-  tie-break. Its secret has no part in the choice.
-- Of all six grounds, the fox picks one that he rates as the most miserable. The formula for his
-  ratings, and that tied grounds are equally likely, are only tested.
+### Proved
+The fox's choice:
+- Where a rabbit lands depends only on what its captor remembers, its name, its plea and one roll of
+  the dice. Its secret has no part in the choice.
+- That plea is what was read from the latest line on its player's own connection, or silence once it
+  has had 30 seconds. Turning the words into a plea is only tested.
+- Of all six grounds, the fox picks one that he rates as the most miserable, by the formula in
+  NOTES.md. That tied grounds are equally likely is tested, for every possible tie.
 - A trick that he knows is spoiled makes no difference to where the rabbit lands, even in a tie, and
-  the throw is never put down to it. He goes by the plea's other tricks as they were said. Recording
-  a taunt spoils its trick with all four foxes. That nothing else spoils a trick, and when they
-  forget it, are only tested.
-- A fox keeps one entry for each incident, a retelling changes nothing, and his averages count each
-  entry once. Two foxes who swap stories end up with each other's, and nothing else.
-- No rabbit is a captive for 60 seconds of the game's clock, and its count never starts again
-  before it's free.
-- A rabbit never loses the carrots that it has brought home, unless it leaves.
+  the throw is never put down to it. He goes by the plea's other tricks as they were said.
 
-Only tested: that each throw is recorded once and as the players saw it, that the game's clock keeps
-up with the real one, who meets when, the dealing of homes, the odds and rewards, the commands and
-wording, and connections, including a full server with a client that floods it.
+The stories:
+- A throw makes exactly one story, with the right fox, rabbit, manner, ground, outcome and time. A
+  throw home makes it when the rabbit reacts or runs out of time, and none if it leaves first.
+- What a fox knows changes only by a throw that he made, a taunt, a meeting or forgetting. Two foxes
+  who meet end up with each other's stories, and nothing else. Who meets when is only tested.
+- A fox keeps one entry for each incident, every fox's copy is the same, a retelling changes
+  nothing, and his averages count each entry once.
+- Every fox who knows a story keeps it until five minutes after it happened, and then all forget it
+  together. Only a taunt spoils a trick, and it does so with all four foxes for those five minutes.
 
-It isn't proved that nothing panics. Checks at run time would end the one connection, or the server
-if the clock's step failed one.
+The rabbits:
+- No rabbit is a captive for 60 seconds of the game's clock, and its count never starts again before
+  it's free. No move changes that clock, and a free rabbit may always raid, dig or spy. That the
+  clock keeps up with the real one is only tested.
+- A rabbit never loses the carrots that it has brought home, unless it leaves. One rabbit's joining,
+  moving or leaving changes no other rabbit.
+- The roll that ends a raid has the odds in NOTES.md, if the dice are fair. That a raid ends with
+  that roll is tested, at every haul.
+- With the same dice, the reply to a move, even a refusal, is the same whatever the other rabbits'
+  secrets are. A rabbit's news is addressed to it alone, and only a taunt is announced. That doesn't
+  cover what a player can work out from a taunt, from gossip, or from the homes that it's dealt,
+  which avoid other rabbits' homes.
+- A home that's dealt is one of the least crowded on offer, and never the one that's being left.
+  Listing who lives where, and moving the rabbit in, are only tested.
+
+Apart from whose line and move it is, these proofs stop at the game's rules in src/warren.stet.
+Putting the news into words and getting it to the right connection are only tested.
+
+### Only tested
+- Random games, and three long ones, are followed by a plain model that sees only the players' news.
+  It checks each fox's stories and choices, the rota, the length of each stage of a capture, and the
+  rewards.
+- test/captives.py holds four captures to 60 real seconds, in a full server where 150 clients flood
+  it and 46 stop reading, and which is frozen for 22 seconds. test/crowd.py plays a full warren.
+- Examples cover the commands, the wording, what a spy hears, and connections.
+
+### Checked at run time
+It's proved that the rules don't panic as a second passes, except in the eight small functions that
+`Warren.tick` lists, where a time or a count could overflow 64 bits. Those keep their checks at run
+time, as does the rest of the program. A failed check would end the one connection, or the server if
+it came in the clock's step, which includes wording and delivering that second's news.
