@@ -383,6 +383,20 @@ test "digging takes a turn, and moves the rabbit without the foxes' knowing" {
   expect warren.send("Hazel", "beg {home.name}").contains("Home sweet home!")
 }
 
+test "a rabbit that digs no longer dreads the ground where the fox saw it howl" {
+  for _ in 0..100 {
+    var warren = warren_of(["Hazel"])
+    warren.get_caught("Hazel", :tod)
+    expect warren.send("Hazel", "beg bog").ends_with("It may be time to dig.")
+    _ = warren.wait("Hazel", 20)
+    _ = warren.send("Hazel", "dig")
+    _ = warren.wait("Hazel", 10)
+    warren.get_caught("Hazel", :tod)
+    told = warren.send("Hazel", "hush")
+    expect told.contains("flings you into the bog.") and not told.contains("lose two turns")
+  }
+}
+
 test "a rabbit that stalls at every stage is still back within a minute" {
   var warren = warren_of(["Hazel"])
   warren.get_caught("Hazel", :tod)
