@@ -43,9 +43,11 @@ pub type Rabbit {
   }
 
 // A rabbit keeps the carrots that it has brought home, and a captive's minute never starts again.
+// If its secret changes, it keeps neither its old home nor its old dread.
 pub spec fn is_fair(before: Rabbit, after: Rabbit) -> Bool {
   after.carrots >= before.carrots
     and (before.caught_at() is none or after.is_free() or after.caught_at() == before.caught_at())
+    and (after.secret == before.secret or after.secret.is_all_new(before.secret))
 }
 
 pub fn Rabbit.new(name: Str, secret: Secret) -> Rabbit { Rabbit { name, secret } }

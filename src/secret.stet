@@ -3,6 +3,10 @@ import ./ground { Ground }
 
 pub data Secret { home: Ground, dread: Ground } where home != dread
 
+pub spec fn Secret.is_all_new(self, before: Secret) -> Bool {
+  @home != before.home and @dread != before.dread
+}
+
 // Picks a home that as few rabbits as possible have already, and any other ground to dread.
 pub fn deal(taken: [Ground], leaving: Ground? = none) -> Secret {
   claim result.home != leaving

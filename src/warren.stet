@@ -88,7 +88,7 @@ pub fn Warren.play(edit self, edit post: Post, name: Str, move: Move) {
   claim if before.is_free() {
     match move {
       :raid(plan) => @rabbits[name].doing == :raiding(plan)
-      :dig => @rabbits[name].doing is :digging
+      :dig => @rabbits[name].doing is :digging and @rabbits[name].secret != before.secret
       :spy => @rabbits[name].doing is :spying
       :look | :who | :plead(_) | :react(_) => @rabbits[name].is_free()
     }
