@@ -43,7 +43,7 @@ None.
 - A player who uses a spoiled trick is told, with the throw, that the fox paid it no heed. Wherever
   that rabbit lands, the fox doesn't remark that the ground went unmentioned.
 - A spy hears a spoiled trick rated 0.
-- Digging always changes your home, even if the new one then has to be shared, and deals a new dread.
+- Digging always changes both your home and your dread, even if the new home then has to be shared.
 - Foxes know a rabbit by its name, so whoever takes a name also takes its reputation. A rabbit that
   leaves before the fox sees what it does leaves no story.
 - A name is 1 to 16 letters in any case, and can't be a fox's, `help` or `quit`.

@@ -22,7 +22,7 @@ thistles. Whoever has brought home the most carrots leads.
 | free | `raid manor 10` | go for 1 to 10 carrots at the manor, cottage, abbey or mill |
 | | `spy` | overhear the next two foxes to meet: their stories, and which pleas they believe |
 | | `surrender tod` | get caught with nothing to lose, to plant a story |
-| | `dig` | spend a turn moving to a new secret home |
+| | `dig` | spend a turn moving to a new secret home, with a new dread |
 | caught | `beg bog boast gorse shrug scree` | plead, with any of the three tricks, each on one ground |
 | | `hush` | say nothing |
 | thrown home | `bolt` | keep your haul, and let the fox see that he's been had |
@@ -71,8 +71,9 @@ The rabbits:
   secrets are. A rabbit's news is addressed to it alone, and only a taunt is announced. That doesn't
   cover what a player can work out from a taunt, from gossip, or from the homes that it's dealt,
   which avoid other rabbits' homes.
-- A home that's dealt is one of the least crowded on offer, and never the one that's being left.
-  Listing who lives where, and moving the rabbit in, are only tested.
+- A rabbit that digs keeps neither its home nor its dread.
+- A home that's dealt is one of the least crowded on offer. Listing who lives where, and moving the
+  rabbit into the very home that was dealt, are only tested.
 
 Apart from whose line and move it is, these proofs stop at the game's rules in src/warren.stet.
 Putting the news into words and getting it to the right connection are only tested.

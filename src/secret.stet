@@ -7,18 +7,19 @@ pub spec fn Secret.is_all_new(self, before: Secret) -> Bool {
   @home != before.home and @dread != before.dread
 }
 
-// Picks a home that as few rabbits as possible have already, and any other ground to dread.
-pub fn deal(taken: [Ground], leaving: Ground? = none) -> Secret {
-  claim result.home != leaving
+// Picks a home that as few rabbits as possible have already, and another ground to dread.
+pub fn deal(taken: [Ground], leaving: Secret? = none) -> Secret {
+  claim if leaving is some(left) { result.is_all_new(left) }
   claim every ground: Ground {
-    ground == leaving
+    ground == leaving?.home
       or taken.count(home => home == result.home) <= taken.count(home => home == ground)
   }
 
-  choices = Ground.all.filter(ground => ground != leaving)
+  choices = Ground.all.filter(ground => ground != leaving?.home)
   fewest = choices.map(ground => crowd(taken, ground)).min() else panic("there are grounds")
   home = pick(choices.filter(ground => crowd(taken, ground) == fewest))
-  Secret { home, dread: pick(Ground.all.filter(ground => ground != home)) }
+  dread = pick(Ground.all.filter(ground => ground != home and ground != leaving?.dread))
+  Secret { home, dread }
 }
 
 fn crowd(taken: [Ground], ground: Ground) -> Int { taken.count(home => home == ground) }
@@ -33,8 +34,12 @@ test "homes are shared only once every ground has been taken as often" {
   }
 }
 
-test "a rabbit that moves never stays where it was" (taken: List<Ground>, leaving: Ground) {
-  expect deal(taken, leaving).home != leaving
+test "a rabbit that moves keeps neither its home nor its dread" (
+  taken: List<Ground>,
+  leaving: Secret,
+) {
+  dealt = deal(taken, leaving)
+  expect dealt.home != leaving.home and dealt.dread != leaving.dread
 }
 
 test "a newcomer may be dealt any home, with any other ground to dread" {

@@ -26,7 +26,7 @@ pub fn spy(edit rabbit: Rabbit, edit post: Post, now: Int) {
 // The foxes aren't told, so what they know of this rabbit goes out of date.
 pub fn dig(edit rabbit: Rabbit, edit post: Post, homes: [Ground], now: Int) {
   if not rabbit.is_free() { return refuse(rabbit, edit post, now) }
-  rabbit.start_digging(secret.deal(homes, leaving: rabbit.secret.home), now)
+  rabbit.start_digging(secret.deal(homes, leaving: rabbit.secret), now)
   post.tell(rabbit.name, :began_digging(rabbit.until - now))
 }
 
