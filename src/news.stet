@@ -20,7 +20,7 @@ pub type News =
   | bolted(Fox, kept: Haul, total: Int)
   | taunted(Throw, gained: Int, total: Int)
   | nothing_to_reveal
-  | spoiled(Throw)
+  | spoiled(taunter: Text, Fox, Manner)  // Everyone hears this, so it leaves out the ground.
   | limped(lost: Haul, seconds: Int)
   | howled(lost: Haul, seconds: Int)
   | recovered

@@ -85,9 +85,9 @@ pub fn of_news(news: News) -> Text {
       "{cry} Off storms {throw.fox.title}, leaving his garden open. {of_gain(gained, total)}"
     }
     :nothing_to_reveal => "You used no trick to get here, so there's none to crow about."
-    :spoiled(throw) => """
-      ** {throw.rabbit} has taunted {throw.fox.title}, who is telling every fox in the county.
-      ** For {memory_seconds / 60} minutes, none of them will fall for {trick(throw.manner)}.
+    :spoiled(taunter, fox, manner) => """
+      ** {taunter} has taunted {fox.title}, who is telling every fox in the county.
+      ** For {memory_seconds / 60} minutes, none of them will fall for {trick(manner)}.
       """
     :limped(lost, seconds) => "Ouch. You limp off{dropping(lost)}, and lose a turn ({seconds}s)."
     :howled(lost, seconds) => """

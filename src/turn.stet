@@ -185,7 +185,13 @@ pub fn react(
 ) {
   proved require rabbit.is_free() or now <= rabbit.until
   claim has_reacted(old rabbit, rabbit, old skulk, skulk, reaction, now)
-  claim before Post.announce(_, told) { reaction == :taunt and told is :spoiled(_) }
+  claim before Post.announce(_, told) {
+    reaction == :taunt
+      and (old rabbit.doing) is :landed_home(watched, _, _)
+      and watched.manner != :silence
+      and told == :spoiled(watched.rabbit, watched.fox, watched.manner)
+  }
+
   claim is_fair(old rabbit, rabbit) and rabbit.name == old rabbit.name
   claim identical(rabbit, old rabbit) or rabbit.is_free() or now < rabbit.until
 
@@ -201,7 +207,7 @@ pub fn react(
       rabbit.come_home(2 * haul)
       skulk.watch(throw, :taunted, now)
       post.tell(rabbit.name, :taunted(throw, 2 * haul, rabbit.carrots))
-      post.announce(:spoiled(throw))
+      post.announce(:spoiled(throw.rabbit, throw.fox, throw.manner))
     }
     :howl => {
       rabbit.lose_turns(1, now)

@@ -54,7 +54,9 @@ pub fn Warren.new() -> Warren { Warren {} }
 pub fn Warren.join(edit self, edit post: Post, name: Str) -> Bool {
   claim result == not (old @rabbits).has(name) and @rabbits.has(name)
   claim @has_left_alone(old self, name) and identical(@skulk, old @skulk)
-  claim before Post.tell(_, to, _) { to == name }
+  claim every Post.tell(_, to, told) returned _ {
+    result and to == name and told == :welcomed(name, @rabbits[name].secret)
+  }
 
   if @rabbits.has(name) { return false }
   dealt = secret.deal(@homes())
@@ -117,6 +119,9 @@ pub fn Warren.play(edit self, edit post: Post, name: Str, move: Move) {
 // Lets one second pass.
 pub fn Warren.tick(edit self, edit post: Post) {
   claim @now == old @now + 1
+
+  // All of its news comes from `pass_time`, which sees one rabbit, and tells only that one.
+  claim never uses Post.tell except [turn.pass_time]
 
   // A panic here would end the server. Those that are let off could overflow a time or a count.
   claim never panics except [
