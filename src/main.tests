@@ -18,11 +18,22 @@ fn stall(connection: Str, line: Str) {
   _ = write_bytes(connection, "{line}\n" + "help\n".repeat(300), 0s)
 }
 
-// Joins, and returns the rabbit's home.
-fn join(connection: Str, name: Str) -> Text {
-  rest = send(connection, name).cut_text("at home in the ").1 else panic("no welcome")
-  rest.cut(',').0
+// Sends a line, and returns all that arrives in the time after it.
+fn send_and_wait(connection: Str, line: Str, time: Duration) -> Text {
+  reply = send(connection, line)
+  wait(time)
+  reply + receive(connection)
 }
+
+// Returns the home and the dread that a player has been told.
+fn secret_in(told: Str) -> (Text, Text) {
+  home = told.cut_text("at home in the ").1 else panic("no home")
+  dread = told.cut_text("you dread the ").1 else panic("no dread")
+  (home.cut(',').0, dread.cut('.').0)
+}
+
+// Joins, and returns the rabbit's home.
+fn join(connection: Str, name: Str) -> Text { secret_in(send(connection, name)).0 }
 
 test "a player gives a name, and is told a secret" with scenarios {
   with_server(() => {
@@ -59,6 +70,49 @@ test "the whole warren hears of a taunt, and nobody hears another's secret" with
       ** For 5 minutes, none of them will fall for begging.
 
       """
+  })
+}
+
+test "the secret that a player is told, on joining, digging or looking, is the true one"
+    with scenarios {
+  with_server(() => {
+    var told = send("a", "Hazel")
+    if each(false, true) { told = send_and_wait("a", "dig", 10s) }
+    (home, dread) = secret_in(told)
+    expect secret_in(send("a", "look")) == (home, dread)
+    _ = send_and_wait("a", "surrender vesper", 5s)
+    expect send("a", "boast {home}\nbolt").contains("Home sweet home!")
+    _ = send_and_wait("a", "surrender rufus", 5s)
+    expect send("a", "shrug {dread}").contains("Not here! You howl")
+  })
+}
+
+test "a bystander hears nothing of another's game, short of a taunt" with scenarios {
+  with_server(() => {
+    _ = join("b", "Fiver")
+    (home, dread) = secret_in(send("a", "Hazel"))
+    rough = ["bog", "gorse", "scree"].filter(ground => ground != home and ground != dread)[0]
+    for (line, time, news) in [
+      ("look", 0s, "You're at home"),
+      ("who", 0s, "Fiver"),
+      ("bolt", 0s, "Not now."),
+      ("surrender rufus", 5s, "SNAP!"),
+      ("shrug ROUGH", 10s, "You limp"),
+      ("raid manor 10", 5s, "SNAP!"),
+      ("beg HOME\nhowl", 10s, "You howl and thrash"),
+      ("raid manor 10", 5s, "SNAP!"),
+      ("hush\ntaunt", 0s, "You used no trick"),
+      ("bolt", 0s, "You bolt"),
+      ("surrender vesper", 5s, "SNAP!"),
+      ("boast DREAD", 20s, "Not here!"),
+      ("spy", 20s, "You creep away."),
+      ("dig", 10s, "The new burrow is ready."),
+    ] {
+      typed = line.replace("HOME", home).replace("DREAD", dread).replace("ROUGH", rough)
+      expect send_and_wait("a", typed, time).contains(news)
+    }
+
+    expect receive("b") == ""
   })
 }
 
