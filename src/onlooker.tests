@@ -1,6 +1,7 @@
 // A plain model that follows a game by its news alone, as the players do, and works out what each
 // fox must know and choose. It's written from NOTES.md, and calls none of the game's rules.
 import ./fox { Fox }
+import ./gossip { Gossip, Meeting, Reputation }
 import ./ground { Ground }
 import ./news { News, Post }
 import ./plea { Manner, Plea }
@@ -14,6 +15,7 @@ pub data Onlooker {
   players: Map<Text, Onlooked> = Map(),
   outcomes: List<Outcome> = [],  // of every incident so far
   rumors: List<Rumor> = [],      // the incidents of the last five minutes, in order
+  swapped: List<Story> = [],     // what was new to either fox at the latest meeting
 }
 
 pub data Onlooked { secret: Secret, carrots: Int = 0, capture: Capture? = none }
@@ -29,6 +31,8 @@ const pairs: List<List<Fox>> = [
   [:tod, :vesper],
 ]
 
+fn pair_at(time: Int) -> List<Fox> { pairs[(time / 20 - 1) % 6] }
+
 pub fn Onlooker.known_to(self, fox: Fox) -> List<Story> {
   @rumors.filter(rumor => rumor.known_to.has(fox)).map(rumor => rumor.story)
 }
@@ -39,9 +43,13 @@ pub fn Onlooker.read_tick(edit self, post: Post) {
   oldest = @now - 299
   @rumors.retain(rumor => rumor.story.at >= oldest)
   if @now % 20 == 0 {
-    pair = pairs[(@now / 20 - 1) % 6]
+    pair = pair_at(@now)
+    @swapped.clear()
     for edit rumor in @rumors {
-      if pair.any(fox => rumor.known_to.has(fox)) { rumor.known_to.extend(pair) }
+      if pair.count(fox => rumor.known_to.has(fox)) == 1 {
+        @swapped.push(rumor.story)
+        rumor.known_to.extend(pair)
+      }
     }
   }
 
@@ -72,6 +80,11 @@ fn Onlooker.hear(edit self, name: Str, news: News, plea: Plea) {
   match news {
     :moved_in(secret) => player.secret = secret
     :looked(view) => expect view.rabbit.name == name and view.rabbit.carrots == player.carrots
+    :hid(meeting, seconds) => {
+      expect seconds == 20 - @now % 20
+      check_meeting(meeting, @now + seconds)
+    }
+    :overheard(talk, reputation) => @check_gossip(name, talk, reputation)
     :got_away(raid, total) => player.gain(raid.haul, total)
     :caught(raid) => {
       expect player.capture is none
@@ -150,29 +163,57 @@ fn Onlooker.check_choice(self, throw: Throw, plea: Plea) {
   expect throw.manner == heard_as(known, plea, throw.ground)
 }
 
+fn check_meeting(meeting: Meeting, at: Int) {
+  expect meeting.at == at and [meeting.first, meeting.second] == pair_at(at)
+}
+
+fn Onlooker.check_gossip(self, spy: Str, talk: Gossip, reputation: Reputation) {
+  check_meeting(talk.meeting, @now)
+  expect talk.swapped == @swapped.size and talk.latest == @swapped.last_items(5)
+  expect talk.opinions.map(opinion => opinion.fox) == pair_at(@now)
+  for opinion in talk.opinions {
+    // The foxes meet before anything else happens in that second.
+    known = @known_to(opinion.fox).filter(story => story.at < @now)
+    trusts = Manner.all.map(manner => {
+      (manner, if is_spoiled(known, manner) { 0 } else { trust(known, opinion.fox, manner) })
+    })
+
+    expect opinion.trusts == trusts.sorted_by(((_, trusted)) => -trusted)
+    about_spy = known.filter(story => story.rabbit == spy)
+    expect reputation == Set.of(about_spy.map(story => (story.outcome, story.ground)))
+  }
+}
+
+fn is_spoiled(known: [Story], trick: Manner) -> Bool {
+  known.any(story => story.outcome == :taunted and story.manner == trick)
+}
+
 fn heard_as(known: [Story], plea: Plea, ground: Ground) -> Manner {
   for (trick, place) in [
     (Manner.beg, plea.beg),
     (Manner.boast, plea.boast),
     (Manner.shrug, plea.shrug),
   ] {
-    is_spoiled = known.any(story => story.outcome == :taunted and story.manner == trick)
-    if place == ground and not is_spoiled { return trick }
+    if place == ground and not is_spoiled(known, trick) { return trick }
   }
 
   :silence
 }
 
-fn rating(known: [Story], fox: Fox, rabbit: Str, manner: Manner, ground: Ground) -> Int {
+fn trust(known: [Story], fox: Fox, manner: Manner) -> Int {
   instinct = match (fox, manner) {
     (:reynard | :tod, :beg) | (:vesper, :boast) | (:rufus, :shrug) => 75
     (_, :silence) => 50
     else => 45
   }
 
-  trust = average(List.filled(3, instinct), known.filter(story => story.manner == manner))
+  average(List.filled(3, instinct), known.filter(story => story.manner == manner))
+}
+
+fn rating(known: [Story], fox: Fox, rabbit: Str, manner: Manner, ground: Ground) -> Int {
   there = known.filter(story => story.rabbit == rabbit and story.ground == ground)
-  average([trust], there[(there.find_last_where(story => story.outcome == :limped) else 0)..])
+  since = there.find_last_where(story => story.outcome == :limped) else 0
+  average([trust(known, fox, manner)], there[since..])
 }
 
 fn average(others: [Int], stories: [Story]) -> Int {

@@ -206,6 +206,35 @@ test "a spy hears the stories, the foxes' opinions and its own reputation, and o
   expect warren.wait("Fiver", 20).contains("They know nothing of you.")
 }
 
+test "a player can follow a trick from a fox's hunch to his gossip, and to its spoiling" {
+  (fox, trick, hint, retold, spoiled) = each(
+    (Fox.reynard, "beg", "hear a rabbit beg", "begged to be spared", "begging"),
+    (Fox.vesper, "boast", "boasters are cowards", "boasted about", "boasting"),
+    (Fox.rufus, "shrug", "a calm rabbit", "shrugged at", "shrugging"),
+  )
+  var warren = warren_of(["Hazel", "Fiver"]), post = Post.new()
+  if fox != :reynard { _ = warren.wait("Hazel", 20) }
+  _ = warren.send("Hazel", "surrender {fox.name}")
+  expect warren.wait("Hazel", 5).contains(hint)
+  _ = warren.send("Hazel", "{trick} briars")
+
+  var taunted = copy warren
+  taunted.play(edit post, "Hazel", :react(:taunt))
+  expect text_for(post, "Fiver") == """
+    ** Hazel has taunted {fox.title}, who is telling every fox in the county.
+    ** For 5 minutes, none of them will fall for {spoiled}.
+    """
+
+  _ = warren.send("Hazel", "bolt")
+  pair = if fox == :reynard { "Reynard and Tod" } else { "Vesper and Rufus" }
+  expect warren.send("Fiver", "look").ends_with("\n{pair} meet at the old oak in 15s.")
+  _ = warren.send("Fiver", "spy")
+  expect warren.wait("Fiver", 15).lines()[..2] == [
+    "{pair} meet, and swap 1 new story.",
+    "  \"Hazel {retold} the briars. {fox.title} threw it there, and it bolted.\"",
+  ]
+}
+
 test "a rabbit that lands at home and does nothing bolts" {
   var warren = warren_of(["Hazel"])
   warren.get_caught("Hazel", :tod)
