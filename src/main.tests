@@ -202,6 +202,46 @@ test "a name is free again however its player leaves" with scenarios {
   })
 }
 
+test "a line may have 256 bytes, and no more" with scenarios {
+  with_server(() => {
+    _ = join("a", "Hazel")
+    ending = each("", "\r")
+    expect send("a", "who".pad_end(256) + ending) == "Hazel            0 carrots\n"
+    expect send("a", "who".pad_end(257) + ending) == "That line was too long.\n"
+  })
+}
+
+test "a player may be silent for a minute at the name prompt, and for 30 in play" with scenarios {
+  with_server(() => {
+    (line, limit) = each(("help", 1m), ("Hazel", 30m))
+    _ = send("a", line)
+    wait(limit - 3s)
+    expect receive("a") == ""
+    wait(3s)
+    expect receive("a") == "You've been quiet for so long that you've dozed off.\n"
+  })
+}
+
+test "news doesn't wait for a line that's half typed, or spoil it" with scenarios {
+  with_server(() => {
+    home = join("a", "Hazel")
+    _ = write_bytes("a", "raid manor 10\nbeg ", 1s)
+    wait(5s)
+    expect receive("a").starts_with("SNAP!")
+    expect send("a", home).contains("Home sweet home!")
+  })
+}
+
+test "at five times the speed, a captive has six seconds to plead" with scenarios {
+  scenarios.run(main, settings: ["--listen", "127.0.0.1:8090", "--speed", "5"], () => {
+    _ = send("a", "Hazel\nsurrender tod")
+    expect receive("a").starts_with("SNAP!")
+    caught = checkpoint()
+    expect write_bytes("a", "", 30s).contains("flings you")
+    expect 5_900 < checkpoint().at - caught.at < 6_100
+  })
+}
+
 test "of players who ask for one name at once, just one gets it" with scenarios {
   with_server(() => {
     replies = simulate(only: [], () => tasks.map_index(3, i => send("client-{i}", "Hazel")))
