@@ -1,7 +1,19 @@
 # Notes
 
 ## Open questions about the spec
-None.
+- **Should a home be secret, or different?** The spec asks for both, but a deal that avoids other
+  rabbits' homes gives them away. Someone who reconnects many times, before and after a rabbit joins,
+  learns its home from what's no longer dealt, in a warren of any size. No move can use that against
+  it. Dealing homes at random would hide them, but then even two rabbits might share one.
+- **Should a shared home last once there's room?** If seven rabbits join and five leave, the last two
+  may share a home until one digs. With six, one that digs has to share, and leaves a ground empty.
+  The alternative is to move a rabbit unasked, and to refuse that dig.
+- **Should spoiling a trick cost anything?** One player can surrender and taunt three times, spoil
+  every trick in 15 seconds, and do so again every five minutes. No plea matters meanwhile. The
+  alternative is a price for a taunt, or one trick spoiled at a time.
+- **Should one client be able to fill the warren?** A connection keeps its place by sending a line now
+  and then, even at the name prompt. An address on a private network may hold all 200 places, and
+  one on the Internet 150. A lower limit would also turn away players who share an address.
 
 ## Rules that must always hold
 1. A fox never peeks at my secret. It chooses from my plea, and from what it has seen or been told.
@@ -11,8 +23,8 @@ None.
 5. A capture can cost me the haul in my paws, but never the carrots that I've already brought home.
 6. Once a trick is spoiled, no fox falls for it from any rabbit until the story is forgotten. It
    makes no difference to where I land, for better or worse.
-7. No other player is told my secret. They can only work it out, from gossip, from a taunt, or from
-   the homes that they're dealt.
+7. No other player is told my secret. They can only work it out, from gossip or from the homes that
+   they're dealt.
 
 ## Other rules that a player would notice
 - A rabbit gets a ground that nobody lives in whenever there is one. Once all six are taken, homes
@@ -20,10 +32,12 @@ None.
 - Nothing is saved. The game goes on as players come and go, but ends with its server, and a rabbit
   leaves with its carrots when its player does.
 - A turn is 10 seconds, and a raid or a surrender takes 5. A wait can be up to a second short, since
-  the clock moves in whole seconds.
+  the clock moves in whole seconds. If the server is held up, the lost time still counts, so a
+  captive can miss its chance to plead or react.
 - A raid is for 5 carrots unless you say otherwise. Its chance of capture is 50%, plus 5% a carrot.
 - A captive that hasn't pleaded in 30 seconds keeps silent. One that's thrown home bolts after 15.
-- A plea is one line, and is final. A line that isn't understood costs nothing.
+- A plea is one line, and is final. A line that isn't understood costs nothing, and a blank one is a
+  `look`.
 - A fox rates misery out of 100: a howl is 100, a limp 50, and a bolt or a taunt 0.
 - Each fox has a hunch about one kind of plea, which is the same for every rabbit, and which stories
   soon outweigh.
@@ -31,7 +45,8 @@ None.
   which counts as three stories: 75 for his hunch, 50 for silence and 45 otherwise. Reynard's and
   Tod's hunch is begging, Vesper's is boasting and Rufus's is shrugging.
 - He rates a ground by averaging that trust with his stories of that rabbit in that ground, from its
-  latest limp there onward. Ties are broken at random.
+  latest limp there onward. So one story can bear on both averages. Each is rounded down, and ties
+  are broken at random.
 - Two foxes meet every 20 seconds, by a rota that `look` shows the next of, and swap all that they
   know. A spy hears the latest five stories that were new to either.
 - Every fox forgets a story five minutes after it happened.
@@ -48,4 +63,5 @@ None.
   leaves before the fox sees what it does leaves no story.
 - A name is 1 to 16 letters in any case, and can't be a fox's, `help` or `quit`.
 - A connection is closed after a line of over 256 bytes, a minute's silence at the name prompt, 30
-  minutes' silence in play, or falling far behind in reading.
+  minutes' silence in play, or falling far behind in reading. When the warren is full, one that has
+  sent nothing yet can lose its place to a newcomer after 5 seconds, or sooner in a rush.

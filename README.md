@@ -68,9 +68,9 @@ The rabbits:
 - The roll that ends a raid has the odds in NOTES.md, if the dice are fair. That a raid ends with
   that roll is tested, at every haul.
 - With the same dice, the reply to a move, even a refusal, is the same whatever the other rabbits'
-  secrets are. A rabbit's news is addressed to it alone, and only a taunt is announced. That doesn't
-  cover what a player can work out from a taunt, from gossip, or from the homes that it's dealt,
-  which avoid other rabbits' homes.
+  secrets are. A rabbit's news is addressed to it alone. Only a taunt is announced, and without its
+  ground. That doesn't cover what a player can work out from gossip, or from the homes that it's
+  dealt, which can give away another rabbit's home exactly (see NOTES.md).
 - A rabbit that digs keeps neither its home nor its dread.
 - A home that's dealt is one of the least crowded on offer. Listing who lives where, and moving the
   rabbit into the very home that was dealt, are only tested.
@@ -80,14 +80,16 @@ Putting the news into words and getting it to the right connection are only test
 
 ### Only tested
 - Random games, and three long ones, are followed by a plain model that sees only the players' news.
-  It checks each fox's stories and choices, the rota, the length of each stage of a capture, and the
-  rewards.
+  It checks each fox's stories and choices, the rota, the length of each stage of a capture, the
+  rewards, and all that a spy hears.
 - test/captives.py holds four captures to 60 real seconds, in a full server where 150 clients flood
   it and 46 stop reading, and which is frozen for 22 seconds. test/crowd.py plays a full warren.
-- Examples cover the commands, the wording, what a spy hears, and connections.
+- Examples cover the commands, the wording, a connection's limits, and that a bystander is sent none
+  of another player's news.
 
 ### Checked at run time
 It's proved that the rules don't panic as a second passes, except in the eight small functions that
-`Warren.tick` lists, where a time or a count could overflow 64 bits. Those keep their checks at run
-time, as does the rest of the program. A failed check would end the one connection, or the server if
-it came in the clock's step, which includes wording and delivering that second's news.
+`Warren.tick` lists. They're listed because a time or a count could overflow, far beyond any real
+game, but the proof would overlook any other panic in them too. They keep their checks at run time,
+as does the rest of the program. A failed check would end the one connection, or the server if it
+came in the clock's step, which includes wording and delivering that second's news.
