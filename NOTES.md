@@ -1,19 +1,7 @@
 # Notes
 
 ## Open questions about the spec
-- **Should a home be secret, or different?** The spec asks for both, but a deal that avoids other
-  rabbits' homes gives them away. Someone who reconnects many times, before and after a rabbit joins,
-  learns its home from what's no longer dealt, in a warren of any size. No move can use that against
-  it. Dealing homes at random would hide them, but then even two rabbits might share one.
-- **Should a shared home last once there's room?** If seven rabbits join and five leave, the last two
-  may share a home until one digs. With six, one that digs has to share, and leaves a ground empty.
-  The alternative is to move a rabbit unasked, and to refuse that dig.
-- **Should spoiling a trick cost anything?** One player can surrender and taunt three times, spoil
-  every trick in 15 seconds, and do so again every five minutes. No plea matters meanwhile. The
-  alternative is a price for a taunt, or one trick spoiled at a time.
-- **Should one client be able to fill the warren?** A connection keeps its place by sending a line now
-  and then, even at the name prompt. An address on a private network may hold all 200 places, and
-  one on the Internet 150. A lower limit would also turn away players who share an address.
+None.
 
 ## Rules that must always hold
 1. A fox never peeks at my secret. It chooses from my plea, and from what it has seen or been told.
@@ -25,10 +13,14 @@
    makes no difference to where I land, for better or worse.
 7. No other player is told my secret. They can only work it out, from gossip or from the homes that
    they're dealt.
+8. Whatever other players do, at least two tricks are unspoiled.
+9. A refused taunt changes nothing, for me, the foxes or anyone else.
 
 ## Other rules that a player would notice
 - A rabbit gets a ground that nobody lives in whenever there is one. Once all six are taken, homes
-  are shared, and it gets one of the least crowded.
+  are shared, and it gets one of the least crowded. That holds even though the deal can give a home
+  away, to someone who reconnects many times and sees what's no longer dealt.
+- A shared home lasts until a rabbit digs or leaves, even once another ground is empty.
 - Nothing is saved. The game goes on as players come and go, but ends with its server, and a rabbit
   leaves with its carrots when its player does.
 - A turn is 10 seconds, and a raid or a surrender takes 5. A wait can be up to a second short, since
@@ -52,13 +44,18 @@
 - Every fox forgets a story five minutes after it happened.
 - A taunt reaches every fox and every player at once. A rabbit that was thrown into a ground that it
   never mentioned has no trick to spoil, so it can't taunt.
+- A taunt that's typed while any trick is spoiled is refused with that trick's name, and the seconds
+  until it's forgotten. A rabbit that used no trick, or isn't at home choosing, is told that instead.
+- A rabbit that lands at home while a trick is spoiled is offered only `bolt` and `howl`. It may
+  still taunt if that trick is forgotten within its 15 seconds, though it isn't told when that happens.
 - A trick that's spoiled at the moment when the fox chooses counts as unsaid. The plea is still
   accepted, and its other tricks count as usual. If he picks that ground anyway, the rabbit never
   mentioned it: the story says so, it bears on his trust in silence, and the rabbit can't taunt.
 - A player who uses a spoiled trick is told, with the throw, that the fox paid it no heed. Wherever
   that rabbit lands, the fox doesn't remark that the ground went unmentioned.
 - A spy hears a spoiled trick rated 0.
-- Digging always changes both your home and your dread, even if the new home then has to be shared.
+- Digging always changes both your home and your dread. It's never refused for want of room, so the
+  new home may have to be shared.
 - Foxes know a rabbit by its name, so whoever takes a name also takes its reputation. A rabbit that
   leaves before the fox sees what it does leaves no story.
 - A name is 1 to 16 letters in any case, and can't be a fox's, `help` or `quit`.

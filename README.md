@@ -12,6 +12,10 @@ four foxes learn from what happens next, and swap stories, so every trick wears 
 Connect with any line client, such as `nc 127.0.0.1 7777`, give a name, and type `help`. With
 `--speed 2` the game's clock runs twice as fast. Nothing is saved.
 
+One address can hold all 200 places if it's on the server's own machine or a private network, and up
+to 150 if it's on the Internet. A connection keeps its place by sending a line now and then, even at
+the name prompt.
+
 ## Playing
 
 You're told your home and the ground that you dread, out of briars, bog, nettles, scree, gorse and
