@@ -73,6 +73,44 @@ test "the whole warren hears of a taunt, and nobody hears another's secret" with
   })
 }
 
+test "a player can't spoil a second trick by coming back under another name" with scenarios {
+  with_server(() => {
+    first_home = join("a", "Hazel")
+    _ = send_and_wait("a", "raid manor 10", 5s)
+    expect send("a", "beg {first_home}\ntaunt\nquit").contains("You bring home 20 carrots")
+
+    home = join("b", "Holly")
+    _ = send_and_wait("b", "surrender vesper", 5s)
+    expect send("b", "boast {home}").contains("Home sweet home!")
+    expect send("b", "taunt").starts_with("Nobody can taunt while begging is spoiled.")
+    expect send("b", "howl").starts_with("You howl and thrash, and lose a turn (10s).")
+    expect write_bytes("b", "", 10s).contains("You're back in play.")
+  })
+}
+
+test "of rabbits who taunt at once, about different tricks, just one spoils its own"
+    with scenarios {
+  with_server(() => {
+    names = ["Hazel", "Fiver", "Clover"]
+    gardens = ["manor", "abbey", "mill"]
+    tricks = [("beg", "begging"), ("boast", "boasting"), ("shrug", "shrugging")]
+    homes = names.map(name => join(name, name))
+    replies = simulate(only: [], () => {
+      _ = tasks.map_index(3, i => send(names[i], "raid {gardens[i]} 10"))
+      wait(5s)
+      _ = tasks.map_index(3, i => send(names[i], "{tricks[i].0} {homes[i]}"))
+      tasks.map_index(3, i => send(names[i], "taunt"))
+    })
+
+    first = replies.find_where(reply => reply.contains("Born and bred")) else panic("none taunted")
+    spoiled = tricks[first].1
+    expect replies.count(reply => reply.contains("Nobody can taunt while {spoiled} is")) == 2
+    expect replies.all(reply => reply.count("has taunted") == 1)
+    expect send("Hazel", "look").ends_with("No fox will fall for {spoiled}.\n")
+    expect send("Hazel", "who").count(" 0 carrots") == 2
+  })
+}
+
 test "the secret that a player is told, on joining, digging or looking, is the true one"
     with scenarios {
   with_server(() => {

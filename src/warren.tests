@@ -387,6 +387,73 @@ test "a player hears which tricks went unheeded, and the game goes on as if they
   }
 }
 
+// The reactions that a rabbit is offered as it lands at home.
+fn offers(told: Str) -> List<Text> {
+  choices = told.cut_text("to choose:\n").1 else panic("the rabbit didn't land at home")
+  choices.lines().map(line => "{line.trim().cut(' ').0}")
+}
+
+// The rabbit alone is told that begging is spoiled, and the game stays just as it was.
+fn Warren.taunt_in_vain(edit self, name: Str, seconds_to_go: Int) {
+  before = copy self
+  var post = Post.new()
+  @play(edit post, name, :react(:taunt))
+  expect text_for(post, name)
+    == "Nobody can taunt while begging is spoiled. The foxes will forget in {seconds_to_go}s."
+  expect post.letters.all(letter => letter.to == :player(name))
+  expect self == before
+}
+
+test "while one trick is spoiled, a taunt about another is neither offered nor accepted" {
+  var warren = warren_after_taunt()
+  warren.get_caught("Fiver", :vesper)
+  told = warren.send("Fiver", "boast briars")
+  warren.taunt_in_vain("Fiver", 295)
+  expect offers(told) == ["bolt", "howl"]
+  expect warren.send("Fiver", "bolt").ends_with("You bring home 10 carrots, and have 10.")
+  expect warren.send("Fiver", "look").ends_with("No fox will fall for begging.")
+}
+
+test "a second taunt about the same trick is refused, and puts off neither clock" {
+  var warren = warren_of(["Hazel", "Fiver"])
+  warren.get_caught("Hazel", :reynard)
+  warren.get_caught("Fiver", :tod)
+  for name in ["Hazel", "Fiver"] {
+    expect offers(warren.send(name, "beg briars")) == ["bolt", "howl", "taunt"]
+  }
+
+  expect warren.send("Hazel", "taunt").contains("You bring home 20 carrots")
+  _ = warren.wait("Fiver", 3)
+  warren.taunt_in_vain("Fiver", 297)
+  expect warren.wait("Fiver", 11) == ""
+  expect warren.wait("Fiver", 1).ends_with("You bring home 10 carrots, and have 10.")
+
+  _ = warren.wait("Hazel", 279)
+  warren.get_caught("Hazel", :reynard)
+  expect warren.odds("Hazel", "beg gorse") == [0, 12, 12, 12, 12, 12]
+  _ = warren.wait("Hazel", 1)
+  expect warren.odds("Hazel", "beg gorse") == [0, 0, 0, 0, 60, 0]
+}
+
+test "a taunt is accepted from the second when the spoiled trick is forgotten" {
+  var warren = warren_after_taunt()
+  _ = warren.wait("Fiver", 290)
+  warren.get_caught("Fiver", :vesper)
+  expect offers(warren.send("Fiver", "boast briars")) == ["bolt", "howl"]
+  _ = warren.wait("Fiver", 4)
+  warren.taunt_in_vain("Fiver", 1)
+  _ = warren.wait("Fiver", 1)
+  expect warren.send("Fiver", "taunt").contains("You bring home 20 carrots")
+  expect warren.send("Hazel", "look").ends_with("No fox will fall for boasting.")
+}
+
+test "a rabbit that isn't at home choosing is told so, even while a trick is spoiled" {
+  var warren = warren_after_taunt()
+  expect warren.send("Fiver", "taunt") == "Not now. You're free to roam."
+  warren.get_caught("Fiver", :vesper)
+  expect warren.send("Fiver", "taunt").starts_with("Not now. Vesper is waiting")
+}
+
 test "a rabbit that used no trick can't taunt" {
   var warren = warren_of(["Hazel"])
   warren.fool("Hazel", :tod, "howl")
