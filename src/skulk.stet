@@ -24,6 +24,18 @@ pub type Skulk { minds: [Frozen<Mind>; 4], pub readonly incidents: Int = 0 }
       }
     }
   }
+  // Whatever the players do, every fox heeds at least two of the three tricks.
+  claim every fox: Fox {
+    [Manner.beg, :boast, :shrug].count(trick => not @minds[Int(fox)].is_spoiled(trick)) >= 2
+  }
+  // A fox remembers one taunt at most, so no later one can keep a trick spoiled for longer.
+  claim every fox: Fox {
+    every id, story in @minds[Int(fox)].stories {
+      every other_id, other in @minds[Int(fox)].stories {
+        if story.outcome == :taunted and other.outcome == :taunted { id == other_id }
+      }
+    }
+  }
   claim every fox: Fox { @minds[Int(fox)].hunch == fox.hunch }
 
 pub fn Skulk.new() -> Skulk {
