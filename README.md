@@ -31,11 +31,14 @@ thistles. Whoever has brought home the most carrots leads.
 | | `hush` | say nothing |
 | thrown home | `bolt` | keep your haul, and let the fox see that he's been had |
 | | `howl` | give up your haul and a turn, so that he trusts the plea and throws you there again |
-| | `taunt` | double your haul, and spoil that trick for the whole warren for five minutes |
+| | `taunt` | double your haul, and spoil that trick for the whole warren for five minutes, if none is spoiled |
 | doing anything | `look`, `who`, `help`, `quit` | see how things stand, the scores or the rules, or leave |
 
 Any other ground costs you the haul and a turn, and the one that you dread costs two turns. A fox
 remembers where you bolted and where you howled, so outrun the gossip, or dig.
+
+One trick is spoiled at a time. Until it's forgotten every taunt is refused, even one about that same
+trick. A refusal costs nothing, and you may still react in what's left of your 15 seconds.
 
 A spoiled trick counts as unsaid, and you're told that the fox paid it no heed. He may still pick
 that ground, from what he remembers or in a tie, and then you have nothing to taunt him about.
@@ -62,6 +65,9 @@ The stories:
   nothing, and his averages count each entry once.
 - Every fox who knows a story keeps it until five minutes after it happened, and then all forget it
   together. Only a taunt spoils a trick, and it does so with all four foxes for those five minutes.
+- At least two tricks are always unspoiled. A rabbit that's at home choosing can taunt just when it
+  used a trick and none is spoiled. A refused taunt changes no rabbit and no fox, and isn't
+  announced. What the refusal says, and whether `taunt` is offered, are only tested.
 
 The rabbits:
 - No rabbit is a captive for 60 seconds of the game's clock, and its count never starts again before
@@ -85,7 +91,7 @@ Putting the news into words and getting it to the right connection are only test
 ### Only tested
 - Random games, and three long ones, are followed by a plain model that sees only the players' news.
   It checks each fox's stories and choices, the rota, the length of each stage of a capture, the
-  rewards, and all that a spy hears.
+  rewards, the offer and refusal of taunts, and all that a spy hears.
 - test/captives.py holds four captures to 60 real seconds, in a full server where 150 clients flood
   it and 46 stop reading, and which is frozen for 22 seconds. test/crowd.py plays a full warren.
 - Examples cover the commands, the wording, a connection's limits, and that a bystander is sent none

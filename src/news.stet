@@ -15,11 +15,12 @@ pub type News =
   | got_away(Raid, total: Int)
   | caught(Raid)
   | thrown(Throw, recalls_howl: Bool, unheeded: List<Manner>)
-  | landed_home(Throw, Haul)
+  | landed_home(Throw, Haul, may_taunt: Bool)
   | pretended(Throw, lost: Haul, seconds: Int)
   | bolted(Fox, kept: Haul, total: Int)
   | taunted(Throw, gained: Int, total: Int)
   | nothing_to_reveal
+  | still_spoiled(Manner, seconds_left: Int)
   | spoiled(taunter: Text, Fox, Manner)  // Everyone hears this, so it leaves out the ground.
   | limped(lost: Haul, seconds: Int)
   | howled(lost: Haul, seconds: Int)
@@ -30,7 +31,7 @@ pub type News =
   | overheard(Gossip, Reputation)
 
 // What a rabbit sees when it looks around.
-pub data View { rabbit: Rabbit, now: Int, spoiled: List<Manner> }
+pub data View { rabbit: Rabbit, now: Int, spoiled: Manner? }
 
 pub data Score { name: Text, carrots: Int }
 

@@ -105,8 +105,8 @@ fn Onlooker.follow_capture(edit self, name: Str, edit player: Onlooked, news: Ne
       @check_choice(throw, plea)
       capture.throw = throw
     }
-    :landed_home(_, _) => {
-      expect capture.throw?.ground == home
+    :landed_home(_, _, may_taunt) => {
+      expect capture.throw?.ground == home and may_taunt == @may_taunt(capture)
       capture.stage_ends = @now + 15
     }
     :limped(_, _) => {
@@ -128,14 +128,28 @@ fn Onlooker.follow_capture(edit self, name: Str, edit player: Onlooked, news: Ne
       player.gain(capture.raid.haul, total)
     }
     :taunted(_, _, total) => {
+      expect @may_taunt(capture)
       @record(capture, :taunted)
       player.gain(2 * capture.raid.haul, total)
+    }
+    :nothing_to_reveal => expect capture.throw?.manner == Manner.silence
+    :still_spoiled(trick, seconds) => {
+      expect capture.throw?.manner != Manner.silence
+      expect @taunts().map(taunt => (taunt.manner, taunt.at + 300)) == [(trick, @now + seconds)]
     }
     else => {}
   }
 
   is_over = news is :recovered | :bolted(_, _, _) | :taunted(_, _, _)
   player.capture = if is_over { none } else { capture }
+}
+
+fn Onlooker.taunts(self) -> List<Story> {
+  @rumors.map(rumor => rumor.story).filter(story => story.outcome == :taunted)
+}
+
+fn Onlooker.may_taunt(self, capture: Capture) -> Bool {
+  capture.throw?.manner != Manner.silence and @taunts().is_empty()
 }
 
 fn Onlooked.gain(edit self, carrots: Int, total: Int) {

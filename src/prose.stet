@@ -33,7 +33,8 @@ pub const help = """
   When you're thrown home:
     bolt                run off with your haul
     howl                give up your haul and a turn, so that he trusts your plea
-    taunt               double your haul, and spoil that trick for every rabbit
+    taunt               double your haul, and spoil that trick for every rabbit for five minutes.
+                        Nobody can taunt while any trick is spoiled
   At any time: look, who, help, and quit, which gives up your carrots.
   """
 
@@ -73,7 +74,7 @@ pub fn of_news(news: News) -> Text {
       You have {plea_seconds}s to beg, boast or shrug, as in: beg bog boast gorse
       """
     :thrown(throw, recalls_howl, unheeded) => of_throw(throw, recalls_howl, unheeded)
-    :landed_home(throw, haul) => of_homecoming(throw, haul)
+    :landed_home(throw, haul, may_taunt) => of_homecoming(throw, haul, may_taunt)
     :pretended(throw, lost, seconds) => {
       "You howl and thrash{dropping(lost)}, and lose a turn ({seconds}s). {throw.fox.title} believes every bit of it."
     }
@@ -85,6 +86,9 @@ pub fn of_news(news: News) -> Text {
       "{cry} Off storms {throw.fox.title}, leaving his garden open. {of_gain(gained, total)}"
     }
     :nothing_to_reveal => "You used no trick to get here, so there's none to crow about."
+    :still_spoiled(manner, seconds) => {
+      "Nobody can taunt while {trick(manner)} is spoiled. The foxes will forget in {seconds}s."
+    }
     :spoiled(taunter, fox, manner) => """
       ** {taunter} has taunted {fox.title}, who is telling every fox in the county.
       ** For {memory_seconds / 60} minutes, none of them will fall for {trick(manner)}.
@@ -103,13 +107,13 @@ pub fn of_news(news: News) -> Text {
   }
 }
 
-fn of_homecoming(throw: Throw, haul: Int) -> Text {
+fn of_homecoming(throw: Throw, haul: Int, may_taunt: Bool) -> Text {
   choices = """
     Home sweet home! But {throw.fox.title} is watching. You have {reaction_seconds}s to choose:
       bolt   keep {carrots(haul)}, and let him see that he's been had
       howl   give up your haul and a turn, and he'll think that you hate it here
     """
-  if throw.manner == :silence { return choices }
+  if not may_taunt { return choices }
   "{choices}\n  taunt  make it {carrots(2 * haul)}, and spoil {trick(throw.manner)} for the whole warren"
 }
 
@@ -203,8 +207,8 @@ fn of_view(view: View) -> Text {
     Gardens: {gardens}.
     {of_pair(meeting)} meet at the old oak in {meeting.at - view.now}s.
     """
-  if view.spoiled.is_empty() { return scene }
-  "{scene}\nNo fox will fall for {of_tricks(view.spoiled)}."
+  spoiled = view.spoiled else return scene
+  "{scene}\nNo fox will fall for {trick(spoiled)}."
 }
 
 fn of_doing(doing: Doing, seconds: Int) -> Text {

@@ -28,11 +28,13 @@ pub type Skulk { minds: [Frozen<Mind>; 4], pub readonly incidents: Int = 0 }
   claim every fox: Fox {
     [Manner.beg, :boast, :shrug].count(trick => not @minds[Int(fox)].is_spoiled(trick)) >= 2
   }
-  // A fox remembers one taunt at most, so no later one can keep a trick spoiled for longer.
+  // A taunt is about a trick, and a fox knows one at most, so none can prolong another's spoiling.
   claim every fox: Fox {
     every id, story in @minds[Int(fox)].stories {
-      every other_id, other in @minds[Int(fox)].stories {
-        if story.outcome == :taunted and other.outcome == :taunted { id == other_id }
+      if story.outcome == :taunted {
+        story.manner != :silence and every other_id, other in @minds[Int(fox)].stories {
+          other.outcome != :taunted or other_id == id
+        }
       }
     }
   }
@@ -74,8 +76,26 @@ pub spec fn Skulk.has_only_watched(self, before: Skulk, now: Int) -> Bool {
   }
 }
 
-pub fn Skulk.spoiled_tricks(self) -> List<Manner> {
-  Manner.all.filter(manner => Fox.all.all(fox => @mind(fox).is_spoiled(manner)))
+pub data Spoiled { trick: Manner, since: Int }
+
+pub fn Skulk.spoiled(self) -> Spoiled? {
+  claim every fox: Fox {
+    every manner: Manner { @mind(fox).is_spoiled(manner) == (result?.trick == manner) }
+  }
+
+  // Every fox knows of a taunt, so any one of them will do.
+  for _, story in @mind(:reynard).stories {
+    if story.outcome == :taunted { return Spoiled { trick: story.manner, since: story.at } }
+  }
+
+  none
+}
+
+// A taunt needs a trick to spoil, and a warren in which none is spoiled already.
+pub spec fn Skulk.allows_taunt(self, throw: Throw) -> Bool {
+  throw.manner != :silence and every fox: Fox {
+    every manner: Manner { not @mind(fox).is_spoiled(manner) }
+  }
 }
 
 // All that a fox knows of a rabbit that it has thrown, until it sees what the rabbit does next.
@@ -106,6 +126,7 @@ pub spec fn Skulk.has_recorded(
 
 // A fox that has been taunted runs to tell all the others. Any other story waits for a meeting.
 pub fn Skulk.watch(edit self, throw: Throw, outcome: Outcome, now: Int) {
+  proved require outcome != :taunted or @allows_taunt(throw)
   claim every hearer: Fox {
     if hearer == throw.fox or outcome == :taunted {
       @mind(hearer).stories.get(old @incidents) == Story {
@@ -131,7 +152,19 @@ pub fn Skulk.watch(edit self, throw: Throw, outcome: Outcome, now: Int) {
   Throw { fox, rabbit, manner, ground } = throw
   story = Story { id: @incidents, at: now, witness: fox, rabbit, manner, ground, outcome }
   @incidents += 1
-  for hearer in Fox.all {
+  for at, hearer in Fox.all {
+    invariant every other: Fox {
+      spec knew = (old self).mind(other)
+      spec knows = @minds[Int(other)].value
+      if Int(other) < at and (other == fox or outcome == :taunted) {
+        knows.hunch == knew.hunch and every id: Int {
+          knows.stories.get(id) == if id == story.id { some(story) } else { knew.stories.get(id) }
+        }
+      } else {
+        identical(knows, knew)
+      }
+    }
+
     if hearer == fox or outcome == :taunted {
       @minds[Int(hearer)].edit_value(mind => mind.hear(story))
     }

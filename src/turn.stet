@@ -3,7 +3,7 @@ import ./command { Reaction }
 import ./fox { Fox }
 import ./gossip { Gossip }
 import ./ground { Ground }
-import ./mind { Roll, roll_sides }
+import ./mind { Roll, memory_seconds, roll_sides }
 import ./news { Post }
 import ./plea { Plea }
 import ./rabbit { Haul, Rabbit, Raid, is_fair, max_haul }
@@ -74,8 +74,8 @@ spec fn has_landed(
   }
 }
 
-// The story of a throw home ends as the rabbit chose. With no such throw, or no trick to taunt
-// about, nothing changes.
+// The story of a throw home ends as the rabbit chose. With no such throw, or a taunt that isn't
+// allowed, nothing changes.
 pub spec fn has_reacted(
   before: Rabbit,
   after: Rabbit,
@@ -85,7 +85,7 @@ pub spec fn has_reacted(
   now: Int,
 ) -> Bool {
   if before.doing is :landed_home(throw, _, _)
-      and (reaction != :taunt or throw.manner != :silence) {
+      and (reaction != :taunt or knew.allows_taunt(throw)) {
     match reaction {
       :bolt => after.is_free() and knows.has_recorded(knew, throw, :bolted, now)
       :taunt => after.is_free() and knows.has_recorded(knew, throw, :taunted, now)
@@ -163,7 +163,8 @@ fn land(
 
   if throw.ground == rabbit.secret.home {
     rabbit.land_home(throw, now)
-    post.tell(rabbit.name, :landed_home(throw, haul))
+    may_taunt = throw.manner != :silence and skulk.spoiled() is none
+    post.tell(rabbit.name, :landed_home(throw, haul, may_taunt))
   } else if throw.ground == rabbit.secret.dread {
     rabbit.lose_turns(2, now)
     skulk.watch(throw, :howled, now)
@@ -184,11 +185,12 @@ pub fn react(
   now: Int,
 ) {
   proved require rabbit.is_free() or now <= rabbit.until
+  proved require skulk.is_up_to_date(now)
   claim has_reacted(old rabbit, rabbit, old skulk, skulk, reaction, now)
   claim before Post.announce(_, told) {
     reaction == :taunt
       and (old rabbit.doing) is :landed_home(watched, _, _)
-      and watched.manner != :silence
+      and (old skulk).allows_taunt(watched)
       and told == :spoiled(watched.rabbit, watched.fox, watched.manner)
   }
 
@@ -203,6 +205,9 @@ pub fn react(
       post.tell(rabbit.name, :bolted(throw.fox, haul, rabbit.carrots))
     }
     :taunt if throw.manner == :silence => post.tell(rabbit.name, :nothing_to_reveal)
+    :taunt if skulk.spoiled() is some(spoiled) => {
+      post.tell(rabbit.name, :still_spoiled(spoiled.trick, memory_seconds - (now - spoiled.since)))
+    }
     :taunt => {
       rabbit.come_home(2 * haul)
       skulk.watch(throw, :taunted, now)
@@ -220,6 +225,7 @@ pub fn react(
 // `talk` is what was said at this second's meeting, if there was one.
 pub fn pass_time(edit rabbit: Rabbit, edit skulk: Skulk, edit post: Post, talk: Gossip?, now: Int) {
   proved require rabbit.is_free() or now <= rabbit.until
+  proved require skulk.is_up_to_date(now)
   proved require talk is not none or not gossip.is_meeting_time(now)
   claim rabbit.is_free() or now < rabbit.until
   claim is_fair(old rabbit, rabbit) and rabbit.name == old rabbit.name

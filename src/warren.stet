@@ -102,7 +102,7 @@ pub fn Warren.play(edit self, edit post: Post, name: Str, move: Move) {
     :look => post.tell(name, :looked(View {
       rabbit: @rabbits[name],
       now: @now,
-      spoiled: @skulk.spoiled_tricks(),
+      spoiled: @skulk.spoiled()?.trick,
     }))
     :who => post.tell(name, :scores(@scores()))
     :raid(plan) => turn.raid(edit @rabbits[name], edit post, plan, @now)

@@ -359,23 +359,23 @@ test "a taunt leaves the other tricks alone" {
   warren.get_caught("Fiver", :vesper)
   expect warren.odds("Fiver", "beg bog boast briars") == [60, 0, 0, 0, 0, 0]
   expect warren.send("Fiver", "beg bog boast briars").contains("into the briars")
-  expect warren.send("Fiver", "taunt").contains("You bring home 20 carrots")
-  expect warren.send("Hazel", "look").ends_with("No fox will fall for begging or boasting.")
+  warren.taunt_in_vain("Fiver", 295)
+  expect warren.send("Hazel", "look").ends_with("No fox will fall for begging.")
 }
 
-test "a player hears which tricks went unheeded, and the game goes on as if they were unsaid" {
-  var warren = warren_after_taunt()
-  warren.get_caught("Fiver", :rufus)
-  _ = warren.send("Fiver", "shrug briars")
-  expect warren.send("Fiver", "taunt").ends_with("none of them will fall for shrugging.")
+test "a player hears which trick went unheeded, and the game goes on as if it were unsaid" {
+  (taunted, line, without, unheeded) = each(
+    (Fox.reynard, "beg briars", "hush", "begging"),
+    (Fox.rufus, "shrug bog", "hush", "shrugging"),
+    (Fox.reynard, "beg gorse boast briars", "boast briars", "begging"),
+    (Fox.vesper, "shrug briars boast scree beg bog", "shrug briars beg bog", "boasting"),
+  )
+  var warren = warren_of(["Hazel", "Fiver"])
+  warren.get_caught("Fiver", taunted)
+  _ = warren.send("Fiver", "{taunted.hunch.name} briars")
+  expect warren.send("Fiver", "taunt").ends_with("none of them will fall for {unheeded}.")
   fox = each(Fox.all)
   warren.get_caught("Fiver", fox)
-  (line, without, unheeded) = each(
-    ("beg briars", "hush", "begging"),
-    ("shrug bog", "hush", "shrugging"),
-    ("beg gorse boast briars", "boast briars", "begging"),
-    ("shrug briars boast scree beg bog", "boast scree", "begging or shrugging"),
-  )
   for roll in 0..roll_sides {
     var game = copy warren, plain_game = copy warren
     told = game.send_plea("Fiver", line, roll)
