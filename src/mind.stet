@@ -83,8 +83,8 @@ pub fn Mind.heeded(self, plea: Plea) -> Plea {
   }
 }
 
-pub fn Mind.unheeded_tricks(self, plea: Plea) -> List<Manner> {
-  Manner.all.filter(manner => plea.uses(manner) and @is_spoiled(manner))
+pub fn Mind.unheeded_trick(self, plea: Plea) -> Manner? {
+  Manner.all.first_where(manner => plea.uses(manner) and @is_spoiled(manner))
 }
 
 // How miserable the fox expects any rabbit to be in a ground that it has spoken of in this manner.

@@ -14,7 +14,7 @@ pub type News =
   | set_out(Raid)
   | got_away(Raid, total: Int)
   | caught(Raid)
-  | thrown(Throw, recalls_howl: Bool, unheeded: List<Manner>)
+  | thrown(Throw, recalls_howl: Bool, unheeded: Manner?)
   | landed_home(Throw, Haul, may_taunt: Bool)
   | pretended(Throw, lost: Haul, seconds: Int)
   | bolted(Fox, kept: Haul, total: Int)

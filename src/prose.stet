@@ -124,8 +124,6 @@ table trick(manner: Manner) -> Str {
   :silence => "silence"
 }
 
-fn of_tricks(manners: [Manner]) -> Text { manners.map(manner => trick(manner)).join(" or ") }
-
 fn of_pair(meeting: Meeting) -> Text { "{meeting.first.title} and {meeting.second.title}" }
 
 fn of_gossip(talk: Gossip, reputation: Reputation) -> Text {
@@ -163,18 +161,18 @@ fn of_opinion(opinion: Opinion) -> Text {
   "{opinion.fox.title}: {trusts.join(", ")}"
 }
 
-fn of_throw(throw: Throw, recalls_howl: Bool, unheeded: [Manner]) -> Text {
+fn of_throw(throw: Throw, recalls_howl: Bool, unheeded: Manner?) -> Text {
   remark = if recalls_howl {
     "I know what makes you howl,"
-  } else if throw.manner == :silence and not unheeded.is_empty() {
+  } else if throw.manner == :silence and unheeded is not none {
     "I'll make up my own mind,"  // The rabbit may well have mentioned this ground.
   } else {
     jeer(throw.manner)
   }
 
   fling = "\"{remark}\" says {throw.fox.title}, and flings you into the {throw.ground.name}."
-  if unheeded.is_empty() { return fling }
-  "{throw.fox.title} has heard it all before, and pays no heed to your {of_tricks(unheeded)}.\n{fling}"
+  spoiled = unheeded else return fling
+  "{throw.fox.title} has heard it all before, and pays no heed to your {trick(spoiled)}.\n{fling}"
 }
 
 table temperament(hunch: Manner) -> Str {

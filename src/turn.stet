@@ -118,7 +118,7 @@ pub fn plead(edit rabbit: Rabbit, edit skulk: Skulk, edit post: Post, plea: Plea
   captor = skulk.mind(raid.fox)
   post.tell(
     rabbit.name,
-    :thrown(throw, captor.recalls_howl(rabbit.name, throw.ground), captor.unheeded_tricks(plea)),
+    :thrown(throw, captor.recalls_howl(rabbit.name, throw.ground), captor.unheeded_trick(plea)),
   )
   land(edit rabbit, edit skulk, edit post, throw, raid.haul, now)
 }
