@@ -26,6 +26,28 @@ test "small words can be put in or left out" {
   expect parse("surrender to Tod") == :play(:raid(Raid { fox: :tod, haul: 0 }))
 }
 
+test "punctuation counts as a space" {
+  expect parse("Anywhere but the briars!") == parse("beg briars")
+  expect parse(each("beg bog, boast gorse.", "beg bog;boast gorse")) == parse("beg bog boast gorse")
+  expect parse("Bolt!!") == :play(:react(:bolt))
+  expect parse("...") == :play(:look)
+  expect parse("Raid the manor, 3.") == :play(:raid(Raid { fox: :reynard, haul: 3 }))
+  expect parse("beg bog, beg gorse") fails :repeated_plea
+}
+
+test "punctuation before a digit isn't taken for a space" {
+  expect parse("raid manor {each(".5", "1.5", "0,005")}") fails :bad_haul
+}
+
+test "a raid's number may be followed by carrot or carrots" {
+  expect parse("raid manor 3 carrots") == :play(:raid(Raid { fox: :reynard, haul: 3 }))
+  expect parse("raid mill 1 carrot") == :play(:raid(Raid { fox: :rufus, haul: 1 }))
+  expect parse("raid manor {each("11 carrots", "0 carrots", "carrots")}") fails :bad_haul
+  expect parse(
+    each("raid manor carrots 3", "raid manor 3 turnips", "surrender tod carrots")
+  ) fails :unknown_command
+}
+
 test "a name is up to 16 letters, and gets one capital" {
   expect parse_name(" hAZEL ") == "Hazel"
   expect parse_name("a".repeat(16)) is not none

@@ -46,6 +46,21 @@ test "a player gives a name, and is told a secret" with scenarios {
   })
 }
 
+test "commands can be typed as sentences, but a name can't" with scenarios {
+  with_server(() => {
+    expect send("a", "Hazel!").contains("A name is 1 to 16 letters")
+    home = join("a", "Hazel")
+    for haul in [".5", "1.5", "11 carrots", "carrots"] {
+      expect send("a", "raid manor {haul}") == "You can carry 1 to 10 carrots.\n"
+    }
+
+    expect send("a", "...").starts_with("You're free to roam.")
+    expect send_and_wait("a", "Raid the manor, 10 carrots.", 5s).contains("SNAP!")
+    expect send("a", "Anywhere but the {home}!").contains("Home sweet home!")
+    expect send("a", "Bolt!!").contains("You bring home 10 carrots")
+  })
+}
+
 test "news comes without being asked for" with scenarios {
   with_server(() => {
     _ = send("a", "Hazel")
