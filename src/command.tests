@@ -48,6 +48,60 @@ test "a raid's number may be followed by carrot or carrots" {
   ) fails :unknown_command
 }
 
+table Mark    | typed: Str {
+  space       | " "
+  comma       | ","
+  full_stop   | "."
+  semicolon   | ";"
+  exclamation | "!"
+}
+
+const plain_lines: List<Text> = [
+  "",
+  "help",
+  "quit",
+  "look",
+  "who",
+  "dig",
+  "spy",
+  "hush",
+  "bolt",
+  "howl",
+  "taunt",
+  "raid mill",
+  "raid the manor 10",
+  "raid abbey 1 carrot",
+  "raid tod 3 carrots",
+  "surrender to rufus",
+  "anywhere but the briars",
+  "beg bog boast gorse shrug scree",
+]
+
+test "any command means the same however it's punctuated, unless a mark comes just before a digit" (
+  gaps: [List<Mark>; 6],
+  ending: List<Mark>,
+) {
+  for plain in plain_lines {
+    var line = "", has_mark_before_digit = false
+    for at, word in plain.words().list() {
+      gap = if at > 0 and gaps[at].is_empty() { " " } else { type_out(gaps[at]) }
+      if word[0].is_digit() and not gap.ends_with(" ") { has_mark_before_digit = true }
+      line += gap + word
+    }
+
+    line += type_out(ending)
+    if has_mark_before_digit {
+      expect parse(line) fails _
+    } else {
+      expect parse(line) == parse(plain)
+    }
+
+    if ending.last() is some(mark) and mark != :space { expect parse(line + "5") fails _ }
+  }
+}
+
+fn type_out(marks: [Mark]) -> Text { marks.map(mark => mark.typed).join("") }
+
 test "a name is up to 16 letters, and gets one capital" {
   expect parse_name(" hAZEL ") == "Hazel"
   expect parse_name("a".repeat(16)) is not none
