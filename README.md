@@ -34,6 +34,10 @@ thistles. Whoever has brought home the most carrots leads.
 | | `taunt` | double your haul, and spoil that trick for the whole warren for five minutes, if none is spoiled |
 | doing anything | `look`, `who`, `help`, `quit` | see how things stand, the scores or the rules, or leave |
 
+In a command, a comma, full stop, semicolon or exclamation mark counts as a space, so `Anywhere but
+the briars!` is `beg briars`. A line with one directly before a digit is refused. A raid's number may
+be followed by `carrot` or `carrots`.
+
 Any other ground costs you the haul and a turn, and the one that you dread costs two turns. A fox
 remembers where you bolted and where you howled, so outrun the gossip, or dig.
 
@@ -94,6 +98,7 @@ Putting the news into words and getting it to the right connection are only test
   rewards, the offer and refusal of taunts, and all that a spy hears.
 - test/captives.py holds four captures to 60 real seconds, in a full server where 150 clients flood
   it and 46 stop reading, and which is frozen for 22 seconds. test/crowd.py plays a full warren.
+- Every command is tried with generated punctuation around its words.
 - Examples cover the commands, the wording, a connection's limits, and that a bystander is sent none
   of another player's news.
 

@@ -6,6 +6,7 @@ import ./rabbit { Haul, Raid, max_haul }
 
 pub const max_name_size = 16
 const usual_haul = 5
+const punctuation = ascii_set(",.;!")
 
 pub type Command = play(Move) | help | quit
 
@@ -22,8 +23,8 @@ pub type Mistake =
   | repeated_plea
 
 pub fn parse(line: Str) -> Command fails Mistake {
-  lowered = line.lower_ascii()
-  words = lowered.words().filter(word => not is_filler(word))
+  plain = punctuation_to_spaces(line).lower_ascii()
+  words = plain.words().filter(word => not is_filler(word))
   match words {
     ["help"] => :help
     ["quit"] => :quit
@@ -31,7 +32,9 @@ pub fn parse(line: Str) -> Command fails Mistake {
     ["who"] => :play(:who)
     ["raid" | "surrender"] => fail Mistake.unknown_garden
     ["raid", garden] => :play(:raid(Raid { fox: parse_fox(garden), haul: usual_haul }))
-    ["raid", garden, haul] => :play(:raid(Raid { fox: parse_fox(garden), haul: parse_haul(haul) }))
+    ["raid", garden, haul] | ["raid", garden, haul, "carrot" | "carrots"] => {
+      :play(:raid(Raid { fox: parse_fox(garden), haul: parse_haul(haul) }))
+    }
     ["surrender", fox] => :play(:raid(Raid { fox: parse_fox(fox), haul: 0 }))
     ["bolt"] => :play(:react(:bolt))
     ["howl"] => :play(:react(:howl))
@@ -43,6 +46,18 @@ pub fn parse(line: Str) -> Command fails Mistake {
     ["beg" | "boast" | "shrug", ..] => :play(:plead(parse_plea(words)))
     else => fail Mistake.unknown_command
   }
+}
+
+// A mark just before a digit is kept, so that ".5" isn't read as 5. No command has a word with a
+// mark in it, so such a line is refused.
+fn punctuation_to_spaces(line: Str) -> Text {
+  var bytes = copy line.bytes
+  for at, byte in line.bytes {
+    is_before_digit = line.get(at + 1) is some(next) and next.is_digit()
+    if punctuation.has(byte) and not is_before_digit { bytes[at] = ' ' }
+  }
+
+  bytes.into_text() else panic("only ASCII was replaced")
 }
 
 fn is_filler(word: Str) -> Bool { word is "the" | "about" | "at" | "and" | "to" }
