@@ -93,9 +93,12 @@ Apart from whose line and move it is, these proofs stop at the game's rules in s
 Putting the news into words and getting it to the right connection are only tested.
 
 ### Only tested
-- Random games, and three long ones, are followed by a plain model that sees only the players' news.
+- Random games, and six long ones, are followed by a plain model that sees only the players' news.
   It checks each fox's stories and choices, the rota, the length of each stage of a capture, the
   rewards, the offer and refusal of taunts, and all that a spy hears.
+- Half of those games begin a year into the clock, after a million incidents, with a million carrots
+  for each rabbit. So do examples of a getaway, of each way that a silent captive can land, and of a
+  story's spreading and being forgotten.
 - test/captives.py holds four captures to 60 real seconds, in a full server where 150 clients flood
   it and 46 stop reading, and which is frozen for 22 seconds. test/crowd.py plays a full warren.
 - Every command is tried with generated punctuation around its words.
@@ -105,6 +108,7 @@ Putting the news into words and getting it to the right connection are only test
 ### Checked at run time
 It's proved that the rules don't panic as a second passes, except in the eight small functions that
 `Warren.tick` lists. They're listed because a time or a count could overflow, far beyond any real
-game, but the proof would overlook any other panic in them too. They keep their checks at run time,
-as does the rest of the program. A failed check would end the one connection, or the server if it
-came in the clock's step, which includes wording and delivering that second's news.
+game, but the proof would overlook any other panic in them too, so the year-old games above test all
+eight. They keep their checks at run time, as does the rest of the program. A failed check would end
+the one connection, or the server if it came in the clock's step, which includes wording and
+delivering that second's news.

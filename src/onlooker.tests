@@ -13,7 +13,8 @@ import ./story { Outcome, Story }
 pub data Onlooker {
   now: Int = 0,
   players: Map<Text, Onlooked> = Map(),
-  outcomes: List<Outcome> = [],  // of every incident so far
+  missed_incidents: Int = 0,     // how many there were before it began to watch
+  outcomes: List<Outcome> = [],  // of every incident since
   rumors: List<Rumor> = [],      // the incidents of the last five minutes, in order
   swapped: List<Story> = [],     // what was new to either fox at the latest meeting
 }
@@ -159,8 +160,9 @@ fn Onlooked.gain(edit self, carrots: Int, total: Int) {
 
 fn Onlooker.record(edit self, capture: Capture, outcome: Outcome) {
   Throw { fox, rabbit, manner, ground } = capture.throw else panic("there was no throw")
+  id = @missed_incidents + @outcomes.size
   @rumors.push(Rumor {
-    story: Story { id: @outcomes.size, at: @now, witness: fox, rabbit, manner, ground, outcome },
+    story: Story { id, at: @now, witness: fox, rabbit, manner, ground, outcome },
     known_to: if outcome == :taunted { Set.of(Fox.all) } else { Set.of([fox]) },
   })
 

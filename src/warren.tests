@@ -145,11 +145,13 @@ test "a rabbit that never pleads is thrown as if it had kept silent" {
   expect warren.wait("Hazel", 1).contains("took care not to mention")
 }
 
-// Who knows of the game's first incident.
-fn Warren.in_the_know(self) -> List<Fox> { Fox.all.filter(fox => @skulk.mind(fox).stories.has(0)) }
+// Who knows of the latest incident.
+fn Warren.in_the_know(self) -> List<Fox> {
+  Fox.all.filter(fox => @skulk.mind(fox).stories.has(@skulk.incidents - 1))
+}
 
 test "a story spreads only at meetings, counts once, and is forgotten by all at once" {
-  var warren = warren_of(["Hazel"])
+  var warren = each(warren_of(["Hazel"]), old_warren_of(["Hazel"]))
   warren.fool("Hazel", :reynard, "bolt")
   _ = warren.wait("Hazel", 14)
   expect warren.in_the_know() == [:reynard]
@@ -527,6 +529,39 @@ test "a fox throws a rabbit to the same place, whatever its secret" (
   expect warren.send("Hazel", "beg {trick.name}").contains("flings you into the {trick.name}.")
 }
 
+// It has run for a year and had a million incidents, and each rabbit has a million carrots. The
+// proof that a tick never panics lets off the functions that add to such numbers.
+fn old_warren_of(names: [Str]) -> Warren {
+  var warren = warren_of(names)
+  warren.now = 365 * 24 * 60 * 60
+  warren.skulk = skulk.after_incidents(1_000_000)
+  for _, edit each_rabbit in warren.rabbits { each_rabbit.come_home(1_000_000) }
+  warren
+}
+
+test "after a year, a rabbit with a million carrots gets away with one more" {
+  var warren = old_warren_of(["Hazel"])
+  _ = warren.send("Hazel", "raid mill 1")
+  Random.below.answer_next(19)
+  expect warren.wait("Hazel", 5).ends_with("You bring home 1 carrot, and have 1000001.")
+}
+
+test "after a year, a captive that never answers is back on time, wherever it's thrown" {
+  (roll, landing, seconds, release) = each(
+    (0, "Home sweet home!", 15, "You bring home 10 carrots, and have 1000010."),
+    (1, "Not here! You howl", 20, "You're back in play."),
+    (2, "You limp off", 10, "You're back in play."),
+  )
+  var warren = old_warren_of(["Hazel"])
+  warren.get_caught("Hazel", :tod)
+  expect warren.wait("Hazel", 29) == ""
+  Random.below.answer_next(roll)
+  expect warren.wait("Hazel", 1).contains(landing)
+  expect warren.wait("Hazel", seconds - 1) == ""
+  expect warren.wait("Hazel", 1).ends_with(release)
+  expect warren.rabbits["Hazel"].is_free() and warren.skulk.incidents == 1_000_001
+}
+
 type Player = hazel | fiver | clover
 
 type Step =
@@ -539,14 +574,16 @@ type Step =
 // A game, and an onlooker who has followed all of its news.
 data Watched { warren: Warren, onlooker: Onlooker }
 
-fn Watched.new() -> Watched {
+fn Watched.new(is_old: Bool) -> Watched {
+  names = Player.all.map(player => player.name)
+  warren = if is_old { old_warren_of(names) } else { warren_of(names) }
   var game = Watched {
-    warren: warren_of(Player.all.map(player => player.name)),
-    onlooker: Onlooker {},
+    onlooker: Onlooker { now: warren.now, missed_incidents: warren.skulk.incidents },
+    warren,
   }
 
   for name, joined in game.warren.rabbits {
-    game.onlooker.players[name] = Onlooked { secret: joined.secret }
+    game.onlooker.players[name] = Onlooked { secret: joined.secret, carrots: joined.carrots }
   }
 
   game
@@ -613,7 +650,7 @@ fn Watched.take_step(edit self, step: Step) {
 test "in any game, captives hear of their release, and the foxes know just what they should" (
   steps: List<Step>,
 ) {
-  var game = Watched.new()
+  var game = Watched.new(is_old: each(false, true))
   for step in steps { game.take_step(step) }
   game.pass(65)
   expect game.warren.rabbits.all((_, each_rabbit) => each_rabbit.is_free())
@@ -621,8 +658,9 @@ test "in any game, captives hear of their release, and the foxes know just what 
 
 // Generated games are short, and seldom build up a reputation or outlast a fox's memory.
 test "the onlooker agrees with an hour of busy play" {
-  var game = Watched.new(), rng = random.new(each(1, 2, 3))
-  while game.warren.now < 3600 {
+  var game = Watched.new(is_old: each(false, true)), rng = random.new(each(1, 2, 3))
+  end = game.warren.now + 3600
+  while game.warren.now < end {
     player = Player.all[rng.below(3)]
     home = game.warren.rabbits[player.name].secret.home
     other = Ground.all[(Int(home) + 1 + rng.below(5)) % 6]
