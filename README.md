@@ -34,10 +34,6 @@ thistles. Whoever has brought home the most carrots leads.
 | | `taunt` | double your haul, and spoil that trick for the whole warren for five minutes, if none is spoiled |
 | doing anything | `look`, `who`, `help`, `quit` | see how things stand, the scores or the rules, or leave |
 
-In a command, a comma, full stop, semicolon or exclamation mark counts as a space, so `Anywhere but
-the briars!` is `beg briars`. A line with one directly before a digit is refused. A raid's number may
-be followed by `carrot` or `carrots`.
-
 Any other ground costs you the haul and a turn, and the one that you dread costs two turns. A fox
 remembers where you bolted and where you howled, so outrun the gossip, or dig.
 
@@ -46,6 +42,10 @@ trick. A refusal costs nothing, and you may still react in what's left of your 1
 
 A spoiled trick counts as unsaid, and you're told that the fox paid it no heed. He may still pick
 that ground, from what he remembers or in a tie, and then you have nothing to taunt him about.
+
+In a command, a comma, full stop, semicolon or exclamation mark counts as a space, so `Anywhere but
+the briars!` is `beg briars`. A line with one directly before a digit is refused. A raid's number may
+be followed by `carrot` or `carrots`.
 
 ## How far it's checked
 
