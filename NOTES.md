@@ -15,6 +15,10 @@ None.
    they're dealt.
 8. Whatever other players do, at least two tricks are unspoiled.
 9. A refused taunt changes nothing, for me, the foxes or anyone else.
+10. Once a fox has seen through a rumour, it makes no difference to where he throws any rabbit, and
+    he never believes it again.
+11. A rumour counts once at most with a fox, however many foxes retell it.
+12. Whether a fox believes a rumour depends only on the stories that he knows, never on my secret.
 
 ## Other rules that a player would notice
 - A rabbit gets a ground that nobody lives in whenever there is one. Once all six are taken, homes
@@ -38,7 +42,7 @@ None.
   Tod's hunch is begging, Vesper's is boasting and Rufus's is shrugging.
 - He rates a ground by averaging that trust with his stories of that rabbit in that ground, from its
   latest limp there onward. So one story can bear on both averages. Each is rounded down, and ties
-  are broken at random.
+  are broken at random. Both leave out any rumour that he has seen through.
 - Two foxes meet every 20 seconds, by a rota that `look` shows the next of, and swap all that they
   know. A spy hears the latest five stories that were new to either.
 - Every fox forgets a story five minutes after it happened.
@@ -54,10 +58,27 @@ None.
 - A player who uses a spoiled trick is told, with the throw, that the fox paid it no heed. Wherever
   that rabbit lands, the fox doesn't remark that the ground went unmentioned.
 - A spy hears a spoiled trick rated 0.
+- Any line that begins with `whisper` and isn't `whisper TRICK GROUND` is refused with an example,
+  even `whispering` or `whisper anywhere but the bog`.
+- Whispering a spoiled trick is refused with its name, and the seconds until it's forgotten. A rabbit
+  that isn't free is told that instead. If the trick is spoiled during the wait there's no rumour,
+  and the rabbit still waits for the meeting, where it's told why.
+- A whisperer is told which two foxes heard it, and overhears nothing. Nothing is announced. One that
+  leaves before the meeting starts no rumour.
+- Each rumour is one new story, dated at its meeting, even if it repeats one that has been seen
+  through. Those of one meeting are in the alphabetical order of their rabbits, ahead of any other
+  story from that second.
+- A rumour that a fox believes still counts as a howl if its trick is spoiled later. He passes on a
+  rumour whether or not he believes it.
+- It doesn't matter whether a fox hears a rumour before or after the incident that exposes it. An
+  incident from before the rumour doesn't expose it, and nor does a howl, real or faked, or a dig.
+- A spy hears rumours among the new stories, and in the trusts, from the very meeting where they're
+  whispered. `Neither believes it.` goes by what the two foxes know as soon as they've swapped. What
+  they know of the spy includes a rumour's howl only if they believe it.
 - Digging always changes both your home and your dread. It's never refused for want of room, so the
   new home may have to be shared.
-- Foxes know a rabbit by its name, so whoever takes a name also takes its reputation. A rabbit that
-  leaves before the fox sees what it does leaves no story.
+- Foxes know a rabbit by its name, so whoever takes a name also takes its reputation, and can expose
+  the rumours about it. A rabbit that leaves before the fox sees what it does leaves no story.
 - A name is 1 to 16 letters in any case, and can't be a fox's, `help` or `quit`.
 - A connection is closed after a line of over 256 bytes, a minute's silence at the name prompt, 30
   minutes' silence in play, or falling far behind in reading. When the warren is full, one that has
