@@ -15,13 +15,13 @@ pub data Onlooker {
   players: Map<Text, Onlooked> = Map(),
   missed_incidents: Int = 0,     // how many there were before it began to watch
   outcomes: List<Outcome> = [],  // of every incident since
-  rumors: List<Rumor> = [],      // the incidents of the last five minutes, in order
+  tales: List<Tale> = [],        // the incidents of the last five minutes, in order
   swapped: List<Story> = [],     // what was new to either fox at the latest meeting
 }
 
 pub data Onlooked { secret: Secret, carrots: Int = 0, capture: Capture? = none }
 pub data Capture { raid: Raid, at: Int, throw: Throw? = none, stage_ends: Int }
-pub data Rumor { story: Story, known_to: Set<Fox> }
+pub data Tale { story: Story, known_to: Set<Fox> }
 
 const pairs: List<List<Fox>> = [
   [:reynard, :tod],
@@ -35,21 +35,21 @@ const pairs: List<List<Fox>> = [
 fn pair_at(time: Int) -> List<Fox> { pairs[(time / 20 - 1) % 6] }
 
 pub fn Onlooker.known_to(self, fox: Fox) -> List<Story> {
-  @rumors.filter(rumor => rumor.known_to.has(fox)).map(rumor => rumor.story)
+  @tales.filter(tale => tale.known_to.has(fox)).map(tale => tale.story)
 }
 
 // Follows one second of the clock, in which any captive that's thrown has kept silent.
 pub fn Onlooker.read_tick(edit self, post: Post) {
   @now += 1
   oldest = @now - 299
-  @rumors.retain(rumor => rumor.story.at >= oldest)
+  @tales.retain(tale => tale.story.at >= oldest)
   if @now % 20 == 0 {
     pair = pair_at(@now)
     @swapped.clear()
-    for edit rumor in @rumors {
-      if pair.count(fox => rumor.known_to.has(fox)) == 1 {
-        @swapped.push(rumor.story)
-        rumor.known_to.extend(pair)
+    for edit tale in @tales {
+      if pair.count(fox => tale.known_to.has(fox)) == 1 {
+        @swapped.push(tale.story)
+        tale.known_to.extend(pair)
       }
     }
   }
@@ -146,7 +146,7 @@ fn Onlooker.follow_capture(edit self, name: Str, edit player: Onlooked, news: Ne
 }
 
 fn Onlooker.taunts(self) -> List<Story> {
-  @rumors.map(rumor => rumor.story).filter(story => story.outcome == :taunted)
+  @tales.map(tale => tale.story).filter(story => story.outcome == :taunted)
 }
 
 fn Onlooker.may_taunt(self, capture: Capture) -> Bool {
@@ -161,7 +161,7 @@ fn Onlooked.gain(edit self, carrots: Int, total: Int) {
 fn Onlooker.record(edit self, capture: Capture, outcome: Outcome) {
   Throw { fox, rabbit, manner, ground } = capture.throw else panic("there was no throw")
   id = @missed_incidents + @outcomes.size
-  @rumors.push(Rumor {
+  @tales.push(Tale {
     story: Story { id, at: @now, witness: fox, rabbit, manner, ground, outcome },
     known_to: if outcome == :taunted { Set.of(Fox.all) } else { Set.of([fox]) },
   })
