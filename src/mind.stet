@@ -10,9 +10,25 @@ const instinct_weight = 3  // A fox's instinct counts for as much as this many s
 pub const roll_sides = 60
 pub type Roll = Int where 0 <= it < roll_sides
 
-pub type Mind { pub readonly hunch: Manner, pub readonly stories: Map<Int, Story> = Map() }
+pub type Mind {
+  pub readonly hunch: Manner,
+  pub readonly stories: Map<Int, Story> = Map(),
+  // The latest of those stories in which each rabbit didn't howl in each ground. It saves searching
+  // them all for each of thousands of rumours.
+  last_unafraid: Map<(Text, Ground), Int> = Map(),
+}
   // A story is filed under its incident, so no incident has two entries.
   claim every id, story in @stories { story.id == id }
+  claim every id, story in @stories {
+    if story.outcome != :howled {
+      @last_unafraid.get((story.rabbit, story.ground)) is some(latest) and id <= latest
+    }
+  }
+  claim every subject, id in @last_unafraid {
+    @stories.get(id) is some(story)
+      and story.outcome != :howled
+      and subject == (story.rabbit, story.ground)
+  }
 
 pub fn Mind.new(hunch: Manner) -> Mind { Mind { hunch } }
 
@@ -28,7 +44,12 @@ pub fn Mind.hear(edit self, story: Story) {
     other == story.id or @stories.get(other) == (old @stories).get(other)
   }
 
-  if not @stories.has(story.id) { @stories[story.id] = story }
+  if @stories.has(story.id) { return }
+  @stories[story.id] = story
+  if story.outcome != :howled {
+    edit latest = @last_unafraid.get_or_insert((story.rabbit, story.ground), story.id)
+    latest = max(latest, story.id)
+  }
 }
 
 // Hears every story that another fox knows, and returns the ones that were new.
@@ -56,6 +77,28 @@ pub fn Mind.forget_stale(edit self, now: Int) {
   }
 
   @stories.retain((_, story) => now < story.at + memory_seconds)
+
+  // Stories are forgotten in order, so when the latest goes, no earlier one is left in its place.
+  @last_unafraid.retain((_, id) => @stories.has(id))
+}
+
+// A fox believes every story but a rumour that he has seen through.
+pub fn Mind.believes(self, story: Story) -> Bool {
+  claim result == not @sees_through(story)
+
+  if not story.is_rumour() { return true }
+  latest = @last_unafraid.get((story.rabbit, story.ground)) else return true
+  latest <= story.id
+}
+
+// It's a rumour, and he knows that the rabbit later bolted, taunted or limped in that ground.
+pub spec fn Mind.sees_through(self, story: Story) -> Bool {
+  story.witness is none and any id, later in @stories {
+    id > story.id
+      and later.rabbit == story.rabbit
+      and later.ground == story.ground
+      and later.outcome is :bolted | :taunted | :limped
+  }
 }
 
 // A trick is spoiled for as long as the fox remembers a rabbit jeering about it.
@@ -88,17 +131,22 @@ pub fn Mind.unheeded_trick(self, plea: Plea) -> Manner? {
 }
 
 // How miserable the fox expects any rabbit to be in a ground that it has spoken of in this manner.
-// That's the average of the fox's instinct and the stories that it knows.
+// That's the average of the fox's instinct and the stories that it believes.
 pub fn Mind.trust(self, manner: Manner) -> Int {
   spec known = @stories.values()
   spec inborn = if manner == @hunch { 75 } else if manner == :silence { 50 } else { 45 }
   claim result
-    == (3 * inborn + known.sum(story => if story.manner == manner { rated(story) } else { 0 }))
-      / (3 + known.count(story => story.manner == manner))
+    == (
+      3 * inborn + known.sum(story => if @bears_on_trust(story, manner) { rated(story) } else { 0 })
+    ) / (3 + known.count(story => @bears_on_trust(story, manner)))
   claim 0 <= result <= 100
 
   instinct = if manner == @hunch { 75 } else if manner == :silence { 50 } else { 45 }
-  @average(instinct, instinct_weight, story => story.manner == manner)
+  @average(instinct, instinct_weight, story => story.manner == manner and @believes(story))
+}
+
+spec fn Mind.bears_on_trust(self, story: Story, manner: Manner) -> Bool {
+  story.manner == manner and not @sees_through(story)
 }
 
 // How miserable the fox expects this rabbit to be in this ground. Each story of that very rabbit
@@ -115,15 +163,19 @@ pub fn Mind.guess(self, rabbit: Str, plea: Plea, ground: Ground) -> Int {
   @average(
     @trust(plea.manner(ground)),
     1,
-    story => story.is_about(rabbit, ground) and story.id >= since,
+    story => story.is_about(rabbit, ground) and story.id >= since and @believes(story),
   )
 }
 
-// A story bears on a guess if it's of that rabbit in that ground, and no limp there came after it.
+// A story bears on a guess if it's of that rabbit in that ground, the fox hasn't seen through it,
+// and no limp there came after it.
 spec fn Mind.bears_on(self, story: Story, rabbit: Str, ground: Ground) -> Bool {
-  story.rabbit == rabbit and story.ground == ground and every _, limp in @stories {
-    if is_limp(limp, rabbit, ground) { limp.id <= story.id }
-  }
+  story.rabbit == rabbit
+    and story.ground == ground
+    and not @sees_through(story)
+    and every _, limp in @stories {
+      if is_limp(limp, rabbit, ground) { limp.id <= story.id }
+    }
 }
 
 spec fn is_limp(story: Story, rabbit: Str, ground: Ground) -> Bool {
@@ -142,9 +194,12 @@ spec fn rated(story: Story) -> Int {
 // Whether the fox has reason to think that this rabbit dreads this ground.
 pub fn Mind.recalls_howl(self, rabbit: Str, ground: Ground) -> Bool {
   since = @last_limp(rabbit, ground)
-  @stories.any(
-    (_, story) => story.is_about(rabbit, ground) and story.id >= since and story.outcome == :howled
-  )
+  @stories.any((_, story) => {
+    story.is_about(rabbit, ground)
+      and story.id >= since
+      and story.outcome == :howled
+      and @believes(story)
+  })
 }
 
 // Returns the id of the latest incident in which the rabbit only limped out of this ground, or 0.

@@ -4,6 +4,10 @@ fn tale(id: Int, rabbit: Str, manner: Manner, ground: Ground, outcome: Outcome) 
   Story { id, at: 0, witness: :tod, rabbit, manner, ground, outcome }
 }
 
+fn rumour(id: Int, rabbit: Str, manner: Manner, ground: Ground) -> Story {
+  Story { ..tale(id, rabbit, manner, ground, :howled), witness: none }
+}
+
 // Every ground that the fox might choose.
 fn Mind.choices(self, rabbit: Str, plea: Plea) -> Set<Ground> {
   Set.of(List.filled_by(roll_sides, roll => @choose(rabbit, @heeded(plea), roll)))
@@ -58,6 +62,7 @@ test "a story is forgotten after five minutes" {
   expect mind.trust(:beg) == 56
   mind.forget_stale(300)
   expect mind.trust(:beg) == 75
+  expect mind == Mind.new(:beg)
 }
 
 type Teller = hazel | fiver
@@ -80,6 +85,64 @@ test "beliefs don't depend on how often, or in what order, stories are told" (
   for story in stories.reversed() { told_often.hear(story) }
   for ground in Ground.all {
     expect told_often.guess("hazel", plea, ground) == told_once.guess("hazel", plea, ground)
+  }
+}
+
+test "a rumour is exposed by a later bolt, taunt or limp there, whichever is heard first" {
+  lie = rumour(5, "Hazel", :shrug, :bog)
+  truth = tale(6, "Hazel", each(Manner.all), :bog, each(Outcome.bolted, :taunted, :limped))
+  earlier = tale(4, "Hazel", :beg, :bog, :bolted)
+  var mind = Mind.new(:beg)
+  for story in each([lie, truth, earlier], [earlier, truth, lie]) { mind.hear(story) }
+  expect not mind.believes(lie) and not mind.recalls_howl("Hazel", :bog)
+  expect mind.believes(truth) and mind.believes(earlier)
+}
+
+test "no other story exposes a rumour" {
+  lie = rumour(5, "Hazel", :shrug, :bog)
+  var mind = Mind.new(:beg)
+  mind.hear(lie)
+  mind.hear(each([
+    tale(4, "Hazel", :shrug, :bog, :bolted),
+    tale(4, "Hazel", :shrug, :bog, :taunted),
+    tale(4, "Hazel", :shrug, :bog, :limped),
+    tale(6, "Hazel", :shrug, :bog, :howled),
+    tale(6, "Hazel", :shrug, :gorse, :bolted),
+    tale(6, "Fiver", :shrug, :bog, :taunted),
+    rumour(6, "Hazel", :beg, :bog),
+  ]))
+  expect mind.believes(lie) and mind.recalls_howl("Hazel", :bog)
+}
+
+test "a rumour counts as one real howl until it's exposed, and then as nothing" (
+  incidents: List<(Teller, Manner, Bool, Outcome?)>,
+  retellings: List<u8>,
+  plea: Plea,
+) {
+  if incidents.is_empty() { return }
+  var stories = List<Story>()
+  for id, (teller, manner, is_in_bog, seen) in incidents {
+    ground: Ground = if is_in_bog { :bog } else { :gorse }
+    stories.push(match seen {
+      some(outcome) => tale(id, teller.name, manner, ground, outcome)
+      none => rumour(id, teller.name, manner, ground)
+    })
+  }
+
+  var lied_to = Mind.new(:beg), plain = Mind.new(:beg)
+  for pick in retellings { lied_to.hear(stories[Int(pick) % stories.size]) }
+  for at, story in stories {
+    lied_to.hear(story)
+    there = stories[at..].filter(later => later.is_about(story.rabbit, story.ground))
+    if story.witness is not none or there.all(later => later.outcome == :howled) {
+      plain.hear(Story { ..story, witness: :tod })
+    }
+  }
+
+  for manner in Manner.all { expect lied_to.trust(manner) == plain.trust(manner) }
+  for ground in Ground.all {
+    expect lied_to.guess("hazel", plea, ground) == plain.guess("hazel", plea, ground)
+    expect lied_to.recalls_howl("hazel", ground) == plain.recalls_howl("hazel", ground)
   }
 }
 

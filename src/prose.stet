@@ -146,7 +146,9 @@ fn of_gossip(talk: Gossip, reputation: Reputation) -> Text {
 }
 
 fn of_story(story: Story) -> Text {
-  "\"{story.rabbit} {spoke(story.manner)} the {story.ground.name}. {story.witness.title} threw it there, and it {story.outcome.name}.\""
+  plea = "{story.rabbit} {spoke(story.manner)} the {story.ground.name}"
+  witness = story.witness else return "\"They say that {plea}, and howled there.\""
+  "\"{plea}. {witness.title} threw it there, and it {story.outcome.name}.\""
 }
 
 table spoke(manner: Manner) -> Str {

@@ -1,4 +1,5 @@
-// An incident, as a fox saw it. It holds nothing that a fox couldn't have seen or heard.
+// An incident, as a fox saw it or as a rumour has it. It holds nothing that a fox couldn't have
+// seen or heard.
 import ./fox { Fox }
 import ./ground { Ground }
 import ./plea { Manner }
@@ -14,14 +15,16 @@ pub table Outcome | misery: Misery {
 pub type Misery = Int where 0 <= it <= 100
 
 pub data Story {
-  id: Size,  // the same in every retelling, and higher for a later incident
-  at: Int,   // in seconds since the game began
-  witness: Fox,
+  id: Size,       // the same in every retelling, and higher for a later incident
+  at: Int,        // in seconds since the game began
+  witness: Fox?,  // none for a rumour
   rabbit: Text,
   manner: Manner,  // how the rabbit spoke of the ground, or silence if that trick was spoiled
   ground: Ground,
   outcome: Outcome,
-}
+} where witness is not none or outcome == :howled
+
+pub fn Story.is_rumour(self) -> Bool { @witness is none }
 
 pub fn Story.is_about(self, rabbit: Str, ground: Ground) -> Bool {
   @ground == ground and @rabbit == rabbit
