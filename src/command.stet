@@ -1,7 +1,7 @@
 // Reads the lines that players type.
 import ./fox { Fox }
 import ./ground { Ground }
-import ./plea { Plea }
+import ./plea { Manner, Plea, Trick }
 import ./rabbit { Haul, Raid, max_haul }
 
 pub const max_name_size = 16
@@ -10,7 +10,15 @@ const punctuation = ascii_set(",.;!")
 
 pub type Command = play(Move) | help | quit
 
-pub type Move = look | who | raid(Raid) | plead(Plea) | react(Reaction) | spy | dig
+pub type Move =
+  | look
+  | who
+  | raid(Raid)
+  | plead(Plea)
+  | react(Reaction)
+  | spy
+  | whisper(Trick, Ground)
+  | dig
 
 pub type Reaction = bolt | howl | taunt
 
@@ -21,6 +29,7 @@ pub type Mistake =
   | bad_plea
   | unknown_ground
   | repeated_plea
+  | bad_whisper
 
 pub fn parse(line: Str) -> Command fails Mistake {
   plain = punctuation_to_spaces(line).lower_ascii()
@@ -41,6 +50,8 @@ pub fn parse(line: Str) -> Command fails Mistake {
     ["taunt"] => :play(:react(:taunt))
     ["dig"] => :play(:dig)
     ["spy"] => :play(:spy)
+    ["whisper", trick, place] => :play(parse_whisper(trick, place) else fail Mistake.bad_whisper)
+    [first, ..] if first.starts_with("whisper") => fail Mistake.bad_whisper
     ["hush"] => :play(:plead(Plea {}))
     ["anywhere", "but", ground] => :play(:plead(parse_plea(["beg", ground])))
     ["beg" | "boast" | "shrug", ..] => :play(:plead(parse_plea(words)))
@@ -80,6 +91,11 @@ fn parse_plea(words: [Str]) -> Plea {
   }
 
   plea
+}
+
+fn parse_whisper(trick: Str, place: Str) -> Move? {
+  manner = try Manner.from_name(trick)
+  Move.whisper(try Trick.of(manner), try Ground.from_name(place))
 }
 
 // A fox goes by its own name, or by its garden's.

@@ -20,6 +20,31 @@ test "a plea uses each trick once at most, and each on its own ground" {
   expect parse(each("beg bog beg gorse", "beg bog boast bog")) fails :repeated_plea
 }
 
+test "a whisper names one trick and one ground" {
+  trick = each(Manner.beg, :boast, :shrug)
+  ground = each(Ground.all)
+  expect parse("whisper {trick.name} {ground.name}") == :play(:whisper(trick, ground))
+  expect parse("Whisper, boast about the bog!") == :play(:whisper(:boast, :bog))
+}
+
+test "any other line that begins with whisper is refused as a bad one" {
+  expect parse(
+    each(
+      "whisper",
+      "whisper bog",
+      "whisper beg",
+      "whisper hush bog",
+      "whisper silence bog",
+      "whisper beg moon",
+      "whisper bog beg",
+      "whisper beg bog boast gorse",
+      "whisper anywhere but the bog",
+      "whisper,5",
+      "Whispering beg bog",
+    )
+  ) fails :bad_whisper
+}
+
 test "small words can be put in or left out" {
   expect parse("Anywhere but the Briars") == parse("beg briars")
   expect parse("boast about the bog and shrug at the gorse") == parse("boast bog shrug gorse")
@@ -74,6 +99,7 @@ const plain_lines: List<Text> = [
   "raid tod 3 carrots",
   "surrender to rufus",
   "anywhere but the briars",
+  "whisper shrug at the bog",
   "beg bog boast gorse shrug scree",
 ]
 

@@ -2,7 +2,7 @@
 import ./fox { Fox }
 import ./ground { Ground }
 import ./plea { Manner }
-import ./skulk { Skulk }
+import ./skulk { Rumour, Skulk }
 import ./story { Outcome, Story }
 
 const meeting_seconds = 20
@@ -55,15 +55,17 @@ pub data Gossip {
 // How far one fox trusts each manner, with the most trusted first.
 pub data Opinion { fox: Fox, trusts: List<(Manner, Int)> }
 
-pub fn hold(meeting: Meeting, edit skulk: Skulk) -> Gossip {
-  claim skulk.incidents == old skulk.incidents
+pub fn hold(meeting: Meeting, rumours: [Rumour], edit skulk: Skulk) -> Gossip {
+  claim skulk.incidents == old skulk.incidents + rumours.size
   claim every fox: Fox {
-    every id: Int {
+    every id in 0..old skulk.incidents {
       spec theirs = (old skulk).mind(meeting.partner(fox, meeting.at)).stories.get(id)
       skulk.mind(fox).stories.get(id) == ((old skulk).mind(fox).stories.get(id) else theirs)
     }
   }
 
+  // One fox hears each rumour and tells the other, so it counts once among the new stories.
+  for rumour in rumours { skulk.plant(meeting.first, rumour, meeting.at) }
   var swapped = skulk.swap_stories(meeting.first, meeting.second)
   swapped.sort_by_int(story => story.id)
   Gossip {
@@ -82,13 +84,14 @@ fn opinion(skulk: Skulk, fox: Fox) -> Opinion {
   Opinion { fox, trusts }
 }
 
-// Each different thing that a fox knows this rabbit to have done.
+// Each different thing that a fox believes this rabbit to have done.
 pub type Reputation = Set<(Outcome, Ground)>
 
 pub fn reputation(skulk: Skulk, fox: Fox, rabbit: Str) -> Reputation {
   var known = Set<(Outcome, Ground)>()
-  for _, story in skulk.mind(fox).stories {
-    if story.rabbit == rabbit { known.add((story.outcome, story.ground)) }
+  mind = skulk.mind(fox)
+  for _, story in mind.stories {
+    if story.rabbit == rabbit and mind.believes(story) { known.add((story.outcome, story.ground)) }
   }
 
   known

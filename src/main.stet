@@ -21,10 +21,17 @@ data Options is cli.Cli {
 
 type Speed = Int where 1 <= it <= 100
 
-// A story reaches a fox only by a throw or a meeting, and those come only from a player's own move
-// or from the clock. Each function that's let off here has its own claims, or calls one that does.
-claim never uses mind.Mind.hear except [skulk.Skulk.watch, skulk.Skulk.swap_stories]
+// A story reaches a fox only by a throw, a rumour or a meeting, and those come only from a player's
+// own move or from the clock. Each function that's let off here has its own claims, or calls one
+// that does.
+claim never uses mind.Mind.hear except [
+  skulk.Skulk.watch,
+  skulk.Skulk.plant,
+  skulk.Skulk.swap_stories,
+]
+
 claim never uses skulk.Skulk.watch except [turn.plead, turn.react]
+claim never uses skulk.Skulk.plant except [warren.Warren.tick]
 claim never uses skulk.Skulk.swap_stories except [warren.Warren.tick]
 claim never uses turn.pass_time except [warren.Warren.tick]
 claim never uses turn.land except [turn.plead]

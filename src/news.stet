@@ -29,6 +29,10 @@ pub type News =
   | moved_in(Secret)
   | hid(Meeting, seconds: Int)
   | overheard(Gossip, Reputation)
+  | hid_to_whisper(Meeting, seconds: Int)
+  | whisper_refused(spoiled: Manner, seconds_left: Int)
+  | whispered(Meeting)
+  | whispered_in_vain(Meeting, spoiled: Manner)
 
 // What a rabbit sees when it looks around.
 pub data View { rabbit: Rabbit, now: Int, spoiled: Manner? }

@@ -15,11 +15,18 @@ pub data Onlooker {
   players: Map<Text, Onlooked> = Map(),
   missed_incidents: Int = 0,     // how many there were before it began to watch
   outcomes: List<Outcome> = [],  // of every incident since
-  tales: List<Tale> = [],        // the incidents of the last five minutes, in order
+  rumours: Int = 0,              // how many have been started since
+  tales: List<Tale> = [],        // the incidents and rumours of the last five minutes, in order
   swapped: List<Story> = [],     // what was new to either fox at the latest meeting
 }
 
-pub data Onlooked { secret: Secret, carrots: Int = 0, capture: Capture? = none }
+pub data Onlooked {
+  secret: Secret,
+  carrots: Int = 0,
+  capture: Capture? = none,
+  whisper: (Manner, Ground)? = none,
+}
+
 pub data Capture { raid: Raid, at: Int, throw: Throw? = none, stage_ends: Int }
 pub data Tale { story: Story, known_to: Set<Fox> }
 
@@ -52,6 +59,8 @@ pub fn Onlooker.read_tick(edit self, post: Post) {
         tale.known_to.extend(pair)
       }
     }
+
+    for name in @players.keys().sorted() { @end_whisper(name, post) }
   }
 
   for letter in post.letters {
@@ -63,6 +72,50 @@ pub fn Onlooker.read_tick(edit self, post: Post) {
 
   @read(post, Plea {})
 }
+
+// The news doesn't repeat what a rabbit means to whisper, so the onlooker is told that too.
+pub fn Onlooker.read_whisper(edit self, post: Post, name: Str, trick: Manner, ground: Ground) {
+  [reply] = post.letters else panic("a whisper gets one reply")
+  expect reply.to == :player(name)
+  if reply.news is :not_now(doing, _) {
+    expect doing != :nothing
+  } else if @taunts().first_where(story => story.manner == trick) is some(taunt) {
+    expect reply.news == :whisper_refused(trick, taunt.at + 300 - @now)
+  } else {
+    :hid_to_whisper(meeting, seconds) = reply.news else panic("the rabbit didn't hide")
+    expect seconds == 20 - @now % 20
+    check_meeting(meeting, @now + seconds)
+    @players[name].whisper = (trick, ground)
+  }
+}
+
+fn Onlooker.end_whisper(edit self, name: Str, post: Post) {
+  (manner, ground) = @players[name].whisper.take() else return
+  pair = pair_at(@now)
+  meeting = Meeting { first: pair[0], second: pair[1], at: @now }
+  told = post.letters.filter(letter => letter.to == :player(name)).map(letter => letter.news)
+  if is_spoiled(@taunts(), manner) {
+    expect told == [:whispered_in_vain(meeting, manner)]
+    return
+  }
+
+  expect told == [:whispered(meeting)]
+  story = Story {
+    id: @next_id(),
+    at: @now,
+    witness: none,
+    rabbit: name,
+    manner,
+    ground,
+    outcome: :howled,
+  }
+
+  @tales.push(Tale { story, known_to: Set.of(pair) })
+  @swapped.push(story)
+  @rumours += 1
+}
+
+fn Onlooker.next_id(self) -> Int { @missed_incidents + @outcomes.size + @rumours }
 
 // Follows one change to the game, in which any captive that's thrown has made this plea.
 pub fn Onlooker.read(edit self, post: Post, plea: Plea) {
@@ -101,9 +154,9 @@ fn Onlooker.follow_capture(edit self, name: Str, edit player: Onlooked, news: Ne
   var capture = copy (player.capture else panic("it's a captive"))
   Secret { home, dread } = copy player.secret
   match news {
-    :thrown(throw, _, _) => {
+    :thrown(throw, recalls_howl, _) => {
       expect capture.throw is none and throw.fox == capture.raid.fox and throw.rabbit == name
-      @check_choice(throw, plea)
+      @check_choice(throw, plea, recalls_howl)
       capture.throw = throw
     }
     :landed_home(_, _, may_taunt) => {
@@ -160,7 +213,7 @@ fn Onlooked.gain(edit self, carrots: Int, total: Int) {
 
 fn Onlooker.record(edit self, capture: Capture, outcome: Outcome) {
   Throw { fox, rabbit, manner, ground } = capture.throw else panic("there was no throw")
-  id = @missed_incidents + @outcomes.size
+  id = @next_id()
   @tales.push(Tale {
     story: Story { id, at: @now, witness: fox, rabbit, manner, ground, outcome },
     known_to: if outcome == :taunted { Set.of(Fox.all) } else { Set.of([fox]) },
@@ -169,14 +222,16 @@ fn Onlooker.record(edit self, capture: Capture, outcome: Outcome) {
   @outcomes.push(outcome)
 }
 
-fn Onlooker.check_choice(self, throw: Throw, plea: Plea) {
-  known = @known_to(throw.fox)
+fn Onlooker.check_choice(self, throw: Throw, plea: Plea, recalls_howl: Bool) {
+  known = believed(@known_to(throw.fox))
   ratings = Ground.all.map(ground => {
     rating(known, throw.fox, throw.rabbit, heard_as(known, plea, ground), ground)
   })
 
   expect ratings[Int(throw.ground)] == ratings.max()
   expect throw.manner == heard_as(known, plea, throw.ground)
+  there = since_limp(known, throw.rabbit, throw.ground)
+  expect recalls_howl == there.any(story => story.outcome == :howled)
 }
 
 fn check_meeting(meeting: Meeting, at: Int) {
@@ -188,8 +243,9 @@ fn Onlooker.check_gossip(self, spy: Str, talk: Gossip, reputation: Reputation) {
   expect talk.swapped == @swapped.size and talk.latest == @swapped.last_items(5)
   expect talk.opinions.map(opinion => opinion.fox) == pair_at(@now)
   for opinion in talk.opinions {
-    // The foxes meet before anything else happens in that second.
-    known = @known_to(opinion.fox).filter(story => story.at < @now)
+    // The foxes meet, and hear rumours, before anything else happens in that second.
+    heard = @known_to(opinion.fox).filter(story => story.at < @now or story.witness is none)
+    known = believed(heard)
     trusts = Manner.all.map(manner => {
       (manner, if is_spoiled(known, manner) { 0 } else { trust(known, opinion.fox, manner) })
     })
@@ -202,6 +258,22 @@ fn Onlooker.check_gossip(self, spy: Str, talk: Gossip, reputation: Reputation) {
 
 fn is_spoiled(known: [Story], trick: Manner) -> Bool {
   known.any(story => story.outcome == :taunted and story.manner == trick)
+}
+
+// `known` is in order, so what follows a rumour in it came later.
+fn believed(known: [Story]) -> List<Story> {
+  var kept = List<Story>()
+  for at, story in known {
+    is_exposed = story.witness is none and known[at..].any(later => {
+      later.rabbit == story.rabbit
+        and later.ground == story.ground
+        and later.outcome is :bolted | :taunted | :limped
+    })
+
+    if not is_exposed { kept.push(story) }
+  }
+
+  kept
 }
 
 fn heard_as(known: [Story], plea: Plea, ground: Ground) -> Manner {
@@ -227,9 +299,13 @@ fn trust(known: [Story], fox: Fox, manner: Manner) -> Int {
 }
 
 fn rating(known: [Story], fox: Fox, rabbit: Str, manner: Manner, ground: Ground) -> Int {
+  average([trust(known, fox, manner)], since_limp(known, rabbit, ground))
+}
+
+fn since_limp(known: [Story], rabbit: Str, ground: Ground) -> List<Story> {
   there = known.filter(story => story.rabbit == rabbit and story.ground == ground)
   since = there.find_last_where(story => story.outcome == :limped) else 0
-  average([trust(known, fox, manner)], there[since..])
+  copy there[since..]
 }
 
 fn average(others: [Int], stories: [Story]) -> Int {

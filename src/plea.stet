@@ -3,6 +3,7 @@ import ./ground { Ground }
 
 // How a rabbit spoke of one ground. The first three are its tricks.
 pub type Manner = beg | boast | shrug | silence
+pub type Trick = Manner where it != :silence
 
 // Each trick can be used on one ground, so at least three grounds go unmentioned.
 pub data Plea { beg: Ground? = none, boast: Ground? = none, shrug: Ground? = none }

@@ -23,6 +23,10 @@ pub const help = """
   When you're free:
     raid GARDEN [1-10]  go for that many carrots, or 5. Take 10, and you're sure to be caught
     spy                 overhear the next two foxes to meet, and learn what they'll believe
+    whisper TRICK GROUND
+                        tell the next two foxes to meet that you used that trick there, and howled,
+                        as in: whisper shrug bog. A fox believes the rumour until he learns that
+                        you've since bolted, taunted or limped there
     surrender FOX       get caught with empty paws, to plant a story
     dig                 spend a turn moving to a new secret home
   When you're caught (mix the first three on one line, as in: beg bog boast gorse):
@@ -53,6 +57,7 @@ pub fn of_mistake(mistake: Mistake) -> Text {
     :bad_plea => "Follow beg, boast or shrug with one ground, as in: beg bog boast gorse"
     :unknown_ground => "Which ground? There's {grounds()}."
     :repeated_plea => "A plea can use each trick once, and mention each ground once."
+    :bad_whisper => "Whisper one of beg, boast and shrug, and one ground, as in: whisper shrug bog"
   }
 }
 
@@ -104,6 +109,10 @@ pub fn of_news(news: News) -> Text {
     :hid(meeting, seconds) =>
       "You hide among the old oak's roots, to wait for {of_pair(meeting)} ({seconds}s)."
     :overheard(talk, reputation) => of_gossip(talk, reputation)
+    :hid_to_whisper(meeting, seconds) => "You hide at the old oak with a rumour to whisper, and wait for {of_pair(meeting)} ({seconds}s)."
+    :whisper_refused(manner, seconds) => "No fox would believe that while {trick(manner)} is spoiled. The foxes will forget in {seconds}s."
+    :whispered(meeting) => "{of_pair(meeting)} meet, and hear your rumour. You creep away."
+    :whispered_in_vain(meeting, manner) => "{of_pair(meeting)} meet, but {trick(manner)} is spoiled now, so you start no rumour. You creep away."
   }
 }
 
@@ -218,6 +227,7 @@ fn of_doing(doing: Doing, seconds: Int) -> Text {
     :raiding(raid) => "You're raiding the {raid.fox.garden} garden ({seconds}s)."
     :digging => "You're digging a new burrow ({seconds}s)."
     :spying => "You're hiding at the old oak ({seconds}s)."
+    :whispering(_, _) => "You're waiting to whisper at the old oak ({seconds}s)."
     :held(raid, _) => "{raid.fox.title} is waiting for you to beg, boast or shrug ({seconds}s)."
     :landed_home(throw, _, _) => "{throw.fox.title} is watching to see what you do ({seconds}s)."
     :recovering(_) => "You're lying low ({seconds}s)."

@@ -1,8 +1,10 @@
 // One player's rabbit, and what it's doing. Times are in seconds since the game began.
 import ./fox { Fox }
 import ./gossip
+import ./ground { Ground }
+import ./plea { Manner, Trick }
 import ./secret { Secret }
-import ./skulk { Throw }
+import ./skulk { Rumour, Throw }
 
 pub const raid_seconds = 5
 pub const plea_seconds = 30
@@ -19,6 +21,7 @@ pub type Doing =
   | nothing
   | raiding(Raid)
   | spying
+  | whispering(Trick, Ground)
   | digging
   | held(Raid, caught_at: Int)
   | landed_home(Throw, Haul, caught_at: Int)
@@ -38,7 +41,7 @@ pub type Rabbit {
     :held(_, caught_at) => @until == caught_at + 30
     :landed_home(_, _, caught_at) => @until <= caught_at + plea_seconds + reaction_seconds
     :recovering(caught_at) => @until <= caught_at + plea_seconds + reaction_seconds + turn_seconds
-    :spying => gossip.is_meeting_time(@until)
+    :spying | :whispering(_, _) => gossip.is_meeting_time(@until)
     :nothing | :raiding(_) | :digging => true
   }
 
@@ -56,17 +59,24 @@ pub fn Rabbit.is_free(self) -> Bool { @doing is :nothing }
 
 // When the rabbit was caught, if it's not back in play yet.
 pub fn Rabbit.caught_at(self) -> Int? {
-  claim (result is none) == (@doing is :nothing | :raiding(_) | :spying | :digging)
+  claim (result is none)
+    == (@doing is :nothing | :raiding(_) | :spying | :whispering(_, _) | :digging)
 
   match @doing {
     :held(_, at) | :landed_home(_, _, at) | :recovering(at) => at
-    :nothing | :raiding(_) | :spying | :digging => none
+    :nothing | :raiding(_) | :spying | :whispering(_, _) | :digging => none
   }
 }
 
 // It's 1 if the rabbit was caught before `now`, and has yet to show what it makes of its throw.
 pub spec fn Rabbit.stories_owed(self, now: Int) -> Int {
   if @doing is :held(_, at) | :landed_home(_, _, at) and at < now { 1 } else { 0 }
+}
+
+// What it's waiting to whisper, unless that trick has been spoiled meanwhile.
+pub fn Rabbit.rumour(self, spoiled: Manner?) -> Rumour? {
+  :whispering(trick, ground) = @doing else return none
+  if spoiled == trick { none } else { Rumour { rabbit: @name, trick, ground } }
 }
 
 pub fn Rabbit.is_due(self, now: Int) -> Bool { not @is_free() and now >= @until }
@@ -83,6 +93,14 @@ pub fn Rabbit.start_spying(edit self, until: Int) {
   proved require gossip.is_meeting_time(until)
 
   @doing = :spying
+  @until = until
+}
+
+pub fn Rabbit.start_whispering(edit self, trick: Trick, ground: Ground, until: Int) {
+  require @is_free()
+  proved require gossip.is_meeting_time(until)
+
+  @doing = :whispering(trick, ground)
   @until = until
 }
 

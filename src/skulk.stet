@@ -1,8 +1,8 @@
 // All of the foxes, and how stories reach them.
 import ./fox { Fox }
 import ./ground { Ground }
-import ./mind { Mind }
-import ./plea { Manner }
+import ./mind { Mind, memory_seconds }
+import ./plea { Manner, Trick }
 import ./story { Outcome, Story }
 
 // The minds are frozen because every change to the game copies the skulk, and few of them edit it.
@@ -77,6 +77,8 @@ pub spec fn Skulk.has_only_watched(self, before: Skulk, now: Int) -> Bool {
 }
 
 pub data Spoiled { trick: Manner, since: Int }
+
+pub fn Spoiled.seconds_left(self, now: Int) -> Int { memory_seconds - (now - @since) }
 
 pub fn Skulk.spoiled(self) -> Spoiled? {
   claim every fox: Fox {
@@ -169,6 +171,26 @@ pub fn Skulk.watch(edit self, throw: Throw, outcome: Outcome, now: Int) {
       @minds[Int(hearer)].edit_value(mind => mind.hear(story))
     }
   }
+}
+
+// That this rabbit used this trick about this ground, was thrown there, and howled.
+pub data Rumour { rabbit: Text, trick: Trick, ground: Ground }
+
+// Each rumour is a new story, even if it repeats one that the fox knows.
+pub fn Skulk.plant(edit self, hearer: Fox, rumour: Rumour, now: Int) {
+  Rumour { rabbit, trick, ground } = rumour
+  story = Story {
+    id: @incidents,
+    at: now,
+    witness: none,
+    rabbit,
+    manner: trick,
+    ground,
+    outcome: :howled,
+  }
+
+  @incidents += 1
+  @minds[Int(hearer)].edit_value(mind => mind.hear(story))
 }
 
 // Returns the stories that were new to one of the two.

@@ -3,9 +3,9 @@ import ./command { Reaction }
 import ./fox { Fox }
 import ./gossip { Gossip }
 import ./ground { Ground }
-import ./mind { Roll, memory_seconds, roll_sides }
+import ./mind { Roll, roll_sides }
 import ./news { Post }
-import ./plea { Plea }
+import ./plea { Plea, Trick }
 import ./rabbit { Haul, Rabbit, Raid, is_fair, max_haul }
 import ./secret
 import ./skulk { Skulk, Throw }
@@ -21,6 +21,24 @@ pub fn spy(edit rabbit: Rabbit, edit post: Post, now: Int) {
   meeting = gossip.next_meeting(now)
   rabbit.start_spying(meeting.at)
   post.tell(rabbit.name, :hid(meeting, meeting.at - now))
+}
+
+pub fn whisper(
+  edit rabbit: Rabbit,
+  skulk: Skulk,
+  edit post: Post,
+  trick: Trick,
+  ground: Ground,
+  now: Int,
+) {
+  if not rabbit.is_free() { return refuse(rabbit, edit post, now) }
+  if skulk.spoiled() is some(spoiled) and spoiled.trick == trick {
+    return post.tell(rabbit.name, :whisper_refused(trick, spoiled.seconds_left(now)))
+  }
+
+  meeting = gossip.next_meeting(now)
+  rabbit.start_whispering(trick, ground, meeting.at)
+  post.tell(rabbit.name, :hid_to_whisper(meeting, meeting.at - now))
 }
 
 // The foxes aren't told, so what they know of this rabbit goes out of date.
@@ -206,7 +224,7 @@ pub fn react(
     }
     :taunt if throw.manner == :silence => post.tell(rabbit.name, :nothing_to_reveal)
     :taunt if skulk.spoiled() is some(spoiled) => {
-      post.tell(rabbit.name, :still_spoiled(spoiled.trick, memory_seconds - (now - spoiled.since)))
+      post.tell(rabbit.name, :still_spoiled(spoiled.trick, spoiled.seconds_left(now)))
     }
     :taunt => {
       rabbit.come_home(2 * haul)
@@ -266,6 +284,16 @@ pub fn pass_time(edit rabbit: Rabbit, edit skulk: Skulk, edit post: Post, talk: 
         rabbit.name,
         :overheard(heard, gossip.reputation(skulk, heard.meeting.first, rabbit.name)),
       )
+    }
+    :whispering(trick, _) => {
+      // The foxes heard its rumour as they met, unless the trick had been spoiled.
+      meeting = talk?.meeting else panic("a whisperer's wait ends at a meeting")
+      is_spoiled = skulk.spoiled()?.trick == trick
+      post.tell(
+        rabbit.name,
+        if is_spoiled { :whispered_in_vain(meeting, trick) } else { :whispered(meeting) },
+      )
+      rabbit.come_home(0)
     }
     :held(_, _) => plead(edit rabbit, edit skulk, edit post, Plea {}, now)
     :landed_home(_, _, _) => react(edit rabbit, edit skulk, edit post, :bolt, now)

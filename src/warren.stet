@@ -7,9 +7,10 @@ import ./gossip
 import ./ground { Ground }
 import ./mind
 import ./news { Post, Score, View }
+import ./plea { Manner }
 import ./rabbit { Rabbit, is_fair }
 import ./secret
-import ./skulk { Skulk }
+import ./skulk { Rumour, Skulk }
 import ./turn
 
 pub type Warren {
@@ -82,7 +83,7 @@ pub fn Warren.play(edit self, edit post: Post, name: Str, move: Move) {
   claim match move {
     :plead(plea) => turn.has_pleaded(before, @rabbits[name], old @skulk, @skulk, plea, @now)
     :react(reaction) => turn.has_reacted(before, @rabbits[name], old @skulk, @skulk, reaction, @now)
-    :look | :who | :raid(_) | :dig | :spy => identical(@skulk, old @skulk)
+    :look | :who | :raid(_) | :dig | :spy | :whisper(_, _) => identical(@skulk, old @skulk)
   }
 
   // A rabbit that's free really is back in play, and a captive has no way out but through its
@@ -92,6 +93,10 @@ pub fn Warren.play(edit self, edit post: Post, name: Str, move: Move) {
       :raid(plan) => @rabbits[name].doing == :raiding(plan)
       :dig => @rabbits[name].doing is :digging and @rabbits[name].secret != before.secret
       :spy => @rabbits[name].doing is :spying
+      :whisper(trick, _) if @skulk.spoiled()?.trick == trick => identical(@rabbits[name], before)
+      :whisper(trick, ground) => {
+        @rabbits[name].doing == :whispering(trick, ground) and @rabbits[name].until <= @now + 20
+      }
       :look | :who | :plead(_) | :react(_) => @rabbits[name].is_free()
     }
   } else if move is not :plead(_) | :react(_) {
@@ -111,6 +116,9 @@ pub fn Warren.play(edit self, edit post: Post, name: Str, move: Move) {
       turn.dig(edit @rabbits[name], edit post, homes, @now)
     }
     :spy => turn.spy(edit @rabbits[name], edit post, @now)
+    :whisper(trick, ground) => {
+      turn.whisper(edit @rabbits[name], @skulk, edit post, trick, ground, @now)
+    }
     :react(reaction) => turn.react(edit @rabbits[name], edit @skulk, edit post, reaction, @now)
     :plead(plea) => turn.plead(edit @rabbits[name], edit @skulk, edit post, plea, @now)
   }
@@ -150,8 +158,15 @@ pub fn Warren.tick(edit self, edit post: Post) {
     }
   }
 
-  // Each capture that was open is still open, or has made one story.
-  spec owed = old @skulk.incidents + stories_owed(old @rabbits, old @now + 1)
+  // Each capture that was open is still open, or has made one story. So has each rumour.
+  spec planted = if due.at == old @now + 1 {
+    (old @rabbits).values()
+      .count(rabbit => rabbit.rumour((old @skulk).spoiled()?.trick) is not none)
+  } else {
+    0
+  }
+
+  spec owed = old @skulk.incidents + planted + stories_owed(old @rabbits, old @now + 1)
   claim @skulk.incidents + stories_owed(@rabbits, @now) == owed
 
   // Nothing happens to a rabbit before its time is up.
@@ -162,7 +177,13 @@ pub fn Warren.tick(edit self, edit post: Post) {
   meeting = gossip.next_meeting(@now)
   @now += 1
   @skulk.forget_stale(@now)
-  talk = if meeting.at == @now { some(gossip.hold(meeting, edit @skulk)) } else { none }
+  talk = if meeting.at == @now {
+    whispered = rumours(@rabbits, @skulk.spoiled()?.trick)
+    some(gossip.hold(meeting, whispered, edit @skulk))
+  } else {
+    none
+  }
+
   spec informed = @skulk
   prove informed.is_up_to_date(@now)
   for _, edit rabbit in @rabbits {
@@ -177,6 +198,11 @@ pub fn Warren.tick(edit self, edit post: Post) {
 // How many captures from before `now` have yet to make their stories.
 spec fn stories_owed(rabbits: Map<Text, Rabbit>, now: Int) -> Int {
   rabbits.values().sum(rabbit => rabbit.stories_owed(now))
+}
+
+// What the rabbits at the old oak have to whisper, in the order of their names.
+fn rumours(rabbits: Map<Text, Rabbit>, spoiled: Manner?) -> List<Rumour> {
+  rabbits.filter_map((_, rabbit) => rabbit.rumour(spoiled)).sorted_by(rumour => rumour.rabbit[..])
 }
 
 fn Warren.homes(self) -> List<Ground> { @rabbits.map((_, rabbit) => rabbit.secret.home) }

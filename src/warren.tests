@@ -3,7 +3,6 @@ import ./command
 import ./fox { Fox }
 import ./mind { Roll, roll_sides }
 import ./onlooker { Onlooked, Onlooker }
-import ./plea
 import ./prose
 import ./rabbit
 import ./secret { Secret }
@@ -529,6 +528,70 @@ test "a fox throws a rabbit to the same place, whatever its secret" (
   expect warren.send("Hazel", "beg {trick.name}").contains("flings you into the {trick.name}.")
 }
 
+// Hazel is at home in the bog here, and dreads the gorse.
+fn warren_of_whisperers() -> Warren {
+  var warren = warren_of(["Holly", "Hazel", "Fiver", "Clover"])
+  warren.rabbits["Hazel"] = Rabbit.new("Hazel", Secret { home: :bog, dread: :gorse })
+  warren
+}
+
+fn Warren.wait_until(edit self, name: Str, time: Int) -> Text {
+  require time >= @now
+
+  @wait(name, time - @now)
+}
+
+fn Warren.send_at(edit self, time: Int, name: Str, line: Str) -> Text {
+  _ = @wait_until(name, time)
+  @send(name, line)
+}
+
+test "a whisperer hides until the next meeting, where both foxes and a spy hear its rumour" {
+  var warren = warren_of_whisperers(), post = Post.new()
+  expect warren.send_at(5, "Hazel", "whisper shrug bog").ends_with("for Reynard and Tod (15s).")
+  waiting = "You're waiting to whisper at the old oak (15s)."
+  expect warren.send("Hazel", each("raid manor", "spy", "whisper beg gorse"))
+    == "Not now. {waiting}"
+  expect warren.send("Hazel", "look").starts_with(waiting)
+  _ = warren.send("Fiver", "spy")
+  expect warren.wait_until("Hazel", 19) == ""
+
+  warren.tick(edit post)
+  expect text_for(post, "Hazel") == "Reynard and Tod meet, and hear your rumour. You creep away."
+  expect warren.rabbits["Hazel"].is_free() and warren.in_the_know() == [:reynard, :tod]
+  expect text_for(post, "Clover") == ""
+  expect text_for(post, "Fiver") == """
+    Reynard and Tod meet, and swap 1 new story.
+      "They say that Hazel shrugged at the bog, and howled there."
+    How much real fear they hear in each plea, out of 100:
+      Reynard: beg 75, shrug 58, silence 50, boast 45
+      Tod: beg 75, shrug 58, silence 50, boast 45
+    They know nothing of you.
+    You creep away.
+    """
+}
+
+test "a trick that's spoiled during the wait starts no rumour, and can't be whispered again" {
+  var warren = warren_of_whisperers(), post = Post.new()
+  _ = warren.send_at(1, "Hazel", "whisper beg bog")
+  _ = warren.send("Fiver", "raid manor 10")
+  _ = warren.send_at(6, "Fiver", "beg briars")
+  _ = warren.send_at(10, "Fiver", "taunt")
+  _ = warren.send_at(19, "Clover", "spy")
+  expect warren.send("Clover", "whisper beg bog").starts_with("Not now.")
+  warren.tick(edit post)
+  expect text_for(post, "Hazel")
+    == "Reynard and Tod meet, but begging is spoiled now, so you start no rumour. You creep away."
+  expect text_for(post, "Clover").contains("swap 0 new stories.")
+
+  _ = warren.wait("Hazel", 1)
+  before = copy warren
+  expect warren.send("Hazel", "whisper beg bog")
+    == "No fox would believe that while begging is spoiled. The foxes will forget in 289s."
+  expect warren == before
+  expect warren.send("Hazel", "whisper boast bog").ends_with("for Vesper and Rufus (19s).")
+}
+
 // It has run for a year and had a million incidents, and each rabbit has a million carrots. The
 // proof that a tick never panics lets off the functions that add to such numbers.
 fn old_warren_of(names: [Str]) -> Warren {
@@ -612,6 +675,7 @@ fn Watched.compare(self, post: Post) {
 fn Watched.play(edit self, player: Player, move: Move) {
   var post = Post.new()
   @warren.play(edit post, player.name, move)
+  if move is :whisper(trick, ground) { @onlooker.read_whisper(post, player.name, trick, ground) }
   @onlooker.read(post, if move is :plead(said) { said } else { plea.Plea {} })
   @compare(post)
 }
