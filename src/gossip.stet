@@ -47,10 +47,13 @@ pub fn next_meeting(now: Int) -> Meeting {
 // What every spy at a meeting hears.
 pub data Gossip {
   meeting: Meeting,
-  swapped: Int,         // how many stories were new to one of the two
-  latest: List<Story>,  // the last few of those
+  swapped: Int,          // how many stories were new to one of the two
+  latest: List<Retold>,  // the last few of those
   opinions: List<Opinion>,
 }
+
+// Once they've swapped, the two foxes know the same stories, so both believe one or neither does.
+pub data Retold { story: Story, is_believed: Bool }
 
 // How far one fox trusts each manner, with the most trusted first.
 pub data Opinion { fox: Fox, trusts: List<(Manner, Int)> }
@@ -68,10 +71,12 @@ pub fn hold(meeting: Meeting, rumours: [Rumour], edit skulk: Skulk) -> Gossip {
   for rumour in rumours { skulk.plant(meeting.first, rumour, meeting.at) }
   var swapped = skulk.swap_stories(meeting.first, meeting.second)
   swapped.sort_by_int(story => story.id)
+  mind = skulk.mind(meeting.first)
+  latest = swapped.last_items(max_stories_overheard)
   Gossip {
     meeting,
     swapped: swapped.size,
-    latest: copy swapped.last_items(max_stories_overheard),
+    latest: latest.map(story => Retold { story, is_believed: mind.believes(story) }),
     opinions: [opinion(skulk, meeting.first), opinion(skulk, meeting.second)],
   }
 }

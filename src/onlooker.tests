@@ -240,12 +240,14 @@ fn check_meeting(meeting: Meeting, at: Int) {
 
 fn Onlooker.check_gossip(self, spy: Str, talk: Gossip, reputation: Reputation) {
   check_meeting(talk.meeting, @now)
-  expect talk.swapped == @swapped.size and talk.latest == @swapped.last_items(5)
+  expect talk.swapped == @swapped.size
+    and talk.latest.map(retold => retold.story) == @swapped.last_items(5)
   expect talk.opinions.map(opinion => opinion.fox) == pair_at(@now)
   for opinion in talk.opinions {
     // The foxes meet, and hear rumours, before anything else happens in that second.
     heard = @known_to(opinion.fox).filter(story => story.at < @now or story.witness is none)
     known = believed(heard)
+    for retold in talk.latest { expect retold.is_believed == known.has(retold.story) }
     trusts = Manner.all.map(manner => {
       (manner, if is_spoiled(known, manner) { 0 } else { trust(known, opinion.fox, manner) })
     })

@@ -139,7 +139,11 @@ fn of_gossip(talk: Gossip, reputation: Reputation) -> Text {
   var lines: List<Text> = [
     "{of_pair(talk.meeting)} meet, and swap {talk.swapped.with_noun("new story", "new stories")}.",
   ]
-  for story in talk.latest { lines.push("  {of_story(story)}") }
+  for retold in talk.latest {
+    doubt = if retold.is_believed { "" } else { " Neither believes it." }
+    lines.push("  {of_story(retold.story)}{doubt}")
+  }
+
   lines.push("How much real fear they hear in each plea, out of 100:")
   for opinion in talk.opinions { lines.push("  {of_opinion(opinion)}") }
   known = reputation.map(((outcome, ground)) => "{outcome.name} in the {ground.name}")

@@ -592,6 +592,117 @@ test "a trick that's spoiled during the wait starts no rumour, and can't be whis
   expect warren.send("Hazel", "whisper boast bog").ends_with("for Vesper and Rufus (19s).")
 }
 
+// Spies on the meeting at this time, and returns the lines that the spy hears.
+fn Warren.spy_on(edit self, time: Int, name: Str) -> List<Text> {
+  expect @send_at(time - 1, name, "spy").ends_with("(1s).")
+  @wait(name, 1).lines().map(line => "{line.trim()}")
+}
+
+const shrug_rumour = `"They say that Hazel shrugged at the bog, and howled there."`
+
+// Reynard and Tod have just heard that rumour.
+fn warren_after_rumour() -> Warren {
+  var warren = warren_of_whisperers()
+  _ = warren.send_at(5, "Hazel", "whisper shrug bog")
+  _ = warren.wait_until("Hazel", 20)
+  warren
+}
+
+test "a rumour gets a rabbit home, and its bolt exposes it only to the foxes who hear of that" {
+  var warren = warren_after_rumour()
+  _ = warren.send_at(21, "Hazel", "raid manor 10")
+  _ = warren.wait_until("Hazel", 26)
+  said = plea.Plea { shrug: :bog, beg: :scree }
+  expect warren.skulk.mind(:reynard).guess("Hazel", said, :bog) == 79
+  expect warren.skulk.mind(:reynard).guess("Hazel", said, :scree) == 75
+  expect warren.send("Hazel", "shrug bog beg scree").lines()[0]
+    == `"I know what makes you howl," says Reynard, and flings you into the bog.`
+  expect warren.send_at(27, "Hazel", "bolt").ends_with("and have 10.")
+
+  (spy, known) =
+    each(("Fiver", "They know nothing of you."), ("Hazel", "They know that you bolted in the bog."))
+  expect warren.spy_on(60, spy) == [
+    "Reynard and Vesper meet, and swap 2 new stories.",
+    "{shrug_rumour} Neither believes it.",
+    `"Hazel shrugged at the bog. Reynard threw it there, and it bolted."`,
+    "How much real fear they hear in each plea, out of 100:",
+    "Reynard: beg 75, silence 50, boast 45, shrug 33",
+    "Vesper: boast 75, silence 50, beg 45, shrug 33",
+    known,
+    "You creep away.",
+  ]
+
+  _ = warren.send_at(61, "Hazel", "raid cottage 10")
+  _ = warren.wait_until("Hazel", 66)
+  expect warren.odds("Hazel", "shrug bog") == [0, 60, 0, 0, 0, 0]
+}
+
+test "a rumour gets even a silent rabbit home, but only from a fox who has heard it" {
+  var warren = warren_after_rumour(), elsewhere = warren_after_rumour()
+  _ = warren.send_at(21, "Hazel", "raid manor 10")
+  _ = warren.wait_until("Hazel", 26)
+  expect warren.odds("Hazel", "hush") == [0, 60, 0, 0, 0, 0]
+  expect offers(warren.send("Hazel", "hush")) == ["bolt", "howl"]
+
+  _ = elsewhere.send_at(21, "Hazel", "raid abbey 10")
+  _ = elsewhere.wait_until("Hazel", 26)
+  expect elsewhere.odds("Hazel", "shrug bog") == [12, 0, 12, 12, 12, 12]
+}
+
+test "a rumour spreads to every fox, counts once with each, and is forgotten after five minutes" {
+  var warren = warren_after_rumour()
+  heard = warren.spy_on(100, "Hazel")
+  expect heard[0] == "Reynard and Rufus meet, and swap 0 new stories."
+  expect heard[2..5] == [
+    "Reynard: beg 75, shrug 58, silence 50, boast 45",
+    "Rufus: shrug 81, silence 50, beg 45, boast 45",
+    "They know that you howled in the bog.",
+  ]
+  expect warren.spy_on(300, "Hazel")[2..4] == [
+    "Reynard: beg 75, shrug 58, silence 50, boast 45",
+    "Vesper: boast 75, shrug 58, silence 50, beg 45",
+  ]
+  expect warren.spy_on(320, "Hazel")[2..5] == [
+    "Tod: beg 75, silence 50, boast 45, shrug 45",
+    "Rufus: shrug 75, silence 50, beg 45, boast 45",
+    "They know nothing of you.",
+  ]
+}
+
+test "a limp exposes a rumour, whatever the rabbit pleaded, and a howl doesn't" {
+  (ground, outcome, doubt, trusts) = each(
+    ("scree", "limped", " Neither believes it.", "beg 75, silence 50"),
+    ("gorse", "howled", "", "beg 81, silence 62"),
+  )
+  var warren = warren_of_whisperers()
+  _ = warren.send_at(5, "Hazel", "whisper beg {ground}")
+  _ = warren.send_at(21, "Hazel", "surrender tod")
+  _ = warren.send_at(26, "Hazel", "hush")
+  expect warren.spy_on(80, "Fiver")[..5] == [
+    "Tod and Rufus meet, and swap 2 new stories.",
+    "\"They say that Hazel begged to be spared the {ground}, and howled there.\"{doubt}",
+    "\"Hazel never mentioned the {ground}. Tod threw it there, and it {outcome}.\"",
+    "How much real fear they hear in each plea, out of 100:",
+    "Tod: {trusts}, boast 45, shrug 45",
+  ]
+}
+
+test "a bolt from before a rumour doesn't expose it" {
+  var warren = warren_of_whisperers()
+  _ = warren.send_at(1, "Hazel", "raid manor 10")
+  _ = warren.send_at(6, "Hazel", "beg bog")
+  _ = warren.send_at(7, "Hazel", "bolt")
+  _ = warren.send_at(10, "Hazel", "whisper beg bog")
+  expect warren.spy_on(20, "Fiver")[..6] == [
+    "Reynard and Tod meet, and swap 2 new stories.",
+    `"Hazel begged to be spared the bog. Reynard threw it there, and it bolted."`,
+    `"They say that Hazel begged to be spared the bog, and howled there."`,
+    "How much real fear they hear in each plea, out of 100:",
+    "Reynard: beg 65, silence 50, boast 45, shrug 45",
+    "Tod: beg 65, silence 50, boast 45, shrug 45",
+  ]
+}
+
 // It has run for a year and had a million incidents, and each rabbit has a million carrots. The
 // proof that a tick never panics lets off the functions that add to such numbers.
 fn old_warren_of(names: [Str]) -> Warren {
