@@ -159,6 +159,7 @@ test "a bystander hears nothing of another's game, short of a taunt" with scenar
       ("surrender vesper", 5s, "SNAP!"),
       ("boast DREAD", 20s, "Not here!"),
       ("spy", 20s, "You creep away."),
+      ("whisper beg HOME", 20s, "hear your rumour"),
       ("dig", 10s, "The new burrow is ready."),
     ] {
       typed = line.replace("HOME", home).replace("DREAD", dread).replace("ROUGH", rough)
@@ -185,6 +186,54 @@ test "of rabbits who bolt from one fox at once, each is remembered once" with sc
     heard = receive("Hazel")
     expect heard.contains("swap 3 new stories") and heard.contains("shrug 45, beg 37")
     expect send("Fiver", "who").count(" 10 carrots") == 3
+  })
+}
+
+test "a bad whisper costs nothing, and a player who leaves takes its rumour with it"
+    with scenarios {
+  with_server(() => {
+    for name in ["Hazel", "Fiver", "Holly"] { _ = join(name, name) }
+    expect send("Hazel", "help").contains("whisper TRICK GROUND")
+    for rest in ["", " bog", " hush bog", " beg moon", " beg bog boast gorse"] {
+      expect send("Hazel", "whisper{rest}").ends_with("as in: whisper shrug bog\n")
+    }
+
+    expect send("Hazel", "look").starts_with("You're free to roam.")
+    expect send("Hazel", "Whisper, boast about the bog!").contains("wait for Reynard and Tod")
+    _ = send("Fiver", "whisper boast gorse")
+    expect send("Holly", "whisper boast scree\nquit").contains("wait for Reynard and Tod")
+    _ = join("newcomer", "Holly")
+    expect send_and_wait("newcomer", "spy", 20s).ends_with("""
+      Reynard and Tod meet, and swap 2 new stories.
+        "They say that Fiver boasted about the gorse, and howled there."
+        "They say that Hazel boasted about the bog, and howled there."
+      How much real fear they hear in each plea, out of 100:
+        Reynard: beg 75, boast 67, silence 50, shrug 45
+        Tod: beg 75, boast 67, silence 50, shrug 45
+      They know nothing of you.
+      You creep away.
+
+      """)
+  })
+}
+
+test "rabbits who whisper at once start one rumour each, in the order of their names"
+    with scenarios {
+  with_server(() => {
+    names = ["Hazel", "alfie", "ALF"]
+    for name in names { _ = join(name, name) }
+    _ = send("spy", "Fiver\nspy")
+    simulate(only: [], () => {
+      _ = tasks.map_index(3, i => send(names[i], "whisper beg bog\nwhisper beg bog"))
+    })
+
+    wait(20s)
+    heard = receive("spy")
+    expect heard.contains("swap 3 new stories") and heard.contains("Tod: beg 87")
+    expect heard.lines()[1..4].map(line => line.words().list()[3]) == ["Alf", "Alfie", "Hazel"]
+    for name in names {
+      expect receive(name) == "Reynard and Tod meet, and hear your rumour. You creep away.\n"
+    }
   })
 }
 

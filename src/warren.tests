@@ -703,6 +703,42 @@ test "a bolt from before a rumour doesn't expose it" {
   ]
 }
 
+test "a fox never believes an exposed rumour again, but does believe it whispered anew" {
+  var warren = warren_after_rumour()
+  _ = warren.send("Hazel", "raid manor 10")
+  _ = warren.send_at(25, "Hazel", "shrug bog")
+  _ = warren.send("Hazel", "bolt")
+  _ = warren.send_at(40, "Hazel", "whisper shrug bog")
+  for time in 40..=360 {
+    _ = warren.wait_until("Hazel", time)
+    reynard = warren.skulk.mind(:reynard)
+    lies = reynard.stories.values().filter(story => story.is_rumour() and reynard.believes(story))
+    expect lies.all(story => story.at == 60) and lies.size == if 60 <= time < 360 { 1 } else { 0 }
+  }
+}
+
+test "a rumour still counts once another rabbit has spoiled its trick" {
+  var warren = warren_after_rumour()
+  warren.get_caught("Fiver", :rufus)
+  _ = warren.send("Fiver", "shrug briars")
+  expect warren.send("Fiver", "taunt").ends_with("will fall for shrugging.")
+  warren.get_caught("Hazel", :tod)
+  expect warren.odds("Hazel", each("hush", "shrug bog", "shrug gorse")) == [0, 60, 0, 0, 0, 0]
+  expect warren.send("Hazel", "shrug bog").contains("I know what makes you howl")
+}
+
+test "a bolt in the second of a meeting comes after its rumours, and after what a spy hears" {
+  var warren = warren_after_rumour()
+  _ = warren.send("Hazel", "raid manor 10")
+  _ = warren.send_at(45, "Hazel", "shrug bog")
+  _ = warren.send("Clover", "whisper beg scree")
+  expect warren.spy_on(60, "Fiver")[..2]
+    == ["Reynard and Vesper meet, and swap 2 new stories.", shrug_rumour]
+  known = warren.skulk.mind(:reynard).stories.values().sorted_by(story => story.id)
+  expect known.map(story => "{story.at} {story.rabbit} {story.outcome.name}")
+    == ["20 Hazel howled", "60 Clover howled", "60 Hazel bolted"]
+}
+
 // It has run for a year and had a million incidents, and each rabbit has a million carrots. The
 // proof that a tick never panics lets off the functions that add to such numbers.
 fn old_warren_of(names: [Str]) -> Warren {
@@ -856,4 +892,34 @@ test "the onlooker agrees with an hour of busy play" {
   for outcome in Outcome.all {
     expect game.onlooker.outcomes.count(seen => seen == outcome) >= 3
   }
+}
+
+test "the onlooker agrees with an hour of rumours, some believed and some seen through" {
+  var game = Watched.new(is_old: each(false, true)), rng = random.new(each(1, 2, 3))
+  var exposed = Set<Int>()
+  end = game.warren.now + 3600
+  while game.warren.now < end {
+    player = Player.all[rng.below(3)]
+    home = game.warren.rabbits[player.name].secret.home
+    trick = Manner.all[rng.below(3)]
+    game.take_step(match rng.below(60) {
+      0 => :rejoin(player)
+      1 => :play(player, :dig)
+      2..=3 => :pass(15)
+      4..=11 => :play(player, :spy)
+      12..=17 => :play(player, :whisper(trick, home))
+      18..=21 => :play(player, :whisper(trick, Ground.all[rng.below(6)]))
+      22..=39 => :get_caught(player, Fox.all[rng.below(4)])
+      40..=49 => :beg_for_home(player, command.Reaction.all[rng.below(3)])
+      50..=55 => :play(player, :plead(plea.Plea { shrug: home }))
+      else => :play(player, :react(command.Reaction.all[rng.below(3)]))
+    })
+
+    tod = game.warren.skulk.mind(:tod)
+    for id, story in tod.stories {
+      if not tod.believes(story) { exposed.add(id) }
+    }
+  }
+
+  expect 10 <= exposed.size <= game.onlooker.rumours - 10
 }
