@@ -1,10 +1,12 @@
 #!/usr/bin/env python3
 """Fills the built server with players who get caught as often as they can, for longer than the
-foxes remember, while one more floods it with commands and reads nothing."""
+foxes remember, while one more floods it with commands and reads nothing. Then they fill the foxes'
+memories with rumours, and all get caught again."""
 import asyncio, os, random, re, socket, string, subprocess, time
 
 PORT = int(os.environ["PORT"])
 SEATS, SPEED, GAME_SECONDS = 200, 25, 400
+MEETINGS_REMEMBERED = 15
 FOXES = ["reynard", "tod", "vesper", "rufus"]
 
 
@@ -40,6 +42,15 @@ class Player:
                 await self.ask("dig", "burrow is ready")
         return captures
 
+    async def whisper(self):
+        for _ in range(MEETINGS_REMEMBERED):
+            trick = random.choice(["beg", "boast", "shrug"])
+            await self.ask(f"whisper {trick} {self.home}", "hear your rumour")
+        await self.ask(f"raid {random.choice(FOXES)} 10", "SNAP")
+        thrown = await self.ask("hush", "flings you")
+        assert "I know what makes you howl" in thrown and self.home in thrown, thrown
+        await self.ask("bolt", "bring home 10 carrots")
+
 
 async def main():
     players = [await Player().join(number) for number in range(SEATS)]
@@ -52,6 +63,7 @@ async def main():
     captures = await asyncio.gather(*(player.play(end) for player in players))
     assert min(captures) >= 2, captures
     print(f"{sum(captures)} captures")
+    await asyncio.gather(*(player.whisper() for player in players))
     for player in players + [flooder]:
         player.writer.transport.abort()
 
