@@ -13,21 +13,14 @@ pub type Roll = Int where 0 <= it < roll_sides
 pub type Mind {
   pub readonly hunch: Manner,
   pub readonly stories: Map<Int, Story> = Map(),
-  // The latest of those stories in which each rabbit didn't howl in each ground. It saves searching
-  // them all for each of thousands of rumours.
-  last_unafraid: Map<(Text, Ground), Int> = Map(),
+  // Kept up as stories arrive, so that a throw needn't search them all for each rumour.
+  believed_rumours: Set<Int> = Set(),
 }
   // A story is filed under its incident, so no incident has two entries.
   claim every id, story in @stories { story.id == id }
+  claim every id in @believed_rumours { @stories.has(id) }
   claim every id, story in @stories {
-    if story.outcome != :howled {
-      @last_unafraid.get((story.rabbit, story.ground)) is some(latest) and id <= latest
-    }
-  }
-  claim every subject, id in @last_unafraid {
-    @stories.get(id) is some(story)
-      and story.outcome != :howled
-      and subject == (story.rabbit, story.ground)
+    @believed_rumours.has(id) == (story.is_rumour() and not is_exposed(story, @stories))
   }
 
 pub fn Mind.new(hunch: Manner) -> Mind { Mind { hunch } }
@@ -46,9 +39,10 @@ pub fn Mind.hear(edit self, story: Story) {
 
   if @stories.has(story.id) { return }
   @stories[story.id] = story
-  if story.outcome != :howled {
-    edit latest = @last_unafraid.get_or_insert((story.rabbit, story.ground), story.id)
-    latest = max(latest, story.id)
+  if not story.is_rumour() {
+    @believed_rumours.retain(id => not story.exposes(@stories[id]))
+  } else if not @stories.any((_, known) => known.exposes(story)) {
+    @believed_rumours.add(story.id)
   }
 }
 
@@ -77,24 +71,20 @@ pub fn Mind.forget_stale(edit self, now: Int) {
   }
 
   @stories.retain((_, story) => now < story.at + memory_seconds)
-
-  // Stories are forgotten in order, so when the latest goes, no earlier one is left in its place.
-  @last_unafraid.retain((_, id) => @stories.has(id))
+  @believed_rumours.retain(id => @stories.has(id))
 }
 
-// A fox believes every story but a rumour that he has seen through.
+// A fox believes every story that he knows, but for the rumours that he has seen through.
 pub fn Mind.believes(self, story: Story) -> Bool {
-  claim result == not @sees_through(story)
+  claim if @stories.get(story.id) == story { result == not is_exposed(story, @stories) }
 
-  if not story.is_rumour() { return true }
-  latest = @last_unafraid.get((story.rabbit, story.ground)) else return true
-  latest <= story.id
+  not story.is_rumour() or @believed_rumours.has(story.id)
 }
 
-// It's a rumour, and he knows that the rabbit later bolted, taunted or limped in that ground.
-pub spec fn Mind.sees_through(self, story: Story) -> Bool {
-  story.witness is none and any id, later in @stories {
-    id > story.id
+// It's a rumour, and it's known that the rabbit later bolted, taunted or limped in that ground.
+pub spec fn is_exposed(story: Story, known: Map<Int, Story>) -> Bool {
+  story.witness is none and any _, later in known {
+    (later.at > story.at or (later.at == story.at and later.id > story.id))
       and later.rabbit == story.rabbit
       and later.ground == story.ground
       and later.outcome is :bolted | :taunted | :limped
@@ -146,7 +136,7 @@ pub fn Mind.trust(self, manner: Manner) -> Int {
 }
 
 spec fn Mind.bears_on_trust(self, story: Story, manner: Manner) -> Bool {
-  story.manner == manner and not @sees_through(story)
+  story.manner == manner and not is_exposed(story, @stories)
 }
 
 // How miserable the fox expects this rabbit to be in this ground. Each story of that very rabbit
@@ -172,7 +162,7 @@ pub fn Mind.guess(self, rabbit: Str, plea: Plea, ground: Ground) -> Int {
 spec fn Mind.bears_on(self, story: Story, rabbit: Str, ground: Ground) -> Bool {
   story.rabbit == rabbit
     and story.ground == ground
-    and not @sees_through(story)
+    and not is_exposed(story, @stories)
     and every _, limp in @stories {
       if is_limp(limp, rabbit, ground) { limp.id <= story.id }
     }

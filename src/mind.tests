@@ -58,6 +58,7 @@ test "a limp shows that the rabbit has moved, even if the howl is heard of after
 test "a story is forgotten after five minutes" {
   var mind = Mind.new(:beg)
   mind.hear(tale(1, "Hazel", :beg, :briars, :bolted))
+  mind.hear(rumour(2, "Hazel", :shrug, :bog))
   mind.forget_stale(299)
   expect mind.trust(:beg) == 56
   mind.forget_stale(300)

@@ -29,3 +29,10 @@ pub fn Story.is_rumour(self) -> Bool { @witness is none }
 pub fn Story.is_about(self, rabbit: Str, ground: Ground) -> Bool {
   @ground == ground and @rabbit == rabbit
 }
+
+// Whether this shows a rumour up. It has to be the later story, so it's never forgotten first.
+pub fn Story.exposes(self, rumour: Story) -> Bool {
+  @outcome != :howled
+    and @is_about(rumour.rabbit, rumour.ground)
+    and (@at, @id) > (rumour.at, rumour.id)
+}
