@@ -33,6 +33,21 @@ pub spec fn Meeting.partner(self, fox: Fox, now: Int) -> Fox {
   }
 }
 
+// Both foxes know the rumour, as a story that dates from this meeting.
+pub spec fn Meeting.has_heard(self, skulk: Skulk, rumour: Rumour) -> Bool {
+  any id, story in skulk.mind(@first).stories {
+    rumour.is_told_by(story, @at) and skulk.mind(@second).stories.has(id)
+  }
+}
+
+pub proof fn rumours_stay_heard(meeting: Meeting, before: Skulk, after: Skulk, now: Int) {
+  require after.has_only_watched(before, now)
+
+  claim every rumour: Rumour {
+    if meeting.has_heard(before, rumour) { meeting.has_heard(after, rumour) }
+  }
+}
+
 pub spec fn is_meeting_time(time: Int) -> Bool { time.floor_mod(20) == 0 }
 
 // Returns the first meeting that comes after `now`.
@@ -67,8 +82,40 @@ pub fn hold(meeting: Meeting, rumours: [Rumour], edit skulk: Skulk) -> Gossip {
     }
   }
 
+  // Those two hear each rumour, and nobody hears anything else that's new.
+  claim every fox: Fox {
+    every at, rumour in rumours {
+      spec is_present = fox == meeting.first or fox == meeting.second
+      if skulk.mind(fox).stories.get(old skulk.incidents + at) is some(story) {
+        is_present and rumour.is_told_by(story, meeting.at)
+      } else {
+        not is_present
+      }
+    }
+  }
+
+  claim every rumour in rumours { meeting.has_heard(skulk, rumour) }
+  claim skulk.spoiled()?.trick == (old skulk).spoiled()?.trick
+  claim if (old skulk).is_up_to_date(meeting.at) { skulk.is_up_to_date(meeting.at) }
+
   // One fox hears each rumour and tells the other, so it counts once among the new stories.
-  for rumour in rumours { skulk.plant(meeting.first, rumour, meeting.at) }
+  for done, rumour in rumours {
+    invariant skulk.incidents == old skulk.incidents + done
+    invariant skulk.has_only_watched(old skulk, meeting.at)
+    invariant skulk.spoiled()?.trick == (old skulk).spoiled()?.trick
+    invariant every fox: Fox {
+      every at in 0..done {
+        if skulk.mind(fox).stories.get(old skulk.incidents + at) is some(story) {
+          fox == meeting.first and rumours[at].is_told_by(story, meeting.at)
+        } else {
+          fox != meeting.first
+        }
+      }
+    }
+
+    skulk.plant(meeting.first, rumour, meeting.at)
+  }
+
   var swapped = skulk.swap_stories(meeting.first, meeting.second)
   swapped.sort_by_int(story => story.id)
   mind = skulk.mind(meeting.first)

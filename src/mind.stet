@@ -72,6 +72,13 @@ pub fn Mind.forget_stale(edit self, now: Int) {
 
   @stories.retain((_, story) => now < story.at + memory_seconds)
   @believed_rumours.retain(id => @stories.has(id))
+  prove every id, story in @stories {
+    (old @stories).get(id) == story and @believed_rumours.has(id) == (old @believed_rumours).has(id)
+  }
+
+  prove every _, story in @stories {
+    is_exposed(story, @stories) == is_exposed(story, old @stories)
+  }
 }
 
 // A fox believes every story that he knows, but for the rumours that he has seen through.

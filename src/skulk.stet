@@ -152,8 +152,7 @@ pub fn Skulk.watch(edit self, throw: Throw, outcome: Outcome, now: Int) {
   claim @has_recorded(old self, throw, outcome, now)
 
   Throw { fox, rabbit, manner, ground } = throw
-  story = Story { id: @incidents, at: now, witness: fox, rabbit, manner, ground, outcome }
-  @incidents += 1
+  story = Story { id: @count_incident(), at: now, witness: fox, rabbit, manner, ground, outcome }
   for at, hearer in Fox.all {
     invariant every other: Fox {
       spec knew = (old self).mind(other)
@@ -176,21 +175,36 @@ pub fn Skulk.watch(edit self, throw: Throw, outcome: Outcome, now: Int) {
 // That this rabbit used this trick about this ground, was thrown there, and howled.
 pub data Rumour { rabbit: Text, trick: Trick, ground: Ground }
 
+pub spec fn Rumour.is_told_by(self, story: Story, now: Int) -> Bool {
+  story.witness is none
+    and story.at == now
+    and story.rabbit == @rabbit
+    and story.manner == @trick
+    and story.ground == @ground
+    and story.outcome == :howled
+}
+
 // Each rumour is a new story, even if it repeats one that the fox knows.
 pub fn Skulk.plant(edit self, hearer: Fox, rumour: Rumour, now: Int) {
-  Rumour { rabbit, trick, ground } = rumour
-  story = Story {
-    id: @incidents,
-    at: now,
-    witness: none,
-    rabbit,
-    manner: trick,
-    ground,
-    outcome: :howled,
+  claim @incidents == old @incidents + 1 and @spoiled()?.trick == (old self).spoiled()?.trick
+  claim @mind(hearer).stories.get(old @incidents) is some(story) and rumour.is_told_by(story, now)
+  claim every fox: Fox {
+    every id: Int {
+      (fox == hearer and id == old @incidents)
+        or @mind(fox).stories.get(id) == (old self).mind(fox).stories.get(id)
+    }
   }
 
-  @incidents += 1
+  Rumour { rabbit, trick, ground } = rumour
+  id = @count_incident()
+  story = Story { id, at: now, witness: none, rabbit, manner: trick, ground, outcome: :howled }
   @minds[Int(hearer)].edit_value(mind => mind.hear(story))
+}
+
+// Returns the new incident's id.
+fn Skulk.count_incident(edit self) -> Size {
+  @incidents += 1
+  @incidents - 1
 }
 
 // Returns the stories that were new to one of the two.
@@ -206,7 +220,7 @@ pub fn Skulk.swap_stories(edit self, first: Fox, second: Fox) -> List<Story> {
     fox == first or fox == second or identical(@mind(fox), (old self).mind(fox))
   }
 
-  claim @incidents == old @incidents
+  claim @incidents == old @incidents and @spoiled()?.trick == (old self).spoiled()?.trick
 
   @tell(first, second) + @tell(second, first)
 }

@@ -248,6 +248,7 @@ pub fn pass_time(edit rabbit: Rabbit, edit skulk: Skulk, edit post: Post, talk: 
   claim rabbit.is_free() or now < rabbit.until
   claim is_fair(old rabbit, rabbit) and rabbit.name == old rabbit.name
   claim skulk.has_only_watched(old skulk, now)
+  claim skulk.spoiled()?.trick == (old skulk).spoiled()?.trick
   claim before Post.tell(_, to, _) { to == old rabbit.name }
   claim if (old rabbit).caught_at() is none and rabbit.caught_at() is some(at) {
     at == now and rabbit.doing is :held(_, _)

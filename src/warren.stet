@@ -135,7 +135,7 @@ pub fn Warren.tick(edit self, edit post: Post) {
   claim never panics except [
     gossip.next_meeting,
     mind.Mind.forget_stale,
-    Skulk.watch,
+    Skulk.count_incident,
     Rabbit.come_home,
     Rabbit.get_caught,
     Rabbit.land_home,
@@ -158,16 +158,18 @@ pub fn Warren.tick(edit self, edit post: Post) {
     }
   }
 
-  // Each capture that was open is still open, or has made one story. So has each rumour.
-  spec planted = if due.at == old @now + 1 {
-    (old @rabbits).values()
-      .count(rabbit => rabbit.rumour((old @skulk).spoiled()?.trick) is not none)
-  } else {
-    0
-  }
+  // Each capture that was open is still open, or has made one story, and each rumour makes one.
+  spec owed = old @skulk.incidents + stories_owed(old @rabbits, old @now + 1)
+  claim @skulk.incidents + stories_owed(@rabbits, @now)
+    == owed + if @now == due.at { count_rumours(old @rabbits, @skulk.spoiled()?.trick) } else { 0 }
 
-  spec owed = old @skulk.incidents + planted + stories_owed(old @rabbits, old @now + 1)
-  claim @skulk.incidents + stories_owed(@rabbits, @now) == owed
+  // Both foxes hear just what each whisperer was waiting to say, unless its trick is spoiled.
+  claim every _, before in old @rabbits {
+    if @now == due.at and before.doing is :whispering(trick, ground) {
+      @skulk.spoiled()?.trick == trick
+        or due.has_heard(@skulk, Rumour { rabbit: before.name, trick, ground })
+    }
+  }
 
   // Nothing happens to a rabbit before its time is up.
   claim every name, before in old @rabbits {
@@ -177,6 +179,8 @@ pub fn Warren.tick(edit self, edit post: Post) {
   meeting = gossip.next_meeting(@now)
   @now += 1
   @skulk.forget_stale(@now)
+  spec spoiled = @skulk.spoiled()?.trick
+  spec planted = if meeting.at == @now { count_rumours(@rabbits, spoiled) } else { 0 }
   talk = if meeting.at == @now {
     whispered = rumours(@rabbits, @skulk.spoiled()?.trick)
     some(gossip.hold(meeting, whispered, edit @skulk))
@@ -186,13 +190,20 @@ pub fn Warren.tick(edit self, edit post: Post) {
 
   spec informed = @skulk
   prove informed.is_up_to_date(@now)
+  prove every _, before in old @rabbits {
+    if @now == due.at and before.rumour(spoiled) is some(rumour) { due.has_heard(informed, rumour) }
+  }
+
   for _, edit rabbit in @rabbits {
     invariant @skulk.has_only_watched(informed, @now)
     invariant @skulk.is_up_to_date(@now)
-    invariant @skulk.incidents + stories_owed(@rabbits, @now) == owed
+    invariant @skulk.incidents + stories_owed(@rabbits, @now) == owed + planted
+    invariant @skulk.spoiled()?.trick == spoiled
 
     turn.pass_time(edit rabbit, edit @skulk, edit post, talk, @now)
   }
+
+  proof gossip.rumours_stay_heard(due, informed, @skulk, @now)
 }
 
 // How many captures from before `now` have yet to make their stories.
@@ -200,8 +211,17 @@ spec fn stories_owed(rabbits: Map<Text, Rabbit>, now: Int) -> Int {
   rabbits.values().sum(rabbit => rabbit.stories_owed(now))
 }
 
+spec fn count_rumours(rabbits: Map<Text, Rabbit>, spoiled: Manner?) -> Int {
+  rabbits.values().count(rabbit => rabbit.doing is :whispering(trick, _) and spoiled != trick)
+}
+
 // What the rabbits at the old oak have to whisper, in the order of their names.
 fn rumours(rabbits: Map<Text, Rabbit>, spoiled: Manner?) -> List<Rumour> {
+  claim result.size == count_rumours(rabbits, spoiled)
+  claim every _, rabbit in rabbits {
+    if rabbit.rumour(spoiled) is some(rumour) { result.has(rumour) }
+  }
+
   rabbits.filter_map((_, rabbit) => rabbit.rumour(spoiled)).sorted_by(rumour => rumour.rabbit[..])
 }
 
