@@ -1,4 +1,6 @@
 // What one fox knows, and how it decides. Nothing here may be given a rabbit or its secret.
+part exposure
+
 import ./ground { Ground }
 import ./plea { Manner, Plea }
 import ./story { Story }
@@ -115,6 +117,9 @@ pub spec fn Mind.differ_only_in_spoiled(self, one: Plea, other: Plea) -> Bool {
 pub fn Mind.heeded(self, plea: Plea) -> Plea {
   claim @differ_only_in_spoiled(plea, result)
   claim every ground: Ground { not @is_spoiled(result.manner(ground)) }
+  claim (result.beg is none or not @is_spoiled(:beg))
+    and (result.boast is none or not @is_spoiled(:boast))
+    and (result.shrug is none or not @is_spoiled(:shrug))
 
   Plea {
     beg: if @is_spoiled(:beg) { none } else { plea.beg },
@@ -238,9 +243,17 @@ fn Mind.average(self, start: Int, weight: Int, applies: fn(Story) -> Bool) -> In
 pub fn Mind.choose(self, rabbit: Str, plea: Plea, roll: Roll) -> Ground {
   claim every ground: Ground { @guess(rabbit, plea, ground) <= @guess(rabbit, plea, result) }
 
+  // The ratings and the roll settle it.
+  claim is_picked(
+    result,
+    Ground.all.filter(ground => @guess(rabbit, plea, ground) == @guess(rabbit, plea, result)),
+    roll,
+  )
+
   var worst = List<Ground>(), highest = 0
   for at, ground in Ground.all {
     invariant every tied in worst { @guess(rabbit, plea, tied) == highest }
+    invariant worst == Ground.all[..at].filter(seen => @guess(rabbit, plea, seen) == highest)
     invariant every seen in Ground.all[..at] {
       worst.size > 0 and @guess(rabbit, plea, seen) <= highest
     }
@@ -255,4 +268,8 @@ pub fn Mind.choose(self, rabbit: Str, plea: Plea, roll: Roll) -> Ground {
   }
 
   worst[roll % worst.size]
+}
+
+spec fn is_picked(ground: Ground, tied: [Ground], roll: Int) -> Bool {
+  tied.size > 0 and tied.get(roll % tied.size) == ground
 }

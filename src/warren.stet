@@ -34,6 +34,14 @@ pub type Warren {
       }
     }
   }
+  // A fox never again believes a rumour that he has seen through.
+  claim every method {
+    every fox: Fox {
+      every _, story in (old @skulk).mind(fox).stories {
+        (old @skulk).mind(fox).believes(story) or not @skulk.mind(fox).believes(story)
+      }
+    }
+  }
   // Only a tick moves the clock, so no player can hold it back or hurry it.
   claim every method except [tick] { @now == old @now }
   claim every method except [leave] {
