@@ -2,7 +2,8 @@
 
 A bluffing game for up to 200 rabbits, played over TCP with a plain line-by-line client. Raid a
 garden, get caught, and talk the fox into throwing you into the ground where you secretly live. The
-four foxes learn from what happens next, and swap stories, so every trick wears out.
+four foxes learn from what happens next, and swap stories, so every trick wears out, unless you
+plant some stories of your own.
 
 ## Running it
 
@@ -25,6 +26,7 @@ thistles. Whoever has brought home the most carrots leads.
 |-|-|-|
 | free | `raid manor 10` | go for 1 to 10 carrots at the manor, cottage, abbey or mill |
 | | `spy` | overhear the next two foxes to meet: their stories, and which pleas they believe |
+| | `whisper shrug bog` | start a rumour with the next two foxes to meet, about one trick and one ground |
 | | `surrender tod` | get caught with nothing to lose, to plant a story |
 | | `dig` | spend a turn moving to a new secret home, with a new dread |
 | caught | `beg bog boast gorse shrug scree` | plead, with any of the three tricks, each on one ground |
@@ -42,6 +44,15 @@ trick. A refusal costs nothing, and you may still react in what's left of your 1
 
 A spoiled trick counts as unsaid, and you're told that the fox paid it no heed. He may still pick
 that ground, from what he remembers or in a tie, and then you have nothing to taunt him about.
+
+`whisper TRICK GROUND` takes `beg`, `boast` or `shrug`, unless it's spoiled, and any ground. You hide
+until the next meeting, where both foxes hear that you used that trick about that ground, were thrown
+there, and howled. The rumour is passed on and forgotten like any story. A fox who believes it counts
+it as a real howl, so he trusts that trick more from any rabbit, and thinks that you hate that ground.
+
+He sees through it, for good, once he knows that you've since bolted, taunted or limped in that
+ground, whatever you pleaded. Each fox goes by his own stories, so one who hasn't heard of that can
+still be fooled. A spy hears a rumour as "They say that...", and is told if neither fox believes it.
 
 In a command, a comma, full stop, semicolon or exclamation mark counts as a space, so `Anywhere but
 the briars!` is `beg briars`. A line with one directly before a digit is refused. A raid's number may
@@ -64,14 +75,27 @@ The stories:
 - A throw makes exactly one story, with the right fox, rabbit, manner, ground, outcome and time. A
   throw home makes it when the rabbit reacts or runs out of time, and none if it leaves first.
 - What a fox knows changes only by a throw that he made, a taunt, a meeting or forgetting. Two foxes
-  who meet end up with each other's stories, and nothing else. Who meets when is only tested.
-- A fox keeps one entry for each incident, every fox's copy is the same, a retelling changes
-  nothing, and his averages count each entry once.
+  who meet end up with each other's stories and that meeting's rumours, and nothing else. Who meets
+  when is only tested.
+- A fox keeps one entry for each incident or rumour, every fox's copy is the same, a retelling
+  changes nothing, and his averages count each entry that he believes once.
 - Every fox who knows a story keeps it until five minutes after it happened, and then all forget it
   together. Only a taunt spoils a trick, and it does so with all four foxes for those five minutes.
 - At least two tricks are always unspoiled. A rabbit that's at home choosing can taunt just when it
   used a trick and none is spoiled. A refused taunt changes no rabbit and no fox, and isn't
   announced. What the refusal says, and whether `taunt` is offered, are only tested.
+
+The rumours:
+- A free rabbit may whisper any trick that isn't spoiled, and waits 20 seconds at most. Whispering a
+  spoiled trick changes no rabbit and no fox.
+- Each rabbit that's still waiting at the meeting starts exactly one rumour, unless its trick is
+  spoiled by then. It has the right rabbit, trick, ground and time, and just those two foxes hear it.
+  The order of a meeting's rumours, and what a whisperer or a spy is told, are only tested.
+- A fox who knows a rumour believes it just when he knows of no later bolt, taunt or limp by that
+  rabbit in that ground. No secret has a part in that. While he believes it, it counts as a howl in
+  his trust and his ratings. His remark as he throws is only tested.
+- Once he has seen through a rumour he never believes it again, and throws every rabbit just where he
+  would if he'd never heard it, even in a tie.
 
 The rabbits:
 - No rabbit is a captive for 60 seconds of the game's clock, and its count never starts again before
@@ -93,14 +117,15 @@ Apart from whose line and move it is, these proofs stop at the game's rules in s
 Putting the news into words and getting it to the right connection are only tested.
 
 ### Only tested
-- Random games, and six long ones, are followed by a plain model that sees only the players' news.
+- Random games, and twelve long ones, are followed by a plain model that sees only the players' news.
   It checks each fox's stories and choices, the rota, the length of each stage of a capture, the
-  rewards, the offer and refusal of taunts, and all that a spy hears.
+  rewards, the offer and refusal of taunts, what comes of each whisper, and all that a spy hears.
 - Half of those games begin a year into the clock, after a million incidents, with a million carrots
   for each rabbit. So do examples of a getaway, of each way that a silent captive can land, and of a
   story's spreading and being forgotten.
 - test/captives.py holds four captures to 60 real seconds, in a full server where 150 clients flood
-  it and 46 stop reading, and which is frozen for 22 seconds. test/crowd.py plays a full warren.
+  it and 46 stop reading, and which is frozen for 22 seconds. test/crowd.py plays a full warren,
+  and then has it whisper about 3,000 rumours.
 - Every command is tried with generated punctuation around its words.
 - Examples cover the commands, the wording, a connection's limits, and that a bystander is sent none
   of another player's news.
