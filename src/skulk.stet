@@ -76,6 +76,18 @@ pub spec fn Skulk.has_only_watched(self, before: Skulk, now: Int) -> Bool {
   }
 }
 
+pub proof fn watching_loses_nothing(before: Skulk, after: Skulk, now: Int) {
+  require before.is_up_to_date(now), after.has_only_watched(before, now)
+
+  claim after.is_up_to_date(now)
+  claim every fox: Fox {
+    every id, story in before.mind(fox).stories {
+      after.mind(fox).stories.get(id) == story
+        and (before.mind(fox).believes(story) or not after.mind(fox).believes(story))
+    }
+  }
+}
+
 pub data Spoiled { trick: Manner, since: Int }
 
 pub fn Spoiled.seconds_left(self, now: Int) -> Int { memory_seconds - (now - @since) }

@@ -128,6 +128,7 @@ pub fn plead(edit rabbit: Rabbit, edit skulk: Skulk, edit post: Post, plea: Plea
   // He can't roll again until he likes the answer, or pick dice that suit him.
   claim before Random.below(sides) { sides == roll_sides and Random.below never called }
   claim has_pleaded(old rabbit, rabbit, old skulk, skulk, plea, now)
+  claim skulk.has_only_watched(old skulk, now)
   claim is_fair(old rabbit, rabbit) and rabbit.name == old rabbit.name
   claim identical(rabbit, old rabbit) or rabbit.is_free() or now < rabbit.until
 
@@ -205,6 +206,7 @@ pub fn react(
   proved require rabbit.is_free() or now <= rabbit.until
   proved require skulk.is_up_to_date(now)
   claim has_reacted(old rabbit, rabbit, old skulk, skulk, reaction, now)
+  claim skulk.has_only_watched(old skulk, now)
   claim before Post.announce(_, told) {
     reaction == :taunt
       and (old rabbit.doing) is :landed_home(watched, _, _)

@@ -130,6 +130,8 @@ pub fn Warren.play(edit self, edit post: Post, name: Str, move: Move) {
     :react(reaction) => turn.react(edit @rabbits[name], edit @skulk, edit post, reaction, @now)
     :plead(plea) => turn.plead(edit @rabbits[name], edit @skulk, edit post, plea, @now)
   }
+
+  proof skulk.watching_loses_nothing(old @skulk, @skulk, @now)
 }
 
 // Lets one second pass.
