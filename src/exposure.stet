@@ -36,8 +36,6 @@ proof fn other_stories_are_shared(lied_to: Mind, spared: Mind, rumour: Story) {
 
   claim every id, story in spared.stories { lied_to.stories.get(id) == story }
   claim every id, story in lied_to.stories { story == rumour or spared.stories.get(id) == story }
-
-  filter_is(lied_to.stories.values(), story => story != rumour)
 }
 
 proof fn guesses_agree(

@@ -116,6 +116,7 @@ pub fn hold(meeting: Meeting, rumours: [Rumour], edit skulk: Skulk) -> Gossip {
     skulk.plant(meeting.first, rumour, meeting.at)
   }
 
+  prove if (old skulk).is_up_to_date(meeting.at) { skulk.is_up_to_date(meeting.at) }
   var swapped = skulk.swap_stories(meeting.first, meeting.second)
   swapped.sort_by_int(story => story.id)
   mind = skulk.mind(meeting.first)
