@@ -1,7 +1,10 @@
 # Notes
 
 ## Open questions about the spec
-None.
+Should a stall be allowed to stretch a capture past a minute? With 45 seconds to plead, a landing in
+the dreaded ground could end 65 seconds after the capture, and a fake howl 69. The ticket for `stall`
+doesn't mention rule 4, so that rule stands, and lying low is cut short at 60 seconds. To have those
+turns served in full, rule 4 would have to allow 70.
 
 ## Rules that must always hold
 1. A fox never peeks at my secret. It chooses from my plea, and from what it has seen or been told.
@@ -19,6 +22,11 @@ None.
     he never believes it again.
 11. A rumour counts once at most with a fox, however many foxes retell it.
 12. Whether a fox believes a rumour depends only on the stories that he knows, never on my secret.
+13. I can stall once in every capture, and never twice in one.
+14. A fox never holds a stall against me. With the same stories and the same plea, he chooses as he
+    would if I hadn't stalled.
+15. My stall changes nothing for any other rabbit at the moment when I type it, and no other player
+    is told of it.
 
 ## Other rules that a player would notice
 - A rabbit gets a ground that nobody lives in whenever there is one. Once all six are taken, homes
@@ -31,7 +39,13 @@ None.
   the clock moves in whole seconds. If the server is held up, the lost time still counts, so a
   captive can miss its chance to plead or react.
 - A raid is for 5 carrots unless you say otherwise. Its chance of capture is 50%, plus 5% a carrot.
-- A captive that hasn't pleaded in 30 seconds keeps silent. One that's thrown home bolts after 15.
+- A captive that hasn't pleaded in 30 seconds, or 45 if it has stalled, keeps silent. One that's
+  thrown home bolts after 15, whether or not it stalled.
+- Lying low ends 60 seconds after the capture at the latest, and the rabbit is told the seconds that
+  it will really wait. That shortens it only after a stall: for a rabbit that lands in its dread over
+  40 seconds after the capture, or fakes a howl over 50 seconds after it.
+- A second `stall` before the throw is refused with the seconds left to plead. Once the rabbit is
+  thrown, or if it isn't caught, `stall` gets "Not now".
 - A plea is one line, and is final. A line that isn't understood costs nothing, and a blank one is a
   `look`.
 - A fox rates misery out of 100: a howl is 100, a limp 50, and a bolt or a taunt 0.
