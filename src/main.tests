@@ -14,7 +14,7 @@ fn send(connection: Str, line: Str) -> Text {
 fn receive(connection: Str) -> Text { write_bytes(connection, "", 1s).bytes().utf8_lossy() }
 
 // Sends a line, and then asks for far more than the connection can hold, without reading any of it.
-fn stall(connection: Str, line: Str) {
+fn stop_reading(connection: Str, line: Str) {
   _ = write_bytes(connection, "{line}\n" + "help\n".repeat(300), 0s)
 }
 
@@ -242,7 +242,7 @@ test "a captive that dawdles is back within a minute, though another has stopped
   with_server(() => {
     home = join("a", "Hazel")
     _ = join("b", "Fiver")
-    stall("b", "surrender rufus")
+    stop_reading("b", "surrender rufus")
     _ = send("a", "raid manor 10")
     expect write_bytes("a", "", 5s).contains("SNAP!")
     caught = checkpoint()
@@ -264,7 +264,7 @@ test "a captive that dawdles is back within a minute, though another has stopped
 test "a client that reads nothing for a minute loses its place" with scenarios {
   with_server(() => {
     _ = join("a", "Hazel")
-    stall("a", "look")
+    stop_reading("a", "look")
     wait(50s)
     expect send("b", "Hazel").contains("has that name")
     wait(20s)

@@ -494,7 +494,7 @@ test "a rabbit that digs no longer dreads the ground where the fox saw it howl" 
   }
 }
 
-test "a rabbit that stalls at every stage is still back within a minute" {
+test "a rabbit that dawdles at every stage is still back within a minute" {
   var warren = warren_of(["Hazel"])
   warren.get_caught("Hazel", :tod)
   _ = warren.wait("Hazel", 29)

@@ -4,7 +4,7 @@ or stop reading, and which is frozen for a while as an overloaded machine might 
 import asyncio, multiprocessing, os, re, selectors, signal, socket, string, subprocess, time
 
 PORT = int(os.environ["PORT"])
-FLOODERS, STALLERS = 150, 46
+FLOODERS, NON_READERS = 150, 46
 FLOOD = b"who\nlook\ntaunt\nfly\n" * 1000
 
 
@@ -90,7 +90,7 @@ server = subprocess.Popen([os.environ["PROGRAM"], *options], stdout=subprocess.P
 try:
     assert server.stdout.readline().startswith(b"listening")
     names = ["bun" + first + second for first in "abcdefgh" for second in string.ascii_lowercase]
-    players = [join(name) for name in names[: 4 + FLOODERS + STALLERS]]
+    players = [join(name) for name in names[: 4 + FLOODERS + NON_READERS]]
     processes = multiprocessing.get_context("fork")
     replies = processes.RawArray("q", FLOODERS)
     crowd = [connection for connection, _ in players[4:]]
