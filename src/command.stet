@@ -14,6 +14,7 @@ pub type Move =
   | look
   | who
   | raid(Raid)
+  | stall
   | plead(Plea)
   | react(Reaction)
   | spy
@@ -52,6 +53,7 @@ pub fn parse(line: Str) -> Command fails Mistake {
     ["spy"] => :play(:spy)
     ["whisper", trick, place] => :play(parse_whisper(trick, place) else fail Mistake.bad_whisper)
     [first, ..] if first.starts_with("whisper") => fail Mistake.bad_whisper
+    ["stall"] => :play(:stall)
     ["hush"] => :play(:plead(Plea {}))
     ["anywhere", "but", ground] => :play(:plead(parse_plea(["beg", ground])))
     ["beg" | "boast" | "shrug", ..] => :play(:plead(parse_plea(words)))

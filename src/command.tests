@@ -20,6 +20,13 @@ test "a plea uses each trick once at most, and each on its own ground" {
   expect parse(each("beg bog beg gorse", "beg bog boast bog")) fails :repeated_plea
 }
 
+test "a stall takes no other word, apart from small ones" {
+  expect parse(each("stall", "Stall!", "and stall")) == :play(:stall)
+  expect parse(
+    "stall {each("10", "reynard", "the fox", "stall", "beg bog")}"
+  ) fails :unknown_command
+}
+
 test "a whisper names one trick and one ground" {
   trick = each(Manner.beg, :boast, :shrug)
   ground = each(Ground.all)
@@ -89,6 +96,7 @@ const plain_lines: List<Text> = [
   "who",
   "dig",
   "spy",
+  "stall",
   "hush",
   "bolt",
   "howl",

@@ -14,6 +14,8 @@ pub type News =
   | set_out(Raid)
   | got_away(Raid, total: Int)
   | caught(Raid)
+  | stalled(Fox, seconds_left: Int)
+  | already_stalled(seconds_left: Int)
   | thrown(Throw, recalls_howl: Bool, unheeded: Manner?)
   | landed_home(Throw, Haul, may_taunt: Bool)
   | pretended(Throw, lost: Haul, seconds: Int)

@@ -27,7 +27,14 @@ pub data Onlooked {
   whisper: (Manner, Ground)? = none,
 }
 
-pub data Capture { raid: Raid, at: Int, throw: Throw? = none, stage_ends: Int }
+pub data Capture {
+  raid: Raid,
+  at: Int,
+  throw: Throw? = none,
+  stage_ends: Int,
+  has_stalled: Bool = false,
+}
+
 pub data Tale { story: Story, known_to: Set<Fox> }
 
 const pairs: List<List<Fox>> = [
@@ -89,6 +96,24 @@ pub fn Onlooker.read_whisper(edit self, post: Post, name: Str, trick: Manner, gr
   }
 }
 
+// Follows a stall, whose reply the onlooker works out from the capture so far.
+pub fn Onlooker.read_stall(edit self, post: Post, name: Str) {
+  [reply] = post.letters else panic("a stall gets one reply")
+  expect reply.to == :player(name)
+  if edit @players[name].capture is some(capture) and capture.throw is none {
+    seconds_left = capture.at + 45 - @now
+    if capture.has_stalled {
+      expect reply.news == :already_stalled(seconds_left)
+    } else {
+      expect reply.news == :stalled(capture.raid.fox, seconds_left)
+      capture.stage_ends += 15
+      capture.has_stalled = true
+    }
+  } else {
+    expect reply.news is :not_now(_, _)
+  }
+}
+
 fn Onlooker.end_whisper(edit self, name: Str, post: Post) {
   (manner, ground) = @players[name].whisper.take() else return
   pair = pair_at(@now)
@@ -124,7 +149,9 @@ pub fn Onlooker.read(edit self, post: Post, plea: Plea) {
   }
 
   for _, player in @players {
-    if player.capture is some(capture) { expect @now < capture.stage_ends < capture.at + 60 }
+    capture = player.capture else continue
+    expect @now < capture.stage_ends <= capture.at + 60
+    expect capture.has_stalled or capture.stage_ends < capture.at + 60
   }
 }
 
@@ -163,19 +190,19 @@ fn Onlooker.follow_capture(edit self, name: Str, edit player: Onlooked, news: Ne
       expect capture.throw?.ground == home and may_taunt == @may_taunt(capture)
       capture.stage_ends = @now + 15
     }
-    :limped(_, _) => {
+    :limped(_, seconds) => {
       expect capture.throw?.ground != home and capture.throw?.ground != dread
       @record(capture, :limped)
-      capture.stage_ends = @now + 10
+      capture.lie_low(@now, 10, told: seconds)
     }
-    :howled(_, _) => {
+    :howled(_, seconds) => {
       expect capture.throw?.ground == dread
       @record(capture, :howled)
-      capture.stage_ends = @now + 20
+      capture.lie_low(@now, 20, told: seconds)
     }
-    :pretended(_, _, _) => {
+    :pretended(_, _, seconds) => {
       @record(capture, :howled)
-      capture.stage_ends = @now + 10
+      capture.lie_low(@now, 10, told: seconds)
     }
     :bolted(_, _, total) => {
       @record(capture, :bolted)
@@ -196,6 +223,12 @@ fn Onlooker.follow_capture(edit self, name: Str, edit player: Onlooked, news: Ne
 
   is_over = news is :recovered | :bolted(_, _, _) | :taunted(_, _, _)
   player.capture = if is_over { none } else { capture }
+}
+
+// Only a rabbit that has stalled is ever let off early.
+fn Capture.lie_low(edit self, now: Int, seconds: Int, told: Int) {
+  @stage_ends = if @has_stalled and now + seconds > @at + 60 { @at + 60 } else { now + seconds }
+  expect told == @stage_ends - now
 }
 
 fn Onlooker.taunts(self) -> List<Story> {

@@ -6,7 +6,7 @@ import ./ground { Ground }
 import ./mind { memory_seconds }
 import ./news { News, View }
 import ./plea { Manner }
-import ./rabbit { Doing, max_haul, plea_seconds, reaction_seconds }
+import ./rabbit { Doing, max_haul, plea_seconds, reaction_seconds, stall_seconds }
 import ./secret { Secret }
 import ./skulk { Throw }
 import ./story { Story }
@@ -34,6 +34,8 @@ pub const help = """
     boast GROUND        "I'd love it there!"
     shrug GROUND        "It's all the same to me."
     hush                say nothing
+    stall               get 15 more seconds to plead, once in each capture. It's free, and the fox
+                        won't hold it against you
   When you're thrown home:
     bolt                run off with your haul
     howl                give up your haul and a turn, so that he trusts your plea
@@ -77,7 +79,11 @@ pub fn of_news(news: News) -> Text {
       SNAP! {raid.fox.title} has you by the ears. {temperament(raid.fox.hunch)}
       "Now, where would you hate to be thrown?" He eyes the {grounds()}.
       You have {plea_seconds}s to beg, boast or shrug, as in: beg bog boast gorse
+      Need longer? Type stall, once, for {stall_seconds}s more.
       """
+    :stalled(fox, seconds) =>
+      "You hem and haw, and {fox.title} waits. You now have {seconds}s to plead."
+    :already_stalled(seconds) => "You've stalled already. You have {seconds}s left to plead."
     :thrown(throw, recalls_howl, unheeded) => of_throw(throw, recalls_howl, unheeded)
     :landed_home(throw, haul, may_taunt) => of_homecoming(throw, haul, may_taunt)
     :pretended(throw, lost, seconds) => {

@@ -8,8 +8,10 @@ import ./skulk { Rumour, Throw }
 
 pub const raid_seconds = 5
 pub const plea_seconds = 30
+pub const stall_seconds = 15
 pub const reaction_seconds = 15
 pub const turn_seconds = 10
+const max_capture_seconds = 60
 pub const max_haul = 10
 
 pub type Haul = Int where 0 <= it <= max_haul
@@ -32,13 +34,17 @@ pub type Rabbit {
   pub readonly secret: Secret,
   pub readonly carrots: Int = 0,  // brought safely home
   pub readonly doing: Doing = :nothing,
-  pub readonly until: Int = 0,  // when what it's doing ends by itself
+  pub readonly until: Int = 0,             // when what it's doing ends by itself
+  pub readonly has_stalled: Bool = false,  // in its latest capture
 }
   claim every method { @carrots >= old @carrots }
   claim every method { @name == old @name }
-  // A captive has 30 seconds to plead, and each stage ends soon enough to leave time for the rest.
+  // A captive has 30 seconds to plead, or 45 once it has stalled. Without a stall, each stage ends
+  // soon enough to leave time for the rest. With one, each still ends within the minute.
   claim match @doing {
-    :held(_, caught_at) => @until == caught_at + 30
+    :held(_, caught_at) => @until == caught_at + if @has_stalled { 45 } else { 30 }
+    :landed_home(_, _, caught_at) | :recovering(caught_at) if @has_stalled =>
+      @until <= caught_at + 60
     :landed_home(_, _, caught_at) => @until <= caught_at + plea_seconds + reaction_seconds
     :recovering(caught_at) => @until <= caught_at + plea_seconds + reaction_seconds + turn_seconds
     :spying | :whispering(_, _) => gossip.is_meeting_time(@until)
@@ -115,6 +121,14 @@ pub fn Rabbit.start_digging(edit self, secret: Secret, now: Int) {
 pub fn Rabbit.get_caught(edit self, raid: Raid, now: Int) {
   @doing = :held(raid, now)
   @until = now + plea_seconds
+  @has_stalled = false
+}
+
+pub fn Rabbit.stall(edit self) {
+  proved require @doing is :held(_, _) and not @has_stalled
+
+  @until += stall_seconds
+  @has_stalled = true
 }
 
 pub fn Rabbit.land_home(edit self, throw: Throw, now: Int) {
@@ -125,14 +139,16 @@ pub fn Rabbit.land_home(edit self, throw: Throw, now: Int) {
   @until = now + reaction_seconds
 }
 
-// Drops the haul, and sits out some turns.
+// Drops the haul, and sits out some turns. After a stall they may not fit in the minute that a
+// capture can last, and then they're cut short.
 pub fn Rabbit.lose_turns(edit self, turns: Int, now: Int) {
   proved require now <= @until
   proved require (@doing is :held(_, _) and turns <= 2)
     or (@doing is :landed_home(_, _, _) and turns == 1)
 
-  @doing = :recovering(@caught_at() else panic("the rabbit is a captive"))
-  @until = now + turns * turn_seconds
+  caught_at = @caught_at() else panic("the rabbit is a captive")
+  @doing = :recovering(caught_at)
+  @until = min(now + turns * turn_seconds, caught_at + max_capture_seconds)
 }
 
 pub fn Rabbit.come_home(edit self, carrots: Size) {

@@ -48,6 +48,16 @@ pub fn dig(edit rabbit: Rabbit, edit post: Post, homes: [Ground], now: Int) {
   post.tell(rabbit.name, :began_digging(rabbit.until - now))
 }
 
+pub fn stall(edit rabbit: Rabbit, edit post: Post, now: Int) {
+  :held(raid, _) = rabbit.doing else return refuse(rabbit, edit post, now)
+  if rabbit.has_stalled {
+    return post.tell(rabbit.name, :already_stalled(rabbit.until - now))
+  }
+
+  rabbit.stall()
+  post.tell(rabbit.name, :stalled(raid.fox, rabbit.until - now))
+}
+
 // A rabbit that was held has been thrown where its captor decided, on this plea and the latest roll
 // of the dice. Any other is left alone.
 pub spec fn has_pleaded(

@@ -91,7 +91,7 @@ pub fn Warren.play(edit self, edit post: Post, name: Str, move: Move) {
   claim match move {
     :plead(plea) => turn.has_pleaded(before, @rabbits[name], old @skulk, @skulk, plea, @now)
     :react(reaction) => turn.has_reacted(before, @rabbits[name], old @skulk, @skulk, reaction, @now)
-    :look | :who | :raid(_) | :dig | :spy | :whisper(_, _) => identical(@skulk, old @skulk)
+    :look | :who | :raid(_) | :dig | :spy | :whisper(_, _) | :stall => identical(@skulk, old @skulk)
   }
 
   // A rabbit that's free really is back in play, and a captive has no way out but through its
@@ -105,9 +105,9 @@ pub fn Warren.play(edit self, edit post: Post, name: Str, move: Move) {
       :whisper(trick, ground) => {
         @rabbits[name].doing == :whispering(trick, ground) and @rabbits[name].until <= @now + 20
       }
-      :look | :who | :plead(_) | :react(_) => @rabbits[name].is_free()
+      :look | :who | :stall | :plead(_) | :react(_) => @rabbits[name].is_free()
     }
-  } else if move is not :plead(_) | :react(_) {
+  } else if move is not :stall | :plead(_) | :react(_) {
     identical(@rabbits[name], before)
   }
 
@@ -127,6 +127,7 @@ pub fn Warren.play(edit self, edit post: Post, name: Str, move: Move) {
     :whisper(trick, ground) => {
       turn.whisper(edit @rabbits[name], @skulk, edit post, trick, ground, @now)
     }
+    :stall => turn.stall(edit @rabbits[name], edit post, @now)
     :react(reaction) => turn.react(edit @rabbits[name], edit @skulk, edit post, reaction, @now)
     :plead(plea) => turn.plead(edit @rabbits[name], edit @skulk, edit post, plea, @now)
   }

@@ -739,6 +739,96 @@ test "a bolt in the second of a meeting comes after its rumours, and after what 
     == ["20 Hazel howled", "60 Clover howled", "60 Hazel bolted"]
 }
 
+// Hazel raided the manor at 1, and has just been caught at 6.
+fn warren_after_capture() -> Warren {
+  var warren = warren_of_whisperers()
+  _ = warren.send_at(1, "Hazel", "raid manor 10")
+  expect warren.wait_until("Hazel", 6).ends_with("Type stall, once, for 15s more.")
+  warren
+}
+
+test "a stall adds 15 seconds, in which the rabbit can still plead its way home" {
+  var warren = warren_after_capture()
+  expect warren.send_at(30, "Hazel", "stall")
+    == "You hem and haw, and Reynard waits. You now have 21s to plead."
+  expect warren.wait_until("Hazel", 38) == ""
+  expect warren.send("Hazel", "look")
+    .starts_with("Reynard is waiting for you to beg, boast or shrug (13s).")
+  expect warren.send_at(39, "Hazel", "beg bog").contains("Home sweet home!")
+  expect warren.send_at(40, "Hazel", "bolt").ends_with("You bring home 10 carrots, and have 10.")
+}
+
+test "a rabbit can stall once in each capture, and a second try costs nothing" {
+  var warren = warren_after_capture()
+  expect warren.send("Hazel", "stall").ends_with("You now have 45s to plead.")
+  _ = warren.wait_until("Hazel", 20)
+  before = copy warren
+  expect warren.send("Hazel", "stall") == "You've stalled already. You have 31s left to plead."
+  expect warren == before
+  expect warren.send_at(21, "Hazel", "beg scree").contains("You limp off")
+  expect warren.wait_until("Hazel", 30) == ""
+  expect warren.wait_until("Hazel", 31).ends_with("You're back in play.")
+
+  _ = warren.send_at(32, "Hazel", "raid manor 10")
+  expect warren.wait_until("Hazel", 37).starts_with("SNAP!")
+  expect warren.send_at(38, "Hazel", "stall").ends_with("You now have 44s to plead.")
+}
+
+test "a rabbit that stalls at the last second keeps silent 15 seconds later than it would have" {
+  var warren = warren_of_whisperers()
+  _ = warren.send_at(5, "Hazel", "whisper beg scree")
+  _ = warren.send_at(21, "Hazel", "surrender tod")
+  expect warren.wait_until("Hazel", 26).starts_with("SNAP!")
+  (stalls, thrown_at, back_at) = each((true, 71, 81), (false, 56, 66))
+  if stalls {
+    expect warren.send_at(55, "Hazel", "stall").ends_with("You now have 16s to plead.")
+  }
+
+  expect warren.wait_until("Hazel", thrown_at - 1) == ""
+  expect warren.wait("Hazel", 1).contains("Tod, and flings you into the scree.\nOuch. You limp off")
+  expect warren.wait_until("Hazel", back_at - 1) == ""
+  expect warren.wait("Hazel", 1).ends_with("You're back in play.")
+}
+
+test "a rabbit that isn't waiting to be thrown can't stall, whether or not it has" {
+  (is_caught, line, doing) = each(
+    (false, "look", "You're free to roam."),
+    (false, "raid manor", "You're raiding the manor garden (5s)."),
+    (false, "spy", "You're hiding at the old oak (20s)."),
+    (false, "whisper beg bog", "You're waiting to whisper at the old oak (20s)."),
+    (false, "dig", "You're digging a new burrow (10s)."),
+    (true, "beg bog", "Reynard is watching to see what you do (15s)."),
+    (true, "beg scree", "You're lying low (10s)."),
+  )
+  var warren = if is_caught { warren_after_capture() } else { warren_of_whisperers() }
+  if is_caught and each(false, true) { _ = warren.send("Hazel", "stall") }
+  _ = warren.send("Hazel", line)
+  before = copy warren
+  expect warren.send("Hazel", "stall") == "Not now. {doing}"
+  expect warren == before
+}
+
+test "after a stall, lying low is cut short only where it would outlast the minute" {
+  // The times are in seconds since the capture.
+  (pleads_at, line, howls_at, seconds) = each(
+    (44, "beg scree", none, 10),
+    (40, "beg gorse", none, 20),
+    (41, "beg gorse", none, 19),
+    (44, "beg gorse", none, 16),
+    (44, "beg bog", some(50), 10),
+    (44, "beg bog", some(51), 9),
+    (44, "beg bog", some(58), 2),
+  )
+  var warren = warren_after_capture()
+  _ = warren.send("Hazel", "stall")
+  var told = warren.send_at(6 + pleads_at, "Hazel", line)
+  if howls_at is some(at) { told = warren.send_at(6 + at, "Hazel", "howl") }
+  expect told.contains("({seconds}s).")
+  expect warren.wait("Hazel", seconds - 1) == ""
+  expect warren.wait("Hazel", 1).ends_with("You're back in play.")
+  expect warren.now <= 6 + 60
+}
+
 // It has run for a year and had a million incidents, and each rabbit has a million carrots. The
 // proof that a tick never panics lets off the functions that add to such numbers.
 fn old_warren_of(names: [Str]) -> Warren {
@@ -823,6 +913,7 @@ fn Watched.play(edit self, player: Player, move: Move) {
   var post = Post.new()
   @warren.play(edit post, player.name, move)
   if move is :whisper(trick, ground) { @onlooker.read_whisper(post, player.name, trick, ground) }
+  if move is :stall { @onlooker.read_stall(post, player.name) }
   @onlooker.read(post, if move is :plead(said) { said } else { plea.Plea {} })
   @compare(post)
 }
