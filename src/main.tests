@@ -150,6 +150,8 @@ test "a bystander hears nothing of another's game, short of a taunt" with scenar
       ("who", 0s, "Fiver"),
       ("bolt", 0s, "Not now."),
       ("surrender rufus", 5s, "SNAP!"),
+      ("stall", 0s, "You hem and haw"),
+      ("stall", 0s, "You've stalled already."),
       ("shrug ROUGH", 10s, "You limp"),
       ("raid manor 10", 5s, "SNAP!"),
       ("beg HOME\nhowl", 10s, "You howl and thrash"),
@@ -258,6 +260,55 @@ test "a captive that dawdles is back within a minute, though another has stopped
     backlog = write_bytes("b", "look\n", 1s).bytes().utf8_lossy()
     expect backlog.contains("says Rufus, and flings you")
       and backlog.contains("You're free to roam.")
+  })
+}
+
+test "a stall with another word is refused, and doesn't use up the real one" with scenarios {
+  with_server(() => {
+    _ = join("a", "Hazel")
+    expect send("a", "help").contains("get 15 more seconds to plead")
+    _ = send("a", "raid manor 10")
+    expect write_bytes("a", "", 5s).contains("Type stall")
+    wait(1s)
+    for line in ["stall 10", "stall reynard"] {
+      expect send("a", line).starts_with("Rabbits can't do that.")
+    }
+
+    expect send("a", "look").contains("shrug (29s).")
+    wait(1s)
+    expect send("a", "Stall!").ends_with("You now have 43s to plead.\n")
+    wait(1s)
+    expect send("a", "dig") == "Not now. Reynard is waiting for you to beg, boast or shrug (42s).\n"
+  })
+}
+
+test "captives who stall twice at once get one stall each, and are back at the minute"
+    with scenarios {
+  with_server(() => {
+    names = ["Hazel", "Fiver", "Clover"]
+    homes = names.map(name => join(name, name))
+    for name in names { _ = send(name, "raid manor 10") }
+    for name in names { expect write_bytes(name, "", 5s).contains("SNAP!") }
+    caught = checkpoint()
+    replies = simulate(only: [], () => tasks.map_index(3, i => send(names[i], "stall\nstall")))
+    for reply in replies {
+      expect reply.lines() is [accepted, refused]
+        and accepted.starts_with("You hem and haw")
+        and refused.starts_with("You've stalled already.")
+    }
+
+    wait(40s)
+    for i, name in names {
+      expect send(name, "beg {homes[i]}").contains("Home sweet home!")
+    }
+
+    wait(13s)
+    for name in names { expect send(name, "howl").contains("You howl and thrash") }
+    for name in names {
+      expect write_bytes(name, "", 15s).contains("You're back in play.")
+    }
+
+    expect 59_900 < checkpoint().at - caught.at < 60_100
   })
 }
 

@@ -829,6 +829,51 @@ test "after a stall, lying low is cut short only where it would outlast the minu
   expect warren.now <= 6 + 60
 }
 
+test "a fox goes by a rumour that reaches him during a stall" {
+  var warren = warren_after_rumour()
+  _ = warren.send_at(21, "Hazel", "raid abbey 10")
+  expect warren.send_at(30, "Hazel", "stall").ends_with("You now have 41s to plead.")
+  said = plea.Plea { shrug: :bog }
+  _ = warren.wait_until("Hazel", 59)
+  expect Ground.all.map(ground => warren.skulk.mind(:vesper).guess("Hazel", said, ground))
+    == [50, 45, 50, 50, 50, 50]
+  expect warren.odds("Hazel", "shrug bog") == [12, 0, 12, 12, 12, 12]
+
+  _ = warren.wait_until("Hazel", 60)
+  expect warren.skulk.mind(:vesper).guess("Hazel", said, :bog) == 79
+  expect warren.send("Hazel", "shrug bog").lines()[0]
+    == `"I know what makes you howl," says Vesper, and flings you into the bog.`
+  expect warren.send_at(61, "Hazel", "bolt").ends_with("and have 10.")
+}
+
+test "a trick counts again if the fox forgets its spoiling during a stall" {
+  var warren = warren_after_taunt()
+  _ = warren.send_at(260, "Fiver", "raid cottage 10")
+  expect warren.send_at(294, "Fiver", "stall").ends_with("You now have 16s to plead.")
+  _ = warren.wait_until("Fiver", 304)
+  expect warren.odds("Fiver", "beg briars") == [10, 10, 10, 10, 10, 10]
+  _ = warren.wait("Fiver", 1)
+  expect warren.odds("Fiver", "beg briars") == [60, 0, 0, 0, 0, 0]
+}
+
+test "a stall makes no story, and no other player is told of it" {
+  var warren = warren_after_capture(), post = Post.new()
+  _ = warren.wait_until("Hazel", 10)
+  warren.play(edit post, "Hazel", :stall)
+  expect post.letters.map(letter => letter.to) == [:player("Hazel")]
+  _ = warren.send_at(11, "Fiver", "spy")
+  var same_game = copy warren
+  expect same_game.wait_until("Clover", 20) == ""
+  expect warren.wait_until("Fiver", 20) == """
+    Reynard and Tod meet, and swap 0 new stories.
+    How much real fear they hear in each plea, out of 100:
+      Reynard: beg 75, silence 50, boast 45, shrug 45
+      Tod: beg 75, silence 50, boast 45, shrug 45
+    They know nothing of you.
+    You creep away.
+    """
+}
+
 // It has run for a year and had a million incidents, and each rabbit has a million carrots. The
 // proof that a tick never panics lets off the functions that add to such numbers.
 fn old_warren_of(names: [Str]) -> Warren {
@@ -860,6 +905,22 @@ test "after a year, a captive that never answers is back on time, wherever it's 
   expect warren.wait("Hazel", seconds - 1) == ""
   expect warren.wait("Hazel", 1).ends_with(release)
   expect warren.rabbits["Hazel"].is_free() and warren.skulk.incidents == 1_000_001
+}
+
+test "after a year, a captive that stalls and says no more is back within a minute" {
+  (roll, landing, seconds, release) = each(
+    (0, "Home sweet home!", 15, "You bring home 10 carrots, and have 1000010."),
+    (1, "Not here! You howl", 15, "You're back in play."),
+    (2, "You limp off", 10, "You're back in play."),
+  )
+  var warren = old_warren_of(["Hazel"])
+  warren.get_caught("Hazel", :tod)
+  _ = warren.send("Hazel", "stall")
+  expect warren.wait("Hazel", 44) == ""
+  Random.below.answer_next(roll)
+  expect warren.wait("Hazel", 1).contains(landing)
+  expect warren.wait("Hazel", seconds - 1) == ""
+  expect warren.wait("Hazel", 1).ends_with(release)
 }
 
 type Player = hazel | fiver | clover
@@ -1013,4 +1074,35 @@ test "the onlooker agrees with an hour of rumours, some believed and some seen t
   }
 
   expect 10 <= exposed.size <= game.onlooker.rumours - 10
+}
+
+test "the onlooker agrees with an hour of stalling, in which some captures last the whole minute" {
+  var game = Watched.new(is_old: each(false, true)), rng = random.new(each(1, 2, 3))
+  var full_minutes = Set<(Text, Int)>()
+  end = game.warren.now + 3600
+  while game.warren.now < end {
+    player = Player.all[rng.below(3)]
+    Secret { home, dread } = copy game.warren.rabbits[player.name].secret
+    game.take_step(match rng.below(60) {
+      0 => :rejoin(player)
+      1 => :play(player, :dig)
+      2..=3 => :play(player, :spy)
+      4..=6 => :play(player, :whisper(:beg, home))
+      7..=22 => :get_caught(player, Fox.all[rng.below(4)])
+      23..=42 => :play(player, :stall)
+      43..=46 => :play(player, :plead(plea.Plea { beg: home }))
+      47..=48 => :play(player, :plead(plea.Plea { beg: dread }))
+      49..=53 => :play(player, :react(:howl))
+      54 => :play(player, :react(:taunt))
+      else => :pass(7)
+    })
+
+    for name, followed in game.onlooker.players {
+      if followed.capture is some(capture) and capture.stage_ends == capture.at + 60 {
+        full_minutes.add((name, capture.at))
+      }
+    }
+  }
+
+  expect full_minutes.size >= 10
 }

@@ -1,7 +1,7 @@
 #!/usr/bin/env python3
 """Fills the built server with players who get caught as often as they can, for longer than the
 foxes remember, while one more floods it with commands and reads nothing. Then they fill the foxes'
-memories with rumours, and all get caught again."""
+memories with rumours, and all get caught again, and stall."""
 import asyncio, os, random, re, socket, string, subprocess, time
 
 PORT = int(os.environ["PORT"])
@@ -47,6 +47,8 @@ class Player:
             trick = random.choice(["beg", "boast", "shrug"])
             await self.ask(f"whisper {trick} {self.home}", "hear your rumour")
         await self.ask(f"raid {random.choice(FOXES)} 10", "SNAP")
+        await self.ask("stall", "You now have")
+        await self.ask("stall", "stalled already")
         thrown = await self.ask("hush", "flings you")
         assert "I know what makes you howl" in thrown and self.home in thrown, thrown
         await self.ask("bolt", "bring home 10 carrots")
