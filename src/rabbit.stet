@@ -59,6 +59,15 @@ pub spec fn is_fair(before: Rabbit, after: Rabbit) -> Bool {
     and (after.secret == before.secret or after.secret.is_all_new(before.secret))
 }
 
+// Each capture begins with its stall unused, and only a new capture gives one back.
+pub spec fn keeps_count_of_stalls(before: Rabbit, after: Rabbit) -> Bool {
+  if before.caught_at() is none and after.caught_at() is not none {
+    not after.has_stalled
+  } else {
+    after.has_stalled == before.has_stalled
+  }
+}
+
 pub fn Rabbit.new(name: Str, secret: Secret) -> Rabbit { Rabbit { name, secret } }
 
 pub fn Rabbit.is_free(self) -> Bool { @doing is :nothing }
@@ -145,6 +154,13 @@ pub fn Rabbit.lose_turns(edit self, turns: Int, now: Int) {
   proved require now <= @until
   proved require (@doing is :held(_, _) and turns <= 2)
     or (@doing is :landed_home(_, _, _) and turns == 1)
+
+  // A turn is 10 seconds, unless the rabbit has stalled and its minute ends sooner.
+  claim @until == now + 10 * turns
+    or (@has_stalled
+      and @caught_at() is some(at)
+      and @until == at + 60
+      and @until < now + 10 * turns)
 
   caught_at = @caught_at() else panic("the rabbit is a captive")
   @doing = :recovering(caught_at)

@@ -6,7 +6,7 @@ import ./ground { Ground }
 import ./mind { Roll, roll_sides }
 import ./news { Post }
 import ./plea { Plea, Trick }
-import ./rabbit { Haul, Rabbit, Raid, is_fair, max_haul }
+import ./rabbit { Haul, Rabbit, Raid, is_fair, keeps_count_of_stalls, max_haul }
 import ./secret
 import ./skulk { Skulk, Throw }
 
@@ -46,6 +46,20 @@ pub fn dig(edit rabbit: Rabbit, edit post: Post, homes: [Ground], now: Int) {
   if not rabbit.is_free() { return refuse(rabbit, edit post, now) }
   rabbit.start_digging(secret.deal(homes, leaving: rabbit.secret), now)
   post.tell(rabbit.name, :began_digging(rabbit.until - now))
+}
+
+// A rabbit that was held, and hadn't stalled, has 15 more seconds and has paid nothing for them.
+// Any other is left alone.
+pub spec fn has_played_for_time(before: Rabbit, after: Rabbit) -> Bool {
+  if before.doing is :held(_, _) and not before.has_stalled {
+    after.has_stalled
+      and after.until == before.until + 15
+      and after.doing == before.doing
+      and after.carrots == before.carrots
+      and after.secret == before.secret
+  } else {
+    identical(after, before)
+  }
 }
 
 pub fn stall(edit rabbit: Rabbit, edit post: Post, now: Int) {
@@ -138,6 +152,7 @@ pub fn plead(edit rabbit: Rabbit, edit skulk: Skulk, edit post: Post, plea: Plea
   // He can't roll again until he likes the answer, or pick dice that suit him.
   claim before Random.below(sides) { sides == roll_sides and Random.below never called }
   claim has_pleaded(old rabbit, rabbit, old skulk, skulk, plea, now)
+  claim rabbit.has_stalled == old rabbit.has_stalled
   claim skulk.has_only_watched(old skulk, now)
   claim is_fair(old rabbit, rabbit) and rabbit.name == old rabbit.name
   claim identical(rabbit, old rabbit) or rabbit.is_free() or now < rabbit.until
@@ -189,6 +204,7 @@ fn land(
 ) {
   proved require now <= rabbit.until and rabbit.doing is :held(_, _)
   claim has_landed(old rabbit, rabbit, old skulk, skulk, throw, now)
+  claim now < rabbit.until
 
   if throw.ground == rabbit.secret.home {
     rabbit.land_home(throw, now)
@@ -213,9 +229,13 @@ pub fn react(
   reaction: Reaction,
   now: Int,
 ) {
-  proved require rabbit.is_free() or now <= rabbit.until
+  // Once its time is up it can only bolt, so a howl always leaves some of the minute to lie low in.
+  proved require rabbit.is_free()
+    or now < rabbit.until
+    or (now == rabbit.until and reaction == :bolt)
   proved require skulk.is_up_to_date(now)
   claim has_reacted(old rabbit, rabbit, old skulk, skulk, reaction, now)
+  claim rabbit.has_stalled == old rabbit.has_stalled
   claim skulk.has_only_watched(old skulk, now)
   claim before Post.announce(_, told) {
     reaction == :taunt
@@ -262,6 +282,7 @@ pub fn pass_time(edit rabbit: Rabbit, edit skulk: Skulk, edit post: Post, talk: 
   claim skulk.has_only_watched(old skulk, now)
   claim skulk.spoiled()?.trick == (old skulk).spoiled()?.trick
   claim before Post.tell(_, to, _) { to == old rabbit.name }
+  claim keeps_count_of_stalls(old rabbit, rabbit)
   claim if (old rabbit).caught_at() is none and rabbit.caught_at() is some(at) {
     at == now and rabbit.doing is :held(_, _)
   }

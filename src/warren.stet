@@ -8,7 +8,7 @@ import ./ground { Ground }
 import ./mind
 import ./news { Post, Score, View }
 import ./plea { Manner }
-import ./rabbit { Rabbit, is_fair }
+import ./rabbit { Rabbit, is_fair, keeps_count_of_stalls }
 import ./secret
 import ./skulk { Rumour, Skulk }
 import ./turn
@@ -111,6 +111,13 @@ pub fn Warren.play(edit self, edit post: Post, name: Str, move: Move) {
     identical(@rabbits[name], before)
   }
 
+  // Only a stall uses up a captive's stall, and no move gives it back.
+  claim if move is :stall {
+    turn.has_played_for_time(before, @rabbits[name])
+  } else {
+    keeps_count_of_stalls(before, @rabbits[name])
+  }
+
   match move {
     :look => post.tell(name, :looked(View {
       rabbit: @rabbits[name],
@@ -185,6 +192,11 @@ pub fn Warren.tick(edit self, edit post: Post) {
   // Nothing happens to a rabbit before its time is up.
   claim every name, before in old @rabbits {
     if before.is_free() or @now < before.until { identical(@rabbits.get(name), some(before)) }
+  }
+
+  // A rabbit that has just been caught may stall, and waiting gives no captive a second stall.
+  claim every name, before in old @rabbits {
+    @rabbits.get(name) is some(after) and keeps_count_of_stalls(before, after)
   }
 
   meeting = gossip.next_meeting(@now)
