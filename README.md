@@ -31,6 +31,7 @@ thistles. Whoever has brought home the most carrots leads.
 | | `dig` | spend a turn moving to a new secret home, with a new dread |
 | caught | `beg bog boast gorse shrug scree` | plead, with any of the three tricks, each on one ground |
 | | `hush` | say nothing |
+| | `stall` | get 15 more seconds to plead, once in each capture |
 | thrown home | `bolt` | keep your haul, and let the fox see that he's been had |
 | | `howl` | give up your haul and a turn, so that he trusts the plea and throws you there again |
 | | `taunt` | double your haul, and spoil that trick for the whole warren for five minutes, if none is spoiled |
@@ -38,6 +39,11 @@ thistles. Whoever has brought home the most carrots leads.
 
 Any other ground costs you the haul and a turn, and the one that you dread costs two turns. A fox
 remembers where you bolted and where you howled, so outrun the gossip, or dig.
+
+You have 30 seconds to plead, and `stall` makes that 45, however early or late you type it. It works
+after a surrender too. It's free, makes no story, and nobody else is told. The fox goes by what he
+knows as he throws, including whatever he has heard or forgotten meanwhile. You're always back in play
+within 60 seconds of a capture, so after a long stall your lost turns may be cut short.
 
 One trick is spoiled at a time. Until it's forgotten every taunt is refused, even one about that same
 trick. A refusal costs nothing, and you may still react in what's left of your 15 seconds.
@@ -65,7 +71,7 @@ The fox's choice:
 - Where a rabbit lands depends only on what its captor remembers, its name, its plea and one roll of
   the dice. Its secret has no part in the choice.
 - That plea is what was read from the latest line on its player's own connection, or silence once it
-  has had 30 seconds. Turning the words into a plea is only tested.
+  has had 30 seconds, or 45 after a stall. Turning the words into a plea is only tested.
 - Of all six grounds, the fox picks one that he rates as the most miserable, by the formula in
   NOTES.md. That tied grounds are equally likely is tested, for every possible tie.
 - A trick that he knows is spoiled makes no difference to where the rabbit lands, even in a tie, and
@@ -97,10 +103,18 @@ The rumours:
 - Once he has seen through a rumour he never believes it again, and throws every rabbit just where he
   would if he'd never heard it, even in a tie.
 
+Stalling:
+- In every capture, a rabbit that hasn't been thrown may stall once, which adds just 15 seconds and
+  costs no carrots. A second stall, or one at any other time, changes no rabbit and no fox.
+- A stall changes no fox and no other rabbit, and only its own rabbit is told. The fox then chooses
+  from his stories and the plea just as he would have without it. What the rabbit is told, including
+  the seconds that it has left, is only tested.
+- A lost turn is cut short only after a stall, and only to end the capture at 60 seconds.
+
 The rabbits:
-- No rabbit is a captive for 60 seconds of the game's clock, and its count never starts again before
-  it's free. No move changes that clock, and a free rabbit may always raid, dig or spy. That the
-  clock keeps up with the real one is only tested.
+- A captive is free again within 60 seconds of the game's clock, even if it stalls, and its count
+  never starts again before then. No move changes that clock, and a free rabbit may always raid, dig
+  or spy. That the clock keeps up with the real one is only tested.
 - A rabbit never loses the carrots that it has brought home, unless it leaves. One rabbit's joining,
   moving or leaving changes no other rabbit.
 - The roll that ends a raid has the odds in NOTES.md, if the dice are fair. That a raid ends with
@@ -117,15 +131,17 @@ Apart from whose line and move it is, these proofs stop at the game's rules in s
 Putting the news into words and getting it to the right connection are only tested.
 
 ### Only tested
-- Random games, and twelve long ones, are followed by a plain model that sees only the players' news.
-  It checks each fox's stories and choices, the rota, the length of each stage of a capture, the
-  rewards, the offer and refusal of taunts, what comes of each whisper, and all that a spy hears.
+- Random games, and eighteen long ones, are followed by a plain model that sees only the players'
+  news. It checks each fox's stories and choices, the rota, the length of each stage of a capture,
+  the rewards, the offer and refusal of taunts, what comes of each whisper and each stall, and all
+  that a spy hears.
 - Half of those games begin a year into the clock, after a million incidents, with a million carrots
   for each rabbit. So do examples of a getaway, of each way that a silent captive can land, and of a
   story's spreading and being forgotten.
-- test/captives.py holds four captures to 60 real seconds, in a full server where 150 clients flood
-  it and 46 stop reading, and which is frozen for 22 seconds. test/crowd.py plays a full warren,
-  and then has it whisper about 3,000 rumours.
+- test/captives.py holds four captures with no stall to 60 real seconds, in a full server where 150
+  clients flood it and 46 stop reading, and which is frozen for 22 seconds. A stalled capture that
+  takes its whole minute is timed on a simulated clock. test/crowd.py plays a full warren, has it
+  whisper about 3,000 rumours, and then has every rabbit stall.
 - Every command is tried with generated punctuation around its words.
 - Examples cover the commands, the wording, a connection's limits, and that a bystander is sent none
   of another player's news.
