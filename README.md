@@ -67,29 +67,36 @@ be followed by `carrot` or `carrots`.
 ## How far it's checked
 
 ### Proved
+The rules below are proved. These parts of the game, which many of them rely on, are only tested:
+- Understanding what you type, wording the reply, and sending it to the right player.
+- The carrots that a bolt or a taunt pays, the time that a limp or a howl should cost, and the 15
+  seconds to react. That goes for a capture with a stall too.
+
 The fox's choice:
 - Where a rabbit lands depends only on what its captor remembers, its name, its plea and one roll of
   the dice. Its secret has no part in the choice.
-- That plea is what was read from the latest line on its player's own connection, or silence once it
-  has had 30 seconds, or 45 after a stall. Turning the words into a plea is only tested.
+- The plea comes from the line that the rabbit's own player has just sent. With no plea in 30
+  seconds, or 45 after a stall, the rabbit keeps silent.
 - Of all six grounds, the fox picks one that he rates as the most miserable, by the formula in
   NOTES.md. That tied grounds are equally likely is tested, for every possible tie.
-- A trick that he knows is spoiled makes no difference to where the rabbit lands, even in a tie, and
-  the throw is never put down to it. He goes by the plea's other tricks as they were said.
+- A trick that's spoiled when he chooses makes no difference to where the rabbit lands, even in a
+  tie, or to the story that he tells. He goes by the plea's other tricks as they were said.
 
 The stories:
-- A throw makes exactly one story, with the right fox, rabbit, manner, ground, outcome and time. A
-  throw home makes it when the rabbit reacts or runs out of time, and none if it leaves first.
+- A throw makes exactly one story, with the right fox, rabbit, trick, ground, outcome and time. After
+  a throw home, the story waits until the rabbit reacts or runs out of time. If the rabbit leaves the
+  game first, there's no story.
 - What a fox knows changes only by a throw that he made, a taunt, a meeting or forgetting. Two foxes
   who meet end up with each other's stories and that meeting's rumours, and nothing else. Who meets
   when is only tested.
-- A fox keeps one entry for each incident or rumour, every fox's copy is the same, a retelling
-  changes nothing, and his averages count each entry that he believes once.
+- An incident or a rumour counts once at most with a fox, however often he hears it. Every fox who
+  knows a story knows the same version.
 - Every fox who knows a story keeps it until five minutes after it happened, and then all forget it
   together. Only a taunt spoils a trick, and it does so with all four foxes for those five minutes.
-- At least two tricks are always unspoiled. A rabbit that's at home choosing can taunt just when it
-  used a trick and none is spoiled. A refused taunt changes no rabbit and no fox, and isn't
-  announced. What the refusal says, and whether `taunt` is offered, are only tested.
+- At least two tricks are always unspoiled.
+- A rabbit that's been thrown home can taunt if the fox heeded its trick about that very ground, and
+  no trick is spoiled. Any other taunt is refused, changes no rabbit and no fox, and isn't announced.
+  Whether `taunt` is offered is only tested.
 
 The rumours:
 - A free rabbit may whisper any trick that isn't spoiled, and waits 20 seconds at most. Whispering a
@@ -97,38 +104,36 @@ The rumours:
 - Each rabbit that's still waiting at the meeting starts exactly one rumour, unless its trick is
   spoiled by then. It has the right rabbit, trick, ground and time, and just those two foxes hear it.
   The order of a meeting's rumours, and what a whisperer or a spy is told, are only tested.
-- A fox who knows a rumour believes it just when he knows of no later bolt, taunt or limp by that
+- A fox believes a rumour that he has heard, unless he knows of a later bolt, taunt or limp by that
   rabbit in that ground. No secret has a part in that. While he believes it, it counts as a howl in
   his trust and his ratings. His remark as he throws is only tested.
 - Once he has seen through a rumour he never believes it again, and throws every rabbit just where he
   would if he'd never heard it, even in a tie.
 
 Stalling:
-- In every capture, a rabbit that hasn't been thrown may stall once, which adds just 15 seconds and
-  costs no carrots. A second stall, or one at any other time, changes no rabbit and no fox.
+- In every capture, a rabbit that hasn't been thrown may stall once. That adds exactly 15 seconds to
+  plead, and takes nothing from its carrots or the haul in its paws. A second stall, or one at any
+  other time, changes no rabbit and no fox.
 - A stall changes no fox and no other rabbit, and only its own rabbit is told. The fox then chooses
-  from his stories and the plea just as he would have without it. What the rabbit is told, including
-  the seconds that it has left, is only tested.
+  from his stories and the plea just as he would have without it. The seconds that the rabbit is
+  told it has left are only tested.
 - A lost turn is cut short only after a stall, and only to end the capture at 60 seconds.
 
 The rabbits:
-- A captive is free again within 60 seconds of the game's clock, even if it stalls, and its count
-  never starts again before then. No move changes that clock, and a free rabbit may always raid, dig
-  or spy. That the clock keeps up with the real one is only tested.
+- A captive is free again within 60 seconds of its capture, by the game's clock, even if it stalls.
+  No move changes that clock, and a free rabbit may always raid, dig or spy. That the clock keeps up
+  with the real one is only tested.
 - A rabbit never loses the carrots that it has brought home, unless it leaves. One rabbit's joining,
   moving or leaving changes no other rabbit.
-- The roll that ends a raid has the odds in NOTES.md, if the dice are fair. That a raid ends with
-  that roll is tested, at every haul.
-- With the same dice, the reply to a move, even a refusal, is the same whatever the other rabbits'
-  secrets are. A rabbit's news is addressed to it alone. Only a taunt is announced, and without its
-  ground. That doesn't cover what a player can work out from gossip, or from the homes that it's
-  dealt, which can give away another rabbit's home exactly (see NOTES.md).
+- The roll for being caught has the odds in NOTES.md, if the dice are fair. That every raid is
+  settled by that roll is only tested, at every haul.
+- The reply to your move, even a refusal, doesn't depend on any other rabbit's secret. Your news is
+  addressed to you alone. Only a taunt is announced, and without its ground. But a player can still
+  work out secrets from gossip, or from the homes that it's dealt, which can give away another
+  rabbit's home exactly (see NOTES.md).
 - A rabbit that digs keeps neither its home nor its dread.
 - A home that's dealt is one of the least crowded on offer. Listing who lives where, and moving the
   rabbit into the very home that was dealt, are only tested.
-
-Apart from whose line and move it is, these proofs stop at the game's rules in src/warren.stet.
-Putting the news into words and getting it to the right connection are only tested.
 
 ### Only tested
 - Random games, and eighteen long ones, are followed by a plain model that sees only the players'
