@@ -1,5 +1,43 @@
 # Reviews
 
+## 2027-01-08, at 4541376: no bug found
+This second review looked where the one below didn't, and left out the check of what's called proved.
+
+### What was tried
+All of it was on the built server, over TCP.
+- Half an hour of real time. A silent player who was sent six taunts dozed off at 1,800 seconds, a
+  blank line kept a place, and a command left half typed for 29 minutes still worked.
+- Two rules in one second: a stall that outlasts a spoiled trick or a rumour, a plea, a taunt and a
+  whisper just before and just as a trick is forgotten, and a stall as the time runs out.
+- The dice: 12,000 raids over every haul, 2,400 throws of silent captives, the first deal of 300
+  fresh servers, and 60 digs with one ground empty. All were as NOTES.md says.
+- The clock at seven speeds from 1 to 100, under a flood from 199 clients, and in a frozen server.
+- 100,000 players who each surrendered under a new name and dropped, which left it at 3 MB. Then 199
+  captives who ran out of time together, after 9,751 surrenders. The slowest `look` took 0.14 s.
+- Names that resemble HTTP, a half-closed connection, a client that read 3,000 replies late,
+  half-typed lines in a full warren, bad options, IPv6, a port in use, signals and few file descriptors.
+
+The limit on an Internet address still hasn't been tried, since every client was local.
+
+### For the owner to decide
+These add to the six below. The worst is first.
+1. **One player can stop every trick from working, without a taunt.** Six throwaway rabbits
+   surrendered together, two each to Reynard, Vesper and Rufus. Each used its captor's hunch on its
+   own home, bolted and quit. From the first meetings on, all four foxes trusted every trick less
+   than silence, at 45 or less against 50. Of 60 newcomers who then raided and used a trick on their
+   homes, none landed there. It took 5 seconds and no carrots, `look` showed nothing spoiled, and
+   the stories last five minutes. Whispering first still got a rabbit home. That's by the formula,
+   and rule 8 holds, but it's much the harm that "one spoiled trick at a time" was meant to end.
+2. **After the server is held up, a new raid can be lost at once.** It was frozen for 40 seconds, and
+   Hazel typed `raid manor 10` in the last of them. In one burst, Hazel set out, was caught, was told
+   "You have 30s", was thrown, and dropped 10 carrots. NOTES.md says that the lost time counts, but
+   here 39 seconds of it came before the raid was typed.
+3. **A stalled capture has no slack in its minute.** While 199 clients flooded the server with `who`,
+   one lasted 60.04 real seconds. Rule 4 holds by the game's clock.
+4. **A half-typed name doesn't hold a place.** In a full warren, a client that had sent `Haz` and no
+   newline lost its place to a newcomer 6 seconds later. NOTES.md warns only one that "has sent
+   nothing yet". This is the server library's way of making room, and the client had no rabbit yet.
+
 ## 2027-01-08, at c0c85d7: no bug found
 
 ### What was tried
