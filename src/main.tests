@@ -6,6 +6,11 @@ fn with_server(scenario: fn()) {
   scenarios.run(main, settings: ["--listen", "127.0.0.1:8090"], scenario)
 }
 
+// How long the server has been running.
+fn elapsed() -> Duration { Duration.from_ms(checkpoint().since) }
+
+fn wait_until(time: Duration) { wait(time - elapsed()) }
+
 // Sends a line on the named connection, which stays open, and returns what has arrived.
 fn send(connection: Str, line: Str) -> Text {
   write_bytes(connection, "{line}\n", 1s).bytes().utf8_lossy()
@@ -344,10 +349,9 @@ test "a name is free again however its player leaves" with scenarios {
   with_server(() => {
     _ = send("a", "Hazel")
     expect send("b", "HAZEL").ends_with("Somebody here has that name. Try another.\n")
-    match each("quit", "drop", "long line", "silence") {
+    match each("quit", "drop", "silence") {
       "quit" => expect write_bytes("a", "quit\n", 1s).is_closed()
       "drop" => close("a")
-      "long line" => expect send("a", "x".repeat(300)) == "That line was too long.\n"
       else => wait(31m)
     }
 
@@ -355,12 +359,51 @@ test "a name is free again however its player leaves" with scenarios {
   })
 }
 
-test "a line may have 256 bytes, and no more" with scenarios {
+const too_long = "That line was too long.\n"
+
+test "a line may have 256 bytes, and a longer one costs neither the name nor the carrots"
+    with scenarios {
+  with_server(() => {
+    ending = each("", "\r")
+    _ = receive("a")
+    expect send("a", "x".repeat(300) + ending) == too_long
+    home = join("a", "Hazel")
+    _ = send_and_wait("a", "raid manor 10", 5s)
+    _ = send("a", "beg {home}\nbolt")
+    expect send("a", "who".pad_end(256) + ending) == "Hazel            10 carrots\n"
+    expect send("a", "who".pad_end(257) + ending) == too_long
+    expect send("a", "look").starts_with("You're free to roam. You have 10 carrots.")
+    expect send("b", "Hazel").contains("has that name")
+  })
+}
+
+test "neither end of a long line is played" with scenarios {
+  with_server(() => {
+    home = join("a", "Hazel")
+    wait_until(1s)
+    _ = send("a", "raid manor 10")
+    wait_until(10s)
+    expect receive("a").starts_with("SNAP!")
+    expect send("a", "beg scree".pad_end(200_000) + "quit") == too_long
+    wait_until(15s)
+    expect send("a", "look").starts_with("Reynard is waiting for you to beg, boast or shrug (21s).")
+    expect send("a", "beg {home}\nbolt").contains("You bring home 10 carrots")
+  })
+}
+
+test "news arrives while a long line is unfinished" with scenarios {
   with_server(() => {
     _ = join("a", "Hazel")
-    ending = each("", "\r")
-    expect send("a", "who".pad_end(256) + ending) == "Hazel            0 carrots\n"
-    expect send("a", "who".pad_end(257) + ending) == "That line was too long.\n"
+    wait_until(1s)
+    _ = send("a", "raid manor 10")
+    wait_until(10s)
+    expect write_bytes("a", "x".repeat(300), 1s).contains("SNAP!")
+    expect write_bytes("a", "", 30s).contains("flings you")
+    expect elapsed().seconds() == 36
+    wait_until(70s)
+    expect not receive("a").contains("too long")
+    expect send("a", "quit") == too_long
+    expect send("a", "look").starts_with("You're free to roam.")
   })
 }
 
