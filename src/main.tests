@@ -407,6 +407,67 @@ test "news arrives while a long line is unfinished" with scenarios {
   })
 }
 
+type Word = who | help | dig | quit
+type LineByte = u8 where it != '\n'
+
+// The client makes a `pause` between two pieces of one line.
+type Piece = word(Word) | run(LineByte, count: u8) | spaces(u16) | pad_to_limit | cr | pause
+
+// Sends a line in pieces. Returns it without its ending, and all that has arrived meanwhile.
+fn send_pieces(connection: Str, pieces: [Piece]) -> (List<u8>, Text) {
+  var line = List<u8>(), sent = 0, replies = ""
+  for piece in pieces {
+    match piece {
+      :word(word) => line.extend(word.name)
+      :run(byte, count) => line.grow_by(count, byte)
+      :spaces(count) => line.grow_by(count, ' ')
+      :pad_to_limit => line.grow_to(max(line.size, 256), ' ')
+      :cr => line.push('\r')
+      :pause => {
+        replies += write_bytes(connection, line[sent..], 100ms).bytes().utf8_lossy()
+        sent = line.size
+      }
+    }
+  }
+
+  replies += write_bytes(connection, concat([line[sent..], "\n"]), 1s).bytes().utf8_lossy()
+  (copy (line.strip_suffix("\r") else line), replies)
+}
+
+test "whatever a line holds and however it arrives, only quit takes a rabbit out of the game" (
+  lines: [[Piece; 6]; 2],
+) with scenarios {
+  with_server(() => {
+    home = join("a", "Hazel")
+    _ = send_and_wait("a", "raid manor 10", 5s)
+    _ = send("a", "beg {home}\nbolt")
+    for pieces in lines {
+      (line, replies) = send_pieces("a", pieces)
+      if line.size > 256 {
+        expect replies == too_long
+      } else if replies == "You slip away under the hedge.\n" {
+        expect line.contains("quit")
+        return
+      } else {
+        expect replies != "" and not replies.contains(too_long)
+      }
+
+      expect send("a", "who") == "Hazel            10 carrots\n"
+    }
+  })
+}
+
+test "whatever a long line holds and however it arrives, a name can still follow it" (
+  pieces: [Piece; 6],
+) with scenarios {
+  with_server(() => {
+    _ = receive("a")
+    (_, replies) = send_pieces("a", pieces[..] + [:pad_to_limit, :word(:quit)])
+    expect replies == too_long
+    expect send("a", "Hazel").starts_with("Welcome, Hazel.")
+  })
+}
+
 test "a player may be silent for a minute at the name prompt, and for 30 in play" with scenarios {
   with_server(() => {
     (line, limit) = each(("help", 1m), ("Hazel", 30m))
