@@ -27,6 +27,7 @@ turns served in full, rule 4 would have to allow 70.
     would if I hadn't stalled.
 15. My stall changes nothing for any other rabbit at the moment when I type it, and no other player
     is told of it.
+16. No line that I send, except `quit`, takes my rabbit out of the game.
 
 ## Other rules that a player would notice
 - A rabbit gets a ground that nobody lives in whenever there is one. Once all six are taken, homes
@@ -94,6 +95,10 @@ turns served in full, rule 4 would have to allow 70.
 - Foxes know a rabbit by its name, so whoever takes a name also takes its reputation, and can expose
   the rumours about it. A rabbit that leaves before the fox sees what it does leaves no story.
 - A name is 1 to 16 letters in any case, and can't be a fox's, `help` or `quit`.
-- A connection is closed after a line of over 256 bytes, a minute's silence at the name prompt, 30
-  minutes' silence in play, or falling far behind in reading. When the warren is full, one that has
-  sent nothing yet can lose its place to a newcomer after 5 seconds, or sooner in a rush.
+- A line that's too long gets its one refusal when its ending arrives. Whatever is typed before that
+  ending is part of it, even `quit`.
+- A connection is closed after a minute's silence at the name prompt, 30 minutes' silence in play, or
+  falling far behind in reading. When the warren is full, one that has sent nothing yet can lose its
+  place to a newcomer after 5 seconds, or sooner in a rush.
+- A connection whose first bytes are a browser's (HTTP, TLS or STUN) is closed, however long its first
+  line is, so that a web page can't play through its visitor's machine.

@@ -64,6 +64,9 @@ In a command, a comma, full stop, semicolon or exclamation mark counts as a spac
 the briars!` is `beg briars`. A line with one directly before a digit is refused. A raid's number may
 be followed by `carrot` or `carrots`.
 
+A line of over 256 bytes, not counting its ending, is refused whole, at the name prompt too. It costs
+nothing, and your news still arrives while it's unfinished.
+
 ## How far it's checked
 
 ### Proved
@@ -148,6 +151,9 @@ The rabbits:
   takes its whole minute is timed on a simulated clock. test/crowd.py plays a full warren, has it
   whisper about 3,000 rumours, and then has every rabbit stall.
 - Every command is tried with generated punctuation around its words.
+- Generated lines, of any bytes and in any pieces, check that only `quit` takes a rabbit out of the
+  game, and that a long line gets one refusal and isn't played. test/long_line.py sends lines of up to
+  100 MB, and checks that the server's memory doesn't grow with them.
 - Examples cover the commands, the wording, a connection's limits, and that a bystander is sent none
   of another player's news.
 

@@ -479,6 +479,43 @@ test "a player may be silent for a minute at the name prompt, and for 30 in play
   })
 }
 
+test "a player who never finishes a long line dozes off after the usual silence" with scenarios {
+  with_server(() => {
+    (line, limit) = each(("help", 1m), ("Hazel", 30m))
+    _ = send("a", line)
+    _ = write_bytes("a", "x".repeat(300), 0s)
+    wait(limit - 3s)
+    expect receive("a") == ""
+    wait(3s)
+    expect receive("a") == "You've been quiet for so long that you've dozed off.\n"
+  })
+}
+
+test "a player keeps its place in a full warren, however slowly it sends a long line"
+    with scenarios {
+  with_server(() => {
+    _ = join("a", "Hazel")
+    for i in 1..200 {
+      _ = join("client-{i}", "bun{Char(u8(97 + i / 26))}{Char(u8(97 + i % 26))}")
+    }
+
+    for piece in ["x", "x".repeat(300), "x"] {
+      _ = write_bytes("a", piece, 1s)
+      wait(2m)
+      expect receive("latecomer") == "The warren is full. Try again later.\n"
+    }
+
+    expect send("a", "") == too_long
+  })
+}
+
+test "a browser can't get its lines played by opening with a long URL" with scenarios {
+  with_server(() => {
+    _ = write_bytes("a", "POST /" + "x".repeat(each(300, 100_000)), 1s)
+    expect write_bytes("a", " HTTP/1.1\r\n\r\nHazel\n", 1s).is_closed()
+  })
+}
+
 test "news doesn't wait for a line that's half typed, or spoil it" with scenarios {
   with_server(() => {
     home = join("a", "Hazel")

@@ -45,6 +45,7 @@ pub const help = """
   """
 
 pub const name_taken = "Somebody here has that name. Try another."
+pub const too_long = "That line was too long."
 pub const farewell = "You slip away under the hedge."
 
 pub fn bad_name() -> Text {

@@ -28,8 +28,13 @@ pub fn handle_connection(edit connection: listener.Connection) {
 fn ask_name(edit connection: listener.Connection) -> Seat? {
   loop {
     connection.mark_idle()
-    line = connection.read_line(max_line_size).utf8_lossy()
-    match command.parse_name(line) {
+    line = connection.read_line(max_line_size) catch :too_long {
+      connection.skip_line()
+      say(edit connection, prose.too_long)
+      continue
+    }
+
+    match command.parse_name(line.utf8_lossy()) {
       none => say(edit connection, prose.bad_name())
       some(name) if name == "Help" => say(edit connection, "{prose.help}\n\n{prose.greeting}")
       some(name) if name == "Quit" => {
@@ -56,14 +61,30 @@ fn play(edit connection: listener.Connection, seat: Seat) {
     last listener.Connection.read_line_or returned some(line) and text == line.utf8_lossy()
   }
 
+  // A line that's too long is dropped as it arrives, since `skip_line` would hold up the news.
+  var is_too_long = false
   loop {
     mail = seat.take_mail()
     connection.send(mail.text)
     if mail.has_overflowed { return say(edit connection, "You fell too far behind.") }
 
     connection.mark_idle()
-    line = connection.read_line_or(max_line_size, seat.mail_signal(), () => seat.has_mail())
-      else continue
+    input = connection.read_line_or(
+      max_line_size,
+      seat.mail_signal(),
+      () => seat.has_mail(),
+    ) catch :too_long {
+      connection.skip(connection.buffered().find_or_end('\n'))
+      is_too_long = true
+      continue
+    }
+
+    line = input else continue
+    if is_too_long {
+      say(edit connection, prose.too_long)
+      is_too_long = false
+      continue
+    }
 
     // People mistype, so a line that isn't a command doesn't end the connection.
     typed = command.parse(line.utf8_lossy()) catch mistake {
@@ -86,8 +107,7 @@ pub fn send_goodbye(socket: net.Conn, reason: listener.EndReason) {
     :full => "The warren is full. Try again later.\n"
     :draining => "The warren is closing for now.\n"
     :idle => "You've been quiet for so long that you've dozed off.\n"
-    :too_long => "That line was too long.\n"
-    :stopped(_) | :closed | :aborted => return
+    :too_long | :stopped(_) | :closed | :aborted => return
   }
 
   _ = Net.write(socket, goodbye)
