@@ -11,6 +11,13 @@ fn elapsed() -> Duration { Duration.from_ms(checkpoint().since) }
 
 fn wait_until(time: Duration) { wait(time - elapsed()) }
 
+// Freezes the server between those two times. Returns a second before it wakes.
+fn hold_up(from: Duration, to: Duration) {
+  wait_until(from)
+  scenarios.main_host().pause(to - from)
+  wait_until(to - 1s)
+}
+
 // Sends a line on the named connection, which stays open, and returns what has arrived.
 fn send(connection: Str, line: Str) -> Text {
   write_bytes(connection, "{line}\n", 1s).bytes().utf8_lossy()
@@ -523,6 +530,64 @@ test "news doesn't wait for a line that's half typed, or spoil it" with scenario
     wait(5s)
     expect receive("a").starts_with("SNAP!")
     expect send("a", home).contains("Home sweet home!")
+  })
+}
+
+// Sends a line while the server is held up, and returns what arrives as it wakes.
+fn send_while_held_up(connection: Str, line: Str) -> Text {
+  write_bytes(connection, "{line}\n", 2s).bytes().utf8_lossy()
+}
+
+// Waits for the next news, and returns the second in which it came as well.
+fn next_news(connection: Str) -> (Int, Text) {
+  news = write_bytes(connection, "", 1m).bytes().utf8_lossy()
+  (elapsed().seconds(), news)
+}
+
+test "a raid that's typed while the server is held up has all of its time" with scenarios {
+  with_server(() => {
+    home = join("a", "Hazel")
+    hold_up(2s, 42s)
+    expect send_while_held_up("a", "raid manor 10")
+      == "You creep into the manor garden for 10 carrots...\n"
+    expect next_news("a") is (47, news) and news.contains("You have 30s")
+    wait_until(70s)
+    expect send("a", "beg {home}\nbolt").contains("You bring home 10 carrots")
+  })
+}
+
+test "rabbits who dig, spy and whisper at once, while the server is held up, begin when it wakes"
+    with scenarios {
+  with_server(() => {
+    moves = [("Hazel", "dig"), ("Fiver", "spy"), ("Holly", "whisper beg bog")]
+    for (name, _) in moves { _ = join(name, name) }
+    hold_up(2s, 27s)
+    replies = tasks.map(moves, ((name, line)) => send_while_held_up(name, line))
+    expect replies[0].ends_with("where no fox will look (10s).\n")
+    expect replies[1..].all(reply => reply.ends_with("wait for Vesper and Rufus (13s).\n"))
+    expect next_news("Hazel") is (37, dug) and dug.starts_with("The new burrow is ready.")
+    expect next_news("Fiver") is (40, heard)
+      and heard.lines()[..2] == [
+        "Vesper and Rufus meet, and swap 1 new story.",
+        "  \"They say that Holly begged to be spared the bog, and howled there.\"",
+      ]
+  })
+}
+
+test "a capture that ran out while the server was held up doesn't stop the next raid"
+    with scenarios {
+  with_server(() => {
+    _ = join("a", "Hazel")
+    wait_until(1s)
+    _ = send("a", "raid manor 10")
+    expect next_news("a") is (6, caught) and caught.starts_with("SNAP! Reynard")
+    hold_up(10s, 80s)
+    told = send_while_held_up("a", "raid abbey 10").lines().map(line => Text(line))
+    expect told[0].contains("says Reynard, and flings you")
+    expect told.last_items(2) is [ending, set_out]
+      and (ending.starts_with("You bolt") or ending.ends_with("You're back in play."))
+      and set_out == "You creep into the abbey garden for 10 carrots..."
+    expect next_news("a") is (85, news) and news.starts_with("SNAP! Vesper")
   })
 }
 
