@@ -591,6 +591,55 @@ test "a capture that ran out while the server was held up doesn't stop the next 
   })
 }
 
+table Errand | line: Str         | beginning: Str   | ending: Str {
+  raid       | "raid manor 10"   | "You creep into" | "SNAP!"
+  surrender  | "surrender tod"   | "You stroll"     | "SNAP!"
+  dig        | "dig"             | "You set off"    | "The new burrow is ready."
+  spy        | "spy"             | "You hide among" | "How much real fear"
+  whisper    | "whisper beg bog" | "You hide at"    | "hear your rumour"
+}
+
+// When the errand should end, in seconds since the server started.
+fn Errand.end(self, begun_at: Int) -> Int {
+  match self {
+    :raid | :surrender => begun_at + 5
+    :dig => begun_at + 10
+    :spy | :whisper => begun_at - begun_at % 20 + 20
+  }
+}
+
+type Wait = Errand where it is :dig | :spy | :whisper  // which leaves the rabbit free
+type Seconds = Int where 2 <= it <= 130
+
+// The earlier errand begins a second before the server is held up, and so loses that time.
+test "however long the server is held up, what's typed meanwhile has its whole time from the waking" (
+  earlier: Wait?,
+  errand: Errand,
+  from: Seconds,
+  length: Seconds,
+) with scenarios {
+  with_server(() => {
+    _ = join("a", "Hazel")
+    var free_at = 0
+    if earlier is some(begun) {
+      wait_until(1s * (from - 1))
+      _ = send("a", begun.line)
+      free_at = begun.end(from - 1)
+    }
+
+    woken_at = from + length
+    hold_up(1s * from, 1s * woken_at)
+    reply = send_while_held_up("a", errand.line).lines().last() else panic("no reply")
+    if woken_at < free_at {
+      expect reply.starts_with("Not now.") and reply.ends_with("({free_at - woken_at}s).")
+    } else {
+      expect reply.starts_with(errand.beginning)
+      (second, news) = next_news("a")
+      expect second == errand.end(woken_at) and news.contains(errand.ending)
+    }
+  })
+}
+
 test "at five times the speed, a captive has six seconds to plead" with scenarios {
   scenarios.run(main, settings: ["--listen", "127.0.0.1:8090", "--speed", "5"], () => {
     _ = send("a", "Hazel\nsurrender tod")
