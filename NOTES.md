@@ -28,6 +28,8 @@ turns served in full, rule 4 would have to allow 70.
 15. My stall changes nothing for any other rabbit at the moment when I type it, and no other player
     is told of it.
 16. No line that I send, except `quit`, takes my rabbit out of the game.
+17. Time that passed before I typed a raid, surrender, dig, spy or whisper never counts against it,
+    by the game's clock.
 
 ## Other rules that a player would notice
 - A rabbit gets a ground that nobody lives in whenever there is one. Once all six are taken, homes
@@ -37,8 +39,9 @@ turns served in full, rule 4 would have to allow 70.
 - Nothing is saved. The game goes on as players come and go, but ends with its server, and a rabbit
   leaves with its carrots when its player does.
 - A turn is 10 seconds, and a raid or a surrender takes 5. A wait can be up to a second short, since
-  the clock moves in whole seconds. If the server is held up, the lost time still counts, so a
-  captive can miss its chance to plead or react.
+  the clock moves in whole seconds.
+- A plea, a stall, a reaction or a `look` is played as soon as it's read, even if the clock has yet to
+  catch up after the server was held up.
 - A raid is for 5 carrots unless you say otherwise. Its chance of capture is 50%, plus 5% a carrot.
 - A captive that hasn't pleaded in 30 seconds, or 45 if it has stalled, keeps silent. One that's
   thrown home bolts after 15, whether or not it stalled.

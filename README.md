@@ -67,6 +67,11 @@ be followed by `carrot` or `carrots`.
 A line of over 256 bytes, not counting its ending, is refused whole, at the name prompt too. It costs
 nothing, and your news still arrives while it's unfinished.
 
+If the server is held up, the game then catches up with the time that it lost. A raid, surrender, dig,
+spy or whisper that you typed meanwhile begins after that, and has all of its time. Whether you're free,
+and which meeting is next, go by that moment. But the lost time counts against a capture or a wait that
+had already begun, so a captive can miss its chance to plead, stall or react.
+
 ## How far it's checked
 
 ### Proved
@@ -154,6 +159,8 @@ The rabbits:
 - Generated lines, of any bytes and in any pieces, check that only `quit` takes a rabbit out of the
   game, and that a long line gets one refusal and isn't played. test/long_line.py sends lines of up to
   100 MB, and checks that the server's memory doesn't grow with them.
+- Generated hold-ups check that a raid, surrender, dig, spy or whisper begins after the lost time.
+  test/held_up.py freezes a full, flooded server while 190 players type a raid.
 - Examples cover the commands, the wording, a connection's limits, and that a bystander is sent none
   of another player's news.
 

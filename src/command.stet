@@ -21,6 +21,14 @@ pub type Move =
   | whisper(Trick, Ground)
   | dig
 
+// Whether a free rabbit that makes this move is then busy for a time.
+pub fn Move.starts_a_wait(self) -> Bool {
+  match self {
+    :raid(_) | :spy | :whisper(_, _) | :dig => true
+    :look | :who | :stall | :plead(_) | :react(_) => false
+  }
+}
+
 pub type Reaction = bolt | howl | taunt
 
 pub type Mistake =

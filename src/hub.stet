@@ -8,6 +8,7 @@ import ./warren { Warren }
 
 const max_outbox_size = 64 << 10
 const mail_arrived = tasks.Notify.new()
+const clock_ticked = tasks.Notify.new()
 
 pub shared port Hub = SharedState<State>
 
@@ -15,6 +16,8 @@ pub shared port Hub = SharedState<State>
 pub type State {
   warren: Frozen<Warren> = Frozen.of(Warren.new()),
   outboxes: Table<Text, Outbox> = Table(),
+  second: Duration,          // how long one of the game's seconds really lasts
+  next_tick: MonotonicTime,  // when the next one is due, which is past if the server was held up
 }
 
 // A player whose outbox has overflowed is disconnected once its text has been sent.
@@ -22,7 +25,9 @@ pub data Outbox { text: Text = "", has_overflowed: Bool = false }
 
 fn State.visit_tables(edit self, edit visitor: Visitor) { @outboxes.visit(edit visitor) }
 
-pub fn new() -> SharedState<State> { shared_state.new(State {}, State.visit_tables) }
+pub fn new(second: Duration) -> SharedState<State> {
+  shared_state.new(State { second, next_tick: Clock.monotonic() + second }, State.visit_tables)
+}
 
 // A player's place in the game. It's given up however the connection ends.
 pub unique type Seat { pub readonly name: Text } cleanup leave(name)
@@ -52,6 +57,7 @@ fn leave(name: Str) {
 pub fn Seat.play(self, move: Move) {
   claim before Warren.play(name: mover, move: made) { mover == @name and made == move }
 
+  if move.starts_a_wait() { wait_for_clock() }
   shared_state.change(Hub, (state, tx) => {
     var post = Post.new()
     state.warren.edit_value(warren => warren.play(edit post, @name, move))
@@ -61,17 +67,26 @@ pub fn Seat.play(self, move: Move) {
 
 // Keeps the game's clock in step with the real one, and catches up if it's ever held back. A panic
 // here ends the server, which is better than leaving captives in a game whose clock has stopped.
-pub fn keep_time(second: Duration) {
-  var due = Clock.monotonic() + second
-  while tasks.sleep(max(due - Clock.monotonic(), 0s)) is :woke {
+pub fn keep_time() {
+  while tasks.sleep(max(next_tick() - Clock.monotonic(), 0s)) is :woke {
     shared_state.change(Hub, (state, tx) => {
       var post = Post.new()
       state.warren.edit_value(warren => warren.tick(edit post))
       state.deliver(edit tx, post)
+      state.next_tick += state.second
+      tx.wake_all(clock_ticked)
     })
-
-    due += second
   }
+}
+
+fn next_tick() -> MonotonicTime { shared_state.read(Hub, state => state.next_tick) }
+
+// Returns once all the time up to now has passed in the game, or the connection is ending. It
+// leaves the ticking to `keep_time`, so that it doesn't run out a captive whose plea is about to be
+// read.
+fn wait_for_clock() {
+  now = Clock.monotonic()
+  _ = clock_ticked.wait_until(forever, () => now < next_tick())
 }
 
 pub fn Seat.mail_signal(self) -> tasks.Notify { mail_arrived.derive_from_text(@name) }

@@ -47,7 +47,7 @@ claim never uses news.Post.announce except [turn.react]
 
 fn main() {
   Options { listen: address, speed } = cli.read<Options>("briars")
-  with Hub = hub.new() {
+  with Hub = hub.new(1s / speed) {
     has_listened = listener.serve(
       address.host,
       address.port,
@@ -55,7 +55,7 @@ fn main() {
       port => Console.line("listening on {address.line_with_port(port)}"),
       connection => talk.handle_connection(edit connection),
       talk.send_goodbye,
-      background: () => hub.keep_time(1s / speed),
+      background: hub.keep_time,
     )
     if not has_listened { tasks.quit(1) }
   }

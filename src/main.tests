@@ -591,6 +591,20 @@ test "a capture that ran out while the server was held up doesn't stop the next 
   })
 }
 
+test "another rabbit's raid doesn't cost a captive what it typed while the server was held up"
+    with scenarios {
+  with_server(() => {
+    names = each(["Hazel", "Fiver"], ["Fiver", "Hazel"])
+    homes = Map.of(names, name => (name, join(name, name)))
+    _ = send_and_wait("Hazel", "raid manor 10", 5s)
+    hold_up(10s, 80s)
+    _ = write_bytes("Fiver", "raid abbey 10\n", 0s)
+    expect send_while_held_up("Hazel", "stall\nbeg {homes["Hazel"]}\nbolt")
+      .contains("You bring home 10 carrots")
+    expect receive("Fiver") == "You creep into the abbey garden for 10 carrots...\n"
+  })
+}
+
 table Errand | line: Str         | beginning: Str   | ending: Str {
   raid       | "raid manor 10"   | "You creep into" | "SNAP!"
   surrender  | "surrender tod"   | "You stroll"     | "SNAP!"
