@@ -251,6 +251,82 @@ test "rabbits who whisper at once start one rumour each, in the order of their n
   })
 }
 
+// The line that a welcome has added to its usual two, if any.
+fn warning_in(told: Str) -> Text? {
+  match told.cut_text("Welcome, ").1?.lines() {
+    some([_, _]) => none
+    some([_, added, _]) => added
+    else => panic("that's not a welcome")
+  }
+}
+
+fn warning(seconds: Int) -> Text {
+  "The foxes will mistake you for an earlier rabbit of this name, until they forget it in {seconds}s."
+}
+
+test "a newcomer is warned of its name's rumour, and judged on it all the same" with scenarios {
+  with_server(() => {
+    _ = join("a", "Hazel")
+    _ = join("bystander", "Clover")
+    wait_until(5s)
+    _ = send("a", "whisper beg bog")
+    wait_until(21s)
+    _ = send("a", "quit")
+    wait_until(30s)
+    expect warning_in(send("b", "Hazel")) == warning(290)
+    expect warning_in(send("c", "Fiver")) is none
+    expect receive("bystander") == ""
+    _ = send_and_wait("b", "surrender reynard", 5s)
+    expect send("b", "hush").contains("flings you into the bog.")
+  })
+}
+
+test "the warning about a name lasts just as long as its story" with scenarios {
+  with_server(() => {
+    (joined_at, expected) = each<(Duration, Text?)>((319s, warning(1)), (320s, none))
+    _ = join("a", "Hazel")
+    wait_until(5s)
+    _ = send_and_wait("a", "whisper beg bog", 16s)
+    _ = send("a", "quit")
+    wait_until(joined_at)
+    expect warning_in(send("b", "Hazel")) == expected
+  })
+}
+
+test "the warning goes by the last story that any fox knows, and a whisper alone isn't one"
+    with scenarios {
+  with_server(() => {
+    home = join("a", "Hazel")
+    _ = join("b", "Holly")
+    wait_until(5s)
+    for connection in ["a", "b"] { _ = send(connection, "whisper beg bog") }
+    wait_until(10s)
+    _ = send("b", "quit")
+    wait_until(21s)
+    _ = send("a", "raid abbey 10")
+    wait_until(27s)
+    _ = send("a", "boast {home}")
+    wait_until(28s)
+    expect send("a", "bolt\nquit").contains("You bring home 10 carrots")
+    wait_until(30s)
+    expect warning_in(send("c", "Hazel")) == warning(298)
+    expect warning_in(send("d", "Holly")) is none
+  })
+}
+
+test "a name that's taken while the server is held up gets the warning that's true as it wakes"
+    with scenarios {
+  with_server(() => {
+    (woken_at, expected) = each<(Duration, Text?)>((70s, warning(250)), (320s, none))
+    _ = send_and_wait("a", "Hazel\nwhisper beg bog", 21s)
+    _ = send("a", "quit")
+    wait_until(woken_at - 41s)
+    _ = receive("b")
+    hold_up(woken_at - 40s, woken_at)
+    expect warning_in(send_while_held_up("b", "Hazel")) == expected
+  })
+}
+
 test "a captive that dawdles is back within a minute, though another has stopped reading"
     with scenarios {
   with_server(() => {
