@@ -7,7 +7,7 @@ import ./secret { Secret }
 import ./skulk { Throw }
 
 pub type News =
-  | welcomed(name: Text, Secret)
+  | welcomed(name: Text, Secret, seconds_remembered: Int?)
   | looked(View)
   | scores(List<Score>)
   | not_now(Doing, seconds_left: Int)

@@ -156,7 +156,12 @@ pub fn Onlooker.read(edit self, post: Post, plea: Plea) {
 }
 
 fn Onlooker.hear(edit self, name: Str, news: News, plea: Plea) {
-  if news is :welcomed(_, secret) { @players[name] = Onlooked { secret } }
+  if news is :welcomed(_, secret, seconds_remembered) {
+    latest = @tales.last_where(tale => tale.story.rabbit == name)
+    expect seconds_remembered == latest.map(tale => tale.story.at + 300 - @now)
+    @players[name] = Onlooked { secret }
+  }
+
   var player = copy @players[name]
   match news {
     :moved_in(secret) => player.secret = secret

@@ -66,7 +66,7 @@ pub fn of_mistake(mistake: Mistake) -> Text {
 
 pub fn of_news(news: News) -> Text {
   match news {
-    :welcomed(name, secret) =>
+    :welcomed(name, secret, _) =>
       "Welcome, {name}. {of_secret(secret)}\nTry: raid manor 10. Or type help."
     :looked(view) => of_view(view)
     :scores(scores) => {

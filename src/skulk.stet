@@ -88,6 +88,21 @@ pub proof fn watching_loses_nothing(before: Skulk, after: Skulk, now: Int) {
   }
 }
 
+// The last story that any fox knows of this rabbit, believed or not, is forgotten in just so many
+// seconds. With none, no fox knows anything of it.
+pub spec fn Skulk.remembers_for(self, rabbit: Str, now: Int, seconds: Int?) -> Bool {
+  spec is_long_enough = every fox: Fox {
+    every _, story in @mind(fox).stories {
+      story.rabbit != rabbit or (seconds is some(left) and story.at + 300 <= now + left)
+    }
+  }
+
+  left = seconds else return is_long_enough
+  is_long_enough and any fox: Fox {
+    any _, story in @mind(fox).stories { story.rabbit == rabbit and story.at + 300 == now + left }
+  }
+}
+
 pub data Spoiled { trick: Manner, since: Int }
 
 pub fn Spoiled.seconds_left(self, now: Int) -> Int { memory_seconds - (now - @since) }

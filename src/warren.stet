@@ -63,14 +63,22 @@ pub fn Warren.new() -> Warren { Warren {} }
 pub fn Warren.join(edit self, edit post: Post, name: Str) -> Bool {
   claim result == not (old @rabbits).has(name) and @rabbits.has(name)
   claim @has_left_alone(old self, name) and identical(@skulk, old @skulk)
+
+  // The newcomer alone is welcomed, and is told of any past that its name has.
+  claim Post.tell.calls.size == if result { 1 } else { 0 }
   claim every Post.tell(_, to, told) returned _ {
-    result and to == name and told == :welcomed(name, @rabbits[name].secret)
+    result
+      and to == name
+      and told is :welcomed(called, its_secret, seconds_remembered)
+      and called == name
+      and its_secret == @rabbits[name].secret
+      and @skulk.remembers_for(name, @now, seconds_remembered)
   }
 
   if @rabbits.has(name) { return false }
   dealt = secret.deal(@homes())
   @rabbits[name] = Rabbit.new(name, dealt)
-  post.tell(name, :welcomed(name, dealt))
+  post.tell(name, :welcomed(name, dealt, none))
   true
 }
 

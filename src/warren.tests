@@ -964,7 +964,7 @@ fn Watched.compare(self, post: Post) {
 
   for letter in post.letters {
     expect prose.of_news(letter.news) != ""
-    if letter.news is :welcomed(_, told) | :moved_in(told) {
+    if letter.news is :welcomed(_, told, _) | :moved_in(told) {
       expect letter.to is :player(name) and @warren.rabbits[name].secret == told
     }
   }
