@@ -97,6 +97,8 @@ turns served in full, rule 4 would have to allow 70.
   new home may have to be shared.
 - Foxes know a rabbit by its name, so whoever takes a name also takes its reputation, and can expose
   the rumours about it. A rabbit that leaves before the fox sees what it does leaves no story.
+- The warning about a name's past is the second line of the welcome. A player who takes its own name
+  back gets it too. If the server was held up, a name is given once the clock has caught up.
 - A name is 1 to 16 letters in any case, and can't be a fox's, `help` or `quit`.
 - A line that's too long gets its one refusal when its ending arrives. Whatever is typed before that
   ending is part of it, even `quit`.

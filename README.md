@@ -22,6 +22,10 @@ the name prompt.
 You're told your home and the ground that you dread, out of briars, bog, nettles, scree, gorse and
 thistles. Whoever has brought home the most carrots leads.
 
+Foxes know you by your name. If any of them knows a story or a rumour about an earlier rabbit of that
+name, they'll mistake you for it. Your welcome then says so, with the seconds until the last such story
+is forgotten.
+
 | When you're | Type | To |
 |-|-|-|
 | free | `raid manor 10` | go for 1 to 10 carrots at the manor, cottage, abbey or mill |
@@ -139,6 +143,8 @@ The rabbits:
   addressed to you alone. Only a taunt is announced, and without its ground. But a player can still
   work out secrets from gossip, or from the homes that it's dealt, which can give away another
   rabbit's home exactly (see NOTES.md).
+- A newcomer is warned just when some fox knows a story or a rumour about its name, believed or not,
+  and is given the exact seconds until the last is forgotten. Nobody else is told.
 - A rabbit that digs keeps neither its home nor its dread.
 - A home that's dealt is one of the least crowded on offer. Listing who lives where, and moving the
   rabbit into the very home that was dealt, are only tested.
@@ -146,8 +152,8 @@ The rabbits:
 ### Only tested
 - Random games, and eighteen long ones, are followed by a plain model that sees only the players'
   news. It checks each fox's stories and choices, the rota, the length of each stage of a capture,
-  the rewards, the offer and refusal of taunts, what comes of each whisper and each stall, and all
-  that a spy hears.
+  the rewards, the offer and refusal of taunts, what comes of each whisper and each stall, the
+  warning about a name's past, and all that a spy hears.
 - Half of those games begin a year into the clock, after a million incidents, with a million carrots
   for each rabbit. So do examples of a getaway, of each way that a silent captive can land, and of a
   story's spreading and being forgotten.
@@ -159,8 +165,9 @@ The rabbits:
 - Generated lines, of any bytes and in any pieces, check that only `quit` takes a rabbit out of the
   game, and that a long line gets one refusal and isn't played. test/long_line.py sends lines of up to
   100 MB, and checks that the server's memory doesn't grow with them.
-- Generated hold-ups check that a raid, surrender, dig, spy or whisper begins after the lost time.
-  test/held_up.py freezes a full, flooded server while 190 players type a raid.
+- Generated hold-ups check that a raid, surrender, dig, spy or whisper begins after the lost time, and
+  examples that a name's warning allows for it. test/held_up.py freezes a full, flooded server while
+  190 players type a raid.
 - Examples cover the commands, the wording, a connection's limits, and that a bystander is sent none
   of another player's news.
 

@@ -34,6 +34,7 @@ pub unique type Seat { pub readonly name: Text } cleanup leave(name)
 
 // Returns none if the name is taken.
 pub fn join(name: Str) -> Seat? {
+  wait_for_clock()  // The welcome may say how long the foxes will remember the name.
   has_joined = shared_state.change(Hub, (state, tx) => {
     var post = Post.new()
     if not state.warren.edit_value(warren => warren.join(edit post, name)) { return false }

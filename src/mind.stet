@@ -100,6 +100,17 @@ pub spec fn is_exposed(story: Story, known: Map<Int, Story>) -> Bool {
   }
 }
 
+// The time of the latest story that the fox knows of this rabbit, whether or not he believes it.
+pub fn Mind.latest_story_at(self, rabbit: Str) -> Int? {
+  claim every _, story in @stories {
+    story.rabbit != rabbit or (result is some(latest) and story.at <= latest)
+  }
+
+  claim result is none or any _, story in @stories { story.rabbit == rabbit and story.at == result }
+
+  @stories.filter_map((_, story) => if story.rabbit == rabbit { story.at } else { none }).max()
+}
+
 // A trick is spoiled for as long as the fox remembers a rabbit jeering about it.
 pub fn Mind.is_spoiled(self, manner: Manner) -> Bool {
   manner != :silence

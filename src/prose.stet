@@ -66,8 +66,7 @@ pub fn of_mistake(mistake: Mistake) -> Text {
 
 pub fn of_news(news: News) -> Text {
   match news {
-    :welcomed(name, secret, _) =>
-      "Welcome, {name}. {of_secret(secret)}\nTry: raid manor 10. Or type help."
+    :welcomed(name, secret, seconds_remembered) => of_welcome(name, secret, seconds_remembered)
     :looked(view) => of_view(view)
     :scores(scores) => {
       scores.map(score => "{score.name.pad_end(max_name_size)} {carrots(score.carrots)}").join("\n")
@@ -121,6 +120,18 @@ pub fn of_news(news: News) -> Text {
     :whispered(meeting) => "{of_pair(meeting)} meet, and hear your rumour. You creep away."
     :whispered_in_vain(meeting, manner) => "{of_pair(meeting)} meet, but {trick(manner)} is spoiled now, so you start no rumour. You creep away."
   }
+}
+
+fn of_welcome(name: Str, secret: Secret, seconds_remembered: Int?) -> Text {
+  var lines: List<Text> = ["Welcome, {name}. {of_secret(secret)}"]
+  if seconds_remembered is some(seconds) {
+    lines.push(
+      "The foxes will mistake you for an earlier rabbit of this name, until they forget it in {seconds}s."
+    )
+  }
+
+  lines.push("Try: raid manor 10. Or type help.")
+  lines.join("\n")
 }
 
 fn of_homecoming(throw: Throw, haul: Int, may_taunt: Bool) -> Text {

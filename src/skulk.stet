@@ -103,6 +103,13 @@ pub spec fn Skulk.remembers_for(self, rabbit: Str, now: Int, seconds: Int?) -> B
   }
 }
 
+pub fn Skulk.seconds_remembered(self, rabbit: Str, now: Int) -> Int? {
+  claim @remembers_for(rabbit, now, result)
+
+  latest = try Fox.all.filter_map(fox => @mind(fox).latest_story_at(rabbit)).max()
+  memory_seconds - (now - latest)
+}
+
 pub data Spoiled { trick: Manner, since: Int }
 
 pub fn Spoiled.seconds_left(self, now: Int) -> Int { memory_seconds - (now - @since) }

@@ -78,7 +78,7 @@ pub fn Warren.join(edit self, edit post: Post, name: Str) -> Bool {
   if @rabbits.has(name) { return false }
   dealt = secret.deal(@homes())
   @rabbits[name] = Rabbit.new(name, dealt)
-  post.tell(name, :welcomed(name, dealt, none))
+  post.tell(name, :welcomed(name, dealt, @skulk.seconds_remembered(name, @now)))
   true
 }
 

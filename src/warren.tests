@@ -637,6 +637,18 @@ test "a rumour gets a rabbit home, and its bolt exposes it only to the foxes who
   expect warren.odds("Hazel", "shrug bog") == [0, 60, 0, 0, 0, 0]
 }
 
+test "a newcomer is warned of a name whose rumour has been seen through" {
+  var warren = warren_after_rumour(), post = Post.new()
+  _ = warren.send_at(21, "Hazel", "raid manor 10")
+  _ = warren.send_at(26, "Hazel", "shrug bog")
+  _ = warren.send_at(27, "Hazel", "bolt")
+  _ = warren.wait_until("Hazel", 200)
+  warren.leave("Hazel")
+  expect warren.join(edit post, "Hazel")
+  expect text_for(post, "Hazel").lines()[1].ends_with("until they forget it in 127s.")
+  expect text_for(post, "Fiver") == ""
+}
+
 test "a rumour gets even a silent rabbit home, but only from a fox who has heard it" {
   var warren = warren_after_rumour(), elsewhere = warren_after_rumour()
   _ = warren.send_at(21, "Hazel", "raid manor 10")
