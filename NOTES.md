@@ -1,16 +1,14 @@
 # Notes
 
 ## Open questions about the spec
-Should a stall be allowed to stretch a capture past a minute? With 45 seconds to plead, a landing in
-the dreaded ground could end 65 seconds after the capture, and a fake howl 69. The ticket for `stall`
-doesn't mention rule 4, so that rule stands, and lying low is cut short at 60 seconds. To have those
-turns served in full, rule 4 would have to allow 70.
+None.
 
 ## Rules that must always hold
 1. A fox never peeks at my secret. It chooses from my plea, and from what it has seen or been told.
 2. A fox throws me where it believes I'll be most miserable, with no exception.
 3. An incident counts once with a fox, however many foxes retell it.
-4. If I'm caught, I'm back in play within 60 seconds of the capture, whatever I or anyone else does.
+4. If I'm caught, I'm back in play within 60 seconds of the capture, by the game's clock, whatever I
+   or anyone else does.
 5. A capture can cost me the haul in my paws, but never the carrots that I've already brought home.
 6. Once a trick is spoiled, no fox falls for it from any rabbit until the story is forgotten. It
    makes no difference to where I land, for better or worse.
@@ -36,8 +34,7 @@ turns served in full, rule 4 would have to allow 70.
   are shared, and it gets one of the least crowded. That holds even though the deal can give a home
   away, to someone who reconnects many times and sees what's no longer dealt.
 - A shared home lasts until a rabbit digs or leaves, even once another ground is empty.
-- Nothing is saved. The game goes on as players come and go, but ends with its server, and a rabbit
-  leaves with its carrots when its player does.
+- Nothing is saved. The game goes on as players come and go, but ends with its server.
 - A turn is 10 seconds, and a raid or a surrender takes 5. A wait can be up to a second short, since
   the clock moves in whole seconds.
 - A plea, a stall, a reaction or a `look` is played as soon as it's read, even if the clock has yet to
@@ -58,6 +55,8 @@ turns served in full, rule 4 would have to allow 70.
 - His trust in a trick, or in silence, is the average of his stories about it and his instinct,
   which counts as three stories: 75 for his hunch, 50 for silence and 45 otherwise. Reynard's and
   Tod's hunch is begging, Vesper's is boasting and Rufus's is shrugging.
+- Bolts by any rabbits, even ones that have left, can wear every trick down below silence. That's the
+  foxes learning, and it isn't spoiling.
 - He rates a ground by averaging that trust with his stories of that rabbit in that ground, from its
   latest limp there onward. So one story can bear on both averages. Each is rounded down, and ties
   are broken at random. Both leave out any rumour that he has seen through.
@@ -103,7 +102,7 @@ turns served in full, rule 4 would have to allow 70.
 - A line that's too long gets its one refusal when its ending arrives. Whatever is typed before that
   ending is part of it, even `quit`.
 - A connection is closed after a minute's silence at the name prompt, 30 minutes' silence in play, or
-  falling far behind in reading. When the warren is full, one that has sent nothing yet can lose its
-  place to a newcomer after 5 seconds, or sooner in a rush.
+  falling far behind in reading. When the warren is full, one that hasn't yet sent a whole line can
+  lose its place to a newcomer after 5 seconds, or sooner in a rush.
 - A connection whose first bytes are a browser's (HTTP, TLS or STUN) is closed, however long its first
   line is, so that a web page can't play through its visitor's machine.

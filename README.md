@@ -17,6 +17,9 @@ One address can hold all 200 places if it's on the server's own machine or a pri
 to 150 if it's on the Internet. A connection keeps its place by sending a line now and then, even at
 the name prompt.
 
+If your connection drops, your rabbit leaves the game and its carrots are gone, just as if you'd quit.
+Coming back under the same name doesn't restore them.
+
 ## Playing
 
 You're told your home and the ground that you dread, out of briars, bog, nettles, scree, gorse and
@@ -47,7 +50,8 @@ remembers where you bolted and where you howled, so outrun the gossip, or dig.
 You have 30 seconds to plead, and `stall` makes that 45, however early or late you type it. It works
 after a surrender too. It's free, makes no story, and nobody else is told. The fox goes by what he
 knows as he throws, including whatever he has heard or forgotten meanwhile. You're always back in play
-within 60 seconds of a capture, so after a long stall your lost turns may be cut short.
+within 60 seconds of a capture, by the game's clock, so after a long stall your lost turns may be cut
+short.
 
 One trick is spoiled at a time. Until it's forgotten every taunt is refused, even one about that same
 trick. A refusal costs nothing, and you may still react in what's left of your 15 seconds.
