@@ -39,6 +39,8 @@ None.
   the clock moves in whole seconds.
 - A plea, a stall, a reaction or a `look` is played as soon as it's read, even if the clock has yet to
   catch up after the server was held up.
+- A flood that slows the clock, as a whole warren can at `--speed 100`, counts as holding the server
+  up. So the reply to a name, a raid, a surrender, a dig, a spy or a whisper waits for the clock.
 - A raid is for 5 carrots unless you say otherwise. Its chance of capture is 50%, plus 5% a carrot.
 - A captive that hasn't pleaded in 30 seconds, or 45 if it has stalled, keeps silent. One that's
   thrown home bolts after 15, whether or not it stalled.
