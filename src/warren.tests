@@ -18,11 +18,34 @@ fn warren_of(names: [Str]) -> Warren {
   warren
 }
 
+// Hazel is at home in the bog here, and dreads the gorse. The other three are as usual.
+fn warren_of_four() -> Warren {
+  var warren = warren_of(["Holly", "Hazel", "Fiver", "Clover"])
+  warren.rabbits["Hazel"] = Rabbit.new("Hazel", Secret { home: :bog, dread: :gorse })
+  warren
+}
+
+// It has run for a year and had a million incidents, and each rabbit has a million carrots. The
+// proof that a tick never panics lets off the functions that add to such numbers.
+fn old_warren_of(names: [Str]) -> Warren {
+  var warren = warren_of(names)
+  warren.now = 365 * 24 * 60 * 60
+  warren.skulk = skulk.after_incidents(1_000_000)
+  for _, edit each_rabbit in warren.rabbits { each_rabbit.come_home(1_000_000) }
+  warren
+}
+
 fn text_for(post: Post, name: Str) -> Text {
   post.letters
     .filter(letter => letter.to == :player(name) or letter.to == :everyone)
     .map(letter => prose.of_news(letter.news))
     .join("\n")
+}
+
+// The reactions that a rabbit is offered as it lands at home.
+fn offers(told: Str) -> List<Text> {
+  choices = told.cut_text("to choose:\n").1 else panic("the rabbit didn't land at home")
+  choices.lines().map(line => "{line.trim().cut(' ').0}")
 }
 
 // Plays a line as this rabbit's player, and returns what that player is told.
@@ -40,6 +63,23 @@ fn Warren.wait(edit self, name: Str, seconds: Int) -> Text {
   text_for(post, name)
 }
 
+fn Warren.wait_until(edit self, name: Str, time: Int) -> Text {
+  require time >= @now
+
+  @wait(name, time - @now)
+}
+
+fn Warren.send_at(edit self, time: Int, name: Str, line: Str) -> Text {
+  _ = @wait_until(name, time)
+  @send(name, line)
+}
+
+// Sends a plea, and has the fox break any tie with this roll.
+fn Warren.send_plea(edit self, name: Str, line: Str, roll: Roll) -> Text {
+  Random.below.answer_next(roll)
+  @send(name, line)
+}
+
 // A raid for ten carrots always ends in a capture.
 fn Warren.get_caught(edit self, name: Str, fox: Fox) {
   _ = @send(name, "raid {fox.name} 10")
@@ -51,6 +91,36 @@ fn Warren.fool(edit self, name: Str, fox: Fox, reaction: Str) {
   @get_caught(name, fox)
   expect @send(name, "beg briars").contains("Home sweet home!")
   _ = @send(name, reaction)
+}
+
+// How many of the fox's rolls would land this captive in each ground, from the briars on.
+fn Warren.odds(self, name: Str, line: Str) -> List<Int> {
+  replies = List.filled_by(roll_sides, roll => {
+    var game = copy self
+    game.send_plea(name, line, roll)
+  })
+
+  Ground.all.map(ground => replies.count(told => told.contains("you into the {ground.name}.")))
+}
+
+// Who knows of the latest incident.
+fn Warren.in_the_know(self) -> List<Fox> {
+  Fox.all.filter(fox => @skulk.mind(fox).stories.has(@skulk.incidents - 1))
+}
+
+// Hazel has just spoiled begging, at 5, and Fiver has yet to move.
+fn warren_after_taunt() -> Warren {
+  var warren = warren_of(["Hazel", "Fiver"])
+  warren.fool("Hazel", :reynard, "taunt")
+  warren
+}
+
+// Of those four, Hazel has whispered `shrug bog`, and Reynard and Tod have just heard it, at 20.
+fn warren_after_rumour() -> Warren {
+  var warren = warren_of_four()
+  _ = warren.send_at(5, "Hazel", "whisper shrug bog")
+  _ = warren.wait_until("Hazel", 20)
+  warren
 }
 
 test "a raid takes five seconds, in which the rabbit can't start another" {
@@ -142,11 +212,6 @@ test "a rabbit that never pleads is thrown as if it had kept silent" {
   warren.get_caught("Hazel", :tod)
   expect warren.wait("Hazel", 29) == ""
   expect warren.wait("Hazel", 1).contains("took care not to mention")
-}
-
-// Who knows of the latest incident.
-fn Warren.in_the_know(self) -> List<Fox> {
-  Fox.all.filter(fox => @skulk.mind(fox).stories.has(@skulk.incidents - 1))
 }
 
 test "a story spreads only at meetings, counts once, and is forgotten by all at once" {
@@ -288,29 +353,6 @@ test "a taunt doubles the haul, and spoils the trick for everyone for five minut
   expect warren.odds("Fiver", "beg briars")[0] == if is_forgotten { 60 } else { 10 }
 }
 
-// Hazel has just spoiled begging.
-fn warren_after_taunt() -> Warren {
-  var warren = warren_of(["Hazel", "Fiver"])
-  warren.fool("Hazel", :reynard, "taunt")
-  warren
-}
-
-// Sends a plea, and has the fox break any tie with this roll.
-fn Warren.send_plea(edit self, name: Str, line: Str, roll: Roll) -> Text {
-  Random.below.answer_next(roll)
-  @send(name, line)
-}
-
-// How many of the fox's rolls would land this captive in each ground, from the briars on.
-fn Warren.odds(self, name: Str, line: Str) -> List<Int> {
-  replies = List.filled_by(roll_sides, roll => {
-    var game = copy self
-    game.send_plea(name, line, roll)
-  })
-
-  Ground.all.map(ground => replies.count(told => told.contains("you into the {ground.name}.")))
-}
-
 test "a spoiled trick doesn't spare a rabbit the ground where the fox saw it howl" {
   var warren = warren_after_taunt()
   warren.get_caught("Fiver", :vesper)
@@ -386,12 +428,6 @@ test "a player hears which trick went unheeded, and the game goes on as if it we
     expect not plain_game.send_plea("Fiver", without, roll).contains("heed")
     expect game == plain_game
   }
-}
-
-// The reactions that a rabbit is offered as it lands at home.
-fn offers(told: Str) -> List<Text> {
-  choices = told.cut_text("to choose:\n").1 else panic("the rabbit didn't land at home")
-  choices.lines().map(line => "{line.trim().cut(' ').0}")
 }
 
 // The rabbit alone is told that begging is spoiled, and the game stays just as it was.
@@ -528,26 +564,8 @@ test "a fox throws a rabbit to the same place, whatever its secret" (
   expect warren.send("Hazel", "beg {trick.name}").contains("flings you into the {trick.name}.")
 }
 
-// Hazel is at home in the bog here, and dreads the gorse.
-fn warren_of_whisperers() -> Warren {
-  var warren = warren_of(["Holly", "Hazel", "Fiver", "Clover"])
-  warren.rabbits["Hazel"] = Rabbit.new("Hazel", Secret { home: :bog, dread: :gorse })
-  warren
-}
-
-fn Warren.wait_until(edit self, name: Str, time: Int) -> Text {
-  require time >= @now
-
-  @wait(name, time - @now)
-}
-
-fn Warren.send_at(edit self, time: Int, name: Str, line: Str) -> Text {
-  _ = @wait_until(name, time)
-  @send(name, line)
-}
-
 test "a whisperer hides until the next meeting, where both foxes and a spy hear its rumour" {
-  var warren = warren_of_whisperers(), post = Post.new()
+  var warren = warren_of_four(), post = Post.new()
   expect warren.send_at(5, "Hazel", "whisper shrug bog").ends_with("for Reynard and Tod (15s).")
   waiting = "You're waiting to whisper at the old oak (15s)."
   expect warren.send("Hazel", each("raid manor", "spy", "whisper beg gorse"))
@@ -572,7 +590,7 @@ test "a whisperer hides until the next meeting, where both foxes and a spy hear 
 }
 
 test "a trick that's spoiled during the wait starts no rumour, and can't be whispered again" {
-  var warren = warren_of_whisperers(), post = Post.new()
+  var warren = warren_of_four(), post = Post.new()
   _ = warren.send_at(1, "Hazel", "whisper beg bog")
   _ = warren.send("Fiver", "raid manor 10")
   _ = warren.send_at(6, "Fiver", "beg briars")
@@ -599,14 +617,6 @@ fn Warren.spy_on(edit self, time: Int, name: Str) -> List<Text> {
 }
 
 const shrug_rumour = `"They say that Hazel shrugged at the bog, and howled there."`
-
-// Reynard and Tod have just heard that rumour.
-fn warren_after_rumour() -> Warren {
-  var warren = warren_of_whisperers()
-  _ = warren.send_at(5, "Hazel", "whisper shrug bog")
-  _ = warren.wait_until("Hazel", 20)
-  warren
-}
 
 test "a rumour gets a rabbit home, and its bolt exposes it only to the foxes who hear of that" {
   var warren = warren_after_rumour()
@@ -686,7 +696,7 @@ test "a limp exposes a rumour, whatever the rabbit pleaded, and a howl doesn't" 
     ("scree", "limped", " Neither believes it.", "beg 75, silence 50"),
     ("gorse", "howled", "", "beg 81, silence 62"),
   )
-  var warren = warren_of_whisperers()
+  var warren = warren_of_four()
   _ = warren.send_at(5, "Hazel", "whisper beg {ground}")
   _ = warren.send_at(21, "Hazel", "surrender tod")
   _ = warren.send_at(26, "Hazel", "hush")
@@ -700,7 +710,7 @@ test "a limp exposes a rumour, whatever the rabbit pleaded, and a howl doesn't" 
 }
 
 test "a bolt from before a rumour doesn't expose it" {
-  var warren = warren_of_whisperers()
+  var warren = warren_of_four()
   _ = warren.send_at(1, "Hazel", "raid manor 10")
   _ = warren.send_at(6, "Hazel", "beg bog")
   _ = warren.send_at(7, "Hazel", "bolt")
@@ -753,7 +763,7 @@ test "a bolt in the second of a meeting comes after its rumours, and after what 
 
 // Hazel raided the manor at 1, and has just been caught at 6.
 fn warren_after_capture() -> Warren {
-  var warren = warren_of_whisperers()
+  var warren = warren_of_four()
   _ = warren.send_at(1, "Hazel", "raid manor 10")
   expect warren.wait_until("Hazel", 6).ends_with("Type stall, once, for 15s more.")
   warren
@@ -787,7 +797,7 @@ test "a rabbit can stall once in each capture, and a second try costs nothing" {
 }
 
 test "a rabbit that stalls at the last second keeps silent 15 seconds later than it would have" {
-  var warren = warren_of_whisperers()
+  var warren = warren_of_four()
   _ = warren.send_at(5, "Hazel", "whisper beg scree")
   _ = warren.send_at(21, "Hazel", "surrender tod")
   expect warren.wait_until("Hazel", 26).starts_with("SNAP!")
@@ -812,7 +822,7 @@ test "a rabbit that isn't waiting to be thrown can't stall, whether or not it ha
     (true, "beg bog", "Reynard is watching to see what you do (15s)."),
     (true, "beg scree", "You're lying low (10s)."),
   )
-  var warren = if is_caught { warren_after_capture() } else { warren_of_whisperers() }
+  var warren = if is_caught { warren_after_capture() } else { warren_of_four() }
   if is_caught and each(false, true) { _ = warren.send("Hazel", "stall") }
   _ = warren.send("Hazel", line)
   before = copy warren
@@ -884,16 +894,6 @@ test "a stall makes no story, and no other player is told of it" {
     They know nothing of you.
     You creep away.
     """
-}
-
-// It has run for a year and had a million incidents, and each rabbit has a million carrots. The
-// proof that a tick never panics lets off the functions that add to such numbers.
-fn old_warren_of(names: [Str]) -> Warren {
-  var warren = warren_of(names)
-  warren.now = 365 * 24 * 60 * 60
-  warren.skulk = skulk.after_incidents(1_000_000)
-  for _, edit each_rabbit in warren.rabbits { each_rabbit.come_home(1_000_000) }
-  warren
 }
 
 test "after a year, a rabbit with a million carrots gets away with one more" {
