@@ -903,36 +903,22 @@ test "after a year, a rabbit with a million carrots gets away with one more" {
   expect warren.wait("Hazel", 5).ends_with("You bring home 1 carrot, and have 1000001.")
 }
 
-test "after a year, a captive that never answers is back on time, wherever it's thrown" {
+test "after a year, a captive that never pleads is back on time, whether or not it stalls" {
+  (stalls, thrown_after, seconds_in_dread) = each((false, 30, 20), (true, 45, 15))
   (roll, landing, seconds, release) = each(
     (0, "Home sweet home!", 15, "You bring home 10 carrots, and have 1000010."),
-    (1, "Not here! You howl", 20, "You're back in play."),
+    (1, "Not here! You howl", seconds_in_dread, "You're back in play."),
     (2, "You limp off", 10, "You're back in play."),
   )
   var warren = old_warren_of(["Hazel"])
   warren.get_caught("Hazel", :tod)
-  expect warren.wait("Hazel", 29) == ""
+  if stalls { _ = warren.send("Hazel", "stall") }
+  expect warren.wait("Hazel", thrown_after - 1) == ""
   Random.below.answer_next(roll)
   expect warren.wait("Hazel", 1).contains(landing)
   expect warren.wait("Hazel", seconds - 1) == ""
   expect warren.wait("Hazel", 1).ends_with(release)
   expect warren.rabbits["Hazel"].is_free() and warren.skulk.incidents == 1_000_001
-}
-
-test "after a year, a captive that stalls and says no more is back within a minute" {
-  (roll, landing, seconds, release) = each(
-    (0, "Home sweet home!", 15, "You bring home 10 carrots, and have 1000010."),
-    (1, "Not here! You howl", 15, "You're back in play."),
-    (2, "You limp off", 10, "You're back in play."),
-  )
-  var warren = old_warren_of(["Hazel"])
-  warren.get_caught("Hazel", :tod)
-  _ = warren.send("Hazel", "stall")
-  expect warren.wait("Hazel", 44) == ""
-  Random.below.answer_next(roll)
-  expect warren.wait("Hazel", 1).contains(landing)
-  expect warren.wait("Hazel", seconds - 1) == ""
-  expect warren.wait("Hazel", 1).ends_with(release)
 }
 
 type Player = hazel | fiver | clover
@@ -1031,90 +1017,99 @@ test "in any game, captives hear of their release, and the foxes know just what 
   expect game.warren.rabbits.all((_, each_rabbit) => each_rabbit.is_free())
 }
 
-// Generated games are short, and seldom build up a reputation or outlast a fox's memory.
-test "the onlooker agrees with an hour of busy play" {
+// Generated games are short, and seldom build up a reputation or outlast a fox's memory. This plays
+// six games of an hour, three new and three old, with the steps that `choose` picks for one random
+// player after another. It shows the game to `observe` after each step.
+fn play_for_an_hour(
+  choose: fn(Player, Secret, edit random.Rng) -> Step,
+  observe: fn(Watched),
+) -> Onlooker {
   var game = Watched.new(is_old: each(false, true)), rng = random.new(each(1, 2, 3))
   end = game.warren.now + 3600
   while game.warren.now < end {
     player = Player.all[rng.below(3)]
-    home = game.warren.rabbits[player.name].secret.home
-    other = Ground.all[(Int(home) + 1 + rng.below(5)) % 6]
-    game.take_step(match rng.below(60) {
-      0 => :rejoin(player)
-      1 => :play(player, :dig)
-      2 => :play(player, :spy)
-      3 => :pass(35)
-      4..=19 => :get_caught(player, Fox.all[rng.below(4)])
-      20..=24 => :play(player, :raid(rabbit.Raid { fox: :tod, haul: rng.below(11) }))
-      25..=34 => :beg_for_home(player, command.Reaction.all[rng.below(3)])
-      35..=42 => :play(player, :plead(plea.Plea { boast: home, shrug: other }))
-      43..=50 => :play(player, :plead(plea.Plea { beg: other, shrug: home }))
-      else => :play(player, :react(command.Reaction.all[rng.below(3)]))
-    })
+    game.take_step(choose(player, game.warren.rabbits[player.name].secret, edit rng))
+    observe(game)
   }
 
-  for outcome in Outcome.all {
-    expect game.onlooker.outcomes.count(seen => seen == outcome) >= 3
+  game.onlooker
+}
+
+fn busy_step(player: Player, secret: Secret, edit rng: random.Rng) -> Step {
+  home = secret.home
+  other = Ground.all[(Int(home) + 1 + rng.below(5)) % 6]
+  match rng.below(60) {
+    0 => :rejoin(player)
+    1 => :play(player, :dig)
+    2 => :play(player, :spy)
+    3 => :pass(35)
+    4..=19 => :get_caught(player, Fox.all[rng.below(4)])
+    20..=24 => :play(player, :raid(rabbit.Raid { fox: :tod, haul: rng.below(11) }))
+    25..=34 => :beg_for_home(player, command.Reaction.all[rng.below(3)])
+    35..=42 => :play(player, :plead(plea.Plea { boast: home, shrug: other }))
+    43..=50 => :play(player, :plead(plea.Plea { beg: other, shrug: home }))
+    else => :play(player, :react(command.Reaction.all[rng.below(3)]))
+  }
+}
+
+test "the onlooker agrees with an hour of busy play" {
+  followed = play_for_an_hour(busy_step, _ => {})
+  for outcome in Outcome.all { expect followed.outcomes.count(seen => seen == outcome) >= 3 }
+}
+
+fn whispering_step(player: Player, secret: Secret, edit rng: random.Rng) -> Step {
+  trick = Manner.all[rng.below(3)]
+  match rng.below(60) {
+    0 => :rejoin(player)
+    1 => :play(player, :dig)
+    2..=3 => :pass(15)
+    4..=11 => :play(player, :spy)
+    12..=17 => :play(player, :whisper(trick, secret.home))
+    18..=21 => :play(player, :whisper(trick, Ground.all[rng.below(6)]))
+    22..=39 => :get_caught(player, Fox.all[rng.below(4)])
+    40..=49 => :beg_for_home(player, command.Reaction.all[rng.below(3)])
+    50..=55 => :play(player, :plead(plea.Plea { shrug: secret.home }))
+    else => :play(player, :react(command.Reaction.all[rng.below(3)]))
   }
 }
 
 test "the onlooker agrees with an hour of rumours, some believed and some seen through" {
-  var game = Watched.new(is_old: each(false, true)), rng = random.new(each(1, 2, 3))
   var exposed = Set<Int>()
-  end = game.warren.now + 3600
-  while game.warren.now < end {
-    player = Player.all[rng.below(3)]
-    home = game.warren.rabbits[player.name].secret.home
-    trick = Manner.all[rng.below(3)]
-    game.take_step(match rng.below(60) {
-      0 => :rejoin(player)
-      1 => :play(player, :dig)
-      2..=3 => :pass(15)
-      4..=11 => :play(player, :spy)
-      12..=17 => :play(player, :whisper(trick, home))
-      18..=21 => :play(player, :whisper(trick, Ground.all[rng.below(6)]))
-      22..=39 => :get_caught(player, Fox.all[rng.below(4)])
-      40..=49 => :beg_for_home(player, command.Reaction.all[rng.below(3)])
-      50..=55 => :play(player, :plead(plea.Plea { shrug: home }))
-      else => :play(player, :react(command.Reaction.all[rng.below(3)]))
-    })
-
+  followed = play_for_an_hour(whispering_step, game => {
     tod = game.warren.skulk.mind(:tod)
     for id, story in tod.stories {
       if not tod.believes(story) { exposed.add(id) }
     }
-  }
+  })
 
-  expect 10 <= exposed.size <= game.onlooker.rumours - 10
+  expect 10 <= exposed.size <= followed.rumours - 10
+}
+
+fn stalling_step(player: Player, secret: Secret, edit rng: random.Rng) -> Step {
+  match rng.below(60) {
+    0 => :rejoin(player)
+    1 => :play(player, :dig)
+    2..=3 => :play(player, :spy)
+    4..=6 => :play(player, :whisper(:beg, secret.home))
+    7..=22 => :get_caught(player, Fox.all[rng.below(4)])
+    23..=42 => :play(player, :stall)
+    43..=46 => :play(player, :plead(plea.Plea { beg: secret.home }))
+    47..=48 => :play(player, :plead(plea.Plea { beg: secret.dread }))
+    49..=53 => :play(player, :react(:howl))
+    54 => :play(player, :react(:taunt))
+    else => :pass(7)
+  }
 }
 
 test "the onlooker agrees with an hour of stalling, in which some captures last the whole minute" {
-  var game = Watched.new(is_old: each(false, true)), rng = random.new(each(1, 2, 3))
   var full_minutes = Set<(Text, Int)>()
-  end = game.warren.now + 3600
-  while game.warren.now < end {
-    player = Player.all[rng.below(3)]
-    Secret { home, dread } = copy game.warren.rabbits[player.name].secret
-    game.take_step(match rng.below(60) {
-      0 => :rejoin(player)
-      1 => :play(player, :dig)
-      2..=3 => :play(player, :spy)
-      4..=6 => :play(player, :whisper(:beg, home))
-      7..=22 => :get_caught(player, Fox.all[rng.below(4)])
-      23..=42 => :play(player, :stall)
-      43..=46 => :play(player, :plead(plea.Plea { beg: home }))
-      47..=48 => :play(player, :plead(plea.Plea { beg: dread }))
-      49..=53 => :play(player, :react(:howl))
-      54 => :play(player, :react(:taunt))
-      else => :pass(7)
-    })
-
+  _ = play_for_an_hour(stalling_step, game => {
     for name, followed in game.onlooker.players {
       if followed.capture is some(capture) and capture.stage_ends == capture.at + 60 {
         full_minutes.add((name, capture.at))
       }
     }
-  }
+  })
 
   expect full_minutes.size >= 10
 }
