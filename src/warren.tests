@@ -8,93 +8,115 @@ import ./rabbit
 import ./secret { Secret }
 import ./story { Outcome }
 
-// Every rabbit here is at home in the briars, and dreads the bog.
-fn warren_of(names: [Str]) -> Warren {
-  var warren = Warren.new()
-  for name in names {
-    warren.rabbits[name] = Rabbit.new(name, Secret { home: :briars, dread: :bog })
-  }
+// A warren that a test plays by typing its players' lines, and can look inside.
+pub data Game { warren: Warren }
 
-  warren
+// Every rabbit here is at home in the briars, and dreads the bog.
+pub fn game_of(names: [Str]) -> Game {
+  var game = Game { warren: Warren.new() }
+  for name in names { game.add_rabbit(name, Secret { home: :briars, dread: :bog }) }
+  game
 }
 
 // Hazel is at home in the bog here, and dreads the gorse. The other three are as usual.
-fn warren_of_four() -> Warren {
-  var warren = warren_of(["Holly", "Hazel", "Fiver", "Clover"])
-  warren.rabbits["Hazel"] = Rabbit.new("Hazel", Secret { home: :bog, dread: :gorse })
-  warren
+pub fn game_of_four() -> Game {
+  var game = game_of(["Holly", "Hazel", "Fiver", "Clover"])
+  game.add_rabbit("Hazel", Secret { home: :bog, dread: :gorse })
+  game
 }
 
 // It has run for a year and had a million incidents, and each rabbit has a million carrots. The
 // proof that a tick never panics lets off the functions that add to such numbers.
-fn old_warren_of(names: [Str]) -> Warren {
-  var warren = warren_of(names)
-  warren.now = 365 * 24 * 60 * 60
-  warren.skulk = skulk.after_incidents(1_000_000)
-  for _, edit each_rabbit in warren.rabbits { each_rabbit.come_home(1_000_000) }
-  warren
+pub fn old_game_of(names: [Str]) -> Game {
+  var game = game_of(names)
+  game.warren.now = 365 * 24 * 60 * 60
+  game.warren.skulk = skulk.after_incidents(1_000_000)
+  for _, edit each_rabbit in game.warren.rabbits { each_rabbit.come_home(1_000_000) }
+  game
 }
 
-fn text_for(post: Post, name: Str) -> Text {
-  post.letters
-    .filter(letter => letter.to == :player(name) or letter.to == :everyone)
-    .map(letter => prose.of_news(letter.news))
-    .join("\n")
+// Hazel has just spoiled begging, at 5, and Fiver has yet to move.
+pub fn game_after_taunt() -> Game {
+  var game = game_of(["Hazel", "Fiver"])
+  game.fool("Hazel", :reynard, "taunt")
+  game
 }
 
-// The reactions that a rabbit is offered as it lands at home.
-fn offers(told: Str) -> List<Text> {
-  choices = told.cut_text("to choose:\n").1 else panic("the rabbit didn't land at home")
-  choices.lines().map(line => "{line.trim().cut(' ').0}")
+// Of the four, Hazel has whispered `shrug bog`, and Reynard and Tod have just heard it, at 20.
+pub fn game_after_rumour() -> Game {
+  var game = game_of_four()
+  _ = game.send_at(5, "Hazel", "whisper shrug bog")
+  _ = game.wait_until("Hazel", 20)
+  game
+}
+
+// Puts a rabbit in the game with this secret, in place of any other of that name.
+pub fn Game.add_rabbit(edit self, name: Str, secret: Secret) {
+  @warren.rabbits[name] = Rabbit.new(name, secret)
 }
 
 // Plays a line as this rabbit's player, and returns what that player is told.
-fn Warren.send(edit self, name: Str, line: Str) -> Text {
+pub fn Game.send(edit self, name: Str, line: Str) -> Text {
   var post = Post.new()
   :play(move) = command.parse(line) else panic("that isn't a move")
-  @play(edit post, name, move)
+  @warren.play(edit post, name, move)
   text_for(post, name)
 }
 
-// Lets time pass, and returns what this rabbit's player is told meanwhile.
-fn Warren.wait(edit self, name: Str, seconds: Int) -> Text {
-  var post = Post.new()
-  for _ in 0..seconds { @tick(edit post) }
-  text_for(post, name)
-}
-
-fn Warren.wait_until(edit self, name: Str, time: Int) -> Text {
-  require time >= @now
-
-  @wait(name, time - @now)
-}
-
-fn Warren.send_at(edit self, time: Int, name: Str, line: Str) -> Text {
+pub fn Game.send_at(edit self, time: Int, name: Str, line: Str) -> Text {
   _ = @wait_until(name, time)
   @send(name, line)
 }
 
 // Sends a plea, and has the fox break any tie with this roll.
-fn Warren.send_plea(edit self, name: Str, line: Str, roll: Roll) -> Text {
+pub fn Game.send_plea(edit self, name: Str, line: Str, roll: Roll) -> Text {
   Random.below.answer_next(roll)
   @send(name, line)
 }
 
+// Lets time pass, and returns what this rabbit's player is told meanwhile.
+pub fn Game.wait(edit self, name: Str, seconds: Int) -> Text {
+  var post = Post.new()
+  for _ in 0..seconds { @warren.tick(edit post) }
+  text_for(post, name)
+}
+
+pub fn Game.wait_until(edit self, name: Str, time: Int) -> Text {
+  require time >= @warren.now
+
+  @wait(name, time - @warren.now)
+}
+
 // A raid for ten carrots always ends in a capture.
-fn Warren.get_caught(edit self, name: Str, fox: Fox) {
+pub fn Game.get_caught(edit self, name: Str, fox: Fox) {
   _ = @send(name, "raid {fox.name} 10")
   expect @wait(name, 5).starts_with("SNAP! {fox.title} has you")
 }
 
 // Begs its way home with ten carrots, and then reacts.
-fn Warren.fool(edit self, name: Str, fox: Fox, reaction: Str) {
+pub fn Game.fool(edit self, name: Str, fox: Fox, reaction: Str) {
   @get_caught(name, fox)
   expect @send(name, "beg briars").contains("Home sweet home!")
   _ = @send(name, reaction)
 }
 
+pub fn Game.rabbit(self, name: Str) -> read Rabbit { @warren.rabbits[name] }
+
+pub fn Game.homes(self) -> List<Ground> {
+  @warren.rabbits.map((_, each_rabbit) => each_rabbit.secret.home)
+}
+
+pub fn Game.mind(self, fox: Fox) -> read mind.Mind { @warren.skulk.mind(fox) }
+
+pub fn Game.incidents(self) -> Int { @warren.skulk.incidents }
+
+// Who knows of the latest incident.
+pub fn Game.in_the_know(self) -> List<Fox> {
+  Fox.all.filter(fox => @mind(fox).stories.has(@incidents() - 1))
+}
+
 // How many of the fox's rolls would land this captive in each ground, from the briars on.
-fn Warren.odds(self, name: Str, line: Str) -> List<Int> {
+pub fn Game.odds(self, name: Str, line: Str) -> List<Int> {
   replies = List.filled_by(roll_sides, roll => {
     var game = copy self
     game.send_plea(name, line, roll)
@@ -103,44 +125,37 @@ fn Warren.odds(self, name: Str, line: Str) -> List<Int> {
   Ground.all.map(ground => replies.count(told => told.contains("you into the {ground.name}.")))
 }
 
-// Who knows of the latest incident.
-fn Warren.in_the_know(self) -> List<Fox> {
-  Fox.all.filter(fox => @skulk.mind(fox).stories.has(@skulk.incidents - 1))
+pub fn text_for(post: Post, name: Str) -> Text {
+  post.letters
+    .filter(letter => letter.to == :player(name) or letter.to == :everyone)
+    .map(letter => prose.of_news(letter.news))
+    .join("\n")
 }
 
-// Hazel has just spoiled begging, at 5, and Fiver has yet to move.
-fn warren_after_taunt() -> Warren {
-  var warren = warren_of(["Hazel", "Fiver"])
-  warren.fool("Hazel", :reynard, "taunt")
-  warren
-}
-
-// Of those four, Hazel has whispered `shrug bog`, and Reynard and Tod have just heard it, at 20.
-fn warren_after_rumour() -> Warren {
-  var warren = warren_of_four()
-  _ = warren.send_at(5, "Hazel", "whisper shrug bog")
-  _ = warren.wait_until("Hazel", 20)
-  warren
+// The reactions that a rabbit is offered as it lands at home.
+pub fn offers(told: Str) -> List<Text> {
+  choices = told.cut_text("to choose:\n").1 else panic("the rabbit didn't land at home")
+  choices.lines().map(line => "{line.trim().cut(' ').0}")
 }
 
 test "a raid takes five seconds, in which the rabbit can't start another" {
-  var warren = warren_of(["Hazel", "Fiver"])
-  expect warren.send("Hazel", "raid mill 3") == "You creep into the mill garden for 3 carrots..."
-  expect warren.wait("Hazel", 4) == ""
-  expect warren.send("Hazel", "raid abbey") == "Not now. You're raiding the mill garden (1s)."
-  expect warren.wait("Hazel", 1).contains("Rufus")
+  var game = game_of(["Hazel", "Fiver"])
+  expect game.send("Hazel", "raid mill 3") == "You creep into the mill garden for 3 carrots..."
+  expect game.wait("Hazel", 4) == ""
+  expect game.send("Hazel", "raid abbey") == "Not now. You're raiding the mill garden (1s)."
+  expect game.wait("Hazel", 1).contains("Rufus")
 }
 
 test "about 65 in 100 raids for three carrots are caught, and the rest bring them home" {
   var escapes = 0
   for _ in 0..1000 {
-    var warren = warren_of(["Hazel", "Fiver"])
-    _ = warren.send("Hazel", "raid mill 3")
-    told = warren.wait("Hazel", 5)
+    var game = game_of(["Hazel", "Fiver"])
+    _ = game.send("Hazel", "raid mill 3")
+    told = game.wait("Hazel", 5)
     if told.starts_with("SNAP!") { continue }
     escapes += 1
     expect told == "Rufus never sees you. You bring home 3 carrots, and have 3."
-    expect warren.send("Fiver", "who") == "Hazel            3 carrots\nFiver            0 carrots"
+    expect game.send("Fiver", "who") == "Hazel            3 carrots\nFiver            0 carrots"
   }
 
   expect 270 < escapes < 430
@@ -150,11 +165,11 @@ test "a raid is caught 50 times in 100, and 5 more for each carrot" {
   haul = each(1..=10)
   var captures = 0
   for dice in 0..20 {
-    var warren = warren_of(["Hazel"])
-    _ = warren.send("Hazel", "raid mill {haul}")
+    var game = game_of(["Hazel"])
+    _ = game.send("Hazel", "raid mill {haul}")
     Random.below.answer_next(dice)
-    is_caught = warren.wait("Hazel", 5).starts_with("SNAP!")
-    expect warren.rabbits["Hazel"].carrots == if is_caught { 0 } else { haul }
+    is_caught = game.wait("Hazel", 5).starts_with("SNAP!")
+    expect game.rabbit("Hazel").carrots == if is_caught { 0 } else { haul }
     if is_caught { captures += 1 }
   }
 
@@ -163,34 +178,33 @@ test "a raid is caught 50 times in 100, and 5 more for each carrot" {
 }
 
 test "as rabbits join and dig, each has a ground to itself while there are enough" {
-  var warren = Warren.new(), post = Post.new()
-  for name in ["Hazel", "Fiver", "Clover", "Bigwig", "Pipkin"] {
-    expect warren.join(edit post, name)
-  }
+  var game = game_of([]), post = Post.new()
+  names = ["Hazel", "Fiver", "Clover", "Bigwig", "Pipkin"]
+  for name in names { expect game.warren.join(edit post, name) }
 
   for _ in 0..10 {
-    for name in warren.rabbits.keys() {
-      _ = warren.send(name, "dig")
-      expect Set.of(warren.rabbits.map((_, each_rabbit) => each_rabbit.secret.home)).size == 5
+    for name in names {
+      _ = game.send(name, "dig")
+      expect Set.of(game.homes()).size == 5
     }
 
-    _ = warren.wait("Hazel", 10)
+    _ = game.wait("Hazel", 10)
   }
 
-  expect warren.join(edit post, "Holly")
-  expect Set.of(warren.rabbits.map((_, each_rabbit) => each_rabbit.secret.home)).size == 6
+  expect game.warren.join(edit post, "Holly")
+  expect Set.of(game.homes()).size == 6
 }
 
 test "a rabbit that's thrown home keeps its haul, but not twice from one fox" {
-  var warren = warren_of(["Hazel"])
-  warren.get_caught("Hazel", :reynard)
-  expect warren.send("Hazel", "beg briars").contains("flings you into the briars.")
-  expect warren.send("Hazel", "bolt").ends_with("You bring home 10 carrots, and have 10.")
-  expect warren.rabbits["Hazel"].carrots == 10
+  var game = game_of(["Hazel"])
+  game.get_caught("Hazel", :reynard)
+  expect game.send("Hazel", "beg briars").contains("flings you into the briars.")
+  expect game.send("Hazel", "bolt").ends_with("You bring home 10 carrots, and have 10.")
+  expect game.rabbit("Hazel").carrots == 10
 
-  warren.get_caught("Hazel", :reynard)
-  expect not warren.send("Hazel", "beg briars").contains("briars")
-  expect warren.rabbits["Hazel"].carrots == 10
+  game.get_caught("Hazel", :reynard)
+  expect not game.send("Hazel", "beg briars").contains("briars")
+  expect game.rabbit("Hazel").carrots == 10
 }
 
 test "rough ground costs the haul and a turn, and dreaded ground two turns" {
@@ -198,67 +212,67 @@ test "rough ground costs the haul and a turn, and dreaded ground two turns" {
     ("beg gorse", "You limp off, dropping 10 carrots, and lose a turn (10s).", 10),
     ("beg bog", "You howl, dropping 10 carrots, and lose two turns (20s).", 20),
   )
-  var warren = warren_of(["Hazel"])
-  warren.get_caught("Hazel", :tod)
-  expect warren.send("Hazel", plea).contains(landing)
-  expect warren.wait("Hazel", seconds - 1) == ""
-  expect warren.send("Hazel", each("raid mill", "beg briars")) == "Not now. You're lying low (1s)."
-  expect warren.wait("Hazel", 1).ends_with("You're back in play.")
-  expect warren.rabbits["Hazel"].carrots == 0
+  var game = game_of(["Hazel"])
+  game.get_caught("Hazel", :tod)
+  expect game.send("Hazel", plea).contains(landing)
+  expect game.wait("Hazel", seconds - 1) == ""
+  expect game.send("Hazel", each("raid mill", "beg briars")) == "Not now. You're lying low (1s)."
+  expect game.wait("Hazel", 1).ends_with("You're back in play.")
+  expect game.rabbit("Hazel").carrots == 0
 }
 
 test "a rabbit that never pleads is thrown as if it had kept silent" {
-  var warren = warren_of(["Hazel"])
-  warren.get_caught("Hazel", :tod)
-  expect warren.wait("Hazel", 29) == ""
-  expect warren.wait("Hazel", 1).contains("took care not to mention")
+  var game = game_of(["Hazel"])
+  game.get_caught("Hazel", :tod)
+  expect game.wait("Hazel", 29) == ""
+  expect game.wait("Hazel", 1).contains("took care not to mention")
 }
 
 test "a story spreads only at meetings, counts once, and is forgotten by all at once" {
-  var warren = each(warren_of(["Hazel"]), old_warren_of(["Hazel"]))
-  warren.fool("Hazel", :reynard, "bolt")
-  _ = warren.wait("Hazel", 14)
-  expect warren.in_the_know() == [:reynard]
-  _ = warren.wait("Hazel", 1)
-  expect warren.in_the_know() == [:reynard, :tod]
-  _ = warren.wait("Hazel", 60)
-  expect warren.in_the_know() == [:reynard, :tod, :vesper, :rufus]
+  var game = each(game_of(["Hazel"]), old_game_of(["Hazel"]))
+  game.fool("Hazel", :reynard, "bolt")
+  _ = game.wait("Hazel", 14)
+  expect game.in_the_know() == [:reynard]
+  _ = game.wait("Hazel", 1)
+  expect game.in_the_know() == [:reynard, :tod]
+  _ = game.wait("Hazel", 60)
+  expect game.in_the_know() == [:reynard, :tod, :vesper, :rufus]
 
   // It has now gone around the rota twice. Once, it takes 75 to 225 / 4, and 45 to 135 / 4.
-  _ = warren.wait("Hazel", 224)
-  expect Fox.all.map(fox => warren.skulk.mind(fox).trust(:beg)) == [56, 56, 33, 33]
-  _ = warren.wait("Hazel", 1)
-  expect warren.in_the_know() == []
+  _ = game.wait("Hazel", 224)
+  expect Fox.all.map(fox => game.mind(fox).trust(:beg)) == [56, 56, 33, 33]
+  _ = game.wait("Hazel", 1)
+  expect game.in_the_know() == []
 }
 
 test "a fox that hasn't heard falls for the trick, and one that has doesn't" {
-  var warren = warren_of(["Hazel"])
-  warren.fool("Hazel", :reynard, "bolt")
+  var game = game_of(["Hazel"])
+  game.fool("Hazel", :reynard, "bolt")
   has_heard = each(false, true)
-  if has_heard { _ = warren.wait("Hazel", 15) }
-  warren.get_caught("Hazel", :tod)
-  expect warren.send("Hazel", "beg briars").contains("into the briars") == not has_heard
+  if has_heard { _ = game.wait("Hazel", 15) }
+  game.get_caught("Hazel", :tod)
+  expect game.send("Hazel", "beg briars").contains("into the briars") == not has_heard
 }
 
 test "two incidents that look alike both count" {
-  var warren = warren_of(["Hazel"])
+  var game = game_of(["Hazel"])
   for _ in 0..2 {
-    warren.get_caught("Hazel", :reynard)
-    _ = warren.send("Hazel", "beg bog")
-    _ = warren.wait("Hazel", 20)
+    game.get_caught("Hazel", :reynard)
+    _ = game.send("Hazel", "beg bog")
+    _ = game.wait("Hazel", 20)
   }
 
-  expect warren.skulk.mind(:reynard).trust(:beg) == (3 * 75 + 2 * 100) / 5
+  expect game.mind(:reynard).trust(:beg) == (3 * 75 + 2 * 100) / 5
 }
 
 test "a spy hears the stories, the foxes' opinions and its own reputation, and others don't" {
-  var warren = warren_of(["Hazel", "Fiver"])
-  warren.fool("Hazel", :reynard, "bolt")
-  expect warren.send("Hazel", "spy").ends_with("to wait for Reynard and Tod (15s).")
-  expect warren.send("Hazel", "raid mill").starts_with("Not now.")
-  var same_game = copy warren
+  var game = game_of(["Hazel", "Fiver"])
+  game.fool("Hazel", :reynard, "bolt")
+  expect game.send("Hazel", "spy").ends_with("to wait for Reynard and Tod (15s).")
+  expect game.send("Hazel", "raid mill").starts_with("Not now.")
+  var same_game = copy game
   expect same_game.wait("Fiver", 15) == ""
-  expect warren.wait("Hazel", 15) == """
+  expect game.wait("Hazel", 15) == """
     Reynard and Tod meet, and swap 1 new story.
       "Hazel begged to be spared the briars. Reynard threw it there, and it bolted."
     How much real fear they hear in each plea, out of 100:
@@ -268,8 +282,8 @@ test "a spy hears the stories, the foxes' opinions and its own reputation, and o
     You creep away.
     """
 
-  _ = warren.send("Fiver", "spy")
-  expect warren.wait("Fiver", 20).contains("They know nothing of you.")
+  _ = game.send("Fiver", "spy")
+  expect game.wait("Fiver", 20).contains("They know nothing of you.")
 }
 
 test "a player can follow a trick from a fox's hunch to his gossip, and to its spoiling" {
@@ -278,132 +292,132 @@ test "a player can follow a trick from a fox's hunch to his gossip, and to its s
     (Fox.vesper, "boast", "boasters are cowards", "boasted about", "boasting"),
     (Fox.rufus, "shrug", "a calm rabbit", "shrugged at", "shrugging"),
   )
-  var warren = warren_of(["Hazel", "Fiver"]), post = Post.new()
-  if fox != :reynard { _ = warren.wait("Hazel", 20) }
-  _ = warren.send("Hazel", "surrender {fox.name}")
-  expect warren.wait("Hazel", 5).contains(hint)
-  _ = warren.send("Hazel", "{trick} briars")
+  var game = game_of(["Hazel", "Fiver"]), post = Post.new()
+  if fox != :reynard { _ = game.wait("Hazel", 20) }
+  _ = game.send("Hazel", "surrender {fox.name}")
+  expect game.wait("Hazel", 5).contains(hint)
+  _ = game.send("Hazel", "{trick} briars")
 
-  var taunted = copy warren
-  taunted.play(edit post, "Hazel", :react(:taunt))
+  var taunted = copy game
+  taunted.warren.play(edit post, "Hazel", :react(:taunt))
   expect text_for(post, "Fiver") == """
     ** Hazel has taunted {fox.title}, who is telling every fox in the county.
     ** For 5 minutes, none of them will fall for {spoiled}.
     """
 
-  _ = warren.send("Hazel", "bolt")
+  _ = game.send("Hazel", "bolt")
   pair = if fox == :reynard { "Reynard and Tod" } else { "Vesper and Rufus" }
-  expect warren.send("Fiver", "look").ends_with("\n{pair} meet at the old oak in 15s.")
-  _ = warren.send("Fiver", "spy")
-  expect warren.wait("Fiver", 15).lines()[..2] == [
+  expect game.send("Fiver", "look").ends_with("\n{pair} meet at the old oak in 15s.")
+  _ = game.send("Fiver", "spy")
+  expect game.wait("Fiver", 15).lines()[..2] == [
     "{pair} meet, and swap 1 new story.",
     "  \"Hazel {retold} the briars. {fox.title} threw it there, and it bolted.\"",
   ]
 }
 
 test "a rabbit that lands at home and does nothing bolts" {
-  var warren = warren_of(["Hazel"])
-  warren.get_caught("Hazel", :tod)
-  expect warren.send("Hazel", each("bolt", "howl")).starts_with("Not now.")
-  _ = warren.send("Hazel", "beg briars")
-  expect warren.wait("Hazel", 14) == ""
-  expect warren.wait("Hazel", 1).ends_with("You bring home 10 carrots, and have 10.")
+  var game = game_of(["Hazel"])
+  game.get_caught("Hazel", :tod)
+  expect game.send("Hazel", each("bolt", "howl")).starts_with("Not now.")
+  _ = game.send("Hazel", "beg briars")
+  expect game.wait("Hazel", 14) == ""
+  expect game.wait("Hazel", 1).ends_with("You bring home 10 carrots, and have 10.")
 }
 
 test "a fake howl costs the haul and a turn, and fools the same fox twice more" {
-  var warren = warren_of(["Hazel"])
-  warren.fool("Hazel", :reynard, "howl")
-  expect warren.wait("Hazel", 9) == ""
-  expect warren.wait("Hazel", 1).ends_with("You're back in play.")
-  expect warren.rabbits["Hazel"].carrots == 0
+  var game = game_of(["Hazel"])
+  game.fool("Hazel", :reynard, "howl")
+  expect game.wait("Hazel", 9) == ""
+  expect game.wait("Hazel", 1).ends_with("You're back in play.")
+  expect game.rabbit("Hazel").carrots == 0
 
-  for _ in 0..2 { warren.fool("Hazel", :reynard, "bolt") }
-  warren.get_caught("Hazel", :reynard)
-  expect not warren.send("Hazel", "beg briars").contains("briars")
-  expect warren.rabbits["Hazel"].carrots == 20
+  for _ in 0..2 { game.fool("Hazel", :reynard, "bolt") }
+  game.get_caught("Hazel", :reynard)
+  expect not game.send("Hazel", "beg briars").contains("briars")
+  expect game.rabbit("Hazel").carrots == 20
 }
 
 test "a fox can't tell a fake howl from a real one" {
-  var faker = warren_of(["Hazel"]), sufferer = Warren.new()
-  sufferer.rabbits["Hazel"] = Rabbit.new("Hazel", Secret { home: :bog, dread: :briars })
+  var faker = game_of(["Hazel"]), sufferer = game_of([])
+  sufferer.add_rabbit("Hazel", Secret { home: :bog, dread: :briars })
   faker.fool("Hazel", :tod, "howl")
   sufferer.get_caught("Hazel", :tod)
   _ = sufferer.send("Hazel", "beg briars")
-  expect faker.skulk.mind(:tod).stories == sufferer.skulk.mind(:tod).stories
+  expect faker.mind(:tod).stories == sufferer.mind(:tod).stories
 }
 
 test "a rabbit that surrenders is always caught, and its honest plea earns trust for all" {
-  var warren = warren_of(["Hazel"])
-  expect warren.send("Hazel", "surrender tod") == "You stroll up to Tod with empty paws..."
-  expect warren.wait("Hazel", 5).starts_with("SNAP! Tod")
-  expect warren.send("Hazel", "beg bog").contains("You howl, and lose two turns (20s).")
-  expect warren.skulk.mind(:tod).trust(:beg) == 81
+  var game = game_of(["Hazel"])
+  expect game.send("Hazel", "surrender tod") == "You stroll up to Tod with empty paws..."
+  expect game.wait("Hazel", 5).starts_with("SNAP! Tod")
+  expect game.send("Hazel", "beg bog").contains("You howl, and lose two turns (20s).")
+  expect game.mind(:tod).trust(:beg) == 81
 }
 
 test "a taunt doubles the haul, and spoils the trick for everyone for five minutes" {
-  var warren = warren_of(["Hazel", "Fiver"])
-  warren.fool("Hazel", :reynard, "taunt")
-  expect warren.rabbits["Hazel"].carrots == 20
-  expect warren.in_the_know() == [:reynard, :tod, :vesper, :rufus]
-  expect warren.send("Fiver", "look").ends_with("No fox will fall for begging.")
+  var game = game_of(["Hazel", "Fiver"])
+  game.fool("Hazel", :reynard, "taunt")
+  expect game.rabbit("Hazel").carrots == 20
+  expect game.in_the_know() == [:reynard, :tod, :vesper, :rufus]
+  expect game.send("Fiver", "look").ends_with("No fox will fall for begging.")
 
   is_forgotten = each(false, true)
-  _ = warren.wait("Fiver", if is_forgotten { 295 } else { 294 })
-  warren.get_caught("Fiver", :tod)
-  expect warren.odds("Fiver", "beg briars")[0] == if is_forgotten { 60 } else { 10 }
+  _ = game.wait("Fiver", if is_forgotten { 295 } else { 294 })
+  game.get_caught("Fiver", :tod)
+  expect game.odds("Fiver", "beg briars")[0] == if is_forgotten { 60 } else { 10 }
 }
 
 test "a spoiled trick doesn't spare a rabbit the ground where the fox saw it howl" {
-  var warren = warren_after_taunt()
-  warren.get_caught("Fiver", :vesper)
-  expect warren.send("Fiver", "boast bog").contains("You howl")
-  _ = warren.wait("Fiver", 20)
-  warren.get_caught("Fiver", :vesper)
-  expect warren.odds("Fiver", "beg bog") == [0, 60, 0, 0, 0, 0]
-  expect warren.send("Fiver", "beg bog").lines()[..2] == [
+  var game = game_after_taunt()
+  game.get_caught("Fiver", :vesper)
+  expect game.send("Fiver", "boast bog").contains("You howl")
+  _ = game.wait("Fiver", 20)
+  game.get_caught("Fiver", :vesper)
+  expect game.odds("Fiver", "beg bog") == [0, 60, 0, 0, 0, 0]
+  expect game.send("Fiver", "beg bog").lines()[..2] == [
     "Vesper has heard it all before, and pays no heed to your begging.",
     "\"I know what makes you howl,\" says Vesper, and flings you into the bog.",
   ]
 
   // That howl counts toward Vesper's trust in silence.
-  _ = warren.wait("Fiver", 20)
-  expect warren.send("Fiver", "spy").ends_with("to wait for Reynard and Vesper (5s).")
-  expect warren.wait("Fiver", 5).contains("Vesper: boast 81, silence 62, shrug 45, beg 0\n")
+  _ = game.wait("Fiver", 20)
+  expect game.send("Fiver", "spy").ends_with("to wait for Reynard and Vesper (5s).")
+  expect game.wait("Fiver", 5).contains("Vesper: boast 81, silence 62, shrug 45, beg 0\n")
 }
 
 test "a spoiled trick leaves all six grounds tied, and gives nothing to taunt about" {
-  var warren = warren_after_taunt()
-  warren.get_caught("Fiver", :tod)
-  expect warren.odds("Fiver", "beg briars") == [10, 10, 10, 10, 10, 10]
+  var game = game_after_taunt()
+  game.get_caught("Fiver", :tod)
+  expect game.odds("Fiver", "beg briars") == [10, 10, 10, 10, 10, 10]
 
-  told = warren.send_plea("Fiver", "beg briars", 0)
+  told = game.send_plea("Fiver", "beg briars", 0)
   expect told.contains("\"I'll make up my own mind,\" says Tod, and flings you into the briars.")
   expect told.contains("\n  bolt ") and told.contains("\n  howl ") and not told.contains("taunt")
-  before = copy warren
-  expect warren.send("Fiver", "taunt").starts_with("You used no trick")
-  expect warren == before
-  expect warren.send("Fiver", "bolt").ends_with("You bring home 10 carrots, and have 10.")
+  before = copy game
+  expect game.send("Fiver", "taunt").starts_with("You used no trick")
+  expect game == before
+  expect game.send("Fiver", "bolt").ends_with("You bring home 10 carrots, and have 10.")
 }
 
 test "a trick counts if it's no longer spoiled when the fox chooses" {
-  var warren = warren_after_taunt()
-  _ = warren.wait("Fiver", 290)
-  warren.get_caught("Fiver", :tod)
-  _ = warren.wait("Fiver", 4)
-  expect warren.odds("Fiver", "beg briars") == [10, 10, 10, 10, 10, 10]
-  _ = warren.wait("Fiver", 1)
-  expect warren.odds("Fiver", "beg briars") == [60, 0, 0, 0, 0, 0]
-  _ = warren.send("Fiver", "beg briars")
-  expect warren.send("Fiver", "taunt").contains("You bring home 20 carrots")
+  var game = game_after_taunt()
+  _ = game.wait("Fiver", 290)
+  game.get_caught("Fiver", :tod)
+  _ = game.wait("Fiver", 4)
+  expect game.odds("Fiver", "beg briars") == [10, 10, 10, 10, 10, 10]
+  _ = game.wait("Fiver", 1)
+  expect game.odds("Fiver", "beg briars") == [60, 0, 0, 0, 0, 0]
+  _ = game.send("Fiver", "beg briars")
+  expect game.send("Fiver", "taunt").contains("You bring home 20 carrots")
 }
 
 test "a taunt leaves the other tricks alone" {
-  var warren = warren_after_taunt()
-  warren.get_caught("Fiver", :vesper)
-  expect warren.odds("Fiver", "beg bog boast briars") == [60, 0, 0, 0, 0, 0]
-  expect warren.send("Fiver", "beg bog boast briars").contains("into the briars")
-  warren.taunt_in_vain("Fiver", 295)
-  expect warren.send("Hazel", "look").ends_with("No fox will fall for begging.")
+  var game = game_after_taunt()
+  game.get_caught("Fiver", :vesper)
+  expect game.odds("Fiver", "beg bog boast briars") == [60, 0, 0, 0, 0, 0]
+  expect game.send("Fiver", "beg bog boast briars").contains("into the briars")
+  game.taunt_in_vain("Fiver", 295)
+  expect game.send("Hazel", "look").ends_with("No fox will fall for begging.")
 }
 
 test "a player hears which trick went unheeded, and the game goes on as if it were unsaid" {
@@ -413,28 +427,28 @@ test "a player hears which trick went unheeded, and the game goes on as if it we
     (Fox.reynard, "beg gorse boast briars", "boast briars", "begging"),
     (Fox.vesper, "shrug briars boast scree beg bog", "shrug briars beg bog", "boasting"),
   )
-  var warren = warren_of(["Hazel", "Fiver"])
-  warren.get_caught("Fiver", taunted)
-  _ = warren.send("Fiver", "{taunted.hunch.name} briars")
-  expect warren.send("Fiver", "taunt").ends_with("none of them will fall for {unheeded}.")
+  var game = game_of(["Hazel", "Fiver"])
+  game.get_caught("Fiver", taunted)
+  _ = game.send("Fiver", "{taunted.hunch.name} briars")
+  expect game.send("Fiver", "taunt").ends_with("none of them will fall for {unheeded}.")
   fox = each(Fox.all)
-  warren.get_caught("Fiver", fox)
+  game.get_caught("Fiver", fox)
   for roll in 0..roll_sides {
-    var game = copy warren, plain_game = copy warren
-    told = game.send_plea("Fiver", line, roll)
+    var tricked = copy game, plain = copy game
+    told = tricked.send_plea("Fiver", line, roll)
     expect told.lines()[0]
       == "{fox.title} has heard it all before, and pays no heed to your {unheeded}."
     expect not told.contains("mention")
-    expect not plain_game.send_plea("Fiver", without, roll).contains("heed")
-    expect game == plain_game
+    expect not plain.send_plea("Fiver", without, roll).contains("heed")
+    expect tricked == plain
   }
 }
 
 // The rabbit alone is told that begging is spoiled, and the game stays just as it was.
-fn Warren.taunt_in_vain(edit self, name: Str, seconds_to_go: Int) {
+fn Game.taunt_in_vain(edit self, name: Str, seconds_to_go: Int) {
   before = copy self
   var post = Post.new()
-  @play(edit post, name, :react(:taunt))
+  @warren.play(edit post, name, :react(:taunt))
   expect text_for(post, name)
     == "Nobody can taunt while begging is spoiled. The foxes will forget in {seconds_to_go}s."
   expect post.letters.all(letter => letter.to == :player(name))
@@ -442,141 +456,140 @@ fn Warren.taunt_in_vain(edit self, name: Str, seconds_to_go: Int) {
 }
 
 test "while one trick is spoiled, a taunt about another is neither offered nor accepted" {
-  var warren = warren_after_taunt()
-  warren.get_caught("Fiver", :vesper)
-  told = warren.send("Fiver", "boast briars")
-  warren.taunt_in_vain("Fiver", 295)
+  var game = game_after_taunt()
+  game.get_caught("Fiver", :vesper)
+  told = game.send("Fiver", "boast briars")
+  game.taunt_in_vain("Fiver", 295)
   expect offers(told) == ["bolt", "howl"]
-  expect warren.send("Fiver", "bolt").ends_with("You bring home 10 carrots, and have 10.")
-  expect warren.send("Fiver", "look").ends_with("No fox will fall for begging.")
+  expect game.send("Fiver", "bolt").ends_with("You bring home 10 carrots, and have 10.")
+  expect game.send("Fiver", "look").ends_with("No fox will fall for begging.")
 }
 
 test "a second taunt about the same trick is refused, and puts off neither clock" {
-  var warren = warren_of(["Hazel", "Fiver"])
-  warren.get_caught("Hazel", :reynard)
-  warren.get_caught("Fiver", :tod)
+  var game = game_of(["Hazel", "Fiver"])
+  game.get_caught("Hazel", :reynard)
+  game.get_caught("Fiver", :tod)
   for name in ["Hazel", "Fiver"] {
-    expect offers(warren.send(name, "beg briars")) == ["bolt", "howl", "taunt"]
+    expect offers(game.send(name, "beg briars")) == ["bolt", "howl", "taunt"]
   }
 
-  expect warren.send("Hazel", "taunt").contains("You bring home 20 carrots")
-  _ = warren.wait("Fiver", 3)
-  warren.taunt_in_vain("Fiver", 297)
-  expect warren.wait("Fiver", 11) == ""
-  expect warren.wait("Fiver", 1).ends_with("You bring home 10 carrots, and have 10.")
+  expect game.send("Hazel", "taunt").contains("You bring home 20 carrots")
+  _ = game.wait("Fiver", 3)
+  game.taunt_in_vain("Fiver", 297)
+  expect game.wait("Fiver", 11) == ""
+  expect game.wait("Fiver", 1).ends_with("You bring home 10 carrots, and have 10.")
 
-  _ = warren.wait("Hazel", 279)
-  warren.get_caught("Hazel", :reynard)
-  expect warren.odds("Hazel", "beg gorse") == [0, 12, 12, 12, 12, 12]
-  _ = warren.wait("Hazel", 1)
-  expect warren.odds("Hazel", "beg gorse") == [0, 0, 0, 0, 60, 0]
+  _ = game.wait("Hazel", 279)
+  game.get_caught("Hazel", :reynard)
+  expect game.odds("Hazel", "beg gorse") == [0, 12, 12, 12, 12, 12]
+  _ = game.wait("Hazel", 1)
+  expect game.odds("Hazel", "beg gorse") == [0, 0, 0, 0, 60, 0]
 }
 
 test "a taunt is accepted from the second when the spoiled trick is forgotten" {
-  var warren = warren_after_taunt()
-  _ = warren.wait("Fiver", 290)
-  warren.get_caught("Fiver", :vesper)
-  expect offers(warren.send("Fiver", "boast briars")) == ["bolt", "howl"]
-  _ = warren.wait("Fiver", 4)
-  warren.taunt_in_vain("Fiver", 1)
-  _ = warren.wait("Fiver", 1)
-  expect warren.send("Fiver", "taunt").contains("You bring home 20 carrots")
-  expect warren.send("Hazel", "look").ends_with("No fox will fall for boasting.")
+  var game = game_after_taunt()
+  _ = game.wait("Fiver", 290)
+  game.get_caught("Fiver", :vesper)
+  expect offers(game.send("Fiver", "boast briars")) == ["bolt", "howl"]
+  _ = game.wait("Fiver", 4)
+  game.taunt_in_vain("Fiver", 1)
+  _ = game.wait("Fiver", 1)
+  expect game.send("Fiver", "taunt").contains("You bring home 20 carrots")
+  expect game.send("Hazel", "look").ends_with("No fox will fall for boasting.")
 }
 
 test "a rabbit that isn't at home choosing is told so, even while a trick is spoiled" {
-  var warren = warren_after_taunt()
-  expect warren.send("Fiver", "taunt") == "Not now. You're free to roam."
-  warren.get_caught("Fiver", :vesper)
-  expect warren.send("Fiver", "taunt").starts_with("Not now. Vesper is waiting")
+  var game = game_after_taunt()
+  expect game.send("Fiver", "taunt") == "Not now. You're free to roam."
+  game.get_caught("Fiver", :vesper)
+  expect game.send("Fiver", "taunt").starts_with("Not now. Vesper is waiting")
 }
 
 test "a rabbit that used no trick can't taunt" {
-  var warren = warren_of(["Hazel"])
-  warren.fool("Hazel", :tod, "howl")
-  _ = warren.wait("Hazel", 10)
-  warren.get_caught("Hazel", :tod)
-  told = warren.send("Hazel", "hush")
+  var game = game_of(["Hazel"])
+  game.fool("Hazel", :tod, "howl")
+  _ = game.wait("Hazel", 10)
+  game.get_caught("Hazel", :tod)
+  told = game.send("Hazel", "hush")
   expect told.starts_with("\"I know what makes you howl,\" says Tod") and not told.contains("taunt")
-  expect warren.send("Hazel", "taunt").starts_with("You used no trick")
-  expect warren.send("Hazel", "bolt").ends_with("and have 10.")
+  expect game.send("Hazel", "taunt").starts_with("You used no trick")
+  expect game.send("Hazel", "bolt").ends_with("and have 10.")
 }
 
 test "digging takes a turn, and moves the rabbit without the foxes' knowing" {
-  var warren = warren_of(["Hazel"])
-  warren.fool("Hazel", :reynard, "bolt")
-  _ = warren.send("Hazel", "dig")
-  expect warren.wait("Hazel", 9) == ""
-  expect warren.send("Hazel", "dig") == "Not now. You're digging a new burrow (1s)."
-  expect warren.wait("Hazel", 1).starts_with("The new burrow is ready.")
+  var game = game_of(["Hazel"])
+  game.fool("Hazel", :reynard, "bolt")
+  _ = game.send("Hazel", "dig")
+  expect game.wait("Hazel", 9) == ""
+  expect game.send("Hazel", "dig") == "Not now. You're digging a new burrow (1s)."
+  expect game.wait("Hazel", 1).starts_with("The new burrow is ready.")
 
-  home = warren.rabbits["Hazel"].secret.home
+  home = game.rabbit("Hazel").secret.home
   expect home != :briars
-  warren.get_caught("Hazel", :reynard)
-  expect warren.send("Hazel", "beg {home.name}").contains("Home sweet home!")
+  game.get_caught("Hazel", :reynard)
+  expect game.send("Hazel", "beg {home.name}").contains("Home sweet home!")
 }
 
 test "a rabbit that digs no longer dreads the ground where the fox saw it howl" {
   for _ in 0..100 {
-    var warren = warren_of(["Hazel"])
-    warren.get_caught("Hazel", :tod)
-    expect warren.send("Hazel", "beg bog").ends_with("It may be time to dig.")
-    _ = warren.wait("Hazel", 20)
-    _ = warren.send("Hazel", "dig")
-    _ = warren.wait("Hazel", 10)
-    warren.get_caught("Hazel", :tod)
-    told = warren.send("Hazel", "hush")
+    var game = game_of(["Hazel"])
+    game.get_caught("Hazel", :tod)
+    expect game.send("Hazel", "beg bog").ends_with("It may be time to dig.")
+    _ = game.wait("Hazel", 20)
+    _ = game.send("Hazel", "dig")
+    _ = game.wait("Hazel", 10)
+    game.get_caught("Hazel", :tod)
+    told = game.send("Hazel", "hush")
     expect told.contains("flings you into the bog.") and not told.contains("lose two turns")
   }
 }
 
 test "a rabbit that dawdles at every stage is still back within a minute" {
-  var warren = warren_of(["Hazel"])
-  warren.get_caught("Hazel", :tod)
-  _ = warren.wait("Hazel", 29)
-  _ = warren.send("Hazel", "beg briars")
-  _ = warren.wait("Hazel", 14)
-  _ = warren.send("Hazel", "howl")
-  expect warren.wait("Hazel", 10).ends_with("You're back in play.")
+  var game = game_of(["Hazel"])
+  game.get_caught("Hazel", :tod)
+  _ = game.wait("Hazel", 29)
+  _ = game.send("Hazel", "beg briars")
+  _ = game.wait("Hazel", 14)
+  _ = game.send("Hazel", "howl")
+  expect game.wait("Hazel", 10).ends_with("You're back in play.")
 }
 
 test "a captive that leaves makes no story, and costs another neither carrots nor time" {
-  var warren = warren_of(["Hazel", "Fiver"])
-  warren.fool("Fiver", :tod, "bolt")
-  warren.get_caught("Fiver", :rufus)
-  warren.get_caught("Hazel", :reynard)
-  expect warren.send("Hazel", "beg briars").contains("Home sweet home!")
-  warren.leave("Hazel")
-  expect warren.send("Fiver", "who") == "Fiver            10 carrots"
-  expect warren.wait("Fiver", 24) == ""
-  expect warren.skulk.incidents == 1
-  expect warren.wait("Fiver", 1).contains("says Rufus, and flings you")
+  var game = game_of(["Hazel", "Fiver"])
+  game.fool("Fiver", :tod, "bolt")
+  game.get_caught("Fiver", :rufus)
+  game.get_caught("Hazel", :reynard)
+  expect game.send("Hazel", "beg briars").contains("Home sweet home!")
+  game.warren.leave("Hazel")
+  expect game.send("Fiver", "who") == "Fiver            10 carrots"
+  expect game.wait("Fiver", 24) == ""
+  expect game.incidents() == 1
+  expect game.wait("Fiver", 1).contains("says Rufus, and flings you")
 }
 
 test "a fox throws a rabbit to the same place, whatever its secret" (
   secret: Secret,
   trick: Ground,
 ) {
-  var warren = warren_of(["Fiver"])
-  warren.fool("Fiver", :tod, "bolt")
-  warren.rabbits["Hazel"] = Rabbit.new("Hazel", secret)
-  warren.get_caught("Hazel", :tod)
-  expect warren.send("Hazel", "beg {trick.name}").contains("flings you into the {trick.name}.")
+  var game = game_of(["Fiver"])
+  game.fool("Fiver", :tod, "bolt")
+  game.add_rabbit("Hazel", secret)
+  game.get_caught("Hazel", :tod)
+  expect game.send("Hazel", "beg {trick.name}").contains("flings you into the {trick.name}.")
 }
 
 test "a whisperer hides until the next meeting, where both foxes and a spy hear its rumour" {
-  var warren = warren_of_four(), post = Post.new()
-  expect warren.send_at(5, "Hazel", "whisper shrug bog").ends_with("for Reynard and Tod (15s).")
+  var game = game_of_four(), post = Post.new()
+  expect game.send_at(5, "Hazel", "whisper shrug bog").ends_with("for Reynard and Tod (15s).")
   waiting = "You're waiting to whisper at the old oak (15s)."
-  expect warren.send("Hazel", each("raid manor", "spy", "whisper beg gorse"))
-    == "Not now. {waiting}"
-  expect warren.send("Hazel", "look").starts_with(waiting)
-  _ = warren.send("Fiver", "spy")
-  expect warren.wait_until("Hazel", 19) == ""
+  expect game.send("Hazel", each("raid manor", "spy", "whisper beg gorse")) == "Not now. {waiting}"
+  expect game.send("Hazel", "look").starts_with(waiting)
+  _ = game.send("Fiver", "spy")
+  expect game.wait_until("Hazel", 19) == ""
 
-  warren.tick(edit post)
+  game.warren.tick(edit post)
   expect text_for(post, "Hazel") == "Reynard and Tod meet, and hear your rumour. You creep away."
-  expect warren.rabbits["Hazel"].is_free() and warren.in_the_know() == [:reynard, :tod]
+  expect game.rabbit("Hazel").is_free() and game.in_the_know() == [:reynard, :tod]
   expect text_for(post, "Clover") == ""
   expect text_for(post, "Fiver") == """
     Reynard and Tod meet, and swap 1 new story.
@@ -590,28 +603,28 @@ test "a whisperer hides until the next meeting, where both foxes and a spy hear 
 }
 
 test "a trick that's spoiled during the wait starts no rumour, and can't be whispered again" {
-  var warren = warren_of_four(), post = Post.new()
-  _ = warren.send_at(1, "Hazel", "whisper beg bog")
-  _ = warren.send("Fiver", "raid manor 10")
-  _ = warren.send_at(6, "Fiver", "beg briars")
-  _ = warren.send_at(10, "Fiver", "taunt")
-  _ = warren.send_at(19, "Clover", "spy")
-  expect warren.send("Clover", "whisper beg bog").starts_with("Not now.")
-  warren.tick(edit post)
+  var game = game_of_four(), post = Post.new()
+  _ = game.send_at(1, "Hazel", "whisper beg bog")
+  _ = game.send("Fiver", "raid manor 10")
+  _ = game.send_at(6, "Fiver", "beg briars")
+  _ = game.send_at(10, "Fiver", "taunt")
+  _ = game.send_at(19, "Clover", "spy")
+  expect game.send("Clover", "whisper beg bog").starts_with("Not now.")
+  game.warren.tick(edit post)
   expect text_for(post, "Hazel")
     == "Reynard and Tod meet, but begging is spoiled now, so you start no rumour. You creep away."
   expect text_for(post, "Clover").contains("swap 0 new stories.")
 
-  _ = warren.wait("Hazel", 1)
-  before = copy warren
-  expect warren.send("Hazel", "whisper beg bog")
+  _ = game.wait("Hazel", 1)
+  before = copy game
+  expect game.send("Hazel", "whisper beg bog")
     == "No fox would believe that while begging is spoiled. The foxes will forget in 289s."
-  expect warren == before
-  expect warren.send("Hazel", "whisper boast bog").ends_with("for Vesper and Rufus (19s).")
+  expect game == before
+  expect game.send("Hazel", "whisper boast bog").ends_with("for Vesper and Rufus (19s).")
 }
 
 // Spies on the meeting at this time, and returns the lines that the spy hears.
-fn Warren.spy_on(edit self, time: Int, name: Str) -> List<Text> {
+fn Game.spy_on(edit self, time: Int, name: Str) -> List<Text> {
   expect @send_at(time - 1, name, "spy").ends_with("(1s).")
   @wait(name, 1).lines().map(line => "{line.trim()}")
 }
@@ -619,19 +632,19 @@ fn Warren.spy_on(edit self, time: Int, name: Str) -> List<Text> {
 const shrug_rumour = `"They say that Hazel shrugged at the bog, and howled there."`
 
 test "a rumour gets a rabbit home, and its bolt exposes it only to the foxes who hear of that" {
-  var warren = warren_after_rumour()
-  _ = warren.send_at(21, "Hazel", "raid manor 10")
-  _ = warren.wait_until("Hazel", 26)
+  var game = game_after_rumour()
+  _ = game.send_at(21, "Hazel", "raid manor 10")
+  _ = game.wait_until("Hazel", 26)
   said = plea.Plea { shrug: :bog, beg: :scree }
-  expect warren.skulk.mind(:reynard).guess("Hazel", said, :bog) == 79
-  expect warren.skulk.mind(:reynard).guess("Hazel", said, :scree) == 75
-  expect warren.send("Hazel", "shrug bog beg scree").lines()[0]
+  expect game.mind(:reynard).guess("Hazel", said, :bog) == 79
+  expect game.mind(:reynard).guess("Hazel", said, :scree) == 75
+  expect game.send("Hazel", "shrug bog beg scree").lines()[0]
     == `"I know what makes you howl," says Reynard, and flings you into the bog.`
-  expect warren.send_at(27, "Hazel", "bolt").ends_with("and have 10.")
+  expect game.send_at(27, "Hazel", "bolt").ends_with("and have 10.")
 
   (spy, known) =
     each(("Fiver", "They know nothing of you."), ("Hazel", "They know that you bolted in the bog."))
-  expect warren.spy_on(60, spy) == [
+  expect game.spy_on(60, spy) == [
     "Reynard and Vesper meet, and swap 2 new stories.",
     "{shrug_rumour} Neither believes it.",
     `"Hazel shrugged at the bog. Reynard threw it there, and it bolted."`,
@@ -642,29 +655,29 @@ test "a rumour gets a rabbit home, and its bolt exposes it only to the foxes who
     "You creep away.",
   ]
 
-  _ = warren.send_at(61, "Hazel", "raid cottage 10")
-  _ = warren.wait_until("Hazel", 66)
-  expect warren.odds("Hazel", "shrug bog") == [0, 60, 0, 0, 0, 0]
+  _ = game.send_at(61, "Hazel", "raid cottage 10")
+  _ = game.wait_until("Hazel", 66)
+  expect game.odds("Hazel", "shrug bog") == [0, 60, 0, 0, 0, 0]
 }
 
 test "a newcomer is warned of a name whose rumour has been seen through" {
-  var warren = warren_after_rumour(), post = Post.new()
-  _ = warren.send_at(21, "Hazel", "raid manor 10")
-  _ = warren.send_at(26, "Hazel", "shrug bog")
-  _ = warren.send_at(27, "Hazel", "bolt")
-  _ = warren.wait_until("Hazel", 200)
-  warren.leave("Hazel")
-  expect warren.join(edit post, "Hazel")
+  var game = game_after_rumour(), post = Post.new()
+  _ = game.send_at(21, "Hazel", "raid manor 10")
+  _ = game.send_at(26, "Hazel", "shrug bog")
+  _ = game.send_at(27, "Hazel", "bolt")
+  _ = game.wait_until("Hazel", 200)
+  game.warren.leave("Hazel")
+  expect game.warren.join(edit post, "Hazel")
   expect text_for(post, "Hazel").lines()[1].ends_with("until they forget it in 127s.")
   expect text_for(post, "Fiver") == ""
 }
 
 test "a rumour gets even a silent rabbit home, but only from a fox who has heard it" {
-  var warren = warren_after_rumour(), elsewhere = warren_after_rumour()
-  _ = warren.send_at(21, "Hazel", "raid manor 10")
-  _ = warren.wait_until("Hazel", 26)
-  expect warren.odds("Hazel", "hush") == [0, 60, 0, 0, 0, 0]
-  expect offers(warren.send("Hazel", "hush")) == ["bolt", "howl"]
+  var game = game_after_rumour(), elsewhere = game_after_rumour()
+  _ = game.send_at(21, "Hazel", "raid manor 10")
+  _ = game.wait_until("Hazel", 26)
+  expect game.odds("Hazel", "hush") == [0, 60, 0, 0, 0, 0]
+  expect offers(game.send("Hazel", "hush")) == ["bolt", "howl"]
 
   _ = elsewhere.send_at(21, "Hazel", "raid abbey 10")
   _ = elsewhere.wait_until("Hazel", 26)
@@ -672,19 +685,19 @@ test "a rumour gets even a silent rabbit home, but only from a fox who has heard
 }
 
 test "a rumour spreads to every fox, counts once with each, and is forgotten after five minutes" {
-  var warren = warren_after_rumour()
-  heard = warren.spy_on(100, "Hazel")
+  var game = game_after_rumour()
+  heard = game.spy_on(100, "Hazel")
   expect heard[0] == "Reynard and Rufus meet, and swap 0 new stories."
   expect heard[2..5] == [
     "Reynard: beg 75, shrug 58, silence 50, boast 45",
     "Rufus: shrug 81, silence 50, beg 45, boast 45",
     "They know that you howled in the bog.",
   ]
-  expect warren.spy_on(300, "Hazel")[2..4] == [
+  expect game.spy_on(300, "Hazel")[2..4] == [
     "Reynard: beg 75, shrug 58, silence 50, boast 45",
     "Vesper: boast 75, shrug 58, silence 50, beg 45",
   ]
-  expect warren.spy_on(320, "Hazel")[2..5] == [
+  expect game.spy_on(320, "Hazel")[2..5] == [
     "Tod: beg 75, silence 50, boast 45, shrug 45",
     "Rufus: shrug 75, silence 50, beg 45, boast 45",
     "They know nothing of you.",
@@ -696,11 +709,11 @@ test "a limp exposes a rumour, whatever the rabbit pleaded, and a howl doesn't" 
     ("scree", "limped", " Neither believes it.", "beg 75, silence 50"),
     ("gorse", "howled", "", "beg 81, silence 62"),
   )
-  var warren = warren_of_four()
-  _ = warren.send_at(5, "Hazel", "whisper beg {ground}")
-  _ = warren.send_at(21, "Hazel", "surrender tod")
-  _ = warren.send_at(26, "Hazel", "hush")
-  expect warren.spy_on(80, "Fiver")[..5] == [
+  var game = game_of_four()
+  _ = game.send_at(5, "Hazel", "whisper beg {ground}")
+  _ = game.send_at(21, "Hazel", "surrender tod")
+  _ = game.send_at(26, "Hazel", "hush")
+  expect game.spy_on(80, "Fiver")[..5] == [
     "Tod and Rufus meet, and swap 2 new stories.",
     "\"They say that Hazel begged to be spared the {ground}, and howled there.\"{doubt}",
     "\"Hazel never mentioned the {ground}. Tod threw it there, and it {outcome}.\"",
@@ -710,12 +723,12 @@ test "a limp exposes a rumour, whatever the rabbit pleaded, and a howl doesn't" 
 }
 
 test "a bolt from before a rumour doesn't expose it" {
-  var warren = warren_of_four()
-  _ = warren.send_at(1, "Hazel", "raid manor 10")
-  _ = warren.send_at(6, "Hazel", "beg bog")
-  _ = warren.send_at(7, "Hazel", "bolt")
-  _ = warren.send_at(10, "Hazel", "whisper beg bog")
-  expect warren.spy_on(20, "Fiver")[..6] == [
+  var game = game_of_four()
+  _ = game.send_at(1, "Hazel", "raid manor 10")
+  _ = game.send_at(6, "Hazel", "beg bog")
+  _ = game.send_at(7, "Hazel", "bolt")
+  _ = game.send_at(10, "Hazel", "whisper beg bog")
+  expect game.spy_on(20, "Fiver")[..6] == [
     "Reynard and Tod meet, and swap 2 new stories.",
     `"Hazel begged to be spared the bog. Reynard threw it there, and it bolted."`,
     `"They say that Hazel begged to be spared the bog, and howled there."`,
@@ -726,90 +739,90 @@ test "a bolt from before a rumour doesn't expose it" {
 }
 
 test "a fox never believes an exposed rumour again, but does believe it whispered anew" {
-  var warren = warren_after_rumour()
-  _ = warren.send("Hazel", "raid manor 10")
-  _ = warren.send_at(25, "Hazel", "shrug bog")
-  _ = warren.send("Hazel", "bolt")
-  _ = warren.send_at(40, "Hazel", "whisper shrug bog")
+  var game = game_after_rumour()
+  _ = game.send("Hazel", "raid manor 10")
+  _ = game.send_at(25, "Hazel", "shrug bog")
+  _ = game.send("Hazel", "bolt")
+  _ = game.send_at(40, "Hazel", "whisper shrug bog")
   for time in 40..=360 {
-    _ = warren.wait_until("Hazel", time)
-    reynard = warren.skulk.mind(:reynard)
+    _ = game.wait_until("Hazel", time)
+    reynard = game.mind(:reynard)
     lies = reynard.stories.values().filter(story => story.is_rumour() and reynard.believes(story))
     expect lies.all(story => story.at == 60) and lies.size == if 60 <= time < 360 { 1 } else { 0 }
   }
 }
 
 test "a rumour still counts once another rabbit has spoiled its trick" {
-  var warren = warren_after_rumour()
-  warren.get_caught("Fiver", :rufus)
-  _ = warren.send("Fiver", "shrug briars")
-  expect warren.send("Fiver", "taunt").ends_with("will fall for shrugging.")
-  warren.get_caught("Hazel", :tod)
-  expect warren.odds("Hazel", each("hush", "shrug bog", "shrug gorse")) == [0, 60, 0, 0, 0, 0]
-  expect warren.send("Hazel", "shrug bog").contains("I know what makes you howl")
+  var game = game_after_rumour()
+  game.get_caught("Fiver", :rufus)
+  _ = game.send("Fiver", "shrug briars")
+  expect game.send("Fiver", "taunt").ends_with("will fall for shrugging.")
+  game.get_caught("Hazel", :tod)
+  expect game.odds("Hazel", each("hush", "shrug bog", "shrug gorse")) == [0, 60, 0, 0, 0, 0]
+  expect game.send("Hazel", "shrug bog").contains("I know what makes you howl")
 }
 
 test "a bolt in the second of a meeting comes after its rumours, and after what a spy hears" {
-  var warren = warren_after_rumour()
-  _ = warren.send("Hazel", "raid manor 10")
-  _ = warren.send_at(45, "Hazel", "shrug bog")
-  _ = warren.send("Clover", "whisper beg scree")
-  expect warren.spy_on(60, "Fiver")[..2]
+  var game = game_after_rumour()
+  _ = game.send("Hazel", "raid manor 10")
+  _ = game.send_at(45, "Hazel", "shrug bog")
+  _ = game.send("Clover", "whisper beg scree")
+  expect game.spy_on(60, "Fiver")[..2]
     == ["Reynard and Vesper meet, and swap 2 new stories.", shrug_rumour]
-  known = warren.skulk.mind(:reynard).stories.values().sorted_by(story => story.id)
+  known = game.mind(:reynard).stories.values().sorted_by(story => story.id)
   expect known.map(story => "{story.at} {story.rabbit} {story.outcome.name}")
     == ["20 Hazel howled", "60 Clover howled", "60 Hazel bolted"]
 }
 
 // Hazel raided the manor at 1, and has just been caught at 6.
-fn warren_after_capture() -> Warren {
-  var warren = warren_of_four()
-  _ = warren.send_at(1, "Hazel", "raid manor 10")
-  expect warren.wait_until("Hazel", 6).ends_with("Type stall, once, for 15s more.")
-  warren
+fn game_after_capture() -> Game {
+  var game = game_of_four()
+  _ = game.send_at(1, "Hazel", "raid manor 10")
+  expect game.wait_until("Hazel", 6).ends_with("Type stall, once, for 15s more.")
+  game
 }
 
 test "a stall adds 15 seconds, in which the rabbit can still plead its way home" {
-  var warren = warren_after_capture()
-  expect warren.send_at(30, "Hazel", "stall")
+  var game = game_after_capture()
+  expect game.send_at(30, "Hazel", "stall")
     == "You hem and haw, and Reynard waits. You now have 21s to plead."
-  expect warren.wait_until("Hazel", 38) == ""
-  expect warren.send("Hazel", "look")
+  expect game.wait_until("Hazel", 38) == ""
+  expect game.send("Hazel", "look")
     .starts_with("Reynard is waiting for you to beg, boast or shrug (13s).")
-  expect warren.send_at(39, "Hazel", "beg bog").contains("Home sweet home!")
-  expect warren.send_at(40, "Hazel", "bolt").ends_with("You bring home 10 carrots, and have 10.")
+  expect game.send_at(39, "Hazel", "beg bog").contains("Home sweet home!")
+  expect game.send_at(40, "Hazel", "bolt").ends_with("You bring home 10 carrots, and have 10.")
 }
 
 test "a rabbit can stall once in each capture, and a second try costs nothing" {
-  var warren = warren_after_capture()
-  expect warren.send("Hazel", "stall").ends_with("You now have 45s to plead.")
-  _ = warren.wait_until("Hazel", 20)
-  before = copy warren
-  expect warren.send("Hazel", "stall") == "You've stalled already. You have 31s left to plead."
-  expect warren == before
-  expect warren.send_at(21, "Hazel", "beg scree").contains("You limp off")
-  expect warren.wait_until("Hazel", 30) == ""
-  expect warren.wait_until("Hazel", 31).ends_with("You're back in play.")
+  var game = game_after_capture()
+  expect game.send("Hazel", "stall").ends_with("You now have 45s to plead.")
+  _ = game.wait_until("Hazel", 20)
+  before = copy game
+  expect game.send("Hazel", "stall") == "You've stalled already. You have 31s left to plead."
+  expect game == before
+  expect game.send_at(21, "Hazel", "beg scree").contains("You limp off")
+  expect game.wait_until("Hazel", 30) == ""
+  expect game.wait_until("Hazel", 31).ends_with("You're back in play.")
 
-  _ = warren.send_at(32, "Hazel", "raid manor 10")
-  expect warren.wait_until("Hazel", 37).starts_with("SNAP!")
-  expect warren.send_at(38, "Hazel", "stall").ends_with("You now have 44s to plead.")
+  _ = game.send_at(32, "Hazel", "raid manor 10")
+  expect game.wait_until("Hazel", 37).starts_with("SNAP!")
+  expect game.send_at(38, "Hazel", "stall").ends_with("You now have 44s to plead.")
 }
 
 test "a rabbit that stalls at the last second keeps silent 15 seconds later than it would have" {
-  var warren = warren_of_four()
-  _ = warren.send_at(5, "Hazel", "whisper beg scree")
-  _ = warren.send_at(21, "Hazel", "surrender tod")
-  expect warren.wait_until("Hazel", 26).starts_with("SNAP!")
+  var game = game_of_four()
+  _ = game.send_at(5, "Hazel", "whisper beg scree")
+  _ = game.send_at(21, "Hazel", "surrender tod")
+  expect game.wait_until("Hazel", 26).starts_with("SNAP!")
   (stalls, thrown_at, back_at) = each((true, 71, 81), (false, 56, 66))
   if stalls {
-    expect warren.send_at(55, "Hazel", "stall").ends_with("You now have 16s to plead.")
+    expect game.send_at(55, "Hazel", "stall").ends_with("You now have 16s to plead.")
   }
 
-  expect warren.wait_until("Hazel", thrown_at - 1) == ""
-  expect warren.wait("Hazel", 1).contains("Tod, and flings you into the scree.\nOuch. You limp off")
-  expect warren.wait_until("Hazel", back_at - 1) == ""
-  expect warren.wait("Hazel", 1).ends_with("You're back in play.")
+  expect game.wait_until("Hazel", thrown_at - 1) == ""
+  expect game.wait("Hazel", 1).contains("Tod, and flings you into the scree.\nOuch. You limp off")
+  expect game.wait_until("Hazel", back_at - 1) == ""
+  expect game.wait("Hazel", 1).ends_with("You're back in play.")
 }
 
 test "a rabbit that isn't waiting to be thrown can't stall, whether or not it has" {
@@ -822,12 +835,12 @@ test "a rabbit that isn't waiting to be thrown can't stall, whether or not it ha
     (true, "beg bog", "Reynard is watching to see what you do (15s)."),
     (true, "beg scree", "You're lying low (10s)."),
   )
-  var warren = if is_caught { warren_after_capture() } else { warren_of_four() }
-  if is_caught and each(false, true) { _ = warren.send("Hazel", "stall") }
-  _ = warren.send("Hazel", line)
-  before = copy warren
-  expect warren.send("Hazel", "stall") == "Not now. {doing}"
-  expect warren == before
+  var game = if is_caught { game_after_capture() } else { game_of_four() }
+  if is_caught and each(false, true) { _ = game.send("Hazel", "stall") }
+  _ = game.send("Hazel", line)
+  before = copy game
+  expect game.send("Hazel", "stall") == "Not now. {doing}"
+  expect game == before
 }
 
 test "after a stall, lying low is cut short only where it would outlast the minute" {
@@ -841,52 +854,52 @@ test "after a stall, lying low is cut short only where it would outlast the minu
     (44, "beg bog", some(51), 9),
     (44, "beg bog", some(58), 2),
   )
-  var warren = warren_after_capture()
-  _ = warren.send("Hazel", "stall")
-  var told = warren.send_at(6 + pleads_at, "Hazel", line)
-  if howls_at is some(at) { told = warren.send_at(6 + at, "Hazel", "howl") }
+  var game = game_after_capture()
+  _ = game.send("Hazel", "stall")
+  var told = game.send_at(6 + pleads_at, "Hazel", line)
+  if howls_at is some(at) { told = game.send_at(6 + at, "Hazel", "howl") }
   expect told.contains("({seconds}s).")
-  expect warren.wait("Hazel", seconds - 1) == ""
-  expect warren.wait("Hazel", 1).ends_with("You're back in play.")
-  expect warren.now <= 6 + 60
+  expect game.wait("Hazel", seconds - 1) == ""
+  expect game.wait("Hazel", 1).ends_with("You're back in play.")
+  expect game.warren.now <= 6 + 60
 }
 
 test "a fox goes by a rumour that reaches him during a stall" {
-  var warren = warren_after_rumour()
-  _ = warren.send_at(21, "Hazel", "raid abbey 10")
-  expect warren.send_at(30, "Hazel", "stall").ends_with("You now have 41s to plead.")
+  var game = game_after_rumour()
+  _ = game.send_at(21, "Hazel", "raid abbey 10")
+  expect game.send_at(30, "Hazel", "stall").ends_with("You now have 41s to plead.")
   said = plea.Plea { shrug: :bog }
-  _ = warren.wait_until("Hazel", 59)
-  expect Ground.all.map(ground => warren.skulk.mind(:vesper).guess("Hazel", said, ground))
+  _ = game.wait_until("Hazel", 59)
+  expect Ground.all.map(ground => game.mind(:vesper).guess("Hazel", said, ground))
     == [50, 45, 50, 50, 50, 50]
-  expect warren.odds("Hazel", "shrug bog") == [12, 0, 12, 12, 12, 12]
+  expect game.odds("Hazel", "shrug bog") == [12, 0, 12, 12, 12, 12]
 
-  _ = warren.wait_until("Hazel", 60)
-  expect warren.skulk.mind(:vesper).guess("Hazel", said, :bog) == 79
-  expect warren.send("Hazel", "shrug bog").lines()[0]
+  _ = game.wait_until("Hazel", 60)
+  expect game.mind(:vesper).guess("Hazel", said, :bog) == 79
+  expect game.send("Hazel", "shrug bog").lines()[0]
     == `"I know what makes you howl," says Vesper, and flings you into the bog.`
-  expect warren.send_at(61, "Hazel", "bolt").ends_with("and have 10.")
+  expect game.send_at(61, "Hazel", "bolt").ends_with("and have 10.")
 }
 
 test "a trick counts again if the fox forgets its spoiling during a stall" {
-  var warren = warren_after_taunt()
-  _ = warren.send_at(260, "Fiver", "raid cottage 10")
-  expect warren.send_at(294, "Fiver", "stall").ends_with("You now have 16s to plead.")
-  _ = warren.wait_until("Fiver", 304)
-  expect warren.odds("Fiver", "beg briars") == [10, 10, 10, 10, 10, 10]
-  _ = warren.wait("Fiver", 1)
-  expect warren.odds("Fiver", "beg briars") == [60, 0, 0, 0, 0, 0]
+  var game = game_after_taunt()
+  _ = game.send_at(260, "Fiver", "raid cottage 10")
+  expect game.send_at(294, "Fiver", "stall").ends_with("You now have 16s to plead.")
+  _ = game.wait_until("Fiver", 304)
+  expect game.odds("Fiver", "beg briars") == [10, 10, 10, 10, 10, 10]
+  _ = game.wait("Fiver", 1)
+  expect game.odds("Fiver", "beg briars") == [60, 0, 0, 0, 0, 0]
 }
 
 test "a stall makes no story, and no other player is told of it" {
-  var warren = warren_after_capture(), post = Post.new()
-  _ = warren.wait_until("Hazel", 10)
-  warren.play(edit post, "Hazel", :stall)
+  var game = game_after_capture(), post = Post.new()
+  _ = game.wait_until("Hazel", 10)
+  game.warren.play(edit post, "Hazel", :stall)
   expect post.letters.map(letter => letter.to) == [:player("Hazel")]
-  _ = warren.send_at(11, "Fiver", "spy")
-  var same_game = copy warren
+  _ = game.send_at(11, "Fiver", "spy")
+  var same_game = copy game
   expect same_game.wait_until("Clover", 20) == ""
-  expect warren.wait_until("Fiver", 20) == """
+  expect game.wait_until("Fiver", 20) == """
     Reynard and Tod meet, and swap 0 new stories.
     How much real fear they hear in each plea, out of 100:
       Reynard: beg 75, silence 50, boast 45, shrug 45
@@ -897,10 +910,10 @@ test "a stall makes no story, and no other player is told of it" {
 }
 
 test "after a year, a rabbit with a million carrots gets away with one more" {
-  var warren = old_warren_of(["Hazel"])
-  _ = warren.send("Hazel", "raid mill 1")
+  var game = old_game_of(["Hazel"])
+  _ = game.send("Hazel", "raid mill 1")
   Random.below.answer_next(19)
-  expect warren.wait("Hazel", 5).ends_with("You bring home 1 carrot, and have 1000001.")
+  expect game.wait("Hazel", 5).ends_with("You bring home 1 carrot, and have 1000001.")
 }
 
 test "after a year, a captive that never pleads is back on time, whether or not it stalls" {
@@ -910,15 +923,15 @@ test "after a year, a captive that never pleads is back on time, whether or not 
     (1, "Not here! You howl", seconds_in_dread, "You're back in play."),
     (2, "You limp off", 10, "You're back in play."),
   )
-  var warren = old_warren_of(["Hazel"])
-  warren.get_caught("Hazel", :tod)
-  if stalls { _ = warren.send("Hazel", "stall") }
-  expect warren.wait("Hazel", thrown_after - 1) == ""
+  var game = old_game_of(["Hazel"])
+  game.get_caught("Hazel", :tod)
+  if stalls { _ = game.send("Hazel", "stall") }
+  expect game.wait("Hazel", thrown_after - 1) == ""
   Random.below.answer_next(roll)
-  expect warren.wait("Hazel", 1).contains(landing)
-  expect warren.wait("Hazel", seconds - 1) == ""
-  expect warren.wait("Hazel", 1).ends_with(release)
-  expect warren.rabbits["Hazel"].is_free() and warren.skulk.incidents == 1_000_001
+  expect game.wait("Hazel", 1).contains(landing)
+  expect game.wait("Hazel", seconds - 1) == ""
+  expect game.wait("Hazel", 1).ends_with(release)
+  expect game.rabbit("Hazel").is_free() and game.incidents() == 1_000_001
 }
 
 type Player = hazel | fiver | clover
@@ -931,46 +944,42 @@ type Step =
   | pass(seconds: u8)
 
 // A game, and an onlooker who has followed all of its news.
-data Watched { warren: Warren, onlooker: Onlooker }
+data Watched { game: Game, onlooker: Onlooker }
 
 fn Watched.new(is_old: Bool) -> Watched {
   names = Player.all.map(player => player.name)
-  warren = if is_old { old_warren_of(names) } else { warren_of(names) }
-  var game = Watched {
-    onlooker: Onlooker { now: warren.now, missed_incidents: warren.skulk.incidents },
-    warren,
+  game = if is_old { old_game_of(names) } else { game_of(names) }
+  var onlooker = Onlooker { now: game.warren.now, missed_incidents: game.incidents() }
+  for name in names {
+    joined = game.rabbit(name)
+    onlooker.players[name] = Onlooked { secret: joined.secret, carrots: joined.carrots }
   }
 
-  for name, joined in game.warren.rabbits {
-    game.onlooker.players[name] = Onlooked { secret: joined.secret, carrots: joined.carrots }
-  }
-
-  game
+  Watched { game, onlooker }
 }
 
 // Each fox knows just what the onlooker expects, and a secret is told only to its own rabbit.
 fn Watched.compare(self, post: Post) {
   for fox in Fox.all {
-    expect @warren.skulk.mind(fox).stories.values().sorted_by(story => story.id)
-      == @onlooker.known_to(fox)
+    expect @game.mind(fox).stories.values().sorted_by(story => story.id) == @onlooker.known_to(fox)
   }
 
   for name, player in @onlooker.players {
-    expect @warren.rabbits[name].carrots == player.carrots
-    expect @warren.rabbits[name].caught_at() == player.capture?.at
+    expect @game.rabbit(name).carrots == player.carrots
+    expect @game.rabbit(name).caught_at() == player.capture?.at
   }
 
   for letter in post.letters {
     expect prose.of_news(letter.news) != ""
     if letter.news is :welcomed(_, told, _) | :moved_in(told) {
-      expect letter.to is :player(name) and @warren.rabbits[name].secret == told
+      expect letter.to is :player(name) and @game.rabbit(name).secret == told
     }
   }
 }
 
 fn Watched.play(edit self, player: Player, move: Move) {
   var post = Post.new()
-  @warren.play(edit post, player.name, move)
+  @game.warren.play(edit post, player.name, move)
   if move is :whisper(trick, ground) { @onlooker.read_whisper(post, player.name, trick, ground) }
   if move is :stall { @onlooker.read_stall(post, player.name) }
   @onlooker.read(post, if move is :plead(said) { said } else { plea.Plea {} })
@@ -980,7 +989,7 @@ fn Watched.play(edit self, player: Player, move: Move) {
 fn Watched.pass(edit self, seconds: Int) {
   for _ in 0..seconds {
     var post = Post.new()
-    @warren.tick(edit post)
+    @game.warren.tick(edit post)
     @onlooker.read_tick(post)
     @compare(post)
   }
@@ -994,13 +1003,13 @@ fn Watched.take_step(edit self, step: Step) {
       @pass(5)
     }
     :beg_for_home(player, reaction) => {
-      @play(player, :plead(plea.Plea { beg: @warren.rabbits[player.name].secret.home }))
+      @play(player, :plead(plea.Plea { beg: @game.rabbit(player.name).secret.home }))
       @play(player, :react(reaction))
     }
     :rejoin(player) => {
       var post = Post.new()
-      @warren.leave(player.name)
-      expect @warren.join(edit post, player.name)
+      @game.warren.leave(player.name)
+      expect @game.warren.join(edit post, player.name)
       @onlooker.read(post, plea.Plea {})
       @compare(post)
     }
@@ -1011,10 +1020,10 @@ fn Watched.take_step(edit self, step: Step) {
 test "in any game, captives hear of their release, and the foxes know just what they should" (
   steps: List<Step>,
 ) {
-  var game = Watched.new(is_old: each(false, true))
-  for step in steps { game.take_step(step) }
-  game.pass(65)
-  expect game.warren.rabbits.all((_, each_rabbit) => each_rabbit.is_free())
+  var watched = Watched.new(is_old: each(false, true))
+  for step in steps { watched.take_step(step) }
+  watched.pass(65)
+  expect Player.all.all(player => watched.game.rabbit(player.name).is_free())
 }
 
 // Generated games are short, and seldom build up a reputation or outlast a fox's memory. This plays
@@ -1024,15 +1033,15 @@ fn play_for_an_hour(
   choose: fn(Player, Secret, edit random.Rng) -> Step,
   observe: fn(Watched),
 ) -> Onlooker {
-  var game = Watched.new(is_old: each(false, true)), rng = random.new(each(1, 2, 3))
-  end = game.warren.now + 3600
-  while game.warren.now < end {
+  var watched = Watched.new(is_old: each(false, true)), rng = random.new(each(1, 2, 3))
+  end = watched.game.warren.now + 3600
+  while watched.game.warren.now < end {
     player = Player.all[rng.below(3)]
-    game.take_step(choose(player, game.warren.rabbits[player.name].secret, edit rng))
-    observe(game)
+    watched.take_step(choose(player, watched.game.rabbit(player.name).secret, edit rng))
+    observe(watched)
   }
 
-  game.onlooker
+  watched.onlooker
 }
 
 fn busy_step(player: Player, secret: Secret, edit rng: random.Rng) -> Step {
@@ -1075,8 +1084,8 @@ fn whispering_step(player: Player, secret: Secret, edit rng: random.Rng) -> Step
 
 test "the onlooker agrees with an hour of rumours, some believed and some seen through" {
   var exposed = Set<Int>()
-  followed = play_for_an_hour(whispering_step, game => {
-    tod = game.warren.skulk.mind(:tod)
+  followed = play_for_an_hour(whispering_step, watched => {
+    tod = watched.game.mind(:tod)
     for id, story in tod.stories {
       if not tod.believes(story) { exposed.add(id) }
     }
@@ -1103,8 +1112,8 @@ fn stalling_step(player: Player, secret: Secret, edit rng: random.Rng) -> Step {
 
 test "the onlooker agrees with an hour of stalling, in which some captures last the whole minute" {
   var full_minutes = Set<(Text, Int)>()
-  _ = play_for_an_hour(stalling_step, game => {
-    for name, followed in game.onlooker.players {
+  _ = play_for_an_hour(stalling_step, watched => {
+    for name, followed in watched.onlooker.players {
       if followed.capture is some(capture) and capture.stage_ends == capture.at + 60 {
         full_minutes.add((name, capture.at))
       }
