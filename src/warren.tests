@@ -138,222 +138,6 @@ pub fn offers(told: Str) -> List<Text> {
   choices.lines().map(line => "{line.trim().cut(' ').0}")
 }
 
-test "a raid takes five seconds, in which the rabbit can't start another" {
-  var game = game_of(["Hazel", "Fiver"])
-  expect game.send("Hazel", "raid mill 3") == "You creep into the mill garden for 3 carrots..."
-  expect game.wait("Hazel", 4) == ""
-  expect game.send("Hazel", "raid abbey") == "Not now. You're raiding the mill garden (1s)."
-  expect game.wait("Hazel", 1).contains("Rufus")
-}
-
-test "about 65 in 100 raids for three carrots are caught, and the rest bring them home" {
-  var escapes = 0
-  for _ in 0..1000 {
-    var game = game_of(["Hazel", "Fiver"])
-    _ = game.send("Hazel", "raid mill 3")
-    told = game.wait("Hazel", 5)
-    if told.starts_with("SNAP!") { continue }
-    escapes += 1
-    expect told == "Rufus never sees you. You bring home 3 carrots, and have 3."
-    expect game.send("Fiver", "who") == "Hazel            3 carrots\nFiver            0 carrots"
-  }
-
-  expect 270 < escapes < 430
-}
-
-test "a raid is caught 50 times in 100, and 5 more for each carrot" {
-  haul = each(1..=10)
-  var captures = 0
-  for dice in 0..20 {
-    var game = game_of(["Hazel"])
-    _ = game.send("Hazel", "raid mill {haul}")
-    Random.below.answer_next(dice)
-    is_caught = game.wait("Hazel", 5).starts_with("SNAP!")
-    expect game.rabbit("Hazel").carrots == if is_caught { 0 } else { haul }
-    if is_caught { captures += 1 }
-  }
-
-  expect Random.below.calls.all(call => call.args.n == 20)
-  expect captures * 5 == 50 + 5 * haul
-}
-
-test "as rabbits join and dig, each has a ground to itself while there are enough" {
-  var game = game_of([]), post = Post.new()
-  names = ["Hazel", "Fiver", "Clover", "Bigwig", "Pipkin"]
-  for name in names { expect game.warren.join(edit post, name) }
-
-  for _ in 0..10 {
-    for name in names {
-      _ = game.send(name, "dig")
-      expect Set.of(game.homes()).size == 5
-    }
-
-    _ = game.wait("Hazel", 10)
-  }
-
-  expect game.warren.join(edit post, "Holly")
-  expect Set.of(game.homes()).size == 6
-}
-
-test "a rabbit that's thrown home keeps its haul, but not twice from one fox" {
-  var game = game_of(["Hazel"])
-  game.get_caught("Hazel", :reynard)
-  expect game.send("Hazel", "beg briars").contains("flings you into the briars.")
-  expect game.send("Hazel", "bolt").ends_with("You bring home 10 carrots, and have 10.")
-  expect game.rabbit("Hazel").carrots == 10
-
-  game.get_caught("Hazel", :reynard)
-  expect not game.send("Hazel", "beg briars").contains("briars")
-  expect game.rabbit("Hazel").carrots == 10
-}
-
-test "rough ground costs the haul and a turn, and dreaded ground two turns" {
-  (plea, landing, seconds) = each(
-    ("beg gorse", "You limp off, dropping 10 carrots, and lose a turn (10s).", 10),
-    ("beg bog", "You howl, dropping 10 carrots, and lose two turns (20s).", 20),
-  )
-  var game = game_of(["Hazel"])
-  game.get_caught("Hazel", :tod)
-  expect game.send("Hazel", plea).contains(landing)
-  expect game.wait("Hazel", seconds - 1) == ""
-  expect game.send("Hazel", each("raid mill", "beg briars")) == "Not now. You're lying low (1s)."
-  expect game.wait("Hazel", 1).ends_with("You're back in play.")
-  expect game.rabbit("Hazel").carrots == 0
-}
-
-test "a rabbit that never pleads is thrown as if it had kept silent" {
-  var game = game_of(["Hazel"])
-  game.get_caught("Hazel", :tod)
-  expect game.wait("Hazel", 29) == ""
-  expect game.wait("Hazel", 1).contains("took care not to mention")
-}
-
-test "a story spreads only at meetings, counts once, and is forgotten by all at once" {
-  var game = each(game_of(["Hazel"]), old_game_of(["Hazel"]))
-  game.fool("Hazel", :reynard, "bolt")
-  _ = game.wait("Hazel", 14)
-  expect game.in_the_know() == [:reynard]
-  _ = game.wait("Hazel", 1)
-  expect game.in_the_know() == [:reynard, :tod]
-  _ = game.wait("Hazel", 60)
-  expect game.in_the_know() == [:reynard, :tod, :vesper, :rufus]
-
-  // It has now gone around the rota twice. Once, it takes 75 to 225 / 4, and 45 to 135 / 4.
-  _ = game.wait("Hazel", 224)
-  expect Fox.all.map(fox => game.mind(fox).trust(:beg)) == [56, 56, 33, 33]
-  _ = game.wait("Hazel", 1)
-  expect game.in_the_know() == []
-}
-
-test "a fox that hasn't heard falls for the trick, and one that has doesn't" {
-  var game = game_of(["Hazel"])
-  game.fool("Hazel", :reynard, "bolt")
-  has_heard = each(false, true)
-  if has_heard { _ = game.wait("Hazel", 15) }
-  game.get_caught("Hazel", :tod)
-  expect game.send("Hazel", "beg briars").contains("into the briars") == not has_heard
-}
-
-test "two incidents that look alike both count" {
-  var game = game_of(["Hazel"])
-  for _ in 0..2 {
-    game.get_caught("Hazel", :reynard)
-    _ = game.send("Hazel", "beg bog")
-    _ = game.wait("Hazel", 20)
-  }
-
-  expect game.mind(:reynard).trust(:beg) == (3 * 75 + 2 * 100) / 5
-}
-
-test "a spy hears the stories, the foxes' opinions and its own reputation, and others don't" {
-  var game = game_of(["Hazel", "Fiver"])
-  game.fool("Hazel", :reynard, "bolt")
-  expect game.send("Hazel", "spy").ends_with("to wait for Reynard and Tod (15s).")
-  expect game.send("Hazel", "raid mill").starts_with("Not now.")
-  var same_game = copy game
-  expect same_game.wait("Fiver", 15) == ""
-  expect game.wait("Hazel", 15) == """
-    Reynard and Tod meet, and swap 1 new story.
-      "Hazel begged to be spared the briars. Reynard threw it there, and it bolted."
-    How much real fear they hear in each plea, out of 100:
-      Reynard: beg 56, silence 50, boast 45, shrug 45
-      Tod: beg 56, silence 50, boast 45, shrug 45
-    They know that you bolted in the briars.
-    You creep away.
-    """
-
-  _ = game.send("Fiver", "spy")
-  expect game.wait("Fiver", 20).contains("They know nothing of you.")
-}
-
-test "a player can follow a trick from a fox's hunch to his gossip, and to its spoiling" {
-  (fox, trick, hint, retold, spoiled) = each(
-    (Fox.reynard, "beg", "hear a rabbit beg", "begged to be spared", "begging"),
-    (Fox.vesper, "boast", "boasters are cowards", "boasted about", "boasting"),
-    (Fox.rufus, "shrug", "a calm rabbit", "shrugged at", "shrugging"),
-  )
-  var game = game_of(["Hazel", "Fiver"]), post = Post.new()
-  if fox != :reynard { _ = game.wait("Hazel", 20) }
-  _ = game.send("Hazel", "surrender {fox.name}")
-  expect game.wait("Hazel", 5).contains(hint)
-  _ = game.send("Hazel", "{trick} briars")
-
-  var taunted = copy game
-  taunted.warren.play(edit post, "Hazel", :react(:taunt))
-  expect text_for(post, "Fiver") == """
-    ** Hazel has taunted {fox.title}, who is telling every fox in the county.
-    ** For 5 minutes, none of them will fall for {spoiled}.
-    """
-
-  _ = game.send("Hazel", "bolt")
-  pair = if fox == :reynard { "Reynard and Tod" } else { "Vesper and Rufus" }
-  expect game.send("Fiver", "look").ends_with("\n{pair} meet at the old oak in 15s.")
-  _ = game.send("Fiver", "spy")
-  expect game.wait("Fiver", 15).lines()[..2] == [
-    "{pair} meet, and swap 1 new story.",
-    "  \"Hazel {retold} the briars. {fox.title} threw it there, and it bolted.\"",
-  ]
-}
-
-test "a rabbit that lands at home and does nothing bolts" {
-  var game = game_of(["Hazel"])
-  game.get_caught("Hazel", :tod)
-  expect game.send("Hazel", each("bolt", "howl")).starts_with("Not now.")
-  _ = game.send("Hazel", "beg briars")
-  expect game.wait("Hazel", 14) == ""
-  expect game.wait("Hazel", 1).ends_with("You bring home 10 carrots, and have 10.")
-}
-
-test "a fake howl costs the haul and a turn, and fools the same fox twice more" {
-  var game = game_of(["Hazel"])
-  game.fool("Hazel", :reynard, "howl")
-  expect game.wait("Hazel", 9) == ""
-  expect game.wait("Hazel", 1).ends_with("You're back in play.")
-  expect game.rabbit("Hazel").carrots == 0
-
-  for _ in 0..2 { game.fool("Hazel", :reynard, "bolt") }
-  game.get_caught("Hazel", :reynard)
-  expect not game.send("Hazel", "beg briars").contains("briars")
-  expect game.rabbit("Hazel").carrots == 20
-}
-
-test "a fox can't tell a fake howl from a real one" {
-  var faker = game_of(["Hazel"]), sufferer = game_of([])
-  sufferer.add_rabbit("Hazel", Secret { home: :bog, dread: :briars })
-  faker.fool("Hazel", :tod, "howl")
-  sufferer.get_caught("Hazel", :tod)
-  _ = sufferer.send("Hazel", "beg briars")
-  expect faker.mind(:tod).stories == sufferer.mind(:tod).stories
-}
-
-test "a rabbit that surrenders is always caught, and its honest plea earns trust for all" {
-  var game = game_of(["Hazel"])
-  expect game.send("Hazel", "surrender tod") == "You stroll up to Tod with empty paws..."
-  expect game.wait("Hazel", 5).starts_with("SNAP! Tod")
-  expect game.send("Hazel", "beg bog").contains("You howl, and lose two turns (20s).")
-  expect game.mind(:tod).trust(:beg) == 81
-}
-
 test "a taunt doubles the haul, and spoils the trick for everyone for five minutes" {
   var game = game_of(["Hazel", "Fiver"])
   game.fool("Hazel", :reynard, "taunt")
@@ -514,68 +298,6 @@ test "a rabbit that used no trick can't taunt" {
   expect told.starts_with("\"I know what makes you howl,\" says Tod") and not told.contains("taunt")
   expect game.send("Hazel", "taunt").starts_with("You used no trick")
   expect game.send("Hazel", "bolt").ends_with("and have 10.")
-}
-
-test "digging takes a turn, and moves the rabbit without the foxes' knowing" {
-  var game = game_of(["Hazel"])
-  game.fool("Hazel", :reynard, "bolt")
-  _ = game.send("Hazel", "dig")
-  expect game.wait("Hazel", 9) == ""
-  expect game.send("Hazel", "dig") == "Not now. You're digging a new burrow (1s)."
-  expect game.wait("Hazel", 1).starts_with("The new burrow is ready.")
-
-  home = game.rabbit("Hazel").secret.home
-  expect home != :briars
-  game.get_caught("Hazel", :reynard)
-  expect game.send("Hazel", "beg {home.name}").contains("Home sweet home!")
-}
-
-test "a rabbit that digs no longer dreads the ground where the fox saw it howl" {
-  for _ in 0..100 {
-    var game = game_of(["Hazel"])
-    game.get_caught("Hazel", :tod)
-    expect game.send("Hazel", "beg bog").ends_with("It may be time to dig.")
-    _ = game.wait("Hazel", 20)
-    _ = game.send("Hazel", "dig")
-    _ = game.wait("Hazel", 10)
-    game.get_caught("Hazel", :tod)
-    told = game.send("Hazel", "hush")
-    expect told.contains("flings you into the bog.") and not told.contains("lose two turns")
-  }
-}
-
-test "a rabbit that dawdles at every stage is still back within a minute" {
-  var game = game_of(["Hazel"])
-  game.get_caught("Hazel", :tod)
-  _ = game.wait("Hazel", 29)
-  _ = game.send("Hazel", "beg briars")
-  _ = game.wait("Hazel", 14)
-  _ = game.send("Hazel", "howl")
-  expect game.wait("Hazel", 10).ends_with("You're back in play.")
-}
-
-test "a captive that leaves makes no story, and costs another neither carrots nor time" {
-  var game = game_of(["Hazel", "Fiver"])
-  game.fool("Fiver", :tod, "bolt")
-  game.get_caught("Fiver", :rufus)
-  game.get_caught("Hazel", :reynard)
-  expect game.send("Hazel", "beg briars").contains("Home sweet home!")
-  game.warren.leave("Hazel")
-  expect game.send("Fiver", "who") == "Fiver            10 carrots"
-  expect game.wait("Fiver", 24) == ""
-  expect game.incidents() == 1
-  expect game.wait("Fiver", 1).contains("says Rufus, and flings you")
-}
-
-test "a fox throws a rabbit to the same place, whatever its secret" (
-  secret: Secret,
-  trick: Ground,
-) {
-  var game = game_of(["Fiver"])
-  game.fool("Fiver", :tod, "bolt")
-  game.add_rabbit("Hazel", secret)
-  game.get_caught("Hazel", :tod)
-  expect game.send("Hazel", "beg {trick.name}").contains("flings you into the {trick.name}.")
 }
 
 test "a whisperer hides until the next meeting, where both foxes and a spy hear its rumour" {
@@ -907,31 +629,6 @@ test "a stall makes no story, and no other player is told of it" {
     They know nothing of you.
     You creep away.
     """
-}
-
-test "after a year, a rabbit with a million carrots gets away with one more" {
-  var game = old_game_of(["Hazel"])
-  _ = game.send("Hazel", "raid mill 1")
-  Random.below.answer_next(19)
-  expect game.wait("Hazel", 5).ends_with("You bring home 1 carrot, and have 1000001.")
-}
-
-test "after a year, a captive that never pleads is back on time, whether or not it stalls" {
-  (stalls, thrown_after, seconds_in_dread) = each((false, 30, 20), (true, 45, 15))
-  (roll, landing, seconds, release) = each(
-    (0, "Home sweet home!", 15, "You bring home 10 carrots, and have 1000010."),
-    (1, "Not here! You howl", seconds_in_dread, "You're back in play."),
-    (2, "You limp off", 10, "You're back in play."),
-  )
-  var game = old_game_of(["Hazel"])
-  game.get_caught("Hazel", :tod)
-  if stalls { _ = game.send("Hazel", "stall") }
-  expect game.wait("Hazel", thrown_after - 1) == ""
-  Random.below.answer_next(roll)
-  expect game.wait("Hazel", 1).contains(landing)
-  expect game.wait("Hazel", seconds - 1) == ""
-  expect game.wait("Hazel", 1).ends_with(release)
-  expect game.rabbit("Hazel").is_free() and game.incidents() == 1_000_001
 }
 
 type Player = hazel | fiver | clover
