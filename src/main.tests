@@ -2,8 +2,8 @@
 import tasks
 import server/scenarios { checkpoint, close, send_sigterm, wait, write_bytes }
 
-fn with_server(scenario: fn()) {
-  scenarios.run(main, settings: ["--listen", "127.0.0.1:8090"], scenario)
+fn with_server(options: [Str] = [], scenario: fn()) {
+  scenarios.run(main, settings: ["--listen", "127.0.0.1:8090"] + options, scenario)
 }
 
 // How long the server has been running.
@@ -18,17 +18,24 @@ fn hold_up(from: Duration, to: Duration) {
   wait_until(to - 1s)
 }
 
+// Returns what has arrived on the named connection, or else what first arrives within the timeout.
+fn receive(connection: Str, timeout: Duration = 1s) -> Text {
+  write_bytes(connection, "", timeout).bytes().utf8_lossy()
+}
+
+// Waits for the next news, and returns the second in which it came as well.
+fn next_news(connection: Str) -> (Int, Text) {
+  news = receive(connection, 1m)
+  (elapsed().seconds(), news)
+}
+
 // Sends a line on the named connection, which stays open, and returns what has arrived.
-fn send(connection: Str, line: Str) -> Text {
-  write_bytes(connection, "{line}\n", 1s).bytes().utf8_lossy()
+fn send(connection: Str, line: Str, timeout: Duration = 1s) -> Text {
+  write_bytes(connection, "{line}\n", timeout).bytes().utf8_lossy()
 }
 
-fn receive(connection: Str) -> Text { write_bytes(connection, "", 1s).bytes().utf8_lossy() }
-
-// Sends a line, and then asks for far more than the connection can hold, without reading any of it.
-fn stop_reading(connection: Str, line: Str) {
-  _ = write_bytes(connection, "{line}\n" + "help\n".repeat(300), 0s)
-}
+// Follows `hold_up`, and waits long enough for what arrives as the server wakes.
+fn send_while_held_up(connection: Str, line: Str) -> Text { send(connection, line, timeout: 2s) }
 
 // Sends a line, and returns all that arrives in the time after it.
 fn send_and_wait(connection: Str, line: Str, time: Duration) -> Text {
@@ -37,6 +44,14 @@ fn send_and_wait(connection: Str, line: Str, time: Duration) -> Text {
   reply + receive(connection)
 }
 
+// Sends a line, and then asks for far more than the connection can hold, without reading any of it.
+fn stop_reading(connection: Str, line: Str) {
+  _ = write_bytes(connection, "{line}\n" + "help\n".repeat(300), 0s)
+}
+
+// Joins, and returns the rabbit's home.
+fn join(connection: Str, name: Str) -> Text { secret_in(send(connection, name)).0 }
+
 // Returns the home and the dread that a player has been told.
 fn secret_in(told: Str) -> (Text, Text) {
   home = told.cut_text("at home in the ").1 else panic("no home")
@@ -44,8 +59,19 @@ fn secret_in(told: Str) -> (Text, Text) {
   (home.cut(',').0, dread.cut('.').0)
 }
 
-// Joins, and returns the rabbit's home.
-fn join(connection: Str, name: Str) -> Text { secret_in(send(connection, name)).0 }
+// The line that a welcome has added to its usual two, if any.
+fn warning_in(told: Str) -> Text? {
+  match told.cut_text("Welcome, ").1?.lines() {
+    some([_, _]) => none
+    some([_, added, _]) => added
+    else => panic("that's not a welcome")
+  }
+}
+
+// What that line says to a name that the foxes will remember for this long.
+fn warning(seconds: Int) -> Text {
+  "The foxes will mistake you for an earlier rabbit of this name, until they forget it in {seconds}s."
+}
 
 test "a player gives a name, and is told a secret" with scenarios {
   with_server(() => {
@@ -111,7 +137,7 @@ test "a player can't spoil a second trick by coming back under another name" wit
     expect send("b", "boast {home}").contains("Home sweet home!")
     expect send("b", "taunt").starts_with("Nobody can taunt while begging is spoiled.")
     expect send("b", "howl").starts_with("You howl and thrash, and lose a turn (10s).")
-    expect write_bytes("b", "", 10s).contains("You're back in play.")
+    expect receive("b", 10s).contains("You're back in play.")
   })
 }
 
@@ -251,19 +277,6 @@ test "rabbits who whisper at once start one rumour each, in the order of their n
   })
 }
 
-// The line that a welcome has added to its usual two, if any.
-fn warning_in(told: Str) -> Text? {
-  match told.cut_text("Welcome, ").1?.lines() {
-    some([_, _]) => none
-    some([_, added, _]) => added
-    else => panic("that's not a welcome")
-  }
-}
-
-fn warning(seconds: Int) -> Text {
-  "The foxes will mistake you for an earlier rabbit of this name, until they forget it in {seconds}s."
-}
-
 test "a newcomer is warned of its name's rumour, and judged on it all the same" with scenarios {
   with_server(() => {
     _ = join("a", "Hazel")
@@ -334,18 +347,18 @@ test "a captive that dawdles is back within a minute, though another has stopped
     _ = join("b", "Fiver")
     stop_reading("b", "surrender rufus")
     _ = send("a", "raid manor 10")
-    expect write_bytes("a", "", 5s).contains("SNAP!")
+    expect receive("a", 5s).contains("SNAP!")
     caught = checkpoint()
     wait(29s)
     expect send("a", "beg {home}").contains("Home sweet home!")
     wait(14s)
     expect send("a", "howl").contains("You howl and thrash")
-    expect write_bytes("a", "", 15s).contains("You're back in play.")
+    expect receive("a", 15s).contains("You're back in play.")
     expect 52_000 < checkpoint().at - caught.at < 55_000
     expect send("a", "raid mill").starts_with("You creep")
 
     // Fiver's own capture has run its course meanwhile.
-    backlog = write_bytes("b", "look\n", 1s).bytes().utf8_lossy()
+    backlog = send("b", "look")
     expect backlog.contains("says Rufus, and flings you")
       and backlog.contains("You're free to roam.")
   })
@@ -356,7 +369,7 @@ test "a stall with another word is refused, and doesn't use up the real one" wit
     _ = join("a", "Hazel")
     expect send("a", "help").contains("get 15 more seconds to plead")
     _ = send("a", "raid manor 10")
-    expect write_bytes("a", "", 5s).contains("Type stall")
+    expect receive("a", 5s).contains("Type stall")
     wait(1s)
     for line in ["stall 10", "stall reynard"] {
       expect send("a", line).starts_with("Rabbits can't do that.")
@@ -376,7 +389,7 @@ test "captives who stall twice at once get one stall each, and are back at the m
     names = ["Hazel", "Fiver", "Clover"]
     homes = names.map(name => join(name, name))
     for name in names { _ = send(name, "raid manor 10") }
-    for name in names { expect write_bytes(name, "", 5s).contains("SNAP!") }
+    for name in names { expect receive(name, 5s).contains("SNAP!") }
     caught = checkpoint()
     replies = simulate(only: [], () => tasks.map_index(3, i => send(names[i], "stall\nstall")))
     for reply in replies {
@@ -392,9 +405,7 @@ test "captives who stall twice at once get one stall each, and are back at the m
 
     wait(13s)
     for name in names { expect send(name, "howl").contains("You howl and thrash") }
-    for name in names {
-      expect write_bytes(name, "", 15s).contains("You're back in play.")
-    }
+    for name in names { expect receive(name, 15s).contains("You're back in play.") }
 
     expect 59_900 < checkpoint().at - caught.at < 60_100
   })
@@ -481,7 +492,7 @@ test "news arrives while a long line is unfinished" with scenarios {
     _ = send("a", "raid manor 10")
     wait_until(10s)
     expect write_bytes("a", "x".repeat(300), 1s).contains("SNAP!")
-    expect write_bytes("a", "", 30s).contains("flings you")
+    expect receive("a", 30s).contains("flings you")
     expect elapsed().seconds() == 36
     wait_until(70s)
     expect not receive("a").contains("too long")
@@ -551,22 +562,12 @@ test "whatever a long line holds and however it arrives, a name can still follow
   })
 }
 
-test "a player may be silent for a minute at the name prompt, and for 30 in play" with scenarios {
+test "a player may be silent for a minute at the name prompt, and for 30 in play, even in a long line"
+    with scenarios {
   with_server(() => {
     (line, limit) = each(("help", 1m), ("Hazel", 30m))
     _ = send("a", line)
-    wait(limit - 3s)
-    expect receive("a") == ""
-    wait(3s)
-    expect receive("a") == "You've been quiet for so long that you've dozed off.\n"
-  })
-}
-
-test "a player who never finishes a long line dozes off after the usual silence" with scenarios {
-  with_server(() => {
-    (line, limit) = each(("help", 1m), ("Hazel", 30m))
-    _ = send("a", line)
-    _ = write_bytes("a", "x".repeat(300), 0s)
+    if each(false, true) { _ = write_bytes("a", "x".repeat(300), 0s) }
     wait(limit - 3s)
     expect receive("a") == ""
     wait(3s)
@@ -607,17 +608,6 @@ test "news doesn't wait for a line that's half typed, or spoil it" with scenario
     expect receive("a").starts_with("SNAP!")
     expect send("a", home).contains("Home sweet home!")
   })
-}
-
-// Sends a line while the server is held up, and returns what arrives as it wakes.
-fn send_while_held_up(connection: Str, line: Str) -> Text {
-  write_bytes(connection, "{line}\n", 2s).bytes().utf8_lossy()
-}
-
-// Waits for the next news, and returns the second in which it came as well.
-fn next_news(connection: Str) -> (Int, Text) {
-  news = write_bytes(connection, "", 1m).bytes().utf8_lossy()
-  (elapsed().seconds(), news)
 }
 
 test "a raid that's typed while the server is held up has all of its time" with scenarios {
@@ -731,11 +721,11 @@ test "however long the server is held up, what's typed meanwhile has its whole t
 }
 
 test "at five times the speed, a captive has six seconds to plead" with scenarios {
-  scenarios.run(main, settings: ["--listen", "127.0.0.1:8090", "--speed", "5"], () => {
+  with_server(options: ["--speed", "5"], () => {
     _ = send("a", "Hazel\nsurrender tod")
     expect receive("a").starts_with("SNAP!")
     caught = checkpoint()
-    expect write_bytes("a", "", 30s).contains("flings you")
+    expect receive("a", 30s).contains("flings you")
     expect 5_900 < checkpoint().at - caught.at < 6_100
   })
 }
