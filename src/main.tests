@@ -2,65 +2,67 @@
 import tasks
 import server/scenarios { checkpoint, close, send_sigterm, wait, write_bytes }
 
-fn with_server(options: [Str] = [], scenario: fn()) {
+pub fn with_server(options: [Str] = [], scenario: fn()) {
   scenarios.run(main, settings: ["--listen", "127.0.0.1:8090"] + options, scenario)
 }
 
 // How long the server has been running.
-fn elapsed() -> Duration { Duration.from_ms(checkpoint().since) }
+pub fn elapsed() -> Duration { Duration.from_ms(checkpoint().since) }
 
-fn wait_until(time: Duration) { wait(time - elapsed()) }
+pub fn wait_until(time: Duration) { wait(time - elapsed()) }
 
 // Freezes the server between those two times. Returns a second before it wakes.
-fn hold_up(from: Duration, to: Duration) {
+pub fn hold_up(from: Duration, to: Duration) {
   wait_until(from)
   scenarios.main_host().pause(to - from)
   wait_until(to - 1s)
 }
 
 // Returns what has arrived on the named connection, or else what first arrives within the timeout.
-fn receive(connection: Str, timeout: Duration = 1s) -> Text {
+pub fn receive(connection: Str, timeout: Duration = 1s) -> Text {
   write_bytes(connection, "", timeout).bytes().utf8_lossy()
 }
 
 // Waits for the next news, and returns the second in which it came as well.
-fn next_news(connection: Str) -> (Int, Text) {
+pub fn next_news(connection: Str) -> (Int, Text) {
   news = receive(connection, 1m)
   (elapsed().seconds(), news)
 }
 
 // Sends a line on the named connection, which stays open, and returns what has arrived.
-fn send(connection: Str, line: Str, timeout: Duration = 1s) -> Text {
+pub fn send(connection: Str, line: Str, timeout: Duration = 1s) -> Text {
   write_bytes(connection, "{line}\n", timeout).bytes().utf8_lossy()
 }
 
 // Follows `hold_up`, and waits long enough for what arrives as the server wakes.
-fn send_while_held_up(connection: Str, line: Str) -> Text { send(connection, line, timeout: 2s) }
+pub fn send_while_held_up(connection: Str, line: Str) -> Text {
+  send(connection, line, timeout: 2s)
+}
 
 // Sends a line, and returns all that arrives in the time after it.
-fn send_and_wait(connection: Str, line: Str, time: Duration) -> Text {
+pub fn send_and_wait(connection: Str, line: Str, time: Duration) -> Text {
   reply = send(connection, line)
   wait(time)
   reply + receive(connection)
 }
 
 // Sends a line, and then asks for far more than the connection can hold, without reading any of it.
-fn stop_reading(connection: Str, line: Str) {
+pub fn stop_reading(connection: Str, line: Str) {
   _ = write_bytes(connection, "{line}\n" + "help\n".repeat(300), 0s)
 }
 
 // Joins, and returns the rabbit's home.
-fn join(connection: Str, name: Str) -> Text { secret_in(send(connection, name)).0 }
+pub fn join(connection: Str, name: Str) -> Text { secret_in(send(connection, name)).0 }
 
 // Returns the home and the dread that a player has been told.
-fn secret_in(told: Str) -> (Text, Text) {
+pub fn secret_in(told: Str) -> (Text, Text) {
   home = told.cut_text("at home in the ").1 else panic("no home")
   dread = told.cut_text("you dread the ").1 else panic("no dread")
   (home.cut(',').0, dread.cut('.').0)
 }
 
 // The line that a welcome has added to its usual two, if any.
-fn warning_in(told: Str) -> Text? {
+pub fn warning_in(told: Str) -> Text? {
   match told.cut_text("Welcome, ").1?.lines() {
     some([_, _]) => none
     some([_, added, _]) => added
@@ -69,61 +71,8 @@ fn warning_in(told: Str) -> Text? {
 }
 
 // What that line says to a name that the foxes will remember for this long.
-fn warning(seconds: Int) -> Text {
+pub fn warning(seconds: Int) -> Text {
   "The foxes will mistake you for an earlier rabbit of this name, until they forget it in {seconds}s."
-}
-
-test "a player gives a name, and is told a secret" with scenarios {
-  with_server(() => {
-    expect receive("a").ends_with("What's your name, rabbit?\n")
-    expect send("a", "r2d2").starts_with("A name is 1 to 16 letters")
-    expect send("a", "help").ends_with("What's your name, rabbit?\n")
-    expect send("a", "hazel\r").starts_with("Welcome, Hazel. You're at home in the ")
-    expect send("a", "fly").starts_with("Rabbits can't do that.")
-    expect send("a", "who") == "Hazel            0 carrots\n"
-  })
-}
-
-test "commands can be typed as sentences, but a name can't" with scenarios {
-  with_server(() => {
-    expect send("a", "Hazel!").contains("A name is 1 to 16 letters")
-    home = join("a", "Hazel")
-    for haul in [".5", "1.5", "11 carrots", "carrots"] {
-      expect send("a", "raid manor {haul}") == "You can carry 1 to 10 carrots.\n"
-    }
-
-    expect send("a", "...").starts_with("You're free to roam.")
-    expect send_and_wait("a", "Raid the manor, 10 carrots.", 5s).contains("SNAP!")
-    expect send("a", "Anywhere but the {home}!").contains("Home sweet home!")
-    expect send("a", "Bolt!!").contains("You bring home 10 carrots")
-  })
-}
-
-test "news comes without being asked for" with scenarios {
-  with_server(() => {
-    _ = send("a", "Hazel")
-    expect send("a", "raid mill 10").starts_with("You creep into the mill garden")
-    wait(2s)
-    expect receive("a") == ""
-    wait(2s)
-    expect receive("a").starts_with("SNAP! Rufus ")
-  })
-}
-
-test "the whole warren hears of a taunt, and nobody hears another's secret" with scenarios {
-  with_server(() => {
-    home = join("a", "Hazel")
-    expect join("b", "Fiver") != home
-    _ = send("a", "raid manor 10")
-    wait(5s)
-    expect send("a", "beg {home}").contains("Home sweet home!")
-    expect send("a", "taunt").contains("You bring home 20 carrots")
-    expect receive("b") == """
-      ** Hazel has taunted Reynard, who is telling every fox in the county.
-      ** For 5 minutes, none of them will fall for begging.
-
-      """
-  })
 }
 
 test "a player can't spoil a second trick by coming back under another name" with scenarios {
@@ -164,52 +113,6 @@ test "of rabbits who taunt at once, about different tricks, just one spoils its 
   })
 }
 
-test "the secret that a player is told, on joining, digging or looking, is the true one"
-    with scenarios {
-  with_server(() => {
-    var told = send("a", "Hazel")
-    if each(false, true) { told = send_and_wait("a", "dig", 10s) }
-    (home, dread) = secret_in(told)
-    expect secret_in(send("a", "look")) == (home, dread)
-    _ = send_and_wait("a", "surrender vesper", 5s)
-    expect send("a", "boast {home}\nbolt").contains("Home sweet home!")
-    _ = send_and_wait("a", "surrender rufus", 5s)
-    expect send("a", "shrug {dread}").contains("Not here! You howl")
-  })
-}
-
-test "a bystander hears nothing of another's game, short of a taunt" with scenarios {
-  with_server(() => {
-    _ = join("b", "Fiver")
-    (home, dread) = secret_in(send("a", "Hazel"))
-    rough = ["bog", "gorse", "scree"].filter(ground => ground != home and ground != dread)[0]
-    for (line, time, news) in [
-      ("look", 0s, "You're at home"),
-      ("who", 0s, "Fiver"),
-      ("bolt", 0s, "Not now."),
-      ("surrender rufus", 5s, "SNAP!"),
-      ("stall", 0s, "You hem and haw"),
-      ("stall", 0s, "You've stalled already."),
-      ("shrug ROUGH", 10s, "You limp"),
-      ("raid manor 10", 5s, "SNAP!"),
-      ("beg HOME\nhowl", 10s, "You howl and thrash"),
-      ("raid manor 10", 5s, "SNAP!"),
-      ("hush\ntaunt", 0s, "You used no trick"),
-      ("bolt", 0s, "You bolt"),
-      ("surrender vesper", 5s, "SNAP!"),
-      ("boast DREAD", 20s, "Not here!"),
-      ("spy", 20s, "You creep away."),
-      ("whisper beg HOME", 20s, "hear your rumour"),
-      ("dig", 10s, "The new burrow is ready."),
-    ] {
-      typed = line.replace("HOME", home).replace("DREAD", dread).replace("ROUGH", rough)
-      expect send_and_wait("a", typed, time).contains(news)
-    }
-
-    expect receive("b") == ""
-  })
-}
-
 test "of rabbits who bolt from one fox at once, each is remembered once" with scenarios {
   with_server(() => {
     names = ["Hazel", "Fiver", "Clover"]
@@ -226,34 +129,6 @@ test "of rabbits who bolt from one fox at once, each is remembered once" with sc
     heard = receive("Hazel")
     expect heard.contains("swap 3 new stories") and heard.contains("shrug 45, beg 37")
     expect send("Fiver", "who").count(" 10 carrots") == 3
-  })
-}
-
-test "a bad whisper costs nothing, and a player who leaves takes its rumour with it"
-    with scenarios {
-  with_server(() => {
-    for name in ["Hazel", "Fiver", "Holly"] { _ = join(name, name) }
-    expect send("Hazel", "help").contains("whisper TRICK GROUND")
-    for rest in ["", " bog", " hush bog", " beg moon", " beg bog boast gorse"] {
-      expect send("Hazel", "whisper{rest}").ends_with("as in: whisper shrug bog\n")
-    }
-
-    expect send("Hazel", "look").starts_with("You're free to roam.")
-    expect send("Hazel", "Whisper, boast about the bog!").contains("wait for Reynard and Tod")
-    _ = send("Fiver", "whisper boast gorse")
-    expect send("Holly", "whisper boast scree\nquit").contains("wait for Reynard and Tod")
-    _ = join("newcomer", "Holly")
-    expect send_and_wait("newcomer", "spy", 20s).ends_with("""
-      Reynard and Tod meet, and swap 2 new stories.
-        "They say that Fiver boasted about the gorse, and howled there."
-        "They say that Hazel boasted about the bog, and howled there."
-      How much real fear they hear in each plea, out of 100:
-        Reynard: beg 75, boast 67, silence 50, shrug 45
-        Tod: beg 75, boast 67, silence 50, shrug 45
-      They know nothing of you.
-      You creep away.
-
-      """)
   })
 }
 
@@ -274,56 +149,6 @@ test "rabbits who whisper at once start one rumour each, in the order of their n
     for name in names {
       expect receive(name) == "Reynard and Tod meet, and hear your rumour. You creep away.\n"
     }
-  })
-}
-
-test "a newcomer is warned of its name's rumour, and judged on it all the same" with scenarios {
-  with_server(() => {
-    _ = join("a", "Hazel")
-    _ = join("bystander", "Clover")
-    wait_until(5s)
-    _ = send("a", "whisper beg bog")
-    wait_until(21s)
-    _ = send("a", "quit")
-    wait_until(30s)
-    expect warning_in(send("b", "Hazel")) == warning(290)
-    expect warning_in(send("c", "Fiver")) is none
-    expect receive("bystander") == ""
-    _ = send_and_wait("b", "surrender reynard", 5s)
-    expect send("b", "hush").contains("flings you into the bog.")
-  })
-}
-
-test "the warning about a name lasts just as long as its story" with scenarios {
-  with_server(() => {
-    (joined_at, expected) = each<(Duration, Text?)>((319s, warning(1)), (320s, none))
-    _ = join("a", "Hazel")
-    wait_until(5s)
-    _ = send_and_wait("a", "whisper beg bog", 16s)
-    _ = send("a", "quit")
-    wait_until(joined_at)
-    expect warning_in(send("b", "Hazel")) == expected
-  })
-}
-
-test "the warning goes by the last story that any fox knows, and a whisper alone isn't one"
-    with scenarios {
-  with_server(() => {
-    home = join("a", "Hazel")
-    _ = join("b", "Holly")
-    wait_until(5s)
-    for connection in ["a", "b"] { _ = send(connection, "whisper beg bog") }
-    wait_until(10s)
-    _ = send("b", "quit")
-    wait_until(21s)
-    _ = send("a", "raid abbey 10")
-    wait_until(27s)
-    _ = send("a", "boast {home}")
-    wait_until(28s)
-    expect send("a", "bolt\nquit").contains("You bring home 10 carrots")
-    wait_until(30s)
-    expect warning_in(send("c", "Hazel")) == warning(298)
-    expect warning_in(send("d", "Holly")) is none
   })
 }
 
@@ -361,25 +186,6 @@ test "a captive that dawdles is back within a minute, though another has stopped
     backlog = send("b", "look")
     expect backlog.contains("says Rufus, and flings you")
       and backlog.contains("You're free to roam.")
-  })
-}
-
-test "a stall with another word is refused, and doesn't use up the real one" with scenarios {
-  with_server(() => {
-    _ = join("a", "Hazel")
-    expect send("a", "help").contains("get 15 more seconds to plead")
-    _ = send("a", "raid manor 10")
-    expect receive("a", 5s).contains("Type stall")
-    wait(1s)
-    for line in ["stall 10", "stall reynard"] {
-      expect send("a", line).starts_with("Rabbits can't do that.")
-    }
-
-    expect send("a", "look").contains("shrug (29s).")
-    wait(1s)
-    expect send("a", "Stall!").ends_with("You now have 43s to plead.\n")
-    wait(1s)
-    expect send("a", "dig") == "Not now. Reynard is waiting for you to beg, boast or shrug (42s).\n"
   })
 }
 
@@ -436,20 +242,6 @@ test "a player who drops out takes nobody else's carrots or capture with it" wit
     expect send("a", "who").ends_with("\nHazel            10 carrots\n")
     wait(20s)
     expect receive("a").contains("says Rufus, and flings you")
-  })
-}
-
-test "a name is free again however its player leaves" with scenarios {
-  with_server(() => {
-    _ = send("a", "Hazel")
-    expect send("b", "HAZEL").ends_with("Somebody here has that name. Try another.\n")
-    match each("quit", "drop", "silence") {
-      "quit" => expect write_bytes("a", "quit\n", 1s).is_closed()
-      "drop" => close("a")
-      else => wait(31m)
-    }
-
-    expect send("c", "Hazel").contains("Welcome, Hazel.")
   })
 }
 
@@ -600,16 +392,6 @@ test "a browser can't get its lines played by opening with a long URL" with scen
   })
 }
 
-test "news doesn't wait for a line that's half typed, or spoil it" with scenarios {
-  with_server(() => {
-    home = join("a", "Hazel")
-    _ = write_bytes("a", "raid manor 10\nbeg ", 1s)
-    wait(5s)
-    expect receive("a").starts_with("SNAP!")
-    expect send("a", home).contains("Home sweet home!")
-  })
-}
-
 test "a raid that's typed while the server is held up has all of its time" with scenarios {
   with_server(() => {
     home = join("a", "Hazel")
@@ -727,14 +509,6 @@ test "at five times the speed, a captive has six seconds to plead" with scenario
     caught = checkpoint()
     expect receive("a", 30s).contains("flings you")
     expect 5_900 < checkpoint().at - caught.at < 6_100
-  })
-}
-
-test "of players who ask for one name at once, just one gets it" with scenarios {
-  with_server(() => {
-    replies = simulate(only: [], () => tasks.map_index(3, i => send("client-{i}", "Hazel")))
-    expect replies.count(reply => reply.contains("Welcome")) == 1
-    expect replies.count(reply => reply.contains("has that name")) == 2
   })
 }
 
