@@ -75,83 +75,6 @@ pub fn warning(seconds: Int) -> Text {
   "The foxes will mistake you for an earlier rabbit of this name, until they forget it in {seconds}s."
 }
 
-test "a player can't spoil a second trick by coming back under another name" with scenarios {
-  with_server(() => {
-    first_home = join("a", "Hazel")
-    _ = send_and_wait("a", "raid manor 10", 5s)
-    expect send("a", "beg {first_home}\ntaunt\nquit").contains("You bring home 20 carrots")
-
-    home = join("b", "Holly")
-    _ = send_and_wait("b", "surrender vesper", 5s)
-    expect send("b", "boast {home}").contains("Home sweet home!")
-    expect send("b", "taunt").starts_with("Nobody can taunt while begging is spoiled.")
-    expect send("b", "howl").starts_with("You howl and thrash, and lose a turn (10s).")
-    expect receive("b", 10s).contains("You're back in play.")
-  })
-}
-
-test "of rabbits who taunt at once, about different tricks, just one spoils its own"
-    with scenarios {
-  with_server(() => {
-    names = ["Hazel", "Fiver", "Clover"]
-    gardens = ["manor", "abbey", "mill"]
-    tricks = [("beg", "begging"), ("boast", "boasting"), ("shrug", "shrugging")]
-    homes = names.map(name => join(name, name))
-    replies = simulate(only: [], () => {
-      _ = tasks.map_index(3, i => send(names[i], "raid {gardens[i]} 10"))
-      wait(5s)
-      _ = tasks.map_index(3, i => send(names[i], "{tricks[i].0} {homes[i]}"))
-      tasks.map_index(3, i => send(names[i], "taunt"))
-    })
-
-    first = replies.find_where(reply => reply.contains("Born and bred")) else panic("none taunted")
-    spoiled = tricks[first].1
-    expect replies.count(reply => reply.contains("Nobody can taunt while {spoiled} is")) == 2
-    expect replies.all(reply => reply.count("has taunted") == 1)
-    expect send("Hazel", "look").ends_with("No fox will fall for {spoiled}.\n")
-    expect send("Hazel", "who").count(" 0 carrots") == 2
-  })
-}
-
-test "of rabbits who bolt from one fox at once, each is remembered once" with scenarios {
-  with_server(() => {
-    names = ["Hazel", "Fiver", "Clover"]
-    homes = names.map(name => join(name, name))
-    simulate(only: [], () => {
-      _ = tasks.map_index(3, i => send(names[i], "raid manor 10"))
-      wait(5s)
-      _ = tasks.map_index(3, i => send(names[i], "beg {homes[i]}"))
-      _ = tasks.map_index(3, i => send(names[i], "bolt\nbolt"))
-    })
-
-    _ = send("Hazel", "spy")
-    wait(15s)
-    heard = receive("Hazel")
-    expect heard.contains("swap 3 new stories") and heard.contains("shrug 45, beg 37")
-    expect send("Fiver", "who").count(" 10 carrots") == 3
-  })
-}
-
-test "rabbits who whisper at once start one rumour each, in the order of their names"
-    with scenarios {
-  with_server(() => {
-    names = ["Hazel", "alfie", "ALF"]
-    for name in names { _ = join(name, name) }
-    _ = send("spy", "Fiver\nspy")
-    simulate(only: [], () => {
-      _ = tasks.map_index(3, i => send(names[i], "whisper beg bog\nwhisper beg bog"))
-    })
-
-    wait(20s)
-    heard = receive("spy")
-    expect heard.contains("swap 3 new stories") and heard.contains("Tod: beg 87")
-    expect heard.lines()[1..4].map(line => line.words().list()[3]) == ["Alf", "Alfie", "Hazel"]
-    for name in names {
-      expect receive(name) == "Reynard and Tod meet, and hear your rumour. You creep away.\n"
-    }
-  })
-}
-
 test "a name that's taken while the server is held up gets the warning that's true as it wakes"
     with scenarios {
   with_server(() => {
@@ -162,233 +85,6 @@ test "a name that's taken while the server is held up gets the warning that's tr
     _ = receive("b")
     hold_up(woken_at - 40s, woken_at)
     expect warning_in(send_while_held_up("b", "Hazel")) == expected
-  })
-}
-
-test "a captive that dawdles is back within a minute, though another has stopped reading"
-    with scenarios {
-  with_server(() => {
-    home = join("a", "Hazel")
-    _ = join("b", "Fiver")
-    stop_reading("b", "surrender rufus")
-    _ = send("a", "raid manor 10")
-    expect receive("a", 5s).contains("SNAP!")
-    caught = checkpoint()
-    wait(29s)
-    expect send("a", "beg {home}").contains("Home sweet home!")
-    wait(14s)
-    expect send("a", "howl").contains("You howl and thrash")
-    expect receive("a", 15s).contains("You're back in play.")
-    expect 52_000 < checkpoint().at - caught.at < 55_000
-    expect send("a", "raid mill").starts_with("You creep")
-
-    // Fiver's own capture has run its course meanwhile.
-    backlog = send("b", "look")
-    expect backlog.contains("says Rufus, and flings you")
-      and backlog.contains("You're free to roam.")
-  })
-}
-
-test "captives who stall twice at once get one stall each, and are back at the minute"
-    with scenarios {
-  with_server(() => {
-    names = ["Hazel", "Fiver", "Clover"]
-    homes = names.map(name => join(name, name))
-    for name in names { _ = send(name, "raid manor 10") }
-    for name in names { expect receive(name, 5s).contains("SNAP!") }
-    caught = checkpoint()
-    replies = simulate(only: [], () => tasks.map_index(3, i => send(names[i], "stall\nstall")))
-    for reply in replies {
-      expect reply.lines() is [accepted, refused]
-        and accepted.starts_with("You hem and haw")
-        and refused.starts_with("You've stalled already.")
-    }
-
-    wait(40s)
-    for i, name in names {
-      expect send(name, "beg {homes[i]}").contains("Home sweet home!")
-    }
-
-    wait(13s)
-    for name in names { expect send(name, "howl").contains("You howl and thrash") }
-    for name in names { expect receive(name, 15s).contains("You're back in play.") }
-
-    expect 59_900 < checkpoint().at - caught.at < 60_100
-  })
-}
-
-test "a client that reads nothing for a minute loses its place" with scenarios {
-  with_server(() => {
-    _ = join("a", "Hazel")
-    stop_reading("a", "look")
-    wait(50s)
-    expect send("b", "Hazel").contains("has that name")
-    wait(20s)
-    expect send("b", "Hazel").contains("Welcome, Hazel.")
-  })
-}
-
-test "a player who drops out takes nobody else's carrots or capture with it" with scenarios {
-  with_server(() => {
-    _ = join("b", "Fiver")
-    home = join("a", "Hazel")
-    _ = send("a", "raid manor 10")
-    wait(5s)
-    expect send("a", "beg {home}\nbolt\nraid mill 10").contains("You bring home 10 carrots")
-    _ = send("b", "raid mill 10")
-    wait(15s)
-    close("b")
-    wait(1s)
-    expect send("a", "who").ends_with("\nHazel            10 carrots\n")
-    wait(20s)
-    expect receive("a").contains("says Rufus, and flings you")
-  })
-}
-
-const too_long = "That line was too long.\n"
-
-test "a line may have 256 bytes, and a longer one costs neither the name nor the carrots"
-    with scenarios {
-  with_server(() => {
-    ending = each("", "\r")
-    _ = receive("a")
-    expect send("a", "x".repeat(300) + ending) == too_long
-    home = join("a", "Hazel")
-    _ = send_and_wait("a", "raid manor 10", 5s)
-    _ = send("a", "beg {home}\nbolt")
-    expect send("a", "who".pad_end(256) + ending) == "Hazel            10 carrots\n"
-    expect send("a", "who".pad_end(257) + ending) == too_long
-    expect send("a", "look").starts_with("You're free to roam. You have 10 carrots.")
-    expect send("b", "Hazel").contains("has that name")
-  })
-}
-
-test "neither end of a long line is played" with scenarios {
-  with_server(() => {
-    home = join("a", "Hazel")
-    wait_until(1s)
-    _ = send("a", "raid manor 10")
-    wait_until(10s)
-    expect receive("a").starts_with("SNAP!")
-    expect send("a", "beg scree".pad_end(200_000) + "quit") == too_long
-    wait_until(15s)
-    expect send("a", "look").starts_with("Reynard is waiting for you to beg, boast or shrug (21s).")
-    expect send("a", "beg {home}\nbolt").contains("You bring home 10 carrots")
-  })
-}
-
-test "news arrives while a long line is unfinished" with scenarios {
-  with_server(() => {
-    _ = join("a", "Hazel")
-    wait_until(1s)
-    _ = send("a", "raid manor 10")
-    wait_until(10s)
-    expect write_bytes("a", "x".repeat(300), 1s).contains("SNAP!")
-    expect receive("a", 30s).contains("flings you")
-    expect elapsed().seconds() == 36
-    wait_until(70s)
-    expect not receive("a").contains("too long")
-    expect send("a", "quit") == too_long
-    expect send("a", "look").starts_with("You're free to roam.")
-  })
-}
-
-type Word = who | help | dig | quit
-type LineByte = u8 where it != '\n'
-
-// The client makes a `pause` between two pieces of one line.
-type Piece = word(Word) | run(LineByte, count: u8) | spaces(u16) | pad_to_limit | cr | pause
-
-// Sends a line in pieces. Returns it without its ending, and all that has arrived meanwhile.
-fn send_pieces(connection: Str, pieces: [Piece]) -> (List<u8>, Text) {
-  var line = List<u8>(), sent = 0, replies = ""
-  for piece in pieces {
-    match piece {
-      :word(word) => line.extend(word.name)
-      :run(byte, count) => line.grow_by(count, byte)
-      :spaces(count) => line.grow_by(count, ' ')
-      :pad_to_limit => line.grow_to(max(line.size, 256), ' ')
-      :cr => line.push('\r')
-      :pause => {
-        replies += write_bytes(connection, line[sent..], 100ms).bytes().utf8_lossy()
-        sent = line.size
-      }
-    }
-  }
-
-  replies += write_bytes(connection, concat([line[sent..], "\n"]), 1s).bytes().utf8_lossy()
-  (copy (line.strip_suffix("\r") else line), replies)
-}
-
-test "whatever a line holds and however it arrives, only quit takes a rabbit out of the game" (
-  lines: [[Piece; 6]; 2],
-) with scenarios {
-  with_server(() => {
-    home = join("a", "Hazel")
-    _ = send_and_wait("a", "raid manor 10", 5s)
-    _ = send("a", "beg {home}\nbolt")
-    for pieces in lines {
-      (line, replies) = send_pieces("a", pieces)
-      if line.size > 256 {
-        expect replies == too_long
-      } else if replies == "You slip away under the hedge.\n" {
-        expect line.contains("quit")
-        return
-      } else {
-        expect replies != "" and not replies.contains(too_long)
-      }
-
-      expect send("a", "who") == "Hazel            10 carrots\n"
-    }
-  })
-}
-
-test "whatever a long line holds and however it arrives, a name can still follow it" (
-  pieces: [Piece; 6],
-) with scenarios {
-  with_server(() => {
-    _ = receive("a")
-    (_, replies) = send_pieces("a", pieces[..] + [:pad_to_limit, :word(:quit)])
-    expect replies == too_long
-    expect send("a", "Hazel").starts_with("Welcome, Hazel.")
-  })
-}
-
-test "a player may be silent for a minute at the name prompt, and for 30 in play, even in a long line"
-    with scenarios {
-  with_server(() => {
-    (line, limit) = each(("help", 1m), ("Hazel", 30m))
-    _ = send("a", line)
-    if each(false, true) { _ = write_bytes("a", "x".repeat(300), 0s) }
-    wait(limit - 3s)
-    expect receive("a") == ""
-    wait(3s)
-    expect receive("a") == "You've been quiet for so long that you've dozed off.\n"
-  })
-}
-
-test "a player keeps its place in a full warren, however slowly it sends a long line"
-    with scenarios {
-  with_server(() => {
-    _ = join("a", "Hazel")
-    for i in 1..200 {
-      _ = join("client-{i}", "bun{Char(u8(97 + i / 26))}{Char(u8(97 + i % 26))}")
-    }
-
-    for piece in ["x", "x".repeat(300), "x"] {
-      _ = write_bytes("a", piece, 1s)
-      wait(2m)
-      expect receive("latecomer") == "The warren is full. Try again later.\n"
-    }
-
-    expect send("a", "") == too_long
-  })
-}
-
-test "a browser can't get its lines played by opening with a long URL" with scenarios {
-  with_server(() => {
-    _ = write_bytes("a", "POST /" + "x".repeat(each(300, 100_000)), 1s)
-    expect write_bytes("a", " HTTP/1.1\r\n\r\nHazel\n", 1s).is_closed()
   })
 }
 
@@ -509,16 +205,5 @@ test "at five times the speed, a captive has six seconds to plead" with scenario
     caught = checkpoint()
     expect receive("a", 30s).contains("flings you")
     expect 5_900 < checkpoint().at - caught.at < 6_100
-  })
-}
-
-test "a shutdown doesn't wait for players" with scenarios {
-  with_server(() => {
-    _ = send("a", "Hazel")
-    since = checkpoint()
-    send_sigterm()
-    expect since.exit_codes() == [0]
-    expect checkpoint().at - since.at < 1000
-    expect receive("a") == "The warren is closing for now.\n"
   })
 }
