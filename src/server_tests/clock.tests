@@ -18,6 +18,14 @@ test "at five times the speed, a captive has six seconds to plead" {
   })
 }
 
+test "the server doesn't start at a speed below 1 or above 100" {
+  with_server(() => {
+    ended = scenarios.run_command("--listen 127.0.0.1:8091 --speed {each(0, 101)}")
+    expect ended.stderr.contains("--speed must be 1 to 100")
+    expect ended.exit_code == 2 and ended.stdout == ""
+  })
+}
+
 test "a raid that's typed while the server is held up has all of its time" {
   with_server(() => {
     home = join("a", "Hazel")

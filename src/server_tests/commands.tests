@@ -1,4 +1,4 @@
-// What a player can type, and what a mistake costs.
+// What a player can type, and the replies that it gets, even to a mistake.
 import server/scenarios { wait }
 import ../main { join, receive, send, send_and_wait, with_server }
 
@@ -16,6 +16,23 @@ test "commands can be typed as sentences, but a name can't" {
     expect send_and_wait("a", "Raid the manor, 10 carrots.", 5s).contains("SNAP!")
     expect send("a", "Anywhere but the {home}!").contains("Home sweet home!")
     expect send("a", "Bolt!!").contains("You bring home 10 carrots")
+  })
+}
+
+test "a captive is told what's wrong with a line, and can still plead" {
+  with_server(() => {
+    home = join("a", "Hazel")
+    expect send_and_wait("a", "raid manor 10", 5s).contains("SNAP!")
+    for (line, reply) in [
+      ("raid moon", "Which garden? There's manor, cottage, abbey, mill."),
+      ("beg moon", "Which ground? There's briars, bog, nettles, scree, gorse, thistles."),
+      ("beg", "Follow beg, boast or shrug with one ground, as in: beg bog boast gorse"),
+      ("beg bog boast bog", "A plea can use each trick once, and mention each ground once."),
+    ] {
+      expect send("a", line) == "{reply}\n"
+    }
+
+    expect send("a", "beg {home}\nbolt").ends_with("You bring home 10 carrots, and have 10.\n")
   })
 }
 
@@ -62,5 +79,23 @@ test "a stall with another word is refused, and doesn't use up the real one" {
     expect send("a", "Stall!").ends_with("You now have 43s to plead.\n")
     wait(1s)
     expect send("a", "dig") == "Not now. Reynard is waiting for you to beg, boast or shrug (42s).\n"
+  })
+}
+
+test "who lists the rabbits by their carrots, and a tie by the alphabet" {
+  with_server(() => {
+    homes = ["Hazel", "Fiver", "Clover"].map(name => join(name, name))
+    _ = send_and_wait("Hazel", "raid manor 10", 5s)
+    _ = send("Hazel", "beg {homes[0]}\nbolt")
+    expect send("Hazel", "who").lines()
+      == ["Hazel            10 carrots", "Clover           0 carrots", "Fiver            0 carrots"]
+  })
+}
+
+test "look shows a rabbit on its way to surrender" {
+  with_server(() => {
+    _ = join("a", "Hazel")
+    expect send("a", "surrender tod\nlook").lines()[1]
+      == "You're strolling up to Tod (5s). You have 0 carrots."
   })
 }

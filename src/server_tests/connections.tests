@@ -1,4 +1,4 @@
-// Clients that fall silent, stop reading or drop out, and the server's own start and end.
+// Clients that fall silent, stop reading or drop out, and a server that shuts down.
 import server/scenarios { checkpoint, close, send_sigterm, wait, write_bytes }
 import ../main { join, receive, send, stop_reading, with_server }
 

@@ -16,6 +16,18 @@ test "a player gives a name, and is told a secret" {
   })
 }
 
+test "a name can be a garden's, but not a fox's, and quit leaves without one" {
+  with_server(() => {
+    _ = receive("a")
+    expect send("a", "Reynard")
+      == "A name is 1 to 16 letters, from a to z, and not a fox's. Try another.\n"
+    goodbye = write_bytes("a", "QUIT\n", 1s)
+    expect goodbye.bytes().utf8_lossy() == "You slip away under the hedge.\n"
+    expect goodbye.is_closed()
+    expect send("b", "manor").contains("Welcome, Manor.")
+  })
+}
+
 test "of players who ask for one name at once, just one gets it" {
   with_server(() => {
     replies = simulate(only: [], () => tasks.map_index(3, i => send("client-{i}", "Hazel")))

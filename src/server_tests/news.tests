@@ -85,3 +85,53 @@ test "the whole warren hears of a taunt, and nobody hears another's secret" {
       """
   })
 }
+
+test "a taunt with empty paws pays nothing, and still spoils the trick" {
+  with_server(() => {
+    home = join("a", "Hazel")
+    _ = send_and_wait("a", "surrender tod", 5s)
+    _ = send("a", "beg {home}")
+    expect send("a", "taunt").contains("You bring home 0 carrots, and have 0.")
+    expect send("a", "look").ends_with("No fox will fall for begging.\n")
+  })
+}
+
+test "a fox remarks on the trick that he has fallen for" {
+  with_server(() => {
+    captives = [
+      ("Hazel", "Tod", "beg", "Anywhere but there? Then there it is,"),
+      ("Fiver", "Vesper", "boast", "Brave words. I can see your whiskers trembling,"),
+      ("Clover", "Rufus", "shrug", "Nobody cares as little as that,"),
+    ]
+    homes = captives.map(((name, _, _, _)) => join(name, name))
+    for i, (name, fox, trick, remark) in captives {
+      _ = send_and_wait(name, "surrender {fox}", 5s)
+      told = send(name, "{trick} {homes[i]}")
+      expect told.lines()[0] == "\"{remark}\" says {fox}, and flings you into the {homes[i]}."
+      expect told.contains("Home sweet home!")
+    }
+  })
+}
+
+test "a spy hears just the last five of a meeting's new stories" {
+  with_server(() => {
+    for name in ["Gus", "Fay", "Eve", "Dot", "Cal", "Bea", "Abe"] {
+      _ = send(name, "{name}\nwhisper beg bog")
+    }
+
+    _ = send("Hazel", "Hazel\nspy")
+    expect receive("Hazel", 20s).lines() == [
+      "Reynard and Tod meet, and swap 7 new stories.",
+      `  "They say that Cal begged to be spared the bog, and howled there."`,
+      `  "They say that Dot begged to be spared the bog, and howled there."`,
+      `  "They say that Eve begged to be spared the bog, and howled there."`,
+      `  "They say that Fay begged to be spared the bog, and howled there."`,
+      `  "They say that Gus begged to be spared the bog, and howled there."`,
+      "How much real fear they hear in each plea, out of 100:",
+      "  Reynard: beg 92, silence 50, boast 45, shrug 45",
+      "  Tod: beg 92, silence 50, boast 45, shrug 45",
+      "They know nothing of you.",
+      "You creep away.",
+    ]
+  })
+}
