@@ -134,6 +134,16 @@ pub spec fn Skulk.allows_taunt(self, throw: Throw) -> Bool {
   }
 }
 
+pub type TauntRefusal = no_trick | still_spoiled(Spoiled)
+
+// Why the rabbit of this throw can't taunt, or none if it can.
+pub fn Skulk.taunt_refusal(self, throw: Throw) -> TauntRefusal? {
+  claim (result is none) == @allows_taunt(throw)
+
+  if throw.manner == :silence { return :no_trick }
+  :still_spoiled(try @spoiled())
+}
+
 // All that a fox knows of a rabbit that it has thrown, until it sees what the rabbit does next.
 pub data Throw { fox: Fox, rabbit: Text, manner: Manner, ground: Ground }
 

@@ -208,7 +208,7 @@ fn land(
 
   if throw.ground == rabbit.secret.home {
     rabbit.land_home(throw, now)
-    may_taunt = throw.manner != :silence and skulk.spoiled() is none
+    may_taunt = skulk.taunt_refusal(throw) is none
     post.tell(rabbit.name, :landed_home(throw, haul, may_taunt))
   } else if throw.ground == rabbit.secret.dread {
     rabbit.lose_turns(2, now)
@@ -254,10 +254,10 @@ pub fn react(
       skulk.watch(throw, :bolted, now)
       post.tell(rabbit.name, :bolted(throw.fox, haul, rabbit.carrots))
     }
-    :taunt if throw.manner == :silence => post.tell(rabbit.name, :nothing_to_reveal)
-    :taunt if skulk.spoiled() is some(spoiled) => {
-      post.tell(rabbit.name, :still_spoiled(spoiled.trick, spoiled.seconds_left(now)))
-    }
+    :taunt if skulk.taunt_refusal(throw) is some(refusal) => post.tell(rabbit.name, match refusal {
+      :no_trick => :nothing_to_reveal
+      :still_spoiled(spoiled) => :still_spoiled(spoiled.trick, spoiled.seconds_left(now))
+    })
     :taunt => {
       rabbit.come_home(2 * haul)
       skulk.watch(throw, :taunted, now)
