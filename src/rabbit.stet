@@ -169,5 +169,7 @@ pub fn Rabbit.lose_turns(edit self, turns: Int, now: Int) {
 
 pub fn Rabbit.come_home(edit self, carrots: Size) {
   @carrots += carrots
-  @doing = :nothing
+  @become_free()
 }
+
+pub fn Rabbit.become_free(edit self) { @doing = :nothing }

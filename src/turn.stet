@@ -4,7 +4,7 @@ import ./fox { Fox }
 import ./gossip { Gossip }
 import ./ground { Ground }
 import ./mind { Roll, roll_sides }
-import ./news { Post }
+import ./news { News, Post }
 import ./plea { Plea, Trick }
 import ./rabbit { Haul, Rabbit, Raid, is_fair, keeps_count_of_stalls, max_haul }
 import ./secret
@@ -272,69 +272,93 @@ pub fn react(
   }
 }
 
-// `talk` is what was said at this second's meeting, if there was one.
-pub fn pass_time(edit rabbit: Rabbit, edit skulk: Skulk, edit post: Post, talk: Gossip?, now: Int) {
+// Ends whatever the rabbit is doing, if its time is up. `heard` is what was said at this second's
+// meeting, if there was one.
+pub fn pass_time(
+  edit rabbit: Rabbit,
+  edit skulk: Skulk,
+  edit post: Post,
+  heard: Gossip?,
+  now: Int,
+) {
   proved require rabbit.is_free() or now <= rabbit.until
   proved require skulk.is_up_to_date(now)
-  proved require talk is not none or not gossip.is_meeting_time(now)
+  proved require heard is not none or not gossip.is_meeting_time(now)
   claim rabbit.is_free() or now < rabbit.until
   claim is_fair(old rabbit, rabbit) and rabbit.name == old rabbit.name
   claim skulk.has_only_watched(old skulk, now)
   claim skulk.spoiled()?.trick == (old skulk).spoiled()?.trick
   claim before Post.tell(_, to, _) { to == old rabbit.name }
   claim keeps_count_of_stalls(old rabbit, rabbit)
-  claim if (old rabbit).caught_at() is none and rabbit.caught_at() is some(at) {
-    at == now and rabbit.doing is :held(_, _)
-  }
-
-  claim if (old rabbit).caught_at() is none or ((old rabbit).caught_at() is some(at) and at < now) {
-    skulk.incidents + rabbit.stories_owed(now)
-      == old skulk.incidents + (old rabbit).stories_owed(now)
-  }
-
-  // A captive whose time is up keeps silent or bolts. Nothing else makes a story.
-  claim if (old rabbit).is_free() or now < old rabbit.until {
-    identical(rabbit, old rabbit) and identical(skulk, old skulk)
-  } else if (old rabbit.doing) is :held(_, _) {
-    has_pleaded(old rabbit, rabbit, old skulk, skulk, Plea {}, now)
-  } else if (old rabbit.doing) is :landed_home(_, _, _) {
-    has_reacted(old rabbit, rabbit, old skulk, skulk, :bolt, now)
-  } else {
-    identical(skulk, old skulk)
-  }
+  claim dates_any_new_capture(old rabbit, rabbit, now)
+  claim keeps_count_of_stories(old rabbit, rabbit, old skulk, skulk, now)
+  claim has_waited(old rabbit, rabbit, old skulk, skulk, now)
 
   if not rabbit.is_due(now) { return }
   match rabbit.doing {
     :nothing => {}
     :raiding(plan) => end_raid(edit rabbit, edit post, plan, now)
-    :digging => {
-      rabbit.come_home(0)
-      post.tell(rabbit.name, :moved_in(rabbit.secret))
-    }
-    :spying => {
-      heard = talk else panic("a spy's wait ends at a meeting")
-      rabbit.come_home(0)
-      post.tell(
-        rabbit.name,
-        :overheard(heard, gossip.reputation(skulk, heard.meeting.first, rabbit.name)),
-      )
-    }
-    :whispering(trick, _) => {
-      // The foxes heard its rumour as they met, unless the trick had been spoiled.
-      meeting = talk?.meeting else panic("a whisperer's wait ends at a meeting")
-      is_spoiled = skulk.spoiled()?.trick == trick
-      post.tell(
-        rabbit.name,
-        if is_spoiled { :whispered_in_vain(meeting, trick) } else { :whispered(meeting) },
-      )
-      rabbit.come_home(0)
-    }
     :held(_, _) => plead(edit rabbit, edit skulk, edit post, Plea {}, now)
     :landed_home(_, _, _) => react(edit rabbit, edit skulk, edit post, :bolt, now)
-    :recovering(_) => {
-      rabbit.come_home(0)
-      post.tell(rabbit.name, :recovered)
+    :recovering(_) => end_wait(edit rabbit, edit post, :recovered)
+    :digging => end_wait(edit rabbit, edit post, :moved_in(rabbit.secret))
+    :spying => end_wait(edit rabbit, edit post, spy_news(rabbit, skulk, heard))
+    :whispering(trick, _) => {
+      end_wait(edit rabbit, edit post, whisper_news(rabbit, skulk, trick, heard))
     }
+  }
+}
+
+// A capture that has just begun dates from `now`, and begins with the rabbit held.
+pub spec fn dates_any_new_capture(before: Rabbit, after: Rabbit, now: Int) -> Bool {
+  if before.caught_at() is none and after.caught_at() is some(at) {
+    at == now and after.doing is :held(_, _)
+  }
+}
+
+// The foxes have gained a story only if the rabbit owed them one, and then it no longer does.
+pub spec fn keeps_count_of_stories(
+  before: Rabbit,
+  after: Rabbit,
+  knew: Skulk,
+  knows: Skulk,
+  now: Int,
+) -> Bool {
+  if before.caught_at() is none or (before.caught_at() is some(at) and at < now) {
+    knows.incidents + after.stories_owed(now) == knew.incidents + before.stories_owed(now)
+  }
+}
+
+// A rabbit whose time isn't up is left alone. A captive whose time is up keeps silent or bolts, and
+// nothing else makes a story.
+pub spec fn has_waited(before: Rabbit, after: Rabbit, knew: Skulk, knows: Skulk, now: Int) -> Bool {
+  if before.is_free() or now < before.until {
+    identical(after, before) and identical(knows, knew)
+  } else if before.doing is :held(_, _) {
+    has_pleaded(before, after, knew, knows, Plea {}, now)
+  } else if before.doing is :landed_home(_, _, _) {
+    has_reacted(before, after, knew, knows, :bolt, now)
+  } else {
+    identical(knows, knew)
+  }
+}
+
+fn end_wait(edit rabbit: Rabbit, edit post: Post, take news: News) {
+  rabbit.become_free()
+  post.tell(rabbit.name, news)
+}
+
+fn spy_news(rabbit: Rabbit, skulk: Skulk, heard: Gossip?) -> News {
+  said = heard else panic("a spy's wait ends at a meeting")
+  :overheard(said, gossip.reputation(skulk, said.meeting.first, rabbit.name))
+}
+
+// The foxes heard the rabbit's rumour as they met, if it still had one to tell.
+fn whisper_news(rabbit: Rabbit, skulk: Skulk, trick: Trick, heard: Gossip?) -> News {
+  meeting = heard?.meeting else panic("a whisperer's wait ends at a meeting")
+  match rabbit.rumour(skulk.spoiled()?.trick) {
+    some(_) => :whispered(meeting)
+    none => :whispered_in_vain(meeting, trick)
   }
 }
 
