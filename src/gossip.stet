@@ -40,11 +40,10 @@ pub spec fn Meeting.has_heard(self, skulk: Skulk, rumour: Rumour) -> Bool {
   }
 }
 
-pub proof fn rumours_stay_heard(meeting: Meeting, before: Skulk, after: Skulk, now: Int) {
-  require after.has_only_watched(before, now)
-
-  claim every rumour: Rumour {
-    if meeting.has_heard(before, rumour) { meeting.has_heard(after, rumour) }
+// The two foxes still know each rumour that they had heard at this meeting.
+pub spec fn Meeting.stays_heard(self, before: Skulk, after: Skulk) -> Bool {
+  every rumour: Rumour {
+    if @has_heard(before, rumour) { @has_heard(after, rumour) }
   }
 }
 

@@ -1,9 +1,9 @@
 // The whole game. Its rules never wait, and they post news for the players in place of sending it.
-part privacy
+part privacy, second
 
 import ./command { Move }
 import ./fox { Fox }
-import ./gossip
+import ./gossip { Gossip, Meeting }
 import ./ground { Ground }
 import ./mind
 import ./news { Post, Score, View }
@@ -150,7 +150,8 @@ pub fn Warren.play(edit self, edit post: Post, name: Str, move: Move) {
   proof skulk.watching_loses_nothing(old @skulk, @skulk, @now)
 }
 
-// Lets one second pass.
+// Lets one second pass. The foxes forget, then any two that are due to meet do so, and then each
+// rabbit whose time is up moves on. src/second.stet spells out the claims.
 pub fn Warren.tick(edit self, edit post: Post) {
   claim @now == old @now + 1
 
@@ -169,81 +170,45 @@ pub fn Warren.tick(edit self, edit post: Post) {
     turn.refuse,
   ]
 
-  // Of earlier incidents, a fox learns just what the fox that he's meeting knows.
-  spec due = gossip.next_meeting(old @now)
-  claim every fox: Fox {
-    every id in 0..old @skulk.incidents {
-      spec partner = due.partner(fox, @now)
-      spec told =
-        (old @skulk).mind(fox).stories.get(id) else (old @skulk).mind(partner).stories.get(id)
-      if told is some(story) and @now < story.at + 300 {
-        @skulk.mind(fox).stories.get(id) == story
-      } else {
-        not @skulk.mind(fox).stories.has(id)
-      }
-    }
-  }
-
-  // Each capture that was open is still open, or has made one story, and each rumour makes one.
-  spec owed = old @skulk.incidents + stories_owed(old @rabbits, old @now + 1)
-  claim @skulk.incidents + stories_owed(@rabbits, @now)
-    == owed + if @now == due.at { count_rumours(old @rabbits, @skulk.spoiled()?.trick) } else { 0 }
-
-  // Both foxes hear just what each whisperer was waiting to say, unless its trick is spoiled.
-  claim every _, before in old @rabbits {
-    if @now == due.at and before.doing is :whispering(trick, ground) {
-      @skulk.spoiled()?.trick == trick
-        or due.has_heard(@skulk, Rumour { rabbit: before.name, trick, ground })
-    }
-  }
-
-  // Nothing happens to a rabbit before its time is up.
-  claim every name, before in old @rabbits {
-    if before.is_free() or @now < before.until { identical(@rabbits.get(name), some(before)) }
-  }
-
-  // A rabbit that has just been caught may stall, and waiting gives no captive a second stall.
-  claim every name, before in old @rabbits {
-    @rabbits.get(name) is some(after) and keeps_count_of_stalls(before, after)
-  }
+  claim @has_spread_stories_only_by_meeting(old self)
+  claim @has_made_each_story_once(old self)
+  claim @has_heard_each_whisper(old self)
+  claim @has_hurried_no_rabbit(old self)
+  claim @has_given_no_second_stall(old self)
 
   meeting = gossip.next_meeting(@now)
   @now += 1
   @skulk.forget_stale(@now)
-  spec spoiled = @skulk.spoiled()?.trick
-  spec planted = if meeting.at == @now { count_rumours(@rabbits, spoiled) } else { 0 }
-  talk = if meeting.at == @now {
+  heard = if meeting.at == @now {
     whispered = rumours(@rabbits, @skulk.spoiled()?.trick)
     some(gossip.hold(meeting, whispered, edit @skulk))
   } else {
     none
   }
 
-  spec informed = @skulk
-  prove informed.is_up_to_date(@now)
-  prove every _, before in old @rabbits {
-    if @now == due.at and before.rumour(spoiled) is some(rumour) { due.has_heard(informed, rumour) }
-  }
-
-  for _, edit rabbit in @rabbits {
-    invariant @skulk.has_only_watched(informed, @now)
-    invariant @skulk.is_up_to_date(@now)
-    invariant @skulk.incidents + stories_owed(@rabbits, @now) == owed + planted
-    invariant @skulk.spoiled()?.trick == spoiled
-
-    turn.pass_time(edit rabbit, edit @skulk, edit post, talk, @now)
-  }
-
-  proof gossip.rumours_stay_heard(due, informed, @skulk, @now)
+  prove @has_spread_stories_only_by_meeting(old self)
+  prove @has_heard_each_whisper(old self)
+  pass_time_for_all(edit @rabbits, edit @skulk, edit post, heard, @now)
 }
 
-// How many captures from before `now` have yet to make their stories.
-spec fn stories_owed(rabbits: Map<Text, Rabbit>, now: Int) -> Int {
-  rabbits.values().sum(rabbit => rabbit.stories_owed(now))
-}
+fn pass_time_for_all(
+  edit rabbits: Map<Text, Rabbit>,
+  edit skulk: Skulk,
+  edit post: Post,
+  heard: Gossip?,
+  now: Int,
+) {
+  proved require are_on_time(rabbits, now - 1) and skulk.is_up_to_date(now)
+  proved require heard is not none or not gossip.is_meeting_time(now)
+  claim are_on_time(rabbits, now) and have_waited_fairly(old rabbits, rabbits, now)
+  claim has_only_settled_captures(old rabbits, rabbits, old skulk, skulk, now)
+  claim every meeting: Meeting { meeting.stays_heard(old skulk, skulk) }
 
-spec fn count_rumours(rabbits: Map<Text, Rabbit>, spoiled: Manner?) -> Int {
-  rabbits.values().count(rabbit => rabbit.doing is :whispering(trick, _) and spoiled != trick)
+  for _, edit rabbit in rabbits {
+    invariant has_only_settled_captures(old rabbits, rabbits, old skulk, skulk, now)
+
+    turn.pass_time(edit rabbit, edit skulk, edit post, heard, now)
+  }
 }
 
 // What the rabbits at the old oak have to whisper, in the order of their names.
