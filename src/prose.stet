@@ -47,6 +47,10 @@ pub const help = """
 pub const name_taken = "Somebody here has that name. Try another."
 pub const too_long = "That line was too long."
 pub const farewell = "You slip away under the hedge."
+pub const fell_behind = "You fell too far behind."
+pub const dozed_off = "You've been quiet for so long that you've dozed off."
+pub const warren_full = "The warren is full. Try again later."
+pub const warren_closing = "The warren is closing for now."
 
 pub fn bad_name() -> Text {
   "A name is 1 to {max_name_size} letters, from a to z, and not a fox's. Try another."

@@ -66,7 +66,7 @@ fn play(edit connection: listener.Connection, seat: Seat) {
   loop {
     mail = seat.take_mail()
     connection.send(mail.text)
-    if mail.has_overflowed { return say(edit connection, "You fell too far behind.") }
+    if mail.has_overflowed { return say(edit connection, prose.fell_behind) }
 
     connection.mark_idle()
     input = connection.read_line_or(
@@ -104,11 +104,11 @@ fn say(edit connection: listener.Connection, text: Str) { connection.send("{text
 
 pub fn send_goodbye(socket: net.Conn, reason: listener.EndReason) {
   goodbye = match reason {
-    :full => "The warren is full. Try again later.\n"
-    :draining => "The warren is closing for now.\n"
-    :idle => "You've been quiet for so long that you've dozed off.\n"
+    :full => prose.warren_full
+    :draining => prose.warren_closing
+    :idle => prose.dozed_off
     :too_long | :stopped(_) | :closed | :aborted => return
   }
 
-  _ = Net.write(socket, goodbye)
+  _ = Net.write(socket, "{goodbye}\n")
 }
