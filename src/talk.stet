@@ -1,6 +1,6 @@
 // Handles one player's connection.
 import net
-import server/listener
+import server/listener { EndReason }
 import ./command
 import ./hub { Seat }
 import ./prose
@@ -16,11 +16,14 @@ pub const options: listener.Options = listener.Options {
   shutdown_timeout: 4s,
 }
 
+// The player's outbox has overflowed, so it has missed some news.
+type FellBehind {}
+
 pub fn handle_connection(edit connection: listener.Connection) {
   say(edit connection, prose.greeting)
   if ask_name(edit connection) is some(seat) {
     connection.idle_timeout = max_silence
-    play(edit connection, seat)
+    play(edit connection, seat) catch FellBehind(_) { say(edit connection, prose.fell_behind) }
   }
 }
 
@@ -29,6 +32,7 @@ fn ask_name(edit connection: listener.Connection) -> Seat? {
   loop {
     connection.mark_idle()
     line = connection.read_line(max_line_size) catch :too_long {
+      // This sends nothing until the line ends. That will do, since there's no mail without a seat.
       connection.skip_line()
       say(edit connection, prose.too_long)
       continue
@@ -61,28 +65,10 @@ fn play(edit connection: listener.Connection, seat: Seat) {
     last listener.Connection.read_line_or returned some(line) and text == line.utf8_lossy()
   }
 
-  // A line that's too long is dropped as it arrives, since `skip_line` would hold up the news.
-  var is_too_long = false
   loop {
-    mail = seat.take_mail()
-    connection.send(mail.text)
-    if mail.has_overflowed { return say(edit connection, prose.fell_behind) }
-
-    connection.mark_idle()
-    input = connection.read_line_or(
-      max_line_size,
-      seat.mail_signal(),
-      () => seat.has_mail(),
-    ) catch :too_long {
-      connection.skip(connection.buffered().find_or_end('\n'))
-      is_too_long = true
-      continue
-    }
-
-    line = input else continue
-    if is_too_long {
+    line = wait_for_line(edit connection, seat) catch EndReason.too_long {
+      skip_long_line(edit connection, seat)
       say(edit connection, prose.too_long)
-      is_too_long = false
       continue
     }
 
@@ -100,9 +86,36 @@ fn play(edit connection: listener.Connection, seat: Seat) {
   }
 }
 
+// Returns the player's next line, and sends it any mail that comes meanwhile.
+fn wait_for_line(edit connection: listener.Connection, seat: Seat) -> List<u8> {
+  loop {
+    send_mail(edit connection, seat)
+    connection.mark_idle()
+    input = connection.read_line_or(max_line_size, seat.mail_signal(), () => seat.has_mail())
+    if take input is some(line) { return line }
+  }
+}
+
+fn send_mail(edit connection: listener.Connection, seat: Seat) {
+  mail = seat.take_mail()
+  connection.send(mail.text)
+  if mail.has_overflowed { fail FellBehind {} }
+}
+
+// Drops a line that's too long, piece by piece, and goes on sending mail until the line has ended.
+fn skip_long_line(edit connection: listener.Connection, seat: Seat) {
+  loop {
+    // This stops just short of any newline. So whether or not that has arrived yet, the next line
+    // to be read is this one's tail, which may be empty, and never the command after it.
+    connection.skip(connection.buffered().find_or_end('\n'))
+    _ = wait_for_line(edit connection, seat) catch EndReason.too_long { continue }
+    return
+  }
+}
+
 fn say(edit connection: listener.Connection, text: Str) { connection.send("{text}\n") }
 
-pub fn send_goodbye(socket: net.Conn, reason: listener.EndReason) {
+pub fn send_goodbye(socket: net.Conn, reason: EndReason) {
   goodbye = match reason {
     :full => prose.warren_full
     :draining => prose.warren_closing
