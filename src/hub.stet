@@ -36,11 +36,9 @@ pub unique type Seat { pub readonly name: Text } cleanup leave(name)
 pub fn join(name: Str) -> Seat? {
   wait_for_clock()  // The welcome may say how long the foxes will remember the name.
   has_joined = shared_state.change(Hub, (state, tx) => {
-    var post = Post.new()
-    if not state.warren.edit_value(warren => warren.join(edit post, name)) { return false }
-    state.outboxes.put(name, Outbox {})
-    state.deliver(edit tx, post)
-    true
+    // The welcome needs an outbox to go in. A name that's taken has one already, and keeps it.
+    if not state.outboxes.has(name) { state.outboxes.put(name, Outbox {}) }
+    state.apply(edit tx, (warren, post) => warren.join(edit post, name))
   })
 
   if has_joined { Seat { name } } else { none }
@@ -60,9 +58,7 @@ pub fn Seat.play(self, move: Move) {
 
   if move.starts_a_wait() { wait_for_clock() }
   shared_state.change(Hub, (state, tx) => {
-    var post = Post.new()
-    state.warren.edit_value(warren => warren.play(edit post, @name, move))
-    state.deliver(edit tx, post)
+    state.apply(edit tx, (warren, post) => warren.play(edit post, @name, move))
   })
 }
 
@@ -71,9 +67,7 @@ pub fn Seat.play(self, move: Move) {
 pub fn keep_time() {
   while tasks.sleep(max(next_tick() - Clock.monotonic(), 0s)) is :woke {
     shared_state.change(Hub, (state, tx) => {
-      var post = Post.new()
-      state.warren.edit_value(warren => warren.tick(edit post))
-      state.deliver(edit tx, post)
+      state.apply(edit tx, (warren, post) => warren.tick(edit post))
       state.next_tick += state.second
       tx.wake_all(clock_ticked)
     })
@@ -98,6 +92,18 @@ pub fn Seat.has_mail(self) -> Bool {
 
 pub fn Seat.take_mail(self) -> Outbox {
   shared_state.change(Hub, (state, _) => replace(edit state.outboxes.at_to_edit(@name), Outbox {}))
+}
+
+// Applies a rule to the warren, delivers the news that it posts, and returns its result.
+fn State.apply<R: Owned>(
+  edit self,
+  edit tx: Tx,
+  rule: nonblocking fn(edit Warren, edit Post) -> R,
+) -> R {
+  var post = Post.new()
+  outcome = @warren.edit_value(warren => rule(edit warren, edit post))
+  @deliver(edit tx, post)
+  outcome
 }
 
 fn State.deliver(edit self, edit tx: Tx, post: Post) {
