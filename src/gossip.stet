@@ -73,9 +73,9 @@ pub data Retold { story: Story, is_believed: Bool }
 pub data Opinion { fox: Fox, trusts: List<(Manner, Int)> }
 
 pub fn hold(meeting: Meeting, rumours: [Rumour], edit skulk: Skulk) -> Gossip {
-  claim skulk.incidents == old skulk.incidents + rumours.size
+  claim skulk.story_count == old skulk.story_count + rumours.size
   claim every fox: Fox {
-    every id in 0..old skulk.incidents {
+    every id in 0..old skulk.story_count {
       spec theirs = (old skulk).mind(meeting.partner(fox, meeting.at)).stories.get(id)
       skulk.mind(fox).stories.get(id) == ((old skulk).mind(fox).stories.get(id) else theirs)
     }
@@ -85,7 +85,7 @@ pub fn hold(meeting: Meeting, rumours: [Rumour], edit skulk: Skulk) -> Gossip {
   claim every fox: Fox {
     every at, rumour in rumours {
       spec is_present = fox == meeting.first or fox == meeting.second
-      if skulk.mind(fox).stories.get(old skulk.incidents + at) is some(story) {
+      if skulk.mind(fox).stories.get(old skulk.story_count + at) is some(story) {
         is_present and rumour.is_told_by(story, meeting.at)
       } else {
         not is_present
@@ -99,12 +99,12 @@ pub fn hold(meeting: Meeting, rumours: [Rumour], edit skulk: Skulk) -> Gossip {
 
   // One fox hears each rumour and tells the other, so it counts once among the new stories.
   for done, rumour in rumours {
-    invariant skulk.incidents == old skulk.incidents + done
-    invariant skulk.has_only_watched(old skulk, meeting.at)
+    invariant skulk.story_count == old skulk.story_count + done
+    invariant skulk.has_only_added_stories(old skulk, meeting.at)
     invariant skulk.spoiled()?.trick == (old skulk).spoiled()?.trick
     invariant every fox: Fox {
       every at in 0..done {
-        if skulk.mind(fox).stories.get(old skulk.incidents + at) is some(story) {
+        if skulk.mind(fox).stories.get(old skulk.story_count + at) is some(story) {
           fox == meeting.first and rumours[at].is_told_by(story, meeting.at)
         } else {
           fox != meeting.first

@@ -18,7 +18,7 @@ pub type Mind {
   // Kept up as stories arrive, so that a throw needn't search them all for each rumour.
   believed_rumours: Set<Int> = Set(),
 }
-  // A story is filed under its incident, so no incident has two entries.
+  // A story is filed under its id, so no incident or rumour has two entries.
   claim every id, story in @stories { story.id == id }
   claim every id in @believed_rumours { @stories.has(id) }
   claim every id, story in @stories {

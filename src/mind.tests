@@ -23,7 +23,7 @@ test "a fox with no stories follows its hunch" {
   expect Mind.new(:beg).choices("Hazel", Plea {}) == Set.of(Ground.all)
 }
 
-test "two rabbits who begged and bolted spoil begging for a third, until one howls" {
+test "two rabbits who begged and bolted wear begging out for a third, until one howls" {
   var mind = Mind.new(:beg)
   plea = Plea { beg: :briars }
   mind.hear(tale(1, "Fiver", :beg, :bog, :bolted))
@@ -116,13 +116,13 @@ test "no other story exposes a rumour" {
 }
 
 test "a rumour counts as one real howl until it's exposed, and then as nothing" (
-  incidents: List<(Teller, Manner, Bool, Outcome?)>,
+  plots: List<(Teller, Manner, Bool, Outcome?)>,
   retellings: List<u8>,
   plea: Plea,
 ) {
-  if incidents.is_empty() { return }
+  if plots.is_empty() { return }
   var stories = List<Story>()
-  for id, (teller, manner, is_in_bog, seen) in incidents {
+  for id, (teller, manner, is_in_bog, seen) in plots {
     ground: Ground = if is_in_bog { :bog } else { :gorse }
     stories.push(match seen {
       some(outcome) => tale(id, teller.name, manner, ground, outcome)

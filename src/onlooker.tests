@@ -13,7 +13,7 @@ import ./story { Outcome, Story }
 pub data Onlooker {
   now: Int = 0,
   players: Map<Text, Onlooked> = Map(),
-  missed_incidents: Int = 0,     // how many there were before it began to watch
+  missed_stories: Int = 0,       // how many there were before it began to watch
   outcomes: List<Outcome> = [],  // of every incident since
   rumours: Int = 0,              // how many have been started since
   tales: List<Tale> = [],        // the incidents and rumours of the last five minutes, in order
@@ -140,7 +140,7 @@ fn Onlooker.end_whisper(edit self, name: Str, post: Post) {
   @rumours += 1
 }
 
-fn Onlooker.next_id(self) -> Int { @missed_incidents + @outcomes.size + @rumours }
+fn Onlooker.next_id(self) -> Int { @missed_stories + @outcomes.size + @rumours }
 
 // Follows one change to the game, in which any captive that's thrown has made this plea.
 pub fn Onlooker.read(edit self, post: Post, plea: Plea) {
@@ -170,7 +170,7 @@ fn Onlooker.hear(edit self, name: Str, news: News, plea: Plea) {
       expect seconds == 20 - @now % 20
       check_meeting(meeting, @now + seconds)
     }
-    :overheard(talk, reputation) => @check_gossip(name, talk, reputation)
+    :overheard(heard, reputation) => @check_gossip(name, heard, reputation)
     :got_away(raid, total) => player.gain(raid.haul, total)
     :caught(raid) => {
       expect player.capture is none
@@ -276,16 +276,16 @@ fn check_meeting(meeting: Meeting, at: Int) {
   expect meeting.at == at and [meeting.first, meeting.second] == pair_at(at)
 }
 
-fn Onlooker.check_gossip(self, spy: Str, talk: Gossip, reputation: Reputation) {
-  check_meeting(talk.meeting, @now)
-  expect talk.swapped == @swapped.size
-    and talk.latest.map(retold => retold.story) == @swapped.last_items(5)
-  expect talk.opinions.map(opinion => opinion.fox) == pair_at(@now)
-  for opinion in talk.opinions {
+fn Onlooker.check_gossip(self, spy: Str, heard: Gossip, reputation: Reputation) {
+  check_meeting(heard.meeting, @now)
+  expect heard.swapped == @swapped.size
+    and heard.latest.map(retold => retold.story) == @swapped.last_items(5)
+  expect heard.opinions.map(opinion => opinion.fox) == pair_at(@now)
+  for opinion in heard.opinions {
     // The foxes meet, and hear rumours, before anything else happens in that second.
-    heard = @known_to(opinion.fox).filter(story => story.at < @now or story.witness is none)
-    known = believed(heard)
-    for retold in talk.latest { expect retold.is_believed == known.has(retold.story) }
+    stories = @known_to(opinion.fox).filter(story => story.at < @now or story.witness is none)
+    known = believed(stories)
+    for retold in heard.latest { expect retold.is_believed == known.has(retold.story) }
     trusts = Manner.all.map(manner => {
       (manner, if is_spoiled(known, manner) { 0 } else { trust(known, opinion.fox, manner) })
     })

@@ -118,7 +118,7 @@ pub fn of_news(news: News) -> Text {
     :moved_in(secret) => "The new burrow is ready. {of_secret(secret)}"
     :hid(meeting, seconds) =>
       "You hide among the old oak's roots, to wait for {of_pair(meeting)} ({seconds}s)."
-    :overheard(talk, reputation) => of_gossip(talk, reputation)
+    :overheard(heard, reputation) => of_gossip(heard, reputation)
     :hid_to_whisper(meeting, seconds) => "You hide at the old oak with a rumour to whisper, and wait for {of_pair(meeting)} ({seconds}s)."
     :whisper_refused(manner, seconds) => "No fox would believe that while {trick(manner)} is spoiled. The foxes will forget in {seconds}s."
     :whispered(meeting) => "{of_pair(meeting)} meet, and hear your rumour. You creep away."
@@ -157,17 +157,17 @@ table trick(manner: Manner) -> Str {
 
 fn of_pair(meeting: Meeting) -> Text { "{meeting.first.title} and {meeting.second.title}" }
 
-fn of_gossip(talk: Gossip, reputation: Reputation) -> Text {
+fn of_gossip(heard: Gossip, reputation: Reputation) -> Text {
   var lines: List<Text> = [
-    "{of_pair(talk.meeting)} meet, and swap {talk.swapped.with_noun("new story", "new stories")}.",
+    "{of_pair(heard.meeting)} meet, and swap {heard.swapped.with_noun("new story", "new stories")}.",
   ]
-  for retold in talk.latest {
+  for retold in heard.latest {
     doubt = if retold.is_believed { "" } else { " Neither believes it." }
     lines.push("  {of_story(retold.story)}{doubt}")
   }
 
   lines.push("How much real fear they hear in each plea, out of 100:")
-  for opinion in talk.opinions { lines.push("  {of_opinion(opinion)}") }
+  for opinion in heard.opinions { lines.push("  {of_opinion(opinion)}") }
   known = reputation.map(((outcome, ground)) => "{outcome.name} in the {ground.name}")
   lines.push(
     if known.is_empty() {

@@ -1,10 +1,10 @@
 // The terms in which `Warren.tick` and its helpers make their claims. None of this runs.
 part of warren
 
-// Of earlier incidents, a fox learns just what the fox that he's meeting knows.
+// Of the stories from before this second, a fox learns just what the fox that he's meeting knows.
 spec fn Warren.has_spread_stories_only_by_meeting(self, before: Warren) -> Bool {
   every fox: Fox {
-    every id in 0..before.skulk.incidents {
+    every id in 0..before.skulk.story_count {
       spec partner = gossip.next_meeting(before.now).partner(fox, @now)
       spec told =
         before.skulk.mind(fox).stories.get(id) else before.skulk.mind(partner).stories.get(id)
@@ -26,8 +26,8 @@ spec fn Warren.has_made_each_story_once(self, before: Warren) -> Bool {
     0
   }
 
-  @skulk.incidents + stories_owed(@rabbits, @now)
-    == before.skulk.incidents + stories_owed(before.rabbits, before.now + 1) + new_rumours
+  @skulk.story_count + stories_owed(@rabbits, @now)
+    == before.skulk.story_count + stories_owed(before.rabbits, before.now + 1) + new_rumours
 }
 
 // Both foxes hear just what each whisperer was waiting to say, unless its trick is spoiled.
@@ -82,10 +82,10 @@ spec fn has_only_settled_captures(
   knows: Skulk,
   now: Int,
 ) -> Bool {
-  knows.has_only_watched(knew, now)
+  knows.has_only_added_stories(knew, now)
     and knows.is_up_to_date(now)
     and knows.spoiled()?.trick == knew.spoiled()?.trick
-    and knows.incidents + stories_owed(after, now) == knew.incidents + stories_owed(before, now)
+    and knows.story_count + stories_owed(after, now) == knew.story_count + stories_owed(before, now)
 }
 
 // How many captures from before `now` have yet to make their stories.

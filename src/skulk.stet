@@ -6,10 +6,11 @@ import ./plea { Manner, Trick }
 import ./story { Outcome, Story }
 
 // The minds are frozen because every change to the game copies the skulk, and few of them edit it.
-pub type Skulk { minds: [Frozen<Mind>; 4], pub readonly incidents: Int = 0 }
-  // A new incident is never mistaken for one that a fox already knows.
+// `story_count` is how many incidents and rumours there have ever been, and so the next story's id.
+pub type Skulk { minds: [Frozen<Mind>; 4], pub readonly story_count: Int = 0 }
+  // A new story is never mistaken for one that a fox already knows.
   claim every fox: Fox {
-    every id, _ in @minds[Int(fox)].stories { id < @incidents }
+    every id, _ in @minds[Int(fox)].stories { id < @story_count }
   }
   // A story never changes in the telling. Its witness knows it for as long as any fox does, and
   // all four know of a taunt.
@@ -63,11 +64,11 @@ pub spec fn Skulk.is_up_to_date(self, now: Int) -> Bool {
   }
 }
 
-// Any story that the foxes have gained is of a new incident, at `now`, and they've lost none.
-pub spec fn Skulk.has_only_watched(self, before: Skulk, now: Int) -> Bool {
-  @incidents >= before.incidents and every fox: Fox {
+// Any story that the foxes have gained is a new one, dated `now`, and they've lost none.
+pub spec fn Skulk.has_only_added_stories(self, before: Skulk, now: Int) -> Bool {
+  @story_count >= before.story_count and every fox: Fox {
     every id: Int {
-      if id < before.incidents {
+      if id < before.story_count {
         @mind(fox).stories.get(id) == before.mind(fox).stories.get(id)
       } else if @mind(fox).stories.get(id) is some(story) {
         story.at == now
@@ -76,8 +77,8 @@ pub spec fn Skulk.has_only_watched(self, before: Skulk, now: Int) -> Bool {
   }
 }
 
-pub proof fn watching_loses_nothing(before: Skulk, after: Skulk, now: Int) {
-  require before.is_up_to_date(now), after.has_only_watched(before, now)
+pub proof fn adding_stories_loses_nothing(before: Skulk, after: Skulk, now: Int) {
+  require before.is_up_to_date(now), after.has_only_added_stories(before, now)
 
   claim after.is_up_to_date(now)
   claim every fox: Fox {
@@ -156,18 +157,20 @@ pub spec fn Skulk.has_recorded(
   outcome: Outcome,
   now: Int,
 ) -> Bool {
-  @incidents == before.incidents + 1 and @has_only_watched(before, now) and every fox: Fox {
-    if @mind(fox).stories.get(before.incidents) is some(story) {
-      (fox == throw.fox or outcome == :taunted)
-        and story.witness == throw.fox
-        and story.rabbit == throw.rabbit
-        and story.manner == throw.manner
-        and story.ground == throw.ground
-        and story.outcome == outcome
-    } else {
-      fox != throw.fox and outcome != :taunted
+  @story_count == before.story_count + 1
+    and @has_only_added_stories(before, now)
+    and every fox: Fox {
+      if @mind(fox).stories.get(before.story_count) is some(story) {
+        (fox == throw.fox or outcome == :taunted)
+          and story.witness == throw.fox
+          and story.rabbit == throw.rabbit
+          and story.manner == throw.manner
+          and story.ground == throw.ground
+          and story.outcome == outcome
+      } else {
+        fox != throw.fox and outcome != :taunted
+      }
     }
-  }
 }
 
 // A fox that has been taunted runs to tell all the others. Any other story waits for a meeting.
@@ -175,8 +178,8 @@ pub fn Skulk.watch(edit self, throw: Throw, outcome: Outcome, now: Int) {
   proved require outcome != :taunted or @allows_taunt(throw)
   claim every hearer: Fox {
     if hearer == throw.fox or outcome == :taunted {
-      @mind(hearer).stories.get(old @incidents) == Story {
-        id: old @incidents,
+      @mind(hearer).stories.get(old @story_count) == Story {
+        id: old @story_count,
         at: now,
         witness: throw.fox,
         rabbit: throw.rabbit,
@@ -196,7 +199,7 @@ pub fn Skulk.watch(edit self, throw: Throw, outcome: Outcome, now: Int) {
   claim @has_recorded(old self, throw, outcome, now)
 
   Throw { fox, rabbit, manner, ground } = throw
-  story = Story { id: @count_incident(), at: now, witness: fox, rabbit, manner, ground, outcome }
+  story = Story { id: @count_story(), at: now, witness: fox, rabbit, manner, ground, outcome }
   for at, hearer in Fox.all {
     invariant every other: Fox {
       spec knew = (old self).mind(other)
@@ -230,25 +233,25 @@ pub spec fn Rumour.is_told_by(self, story: Story, now: Int) -> Bool {
 
 // Each rumour is a new story, even if it repeats one that the fox knows.
 pub fn Skulk.plant(edit self, hearer: Fox, rumour: Rumour, now: Int) {
-  claim @incidents == old @incidents + 1 and @spoiled()?.trick == (old self).spoiled()?.trick
-  claim @mind(hearer).stories.get(old @incidents) is some(story) and rumour.is_told_by(story, now)
+  claim @story_count == old @story_count + 1 and @spoiled()?.trick == (old self).spoiled()?.trick
+  claim @mind(hearer).stories.get(old @story_count) is some(story) and rumour.is_told_by(story, now)
   claim every fox: Fox {
     every id: Int {
-      (fox == hearer and id == old @incidents)
+      (fox == hearer and id == old @story_count)
         or @mind(fox).stories.get(id) == (old self).mind(fox).stories.get(id)
     }
   }
 
   Rumour { rabbit, trick, ground } = rumour
-  id = @count_incident()
+  id = @count_story()
   story = Story { id, at: now, witness: none, rabbit, manner: trick, ground, outcome: :howled }
   @minds[Int(hearer)].edit_value(mind => mind.hear(story))
 }
 
-// Returns the new incident's id.
-fn Skulk.count_incident(edit self) -> Size {
-  @incidents += 1
-  @incidents - 1
+// Returns the new story's id.
+fn Skulk.count_story(edit self) -> Size {
+  @story_count += 1
+  @story_count - 1
 }
 
 // Returns the stories that were new to one of the two.
@@ -264,7 +267,7 @@ pub fn Skulk.swap_stories(edit self, first: Fox, second: Fox) -> List<Story> {
     fox == first or fox == second or identical(@mind(fox), (old self).mind(fox))
   }
 
-  claim @incidents == old @incidents and @spoiled()?.trick == (old self).spoiled()?.trick
+  claim @story_count == old @story_count and @spoiled()?.trick == (old self).spoiled()?.trick
 
   @tell(first, second) + @tell(second, first)
 }
@@ -276,7 +279,7 @@ fn Skulk.tell(edit self, teller: Fox, listener: Fox) -> List<Story> {
 
 // The foxes all forget a story at once, so none can hear it again as news.
 pub fn Skulk.forget_stale(edit self, now: Int) {
-  claim @incidents == old @incidents
+  claim @story_count == old @story_count
   claim every fox: Fox {
     every id: Int {
       if (old self).mind(fox).stories.get(id) is some(story) and now < story.at + 300 {

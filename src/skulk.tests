@@ -1,2 +1,2 @@
-// The foxes of a game that has had this many incidents, all of them forgotten by now.
-pub fn after_incidents(incidents: Int) -> Skulk { Skulk { ..Skulk.new(), incidents } }
+// The foxes of a game that has made this many stories, all of them forgotten by now.
+pub fn after_stories(story_count: Int) -> Skulk { Skulk { ..Skulk.new(), story_count } }

@@ -1,5 +1,5 @@
-// An incident, as a fox saw it or as a rumour has it. It holds nothing that a fox couldn't have
-// seen or heard.
+// A story is of an incident, which a fox saw, or is a rumour, which a rabbit made up. It holds
+// nothing that a fox couldn't have seen or heard.
 import ./fox { Fox }
 import ./ground { Ground }
 import ./plea { Manner }
@@ -15,7 +15,7 @@ pub table Outcome | misery: Misery {
 pub type Misery = Int where 0 <= it <= 100
 
 pub data Story {
-  id: Size,       // the same in every retelling, and higher for a later incident
+  id: Size,       // the same in every retelling, and higher for a later story
   at: Int,        // in seconds since the game began
   witness: Fox?,  // none for a rumour
   rabbit: Text,

@@ -153,7 +153,7 @@ pub fn plead(edit rabbit: Rabbit, edit skulk: Skulk, edit post: Post, plea: Plea
   claim before Random.below(sides) { sides == roll_sides and Random.below never called }
   claim has_pleaded(old rabbit, rabbit, old skulk, skulk, plea, now)
   claim rabbit.has_stalled == old rabbit.has_stalled
-  claim skulk.has_only_watched(old skulk, now)
+  claim skulk.has_only_added_stories(old skulk, now)
   claim is_fair(old rabbit, rabbit) and rabbit.name == old rabbit.name
   claim identical(rabbit, old rabbit) or rabbit.is_free() or now < rabbit.until
 
@@ -236,7 +236,7 @@ pub fn react(
   proved require skulk.is_up_to_date(now)
   claim has_reacted(old rabbit, rabbit, old skulk, skulk, reaction, now)
   claim rabbit.has_stalled == old rabbit.has_stalled
-  claim skulk.has_only_watched(old skulk, now)
+  claim skulk.has_only_added_stories(old skulk, now)
   claim before Post.announce(_, told) {
     reaction == :taunt
       and (old rabbit.doing) is :landed_home(watched, _, _)
@@ -286,7 +286,7 @@ pub fn pass_time(
   proved require heard is not none or not gossip.is_meeting_time(now)
   claim rabbit.is_free() or now < rabbit.until
   claim is_fair(old rabbit, rabbit) and rabbit.name == old rabbit.name
-  claim skulk.has_only_watched(old skulk, now)
+  claim skulk.has_only_added_stories(old skulk, now)
   claim skulk.spoiled()?.trick == (old skulk).spoiled()?.trick
   claim before Post.tell(_, to, _) { to == old rabbit.name }
   claim keeps_count_of_stalls(old rabbit, rabbit)
@@ -325,7 +325,7 @@ pub spec fn keeps_count_of_stories(
   now: Int,
 ) -> Bool {
   if before.caught_at() is none or (before.caught_at() is some(at) and at < now) {
-    knows.incidents + after.stories_owed(now) == knew.incidents + before.stories_owed(now)
+    knows.story_count + after.stories_owed(now) == knew.story_count + before.stories_owed(now)
   }
 }
 

@@ -147,7 +147,7 @@ pub fn Warren.play(edit self, edit post: Post, name: Str, move: Move) {
     :plead(plea) => turn.plead(edit @rabbits[name], edit @skulk, edit post, plea, @now)
   }
 
-  proof skulk.watching_loses_nothing(old @skulk, @skulk, @now)
+  proof skulk.adding_stories_loses_nothing(old @skulk, @skulk, @now)
 }
 
 // Lets one second pass. The foxes forget, then any two that are due to meet do so, and then each
@@ -162,7 +162,7 @@ pub fn Warren.tick(edit self, edit post: Post) {
   claim never panics except [
     gossip.next_meeting,
     mind.Mind.forget_stale,
-    Skulk.count_incident,
+    Skulk.count_story,
     Rabbit.come_home,
     Rabbit.get_caught,
     Rabbit.land_home,

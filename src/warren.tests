@@ -22,12 +22,12 @@ pub fn game_of_four() -> Game {
   game
 }
 
-// It has run for a year and had a million incidents, and each rabbit has a million carrots. The
+// It has run for a year and made a million stories, and each rabbit has a million carrots. The
 // proof that a tick never panics lets off the functions that add to such numbers.
 pub fn old_game_of(names: [Str]) -> Game {
   var game = game_of(names)
   game.warren.now = 365 * 24 * 60 * 60
-  game.warren.skulk = skulk.after_incidents(1_000_000)
+  game.warren.skulk = skulk.after_stories(1_000_000)
   for _, edit each_rabbit in game.warren.rabbits { each_rabbit.come_home(1_000_000) }
   game
 }
@@ -105,11 +105,11 @@ pub fn Game.homes(self) -> List<Ground> {
 
 pub fn Game.mind(self, fox: Fox) -> read mind.Mind { @warren.skulk.mind(fox) }
 
-pub fn Game.incidents(self) -> Int { @warren.skulk.incidents }
+pub fn Game.story_count(self) -> Int { @warren.skulk.story_count }
 
-// Who knows of the latest incident.
+// Who knows of the latest story.
 pub fn Game.in_the_know(self) -> List<Fox> {
-  Fox.all.filter(fox => @mind(fox).stories.has(@incidents() - 1))
+  Fox.all.filter(fox => @mind(fox).stories.has(@story_count() - 1))
 }
 
 // How many of the fox's rolls would land this captive in each ground, from the briars on.

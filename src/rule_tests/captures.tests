@@ -103,7 +103,7 @@ test "after a year, a captive that never pleads is back on time, whether or not 
   expect game.wait("Hazel", 1).contains(landing)
   expect game.wait("Hazel", seconds - 1) == ""
   expect game.wait("Hazel", 1).ends_with(release)
-  expect game.rabbit("Hazel").is_free() and game.incidents() == 1_000_001
+  expect game.rabbit("Hazel").is_free() and game.story_count() == 1_000_001
 }
 
 test "a captive that leaves makes no story, and costs another neither carrots nor time" {
@@ -115,6 +115,6 @@ test "a captive that leaves makes no story, and costs another neither carrots no
   game.warren.leave("Hazel")
   expect game.send("Fiver", "who") == "Fiver            10 carrots"
   expect game.wait("Fiver", 24) == ""
-  expect game.incidents() == 1
+  expect game.story_count() == 1
   expect game.wait("Fiver", 1).contains("says Rufus, and flings you")
 }

@@ -27,7 +27,7 @@ data Watched { game: Game, onlooker: Onlooker }
 fn Watched.new(is_old: Bool) -> Watched {
   names = Player.all.map(player => player.name)
   game = if is_old { old_game_of(names) } else { game_of(names) }
-  var onlooker = Onlooker { now: game.warren.now, missed_incidents: game.incidents() }
+  var onlooker = Onlooker { now: game.warren.now, missed_stories: game.story_count() }
   for name in names {
     joined = game.rabbit(name)
     onlooker.players[name] = Onlooked { secret: joined.secret, carrots: joined.carrots }
