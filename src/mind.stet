@@ -2,7 +2,7 @@
 part exposure
 
 import ./ground { Ground }
-import ./plea { Manner, Plea }
+import ./plea { Manner, Plea, Trick }
 import ./story { Story }
 
 pub const memory_seconds = 300
@@ -139,8 +139,8 @@ pub fn Mind.heeded(self, plea: Plea) -> Plea {
   }
 }
 
-pub fn Mind.unheeded_trick(self, plea: Plea) -> Manner? {
-  Manner.all.first_where(manner => plea.uses(manner) and @is_spoiled(manner))
+pub fn Mind.unheeded_trick(self, plea: Plea) -> Trick? {
+  Trick.of(try Manner.all.first_where(manner => plea.uses(manner) and @is_spoiled(manner)))
 }
 
 // How miserable the fox expects any rabbit to be in a ground that it has spoken of in this manner.

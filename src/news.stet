@@ -1,7 +1,7 @@
 // What the game tells its players, before it's put into words.
 import ./fox { Fox }
 import ./gossip { Gossip, Meeting, Reputation }
-import ./plea { Manner }
+import ./plea { Trick }
 import ./rabbit { Doing, Haul, Rabbit, Raid }
 import ./secret { Secret }
 import ./skulk { Throw }
@@ -16,14 +16,14 @@ pub type News =
   | caught(Raid)
   | stalled(Fox, seconds_left: Int)
   | already_stalled(seconds_left: Int)
-  | thrown(Throw, recalls_howl: Bool, unheeded: Manner?)
+  | thrown(Throw, recalls_howl: Bool, unheeded: Trick?)
   | landed_home(Throw, Haul, may_taunt: Bool)
   | pretended(Throw, lost: Haul, seconds: Int)
   | bolted(Fox, kept: Haul, total: Int)
   | taunted(Throw, gained: Int, total: Int)
   | nothing_to_reveal
-  | still_spoiled(Manner, seconds_left: Int)
-  | spoiled(taunter: Text, Fox, Manner)  // Everyone hears this, so it leaves out the ground.
+  | still_spoiled(Trick, seconds_left: Int)
+  | spoiled(taunter: Text, Fox, Trick)  // Everyone hears this, so it leaves out the ground.
   | limped(lost: Haul, seconds: Int)
   | howled(lost: Haul, seconds: Int)
   | recovered
@@ -32,12 +32,12 @@ pub type News =
   | hid(Meeting, seconds: Int)
   | overheard(Gossip, Reputation)
   | hid_to_whisper(Meeting, seconds: Int)
-  | whisper_refused(spoiled: Manner, seconds_left: Int)
+  | whisper_refused(spoiled: Trick, seconds_left: Int)
   | whispered(Meeting)
-  | whispered_in_vain(Meeting, spoiled: Manner)
+  | whispered_in_vain(Meeting, spoiled: Trick)
 
 // What a rabbit sees when it looks around.
-pub data View { rabbit: Rabbit, now: Int, spoiled: Manner? }
+pub data View { rabbit: Rabbit, now: Int, spoiled: Trick? }
 
 pub data Score { name: Text, carrots: Int }
 

@@ -4,7 +4,7 @@ import ./fox { Fox }
 import ./gossip { Gossip, Meeting, Reputation }
 import ./ground { Ground }
 import ./news { News, Post }
-import ./plea { Manner, Plea }
+import ./plea { Manner, Plea, Trick }
 import ./rabbit { Raid }
 import ./secret { Secret }
 import ./skulk { Throw }
@@ -24,7 +24,7 @@ pub data Onlooked {
   secret: Secret,
   carrots: Int = 0,
   capture: Capture? = none,
-  whisper: (Manner, Ground)? = none,
+  whisper: (Trick, Ground)? = none,
 }
 
 pub data Capture {
@@ -81,7 +81,7 @@ pub fn Onlooker.read_tick(edit self, post: Post) {
 }
 
 // The news doesn't repeat what a rabbit means to whisper, so the onlooker is told that too.
-pub fn Onlooker.read_whisper(edit self, post: Post, name: Str, trick: Manner, ground: Ground) {
+pub fn Onlooker.read_whisper(edit self, post: Post, name: Str, trick: Trick, ground: Ground) {
   [reply] = post.letters else panic("a whisper gets one reply")
   expect reply.to == :player(name)
   if reply.news is :not_now(doing, _) {
@@ -296,8 +296,8 @@ fn Onlooker.check_gossip(self, spy: Str, heard: Gossip, reputation: Reputation) 
   }
 }
 
-fn is_spoiled(known: [Story], trick: Manner) -> Bool {
-  known.any(story => story.outcome == :taunted and story.manner == trick)
+fn is_spoiled(known: [Story], manner: Manner) -> Bool {
+  known.any(story => story.outcome == :taunted and story.manner == manner)
 }
 
 // `known` is in order, so what follows a rumour in it came later.

@@ -5,7 +5,7 @@ import ./gossip { Gossip, Meeting, Opinion, Reputation }
 import ./ground { Ground }
 import ./mind { memory_seconds }
 import ./news { News, View }
-import ./plea { Manner }
+import ./plea { Manner, Trick }
 import ./rabbit { Doing, max_haul, plea_seconds, reaction_seconds, stall_seconds }
 import ./secret { Secret }
 import ./skulk { Throw }
@@ -101,12 +101,12 @@ pub fn of_news(news: News) -> Text {
       "{cry} Off storms {throw.fox.title}, leaving his garden open. {of_gain(gained, total)}"
     }
     :nothing_to_reveal => "You used no trick to get here, so there's none to crow about."
-    :still_spoiled(manner, seconds) => {
-      "Nobody can taunt while {trick(manner)} is spoiled. The foxes will forget in {seconds}s."
+    :still_spoiled(trick, seconds) => {
+      "Nobody can taunt while {of_manner(trick)} is spoiled. The foxes will forget in {seconds}s."
     }
-    :spoiled(taunter, fox, manner) => """
+    :spoiled(taunter, fox, trick) => """
       ** {taunter} has taunted {fox.title}, who is telling every fox in the county.
-      ** For {memory_seconds / 60} minutes, none of them will fall for {trick(manner)}.
+      ** For {memory_seconds / 60} minutes, none of them will fall for {of_manner(trick)}.
       """
     :limped(lost, seconds) => "Ouch. You limp off{dropping(lost)}, and lose a turn ({seconds}s)."
     :howled(lost, seconds) => """
@@ -120,9 +120,9 @@ pub fn of_news(news: News) -> Text {
       "You hide among the old oak's roots, to wait for {of_pair(meeting)} ({seconds}s)."
     :overheard(heard, reputation) => of_gossip(heard, reputation)
     :hid_to_whisper(meeting, seconds) => "You hide at the old oak with a rumour to whisper, and wait for {of_pair(meeting)} ({seconds}s)."
-    :whisper_refused(manner, seconds) => "No fox would believe that while {trick(manner)} is spoiled. The foxes will forget in {seconds}s."
+    :whisper_refused(trick, seconds) => "No fox would believe that while {of_manner(trick)} is spoiled. The foxes will forget in {seconds}s."
     :whispered(meeting) => "{of_pair(meeting)} meet, and hear your rumour. You creep away."
-    :whispered_in_vain(meeting, manner) => "{of_pair(meeting)} meet, but {trick(manner)} is spoiled now, so you start no rumour. You creep away."
+    :whispered_in_vain(meeting, trick) => "{of_pair(meeting)} meet, but {of_manner(trick)} is spoiled now, so you start no rumour. You creep away."
   }
 }
 
@@ -145,10 +145,10 @@ fn of_homecoming(throw: Throw, haul: Int, may_taunt: Bool) -> Text {
       howl   give up your haul and a turn, and he'll think that you hate it here
     """
   if not may_taunt { return choices }
-  "{choices}\n  taunt  make it {carrots(2 * haul)}, and spoil {trick(throw.manner)} for the whole warren"
+  "{choices}\n  taunt  make it {carrots(2 * haul)}, and spoil {of_manner(throw.manner)} for the whole warren"
 }
 
-table trick(manner: Manner) -> Str {
+table of_manner(manner: Manner) -> Str {
   :beg     => "begging"
   :boast   => "boasting"
   :shrug   => "shrugging"
@@ -198,7 +198,7 @@ fn of_opinion(opinion: Opinion) -> Text {
   "{opinion.fox.title}: {trusts.join(", ")}"
 }
 
-fn of_throw(throw: Throw, recalls_howl: Bool, unheeded: Manner?) -> Text {
+fn of_throw(throw: Throw, recalls_howl: Bool, unheeded: Trick?) -> Text {
   remark = if recalls_howl {
     "I know what makes you howl,"
   } else if throw.manner == :silence and unheeded is not none {
@@ -209,7 +209,7 @@ fn of_throw(throw: Throw, recalls_howl: Bool, unheeded: Manner?) -> Text {
 
   fling = "\"{remark}\" says {throw.fox.title}, and flings you into the {throw.ground.name}."
   spoiled = unheeded else return fling
-  "{throw.fox.title} has heard it all before, and pays no heed to your {trick(spoiled)}.\n{fling}"
+  "{throw.fox.title} has heard it all before, and pays no heed to your {of_manner(spoiled)}.\n{fling}"
 }
 
 table temperament(hunch: Manner) -> Str {
@@ -243,7 +243,7 @@ fn of_view(view: View) -> Text {
     {of_pair(meeting)} meet at the old oak in {meeting.at - view.now}s.
     """
   spoiled = view.spoiled else return scene
-  "{scene}\nNo fox will fall for {trick(spoiled)}."
+  "{scene}\nNo fox will fall for {of_manner(spoiled)}."
 }
 
 fn of_doing(doing: Doing, seconds: Int) -> Text {

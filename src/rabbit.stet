@@ -2,7 +2,7 @@
 import ./fox { Fox }
 import ./gossip
 import ./ground { Ground }
-import ./plea { Manner, Trick }
+import ./plea { Trick }
 import ./secret { Secret }
 import ./skulk { Rumour, Throw }
 
@@ -89,7 +89,7 @@ pub spec fn Rabbit.stories_owed(self, now: Int) -> Int {
 }
 
 // What it's waiting to whisper, unless that trick has been spoiled meanwhile.
-pub fn Rabbit.rumour(self, spoiled: Manner?) -> Rumour? {
+pub fn Rabbit.rumour(self, spoiled: Trick?) -> Rumour? {
   :whispering(trick, ground) = @doing else return none
   if spoiled == trick { none } else { Rumour { rabbit: @name, trick, ground } }
 }

@@ -93,6 +93,6 @@ spec fn stories_owed(rabbits: Map<Text, Rabbit>, now: Int) -> Int {
   rabbits.values().sum(rabbit => rabbit.stories_owed(now))
 }
 
-spec fn count_rumours(rabbits: Map<Text, Rabbit>, spoiled: Manner?) -> Int {
+spec fn count_rumours(rabbits: Map<Text, Rabbit>, spoiled: Trick?) -> Int {
   rabbits.values().count(rabbit => rabbit.doing is :whispering(trick, _) and spoiled != trick)
 }

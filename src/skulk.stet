@@ -111,7 +111,7 @@ pub fn Skulk.seconds_remembered(self, rabbit: Str, now: Int) -> Int? {
   memory_seconds - (now - latest)
 }
 
-pub data Spoiled { trick: Manner, since: Int }
+pub data Spoiled { trick: Trick, since: Int }
 
 pub fn Spoiled.seconds_left(self, now: Int) -> Int { memory_seconds - (now - @since) }
 

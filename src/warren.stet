@@ -7,7 +7,7 @@ import ./gossip { Gossip, Meeting }
 import ./ground { Ground }
 import ./mind
 import ./news { Post, Score, View }
-import ./plea { Manner }
+import ./plea { Trick }
 import ./rabbit { Rabbit, is_fair, keeps_count_of_stalls }
 import ./secret
 import ./skulk { Rumour, Skulk }
@@ -212,7 +212,7 @@ fn pass_time_for_all(
 }
 
 // What the rabbits at the old oak have to whisper, in the order of their names.
-fn rumours(rabbits: Map<Text, Rabbit>, spoiled: Manner?) -> List<Rumour> {
+fn rumours(rabbits: Map<Text, Rabbit>, spoiled: Trick?) -> List<Rumour> {
   claim result.size == count_rumours(rabbits, spoiled)
   claim every _, rabbit in rabbits {
     if rabbit.rumour(spoiled) is some(rumour) { result.has(rumour) }
