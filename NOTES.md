@@ -100,6 +100,8 @@ None.
   the rumours about it. A rabbit that leaves before the fox sees what it does leaves no story.
 - The warning about a name's past is the second line of the welcome. A player who takes its own name
   back gets it too. If the server was held up, a name is given once the clock has caught up.
+- In a command, a comma, full stop, semicolon or exclamation mark counts as a space. A line with one
+  directly before a digit is refused. A raid's number may be followed by `carrot` or `carrots`.
 - A name is 1 to 16 letters in any case, and can't be a fox's, `help` or `quit`.
 - A line that's too long gets its one refusal when its ending arrives. Whatever is typed before that
   ending is part of it, even `quit`.

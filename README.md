@@ -1,84 +1,135 @@
 # Anywhere but the Briars
 
-A bluffing game for up to 200 rabbits, played over TCP with a plain line-by-line client. Raid a
-garden, get caught, and talk the fox into throwing you into the ground where you secretly live. The
-four foxes learn from what happens next, and swap stories, so every trick wears out, unless you
-plant some stories of your own.
+This is a bluffing game for up to 200 players, each of whom is a rabbit with a secret home. You raid a
+garden, get caught, and talk the fox into throwing you into the very ground where you live. Whoever has
+brought home the most carrots leads. The four foxes learn from what happens after each throw, and they
+swap stories, so every trick wears out unless you plant some stories of your own.
 
-## Running it
+## Starting and connecting
+
+Build the server and start it:
 
     stet build
     tmp/main --listen 127.0.0.1:7777
 
-Connect with any line client, such as `nc 127.0.0.1 7777`, give a name, and type `help`. With
-`--speed 2` the game's clock runs twice as fast. Nothing is saved.
+Each player then connects with any line-by-line TCP client:
 
-One address can hold all 200 places if it's on the server's own machine or a private network, and up
-to 150 if it's on the Internet. A connection keeps its place by sending a line now and then, even at
-the name prompt.
+    nc 127.0.0.1 7777
 
-If your connection drops, your rabbit leaves the game and its carrots are gone, just as if you'd quit.
-Coming back under the same name doesn't restore them.
+To make the game's clock run twice as fast, start the server with `--speed 2`. The speed can be 1 to 100.
 
-## Playing
+## Your first capture
 
-You're told your home and the ground that you dread, out of briars, bog, nettles, scree, gorse and
-thistles. Whoever has brought home the most carrots leads.
+This is a session on a fresh server. You type the four lines that begin with `>`, leaving out that mark.
+The fox catches you five seconds after you set out.
+
+    ANYWHERE BUT THE BRIARS
+    Steal carrots, get caught, and talk the fox into throwing you home.
+    What's your name, rabbit?
+    > Hazel
+    Welcome, Hazel. You're at home in the briars, and you dread the nettles.
+    Try: raid manor 10. Or type help.
+    > raid manor 10
+    You creep into the manor garden for 10 carrots...
+    SNAP! Reynard has you by the ears. He always liked to hear a rabbit beg.
+    "Now, where would you hate to be thrown?" He eyes the briars, bog, nettles, scree, gorse, thistles.
+    You have 30s to beg, boast or shrug, as in: beg bog boast gorse
+    Need longer? Type stall, once, for 15s more.
+    > beg briars
+    "Anywhere but there? Then there it is," says Reynard, and flings you into the briars.
+    Home sweet home! But Reynard is watching. You have 15s to choose:
+      bolt   keep 10 carrots, and let him see that he's been had
+      howl   give up your haul and a turn, and he'll think that you hate it here
+      taunt  make it 20 carrots, and spoil begging for the whole warren
+    > bolt
+    You bolt, and Reynard sees that he's been had. You bring home 10 carrots, and have 10.
+
+Homes are dealt at random, so your welcome will probably name two other grounds in place of `briars` and
+`nettles`. Type your own home after `beg`, and Reynard flings you there. Every other word will be the same.
+
+He has now seen you bolt, so the same plea won't fool him next time, and he'll soon tell the others.
+
+## How to play
+
+| When you're | Type | To |
+|-|-|-|
+| free | `raid manor 10` | go for 1 to 10 carrots at the manor, cottage, abbey or mill |
+| caught | `beg bog`, `boast bog` or `shrug bog` | plead, with one of the three tricks |
+| | `hush` | say nothing |
+| | `stall` | get 15 more seconds to plead |
+| thrown home | `bolt` | keep your haul, and let the fox see that he's been had |
+| | `howl` | give up your haul and a turn, so that he trusts the plea and throws you there again |
+| | `taunt` | double your haul, and spoil that trick for the whole warren |
+| free | `spy` | overhear the next two foxes to meet, and learn which pleas they believe |
+| | `whisper shrug bog` | start a rumour with the next two foxes to meet |
+| | `surrender tod` | get caught with nothing to lose, to plant a story |
+| | `dig` | spend a turn moving to a new secret home, with a new dread |
+| doing anything | `look`, `who`, `help` or `quit` | see how things stand, the scores or the rules, or leave |
+
+### Raiding and pleading
+A raid takes 5 seconds, and is for 5 carrots unless you say otherwise. Your chance of being caught is
+50%, plus 5% for each carrot, so a raid for 10 always ends in a capture.
+
+The fox then throws you wherever he thinks you'll be most miserable, out of the briars, bog, nettles,
+scree, gorse and thistles. You have 30 seconds to plead, or you keep silent. A plea is one line, and is
+final. It can use each trick on a different ground, as in `beg bog boast gorse shrug scree`.
+
+If you land at home, you have 15 seconds to react, or you bolt. Any other ground makes you limp, which
+costs the haul and a turn of 10 seconds. The one that you dread makes you howl, which costs the haul and
+two turns.
+
+Once in each capture, even after a surrender, `stall` makes your 30 seconds 45, however early or late
+you type it. It's free, it makes no story, and nobody else is told. The fox goes by what he knows as he
+throws, including whatever he has heard or forgotten meanwhile. You're always back in play within 60
+seconds of a capture, by the game's clock, so after a long stall your lost turns may be cut short.
+
+### What the foxes learn
+Each fox starts with a hunch about one trick, and hints at it as he catches you. What he sees after each
+throw becomes a story, which changes how far he trusts that trick from any rabbit, and what he thinks of
+you in that ground. Two foxes meet every 20 seconds and swap all that they know, so outrun the gossip,
+or dig. They all forget a story five minutes after it happened.
 
 Foxes know you by your name. If any of them knows a story or a rumour about an earlier rabbit of that
 name, they'll mistake you for it. Your welcome then says so, with the seconds until the last such story
 is forgotten.
 
-| When you're | Type | To |
-|-|-|-|
-| free | `raid manor 10` | go for 1 to 10 carrots at the manor, cottage, abbey or mill |
-| | `spy` | overhear the next two foxes to meet: their stories, and which pleas they believe |
-| | `whisper shrug bog` | start a rumour with the next two foxes to meet, about one trick and one ground |
-| | `surrender tod` | get caught with nothing to lose, to plant a story |
-| | `dig` | spend a turn moving to a new secret home, with a new dread |
-| caught | `beg bog boast gorse shrug scree` | plead, with any of the three tricks, each on one ground |
-| | `hush` | say nothing |
-| | `stall` | get 15 more seconds to plead, once in each capture |
-| thrown home | `bolt` | keep your haul, and let the fox see that he's been had |
-| | `howl` | give up your haul and a turn, so that he trusts the plea and throws you there again |
-| | `taunt` | double your haul, and spoil that trick for the whole warren for five minutes, if none is spoiled |
-| doing anything | `look`, `who`, `help`, `quit` | see how things stand, the scores or the rules, or leave |
+### Taunting
+You can taunt only about a trick that got you home. Every fox and every player hears of it at once, and
+the trick is spoiled for five minutes. One trick is spoiled at a time, so until it's forgotten every
+taunt is refused, even one about that same trick. A refusal costs nothing, and you may still react in
+what's left of your 15 seconds.
 
-Any other ground costs you the haul and a turn, and the one that you dread costs two turns. A fox
-remembers where you bolted and where you howled, so outrun the gossip, or dig.
+A spoiled trick counts as unsaid, and you're told that the fox paid it no heed. He may still pick that
+ground, from what he remembers or in a tie, and then you have nothing to taunt him about.
 
-You have 30 seconds to plead, and `stall` makes that 45, however early or late you type it. It works
-after a surrender too. It's free, makes no story, and nobody else is told. The fox goes by what he
-knows as he throws, including whatever he has heard or forgotten meanwhile. You're always back in play
-within 60 seconds of a capture, by the game's clock, so after a long stall your lost turns may be cut
-short.
+### Whispering
+`whisper TRICK GROUND` takes any trick that isn't spoiled, and any ground. You hide until the next
+meeting, where both foxes hear that you used that trick about that ground, were thrown there, and
+howled. The rumour is passed on and forgotten like any story. A fox who believes it counts it as a real
+howl, so he trusts that trick more from any rabbit, and thinks that you hate that ground.
 
-One trick is spoiled at a time. Until it's forgotten every taunt is refused, even one about that same
-trick. A refusal costs nothing, and you may still react in what's left of your 15 seconds.
+He sees through it, for good, once he knows that you've since bolted, taunted or limped in that ground,
+whatever you pleaded. Each fox goes by his own stories, so one who hasn't heard of that can still be
+fooled. A spy hears a rumour as "They say that...", and is told if neither fox believes it.
 
-A spoiled trick counts as unsaid, and you're told that the fox paid it no heed. He may still pick
-that ground, from what he remembers or in a tie, and then you have nothing to taunt him about.
+### Typing
+You can type a command as a sentence, so `Anywhere but the briars!` is `beg briars`. A line that isn't
+understood costs nothing, so just try again.
 
-`whisper TRICK GROUND` takes `beg`, `boast` or `shrug`, unless it's spoiled, and any ground. You hide
-until the next meeting, where both foxes hear that you used that trick about that ground, were thrown
-there, and howled. The rumour is passed on and forgotten like any story. A fox who believes it counts
-it as a real howl, so he trusts that trick more from any rabbit, and thinks that you hate that ground.
+## Limits
 
-He sees through it, for good, once he knows that you've since bolted, taunted or limped in that
-ground, whatever you pleaded. Each fox goes by his own stories, so one who hasn't heard of that can
-still be fooled. A spy hears a rumour as "They say that...", and is told if neither fox believes it.
-
-In a command, a comma, full stop, semicolon or exclamation mark counts as a space, so `Anywhere but
-the briars!` is `beg briars`. A line with one directly before a digit is refused. A raid's number may
-be followed by `carrot` or `carrots`.
-
-A line of over 256 bytes, not counting its ending, is refused whole, at the name prompt too. It costs
-nothing, and your news still arrives while it's unfinished.
-
-If the server is held up, the game then catches up with the time that it lost. A raid, surrender, dig,
-spy or whisper that you typed meanwhile begins after that, and has all of its time. Whether you're free,
-and which meeting is next, go by that moment. But the lost time counts against a capture or a wait that
-had already begun, so a captive can miss its chance to plead, stall or react.
+- Nothing is saved. The game goes on as players come and go, but it ends with its server.
+- If your connection drops, your rabbit leaves the game and its carrots are gone, just as if you'd quit.
+  Coming back under the same name doesn't restore them.
+- If the server is held up, the game then catches up with the time that it lost. A raid, surrender, dig,
+  spy or whisper that you typed meanwhile begins after that, and has all of its time. Whether you're
+  free, and which meeting is next, go by that moment. But the lost time counts against a capture or a
+  wait that had already begun, so a captive can miss its chance to plead, stall or react.
+- A line of over 256 bytes, not counting its ending, is refused whole, at the name prompt too. It costs
+  nothing, and your news still arrives while it's unfinished.
+- One address can hold all 200 places if it's on the server's own machine or a private network, and up
+  to 150 if it's on the Internet. A connection keeps its place by sending a line now and then, even at
+  the name prompt.
 
 ## How far it's checked
 
