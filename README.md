@@ -131,105 +131,50 @@ understood costs nothing, so just try again.
   to 150 if it's on the Internet. A connection keeps its place by sending a line now and then, even at
   the name prompt.
 
-## How far it's checked
+## What's proved
 
-### Proved
-The rules below are proved. These parts of the game, which many of them rely on, are only tested:
-- Understanding what you type, wording the reply, and sending it to the right player.
-- The carrots that a bolt or a taunt pays, the time that a limp or a howl should cost, and the 15
-  seconds to react. That goes for a capture with a stall too.
+These rules are proved of every game:
+- A fox throws a rabbit into a ground that he rates as the most miserable, by the formula in NOTES.md.
+  He goes by his stories, its name, its player's plea and one roll of the dice, and never by its secret.
+- A fox learns only from his own throws, from taunts and at meetings. An incident or a rumour counts
+  once at most with him, never changes in the telling, and is forgotten after exactly five minutes.
+- A spoiled trick makes no difference to where any rabbit lands, and two tricks are always unspoiled.
+  A refused taunt changes no rabbit and no fox.
+- A fox believes a rumour until he knows of a later bolt, taunt or limp by that rabbit in that ground.
+  From then on it makes no difference to where he throws any rabbit.
+- A captive can stall once in each capture, for 15 more seconds. Its stall changes no fox and no other
+  rabbit.
+- A captive is free again within 60 seconds of its capture, by the game's clock.
+- A rabbit keeps the carrots that it has brought home until it leaves, and one rabbit's joining, moving
+  or leaving changes no other rabbit.
+- The reply to a move doesn't depend on any other rabbit's secret.
+- A newcomer is warned just when some fox knows a story about its name, with the exact seconds left.
 
-The fox's choice:
-- Where a rabbit lands depends only on what its captor remembers, its name, its plea and one roll of
-  the dice. Its secret has no part in the choice.
-- The plea comes from the line that the rabbit's own player has just sent. With no plea in 30
-  seconds, or 45 after a stall, the rabbit keeps silent.
-- Of all six grounds, the fox picks one that he rates as the most miserable, by the formula in
-  NOTES.md. That tied grounds are equally likely is tested, for every possible tie.
-- A trick that's spoiled when he chooses makes no difference to where the rabbit lands, even in a
-  tie, or to the story that he tells. He goes by the plea's other tricks as they were said.
+## What's only tested
 
-The stories:
-- A throw makes exactly one story, with the right fox, rabbit, trick, ground, outcome and time. After
-  a throw home, the story waits until the rabbit reacts or runs out of time. If the rabbit leaves the
-  game first, there's no story.
-- What a fox knows changes only by a throw that he made, a taunt, a meeting or forgetting. Two foxes
-  who meet end up with each other's stories and that meeting's rumours, and nothing else. Who meets
-  when is only tested.
-- An incident or a rumour counts once at most with a fox, however often he hears it. Every fox who
-  knows a story knows the same version.
-- Every fox who knows a story keeps it until five minutes after it happened, and then all forget it
-  together. Only a taunt spoils a trick, and it does so with all four foxes for those five minutes.
-- At least two tricks are always unspoiled.
-- A rabbit that's been thrown home can taunt if the fox heeded its trick about that very ground, and
-  no trick is spoiled. Any other taunt is refused, changes no rabbit and no fox, and isn't announced.
-  Whether `taunt` is offered is only tested.
+The proofs are about the game's rules, and they rely on these parts, which are only tested:
+- Tests check that what you type is understood, and that each reply has the right words and goes to the right
+  player. That includes a fox's remark, whether `taunt` is offered, the seconds that a stall says are
+  left, and what a whisperer or a spy is told.
+- Tests check the carrots that a bolt or a taunt pays, the time that a limp or a howl should cost, and
+  the 15 seconds to react, with or without a stall.
+- Tests check that every raid is settled by the dice at its odds, that tied grounds are equally likely,
+  and that homes are shared only when they have to be.
+- Tests check which foxes meet when, and the order of a meeting's rumours.
+- Tests check that the game's clock keeps up with the real one, and catches up after a hold-up.
+- Tests check the limits on a connection, and that no line but `quit` takes a rabbit out of the game.
 
-The rumours:
-- A free rabbit may whisper any trick that isn't spoiled, and waits 20 seconds at most. Whispering a
-  spoiled trick changes no rabbit and no fox.
-- Each rabbit that's still waiting at the meeting starts exactly one rumour, unless its trick is
-  spoiled by then. It has the right rabbit, trick, ground and time, and just those two foxes hear it.
-  The order of a meeting's rumours, and what a whisperer or a spy is told, are only tested.
-- A fox believes a rumour that he has heard, unless he knows of a later bolt, taunt or limp by that
-  rabbit in that ground. No secret has a part in that. While he believes it, it counts as a howl in
-  his trust and his ratings. His remark as he throws is only tested.
-- Once he has seen through a rumour he never believes it again, and throws every rabbit just where he
-  would if he'd never heard it, even in a tie.
+The limit on an Internet address hasn't been tried, since every test's clients are local.
 
-Stalling:
-- In every capture, a rabbit that hasn't been thrown may stall once. That adds exactly 15 seconds to
-  plead, and takes nothing from its carrots or the haul in its paws. A second stall, or one at any
-  other time, changes no rabbit and no fox.
-- A stall changes no fox and no other rabbit, and only its own rabbit is told. The fox then chooses
-  from his stories and the plea just as he would have without it. The seconds that the rabbit is
-  told it has left are only tested.
-- A lost turn is cut short only after a stall, and only to end the capture at 60 seconds.
+The tests in src/rule_tests play the rules, and include random games that a plain model follows from
+the players' news alone. Those in src/server_tests run the whole server on a simulated network and
+clock. The scripts in test/ fill, flood and freeze the built server, and send it lines of 100 MB. They
+time captures by the real clock too, but a stalled one that takes its whole minute is only simulated.
 
-The rabbits:
-- A captive is free again within 60 seconds of its capture, by the game's clock, even if it stalls.
-  No move changes that clock, and a free rabbit may always raid, dig or spy. That the clock keeps up
-  with the real one is only tested.
-- A rabbit never loses the carrots that it has brought home, unless it leaves. One rabbit's joining,
-  moving or leaving changes no other rabbit.
-- The roll for being caught has the odds in NOTES.md, if the dice are fair. That every raid is
-  settled by that roll is only tested, at every haul.
-- The reply to your move, even a refusal, doesn't depend on any other rabbit's secret. Your news is
-  addressed to you alone. Only a taunt is announced, and without its ground. But a player can still
-  work out secrets from gossip, or from the homes that it's dealt, which can give away another
-  rabbit's home exactly (see NOTES.md).
-- A newcomer is warned just when some fox knows a story or a rumour about its name, believed or not,
-  and is given the exact seconds until the last is forgotten. Nobody else is told.
-- A rabbit that digs keeps neither its home nor its dread.
-- A home that's dealt is one of the least crowded on offer. Listing who lives where, and moving the
-  rabbit into the very home that was dealt, are only tested.
-
-### Only tested
-- Random games, and eighteen long ones, are followed by a plain model that sees only the players'
-  news. It checks each fox's stories and choices, the rota, the length of each stage of a capture,
-  the rewards, the offer and refusal of taunts, what comes of each whisper and each stall, the
-  warning about a name's past, and all that a spy hears.
-- Half of those games begin a year into the clock, after a million incidents, with a million carrots
-  for each rabbit. So do examples of a getaway, of each way that a silent captive can land, and of a
-  story's spreading and being forgotten.
-- test/captives.py holds four captures with no stall to 60 real seconds, in a full server where 150
-  clients flood it and 46 stop reading, and which is frozen for 22 seconds. A stalled capture that
-  takes its whole minute is timed on a simulated clock. test/crowd.py plays a full warren, has it
-  whisper about 3,000 rumours, and then has every rabbit stall.
-- Every command is tried with generated punctuation around its words.
-- Generated lines, of any bytes and in any pieces, check that only `quit` takes a rabbit out of the
-  game, and that a long line gets one refusal and isn't played. test/long_line.py sends lines of up to
-  100 MB, and checks that the server's memory doesn't grow with them.
-- Generated hold-ups check that a raid, surrender, dig, spy or whisper begins after the lost time, and
-  examples that a name's warning allows for it. test/held_up.py freezes a full, flooded server while
-  190 players type a raid.
-- Examples cover the commands, the wording, a connection's limits, and that a bystander is sent none
-  of another player's news.
-
-### Checked at run time
 It's proved that the rules don't panic as a second passes, except in the eight small functions that
-`Warren.tick` lists. They're listed because a time or a count could overflow, far beyond any real
-game, but the proof would overlook any other panic in them too, so the year-old games above test all
-eight. They keep their checks at run time, as does the rest of the program. A failed check would end
-the one connection, or the server if it came in the clock's step, which includes wording and
-delivering that second's news.
+`Warren.tick` lists, where a time or a count could overflow far beyond any real game. Games that begin a
+year into the clock test all eight. Those functions and the rest of the program keep their checks at
+run time. A failed check would end the one connection, or the server if it came in the clock's step,
+which includes wording and delivering that second's news.
+
+To check all of this, run `stet prove --thorough` and then `stet test --thorough --scripts`.
