@@ -1,5 +1,6 @@
 // A plain model that follows a game by its news alone, as the players do, and works out what each
-// fox must know and choose. It's written from NOTES.md, and calls none of the game's rules.
+// fox must know and choose. It's written from README.md and NOTES.md, and calls none of the game's
+// rules.
 import ./fox { Fox }
 import ./gossip { Gossip, Meeting, Reputation }
 import ./ground { Ground }
