@@ -61,6 +61,7 @@
   they know of the spy includes a rumour's howl only if they believe it.
 
 ### Taunts and spoiled tricks
+- A taunt is the only news that other players are sent, and they aren't told its ground.
 - The refusal of a taunt names the spoiled trick, and gives the seconds until it's forgotten. A rabbit
   that used no trick, or isn't at home choosing, is told that instead.
 - A rabbit that lands at home while a trick is spoiled is offered only `bolt` and `howl`. It may
@@ -88,7 +89,7 @@
 ### Names and lines
 - A name is 1 to 16 letters in any case, and can't be a fox's, `help` or `quit`.
 - The warning about a name's past is the second line of the welcome. A player who takes its own name
-  back gets it too.
+  back gets it too, and nobody else is told.
 - In a command, a comma, full stop, semicolon or exclamation mark counts as a space. A line with one
   directly before a digit is refused. A raid's number may be followed by `carrot` or `carrots`.
 - A blank line is a `look`.

@@ -137,7 +137,7 @@ These rules are proved of every game:
 - A fox throws a rabbit into a ground that he rates as the most miserable, by the formula in NOTES.md.
   He goes by his stories, its name, its player's plea and one roll of the dice, and never by its secret.
 - A fox learns only from his own throws, from taunts and at meetings. An incident or a rumour counts
-  once at most with him, never changes in the telling, and is forgotten after exactly five minutes.
+  once at most with him, never changes in the telling, and is forgotten five minutes after it happened.
 - A spoiled trick makes no difference to where any rabbit lands, and two tricks are always unspoiled.
   A refused taunt changes no rabbit and no fox.
 - A fox believes a rumour until he knows of a later bolt, taunt or limp by that rabbit in that ground.
